@@ -1,0 +1,36 @@
+// Runs of bytes in a 64-bit address space.
+
+// A caller's buffer, or a piece of a transfer.
+pub data Span { address: u64, size: Size }
+
+// Whether the span runs off the end of the address space. One that ends on the last address
+// doesn't.
+pub fn Span.wraps(self) -> Bool {
+  claim result == (@address + @size > 1 << 64)
+
+  @size > 0 and u64(@size - 1) > u64.max_value() - @address
+}
+
+pub fn Span.has(self, address: u64) -> Bool {
+  claim result == (@address <= address < @address + @size)
+
+  address >= @address and address - @address < u64(@size)
+}
+
+// Whether some byte is in both spans.
+pub fn Span.overlaps(self, other: Span) -> Bool {
+  claim result == (max(@address, other.address) < min(@address + @size, other.address + other.size))
+
+  (other.size > 0 and @has(other.address)) or (@size > 0 and other.has(@address))
+}
+
+// Whether next begins right after this span. Address 0 doesn't follow the last address.
+pub fn Span.is_followed_by(self, next: Span) -> Bool {
+  claim result == (@address + @size == next.address)
+
+  next.address >= @address and next.address - @address == u64(@size)
+}
+
+Span is Shown {
+  fn text(self) -> Text { "0x{@address.hex(1)}+{@size}" }
+}
