@@ -1,0 +1,103 @@
+// Hands out blocks of the bounce buffer, by their offsets in it.
+//
+// It tracks the holes and not the blocks. Requests mostly finish in the order they were made, which
+// leaves just one or two holes however many are in flight.
+
+pub data Block { start: Size, end: Size } where start < end
+
+pub type Staging { pub readonly capacity: Size, pub readonly alignment: Size, holes: List<Block> }
+  claim @alignment.is_power_of_two()
+  claim every hole in @holes { is_well_placed(hole, @alignment, @capacity) }
+
+  // The holes are in order and never touch, so free space is never left in needless parts.
+  claim every j in 0..@holes.size {
+    every i in 0..j { @holes[i].end < @holes[j].start }
+  }
+
+pub fn Staging.new(capacity: Size, alignment: Size) -> Staging {
+  require alignment.is_power_of_two()
+  claim result.capacity == capacity and result.alignment == alignment
+  claim every offset: Int { result.is_free(offset) == (0 <= offset < capacity) }
+
+  holes: List<Block> = if capacity == 0 { [] } else { [Block { start: 0, end: capacity }] }
+  Staging { capacity, alignment, holes }
+}
+
+pub fn Staging.free_size(self) -> Int { @holes.sum(hole => hole.end - hole.start) }
+
+// Takes the lowest block that has room for size bytes, with padding to keep the next one aligned.
+pub fn Staging.reserve(edit self, size: Size) -> Block? {
+  require size > 0
+  claim @capacity == old @capacity and @alignment == old @alignment
+  claim (result is none) == (every hole in old @holes { hole.end - hole.start < size })
+  claim if result is none { identical(self, old self) }
+  claim if result is some(block) {
+    is_well_placed(block, @alignment, @capacity)
+      and size <= block.end - block.start < size + @alignment
+  }
+
+  // The block was free, and it's all that's taken.
+  claim if result is some(block) {
+    every offset: Int {
+      if block.has(offset) {
+        (old self).is_free(offset) and not @is_free(offset)
+      } else {
+        @is_free(offset) == (old self).is_free(offset)
+      }
+    }
+  }
+
+  at = try @holes.find_where(hole => hole.end - hole.start >= size)
+  hole = @holes[at]
+  end = hole.start + align_up(size, @alignment)
+  if end >= hole.end { return @holes.remove(at) }
+  @holes[at].start = end
+  Block { start: hole.start, end }
+}
+
+// Frees a block that reserve returned. It panics if any of the block is already free.
+pub fn Staging.release(edit self, block: Block) {
+  require is_well_placed(block, @alignment, @capacity)
+  claim @capacity == old @capacity and @alignment == old @alignment
+  claim every offset: Int {
+    @is_free(offset) == ((old self).is_free(offset) or block.has(offset))
+  }
+
+  at = @holes.partition_point(hole => hole.end <= block.start)
+  if at < @holes.size and @holes[at].start < block.end { panic("this staging space isn't held") }
+
+  joins_previous = at > 0 and @holes[at - 1].end == block.start
+  joins_next = at < @holes.size and @holes[at].start == block.end
+  if joins_previous and joins_next {
+    @holes[at - 1].end = @holes[at].end
+    @holes.remove(at)
+  } else if joins_previous {
+    @holes[at - 1].end = block.end
+  } else if joins_next {
+    @holes[at].start = block.start
+  } else {
+    @holes.insert(at, block)
+  }
+}
+
+// Does what round_up does, without dividing.
+pub fn align_up(size: Size, alignment: Size) -> Int {
+  require alignment.is_power_of_two()
+  claim result % alignment == 0 and size <= result < size + alignment
+
+  (size + alignment - 1) & ~(alignment - 1)
+}
+
+// Only the last block of the bounce buffer may lack its padding.
+fn is_well_placed(block: Block, alignment: Size, capacity: Size) -> Bool {
+  mask = alignment - 1
+  block.end <= capacity
+    and (block.start & mask) == 0
+    and ((block.end & mask) == 0 or block.end == capacity)
+}
+
+pub spec fn Block.has(self, offset: Int) -> Bool { @start <= offset < @end }
+
+pub spec fn Staging.is_free(self, offset: Int) -> Bool {
+  any hole in @holes { hole.has(offset) }
+}
