@@ -34,3 +34,10 @@ pub fn Span.is_followed_by(self, next: Span) -> Bool {
 Span is Shown {
   fn text(self) -> Text { "0x{@address.hex(1)}+{@size}" }
 }
+
+// A copy for the processor to make, between a buffer and the bounce buffer.
+pub data ByteCopy { from: u64, to: u64, size: Size }
+
+ByteCopy is Shown {
+  fn text(self) -> Text { "0x{@from.hex(1)}+{@size} to 0x{@to.hex(1)}" }
+}
