@@ -31,6 +31,8 @@ pub fn Span.is_followed_by(self, next: Span) -> Bool {
   next.address >= @address and next.address - @address == u64(@size)
 }
 
+pub spec fn total_size(spans: [Span]) -> Int { spans.sum(span => span.size) }
+
 Span is Shown {
   fn text(self) -> Text { "0x{@address.hex(1)}+{@size}" }
 }
