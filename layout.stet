@@ -50,6 +50,17 @@ pub fn lay_out(limits: Limits, bounce: Span, buffers: [Span]) -> Layout fails No
   cutter.layout
 }
 
+// Moves all that's staged further into the bounce buffer. No buffer may overlap that, so an address
+// is enough to tell a staged piece from one that's used in place.
+pub fn Layout.move_staging(edit self, bounce: Span, distance: Size) {
+  if distance == 0 { return }
+  for edit piece in @pieces {
+    if bounce.has(piece.address) { piece.address += u64(distance) }
+  }
+
+  for edit each in @copies { each.to += u64(distance) }
+}
+
 type Cutter {
   limits: Limits,
   bounce: Span,
@@ -89,7 +100,7 @@ fn direct_part(limits: Limits, run: Span, stretch_size: Size) -> (Int, Int)? {
   (Int(start), Int(start + ((end - start) & ~size_mask)))
 }
 
-// Returns the distance from n up to the next multiple of mask + 1.
+// Returns the distance from n up to the next multiple of mask + 1, which is a power of two.
 fn padding(n: u64, mask: u64) -> u64 { (0 -% n) & mask }
 
 fn Cutter.stage(edit self, address: u64, size: Size) {

@@ -31,6 +31,20 @@ pub fn Span.is_followed_by(self, next: Span) -> Bool {
   next.address >= @address and next.address - @address == u64(@size)
 }
 
+// Returns the rest of the span from its first aligned address, which is empty if it has none.
+pub fn Span.from_aligned(self, alignment: Size) -> Span {
+  require alignment.is_power_of_two(), not @wraps()
+  claim result.size == 0 or result.address % alignment == 0
+  claim result.size == 0
+    or (result.address >= @address and result.address + result.size == @address + @size)
+  claim result.size > @size - alignment
+
+  excess = @address % u64(alignment)
+  skipped = if excess == 0 { 0 } else { u64(alignment) - excess }
+  if skipped >= u64(@size) { return Span { address: @address, size: 0 } }
+  Span { address: @address + skipped, size: @size - Int(skipped) }
+}
+
 pub spec fn total_size(spans: [Span]) -> Int { spans.sum(span => span.size) }
 
 Span is Shown {
@@ -39,6 +53,8 @@ Span is Shown {
 
 // A copy for the processor to make, between a buffer and the bounce buffer.
 pub data ByteCopy { from: u64, to: u64, size: Size }
+
+pub fn ByteCopy.reversed(self) -> ByteCopy { ByteCopy { from: @to, to: @from, size: @size } }
 
 ByteCopy is Shown {
   fn text(self) -> Text { "0x{@from.hex(1)}+{@size} to 0x{@to.hex(1)}" }
