@@ -1,0 +1,68 @@
+// A slow planner that follows the spec's words byte by byte, and shares no code with the real one.
+
+import scatter { Limits, Span }
+
+// The address of each requested byte, in order.
+pub fn addresses_of(spans: [Span]) -> List<u64> {
+  spans.flat_map(span => List.filled_by(span.size, i => span.address + u64(i)))
+}
+
+pub fn is_legal(limits: Limits, piece: Span) -> Bool {
+  piece.address % u64(limits.address_alignment) == 0
+    and piece.size % limits.size_alignment == 0
+    and 1 <= piece.size <= limits.max_piece_size
+    and piece.address >= limits.lowest_address
+    and i128(piece.address) + i128(piece.size - 1) <= i128(limits.highest_address)
+}
+
+fn is_legal_in_place(limits: Limits, bytes: [u64]) -> Bool {
+  if not is_legal(limits, Span { address: bytes[0], size: bytes.size }) { return false }
+  for i, address in bytes {
+    if i128(address) != i128(bytes[0]) + i128(i) { return false }
+  }
+
+  true
+}
+
+// Flags the bytes that every possible plan has to copy, since no legal piece holds them in place.
+// All the pieces before one have aligned sizes, so it can only start at an aligned position.
+pub fn must_copy(limits: Limits, bytes: [u64]) -> List<Bool> {
+  var flags = List.filled(bytes.size, true)
+  for start in 0..bytes.size {
+    if start % limits.size_alignment != 0 { continue }
+    for end in start + 1..=bytes.size {
+      if is_legal_in_place(limits, bytes[start..end]) { flags[start..end].fill(false) }
+    }
+  }
+
+  flags
+}
+
+// The room that the flagged bytes take, if each unbroken series of them starts aligned.
+pub fn staging_needed(limits: Limits, flags: [Bool]) -> Int {
+  var size = 0
+  for i, is_copied in flags {
+    if not is_copied { continue }
+    if i > 0 and not flags[i - 1] { size = size.round_up(limits.address_alignment) }
+    size += 1
+  }
+
+  size
+}
+
+// Tries every way of cutting bytes into legal pieces.
+pub fn fewest_pieces(limits: Limits, bytes: [u64]) -> Int? {
+  var fewest: List<Int?> = [0]
+  for end in 1..=bytes.size {
+    var counts = List<Int>()
+    for start in 0..end {
+      if fewest[start] is some(count) and is_legal_in_place(limits, bytes[start..end]) {
+        counts.push(count + 1)
+      }
+    }
+
+    fewest.push(counts.min())
+  }
+
+  fewest[bytes.size]
+}

@@ -1,0 +1,115 @@
+// Checks the rules in NOTES.md against the plain planner, through what a user can import.
+
+import random
+import scatter { ByteCopy, Limits, Plan, Planner, Span }
+import ./plain
+import ./worlds { random_buffers, random_world }
+
+// Plans a request on an idle planner, and checks all of the answer. Returns the number of transfers
+// and of copies, or none if it was refused.
+fn check_request(edit planner: Planner, buffers: [Span]) -> (Int, Int)? {
+  limits = planner.limits
+  free_size = planner.free_staging_size()
+  requested = plain.addresses_of(buffers)
+  must_copy = plain.must_copy(limits, requested)
+  has_room = plain.staging_needed(limits, must_copy) <= free_size
+
+  plan = planner.plan(buffers, :both_ways) catch refusal {
+    expect refusal == :bounce_buffer_too_small and not has_room
+    expect planner.free_staging_size() == free_size
+    return none
+  }
+
+  expect has_room
+  check_transfers(limits, plan)
+  check_coverage(plan, requested, must_copy)
+  counts = (plan.transfer_count(), plan.copies_before.size)
+  planner.release(plan)
+  expect planner.free_staging_size() == free_size
+  counts
+}
+
+fn check_transfers(limits: Limits, plan: Plan) {
+  var pieces = List<Span>()
+  for transfer in plan.transfers() {
+    expect 1 <= transfer.size <= limits.max_pieces
+    expect transfer.all(piece => plain.is_legal(limits, piece))
+    pieces.extend(transfer)
+  }
+
+  expect pieces == plan.pieces and plan.transfers().count() == plan.transfer_count()
+}
+
+// Follows each byte that the device sees back to the buffer that it belongs to.
+fn check_coverage(plan: Plan, requested: [u64], must_copy: [Bool]) {
+  var origins = Map<u64, u64>()
+  for each in plan.copies_before {
+    for i in 0..each.size {
+      staged = each.to + u64(i)
+      expect plan.staging.has(staged) and not origins.has(staged)
+      origins[staged] = each.from + u64(i)
+    }
+  }
+
+  seen = plain.addresses_of(plan.pieces)
+  expect seen.map(address => origins.get(address) else address) == requested
+  expect seen.map(address => origins.has(address)) == must_copy
+  expect origins.size == must_copy.count(flag => flag)
+  expect plan.copies_after
+    == plan.copies_before.map(each => ByteCopy { from: each.to, to: each.from, size: each.size })
+}
+
+test "a plan is legal, covers the request, and copies only what it must" (seed: u64) {
+  var rng = random.new(seed)
+  for _ in 0..10 {
+    world = random_world(edit rng)
+    var planner = Planner(world.limits, world.bounce)
+    _ = check_request(edit planner, random_buffers(edit rng, world))
+  }
+}
+
+test "so is the plan for every small pair of buffers" {
+  limits = Limits {
+    address_alignment: each(1, 2, 4),
+    size_alignment: each(1, 2, 4),
+    max_piece_size: 6,
+    max_pieces: 2,
+    lowest_address: 1,
+    highest_address: 26,
+  }
+
+  var planner = Planner(limits, Span { address: 12, size: 9 })
+  for first_start in 0..5 {
+    for first_size in 0..8 {
+      for second_start in [5, 6, 7, 22, 23, 24, 25] {
+        for second_size in 0..6 {
+          if (first_size + second_size) % limits.size_alignment != 0 { continue }
+          first = Span { address: u64(first_start), size: first_size }
+          _ = check_request(edit planner, [
+            first,
+            Span { address: u64(second_start), size: second_size },
+          ])
+        }
+      }
+    }
+  }
+}
+
+test "a legal list stays one transfer, with no copying and the fewest pieces" (seed: u64) {
+  var rng = random.new(seed)
+  world = random_world(edit rng)
+  var buffers = List<Span>()
+  for _ in 0..30 {
+    buffers.append(
+      random_buffers(edit rng, world).filter(buffer => plain.is_legal(world.limits, buffer))
+    )
+  }
+
+  buffers.truncate(world.limits.max_pieces)
+  var planner = Planner(world.limits, Span { address: 0, size: 0 })
+  expect check_request(edit planner, buffers) == (min(buffers.size, 1), 0)
+
+  plan = planner.plan(buffers, :to_device)
+  expect plan.pieces.size == plain.fewest_pieces(world.limits, plain.addresses_of(buffers))
+  planner.release(plan)
+}
