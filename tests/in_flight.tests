@@ -1,0 +1,105 @@
+// Runs several requests at once in simulated memory, and finishes them in any order.
+
+import random { Rng }
+import scatter { Direction, Plan, Planner, Span }
+import scatter/memory { Memory }
+import ./worlds { World, random_buffers, random_world, world_size }
+
+unique type Job { buffers: List<Span>, direction: Direction, plan: Plan }
+
+// `expected` is what memory would hold if the device had no limits and used the buffers directly.
+unique type Machine { world: World, planner: Planner, memory: Memory, expected: Memory }
+
+fn random_bytes(edit rng: Rng, size: Int) -> List<u8> {
+  List.filled_by(size, _ => u8(rng.below(256)))
+}
+
+fn Machine.new(edit rng: Rng) -> Machine {
+  world = random_world(edit rng)
+  var memory = Memory.new()
+  memory.write(world.start, random_bytes(edit rng, world_size))
+  Machine { world, planner: Planner(world.limits, world.bounce), memory, expected: memory }
+}
+
+// Drops the buffers that a job in flight is using. A driver wouldn't hand those over twice.
+fn unused(buffers: [Span], jobs: [Job]) -> List<Span> {
+  var kept = List<Span>()
+  for buffer in buffers {
+    is_in_flight = jobs.any(job => job.buffers.any(other => other.overlaps(buffer)))
+    if not is_in_flight and not kept.any(other => other.overlaps(buffer)) { kept.push(buffer) }
+  }
+
+  kept
+}
+
+fn Machine.start(edit self, buffers: [Span], direction: Direction) -> Job? {
+  free_size = @planner.free_staging_size()
+  plan = @planner.plan(buffers, direction) catch _ {
+    expect @planner.free_staging_size() == free_size
+    return none
+  }
+
+  expect @planner.free_staging_size() == free_size - plan.staging.size
+  @memory.apply(plan.copies_before)
+  Job { buffers: copy buffers, direction, plan }
+}
+
+fn Machine.finish(edit self, edit rng: Rng, take job: Job) {
+  Job { buffers, direction, plan } = take job
+  var sent = List<u8>(), delivered = List<u8>()
+  for pieces in plan.transfers() {
+    sent.extend(@memory.gather(pieces))
+    if direction is not :to_device {
+      bytes = random_bytes(edit rng, pieces.sum(piece => piece.size))
+      @memory.scatter(pieces, bytes)
+      delivered.extend(bytes)
+    }
+  }
+
+  @memory.apply(plan.copies_after)
+  @planner.release(plan)
+  if direction is not :from_device { expect sent == @expected.gather(buffers) }
+  if direction is not :to_device { @expected.scatter(buffers, delivered) }
+
+  // Outside the bounce buffer, no byte differs.
+  @expected.write(@world.bounce.address, @memory.read(@world.bounce))
+  all = Span { address: @world.start, size: world_size }
+  expect @memory.read(all) == @expected.read(all)
+}
+
+test "requests that are in flight together don't disturb each other" (seed: u64) {
+  var rng = random.new(seed)
+  var machine = Machine(edit rng), jobs = List<Job>()
+  free_size = machine.planner.free_staging_size()
+  for _ in 0..40 {
+    if jobs.size > 0 and rng.below(3) == 0 {
+      job = jobs.remove(rng.below(jobs.size))
+      machine.finish(edit rng, job)
+    } else {
+      buffers = unused(random_buffers(edit rng, machine.world), jobs)
+      if machine.start(buffers, Direction.all[rng.below(3)]) is some(job) { jobs.push(job) }
+    }
+
+    for i, job in jobs {
+      expect not jobs[..i].any(other => other.plan.staging.overlaps(job.plan.staging))
+    }
+  }
+
+  for job in take jobs { machine.finish(edit rng, job) }
+  expect machine.planner.free_staging_size() == free_size
+}
+
+test "with both_ways, a device that stops short leaks nothing from an earlier request" {
+  var planner = Planner(scatter.Limits { highest_address: 0xff }, Span { address: 0, size: 8 })
+  var memory = Memory.new()
+  memory.write(0, "password")
+  buffer = Span { address: 0x100, size: 8 }
+  memory.write(buffer.address, "........")
+
+  plan = planner.plan([buffer], :both_ways)
+  memory.apply(plan.copies_before)
+  memory.write(plan.pieces[0].address, "ok")
+  memory.apply(plan.copies_after)
+  planner.release(plan)
+  expect memory.read(buffer).utf8() == "ok......"
+}
