@@ -36,6 +36,7 @@ pub fn lay_out(limits: Limits, bounce: Span, buffers: [Span]) -> Layout fails No
   }
 
   var cutter = Cutter { limits, bounce }, run = Span { address: 0, size: 0 }
+  cutter.layout.pieces.reserve(buffers.size)
   for buffer in buffers {
     if run.is_followed_by(buffer) {
       run.size += buffer.size
@@ -68,8 +69,21 @@ type Cutter {
   stretch_size: Size = 0,  // The last bytes that were staged, which aren't in a piece yet.
 }
 
-fn Cutter.add_run(edit self, run: Span) {
+inline fn Cutter.add_run(edit self, run: Span) {
   if run.size == 0 { return }
+
+  // Most runs are whole pages, and are legal as they are.
+  misalignment = (run.address & u64(@limits.address_alignment - 1))
+    | u64(run.size & (@limits.size_alignment - 1))
+    | u64(@stretch_size)
+  if misalignment == 0 and run.size <= @limits.max_piece_size and @limits.reaches(run) {
+    @layout.pieces.push(run)
+  } else {
+    @add_awkward_run(run)
+  }
+}
+
+fn Cutter.add_awkward_run(edit self, run: Span) {
   (start, end) = direct_part(@limits, run, @stretch_size) else {
     @stage(run.address, run.size)
     return
