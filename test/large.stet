@@ -1,0 +1,76 @@
+// Runs very large requests, and very many at once, through the built package.
+
+import random
+import scatter { Limits, Plan, Planner, Span }
+
+const limits = Limits {
+  address_alignment: 8,
+  size_alignment: 4,
+  max_piece_size: 4096,
+  max_pieces: 128,
+  highest_address: (1 << 40) - 1,
+}
+
+const bounce = Span { address: 1 << 20, size: 1 << 30 }
+
+fn confirm(holds: Bool, rule: Str) {
+  if not holds { panic("this doesn't hold: {rule}") }
+}
+
+fn plan_or_panic(edit planner: Planner, buffers: [Span]) -> Plan {
+  planner.plan(buffers, :to_device) catch refusal { panic("refused: {refusal}") }
+}
+
+fn check_request(name: Str, buffers: [Span], most_copied: Int) {
+  var planner = Planner(limits, bounce)
+  start = Clock.monotonic()
+  plan = plan_or_panic(edit planner, buffers)
+  Console.print("{name}: {plan.pieces.size} pieces in {Clock.monotonic() - start}")
+
+  for piece in plan.pieces {
+    confirm(piece.address % 8 == 0 and piece.size % 4 == 0, "pieces are aligned")
+    confirm(1 <= piece.size <= 4096 and piece.address + u64(piece.size) <= 1 << 40, "pieces fit")
+  }
+
+  confirm(plan.transfers().all(pieces => pieces.size <= 128), "lists are short enough")
+  confirm(
+    plan.pieces.sum(piece => piece.size) == buffers.sum(buffer => buffer.size),
+    "nothing is lost",
+  )
+  confirm(plan.copies_before.sum(each => each.size) <= most_copied, "only edges are copied")
+  planner.release(plan)
+}
+
+// Releasing in a random order leaves the most holes, which is the allocator's worst case.
+fn check_many_in_flight(count: Size) {
+  var planner = Planner(limits, bounce), plans = List<Plan>(), rng = random.new(1)
+  start = Clock.monotonic()
+  for _ in 0..count {
+    plans.push(plan_or_panic(edit planner, [Span { address: 1 << 40, size: 8 }]))
+  }
+
+  confirm(planner.free_staging_size() == bounce.size - 8 * count, "each plan has its own space")
+  for i in reverse 0..plans.size { plans.swap(i, rng.below(i + 1)) }
+  for plan in take plans { planner.release(plan) }
+  Console.print("{count} plans in flight: {Clock.monotonic() - start}")
+
+  // That only fits if all the holes were joined up again.
+  planner.release(plan_or_panic(edit planner, [Span { address: 1 << 40, size: bounce.size }]))
+}
+
+fn main() {
+  count = 4_000_000
+  base = u64(1) << 32
+  check_request(
+    "pages",
+    List.filled_by(count, i => Span { address: base + u64(i * 8192), size: 4096 }),
+    0,
+  )
+  check_request(
+    "odd buffers",
+    List.filled_by(count, i => Span { address: base + u64(i * 8192 + i % 4), size: 1501 }),
+    7 * count,
+  )
+  check_request("one 64 GiB buffer", [Span { address: base, size: 1 << 36 }], 0)
+  check_many_in_flight(100_000)
+}
