@@ -82,6 +82,13 @@ pub unique type Planner {
 // The planner must be the only user of its bounce buffer. With an empty one, it refuses any request
 // that needs copying.
 pub fn Planner.new(limits: Limits, bounce_buffer: Span) -> Planner fails SetupError {
+  // Staging never uses memory outside the bounce buffer.
+  claim if succeeds {
+    every address: Int {
+      if result.is_free(address) { 0 <= address - bounce_buffer.address < bounce_buffer.size }
+    }
+  }
+
   if limits.error() is some(error) { fail :bad_limits(error) }
   if not limits.reaches(bounce_buffer) { fail :bounce_buffer_out_of_reach }
 
@@ -100,6 +107,17 @@ pub fn Planner.free_staging_size(self) -> Int { @staging.free_size() }
 pub fn Planner.plan(edit self, buffers: [Span], direction: Direction) -> Plan fails Refusal {
   // A refused request keeps no staging space.
   claim if fails { identical(self, old self) }
+
+  // A plan's staging space was free, and it's all that's taken.
+  claim if succeeds {
+    every address: Int {
+      if result.holds(address) {
+        (old self).is_free(address) and not @is_free(address)
+      } else {
+        @is_free(address) == (old self).is_free(address)
+      }
+    }
+  }
 
   tested claim if succeeds {
     every piece in result.pieces { @limits.allows(piece) }
@@ -135,6 +153,10 @@ pub fn Planner.plan(edit self, buffers: [Span], direction: Direction) -> Plan fa
 // been made, or to abandon a plan that was never started. It panics if the space is another
 // planner's.
 pub fn Planner.release(edit self, take plan: Plan) {
+  claim every address: Int {
+    @is_free(address) == ((old self).is_free(address) or (old plan).holds(address))
+  }
+
   Plan { staging: held, .. } = take plan
   if held.size == 0 { return }
   if not @usable.has(held.address) { panic("this plan came from another planner") }
@@ -163,4 +185,12 @@ fn Planner.check(self, buffers: [Span]) fails Refusal {
   }
 
   if (total & (@limits.size_alignment - 1)) != 0 { fail :total_not_aligned }
+}
+
+pub spec fn Planner.is_free(self, address: Int) -> Bool {
+  @staging.is_free(address - @usable.address)
+}
+
+pub spec fn Plan.holds(self, address: Int) -> Bool {
+  @staging.address <= address < @staging.address + @staging.size
 }
