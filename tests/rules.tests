@@ -113,3 +113,37 @@ test "a legal list stays one transfer, with no copying and the fewest pieces" (s
   expect plan.pieces.size == plain.fewest_pieces(world.limits, plain.addresses_of(buffers))
   planner.release(plan)
 }
+
+// This returns 0 to 2^bits, and leans toward powers of two and their neighbors.
+fn extreme(edit rng: random.Rng, bits: Int) -> Int {
+  n = (1 << rng.below(bits + 1)) + rng.below(5) - 2
+  if n < 0 or n > 1 << bits { 1 << bits } else { n }
+}
+
+fn extreme_address(edit rng: random.Rng) -> u64 {
+  distance = u64(extreme(edit rng, 62))
+  if rng.below(2) == 0 { distance } else { u64.max_value() - distance }
+}
+
+test "huge addresses, sizes and alignments overflow nothing" (seed: u64) {
+  var rng = random.new(seed)
+  limits = Limits {
+    address_alignment: 1 << rng.below(57),
+    size_alignment: 1 << (rng.below(2) * rng.below(57)),
+    lowest_address: u64(rng.below(1 << 40)),
+    highest_address: u64.max_value() - u64(extreme(edit rng, 60)),
+  }
+
+  var planner = Planner(limits, Span { address: 1 << 63, size: extreme(edit rng, 56) })
+  for _ in 0..20 {
+    buffers = List.filled_by(rng.below(4), _ => Span {
+      address: extreme_address(edit rng),
+      size: extreme(edit rng, 56),
+    })
+
+    plan = planner.plan(buffers, :both_ways) catch _ { continue }
+    check_transfers(limits, plan)
+    expect plan.pieces.sum(piece => piece.size) == buffers.sum(buffer => buffer.size)
+    planner.release(plan)
+  }
+}
