@@ -23,6 +23,10 @@ fn check_request(edit planner: Planner, buffers: [Span]) -> (Int, Int)? {
   expect has_room
   check_transfers(limits, plan)
   check_coverage(plan, requested, must_copy)
+  if not must_copy.has(true) {
+    expect plan.pieces.size == plain.fewest_pieces(limits, requested)
+  }
+
   counts = (plan.transfer_count(), plan.copies_before.size)
   planner.release(plan)
   expect planner.free_staging_size() == free_size
@@ -95,7 +99,7 @@ test "so is the plan for every small pair of buffers" {
   }
 }
 
-test "a legal list stays one transfer, with no copying and the fewest pieces" (seed: u64) {
+test "a legal list stays one transfer, with no copying" (seed: u64) {
   var rng = random.new(seed)
   world = random_world(edit rng)
   var buffers = List<Span>()
@@ -108,10 +112,6 @@ test "a legal list stays one transfer, with no copying and the fewest pieces" (s
   buffers.truncate(world.limits.max_pieces)
   var planner = Planner(world.limits, Span { address: 0, size: 0 })
   expect check_request(edit planner, buffers) == (min(buffers.size, 1), 0)
-
-  plan = planner.plan(buffers, :to_device)
-  expect plan.pieces.size == plain.fewest_pieces(world.limits, plain.addresses_of(buffers))
-  planner.release(plan)
 }
 
 // This returns 0 to 2^bits, and leans toward powers of two and their neighbors.
