@@ -11,3 +11,13 @@
 3. A list that's already legal isn't copied, and no other list has more bytes copied than the limits force.
 4. A refused request keeps no staging space.
 5. Two plans that are in flight never share staging space, and releasing a plan gives all of its space back.
+
+## Other rules
+- Empty buffers are ignored, wherever they point. A request with no bytes has no transfers.
+- Buffers are joined only if they're neighbors in the list as well as in memory. The last address isn't next to address 0.
+- With a `size_alignment`, even an aligned buffer is copied if the bytes before it in the request don't add up to a multiple of that.
+- Buffers may overlap each other. If the device writes to them, a shared byte gets one of the values that were delivered for it, and not always the last.
+- A plan holds one unbroken block of the bounce buffer, the lowest that fits. So a request can be refused as busy although the free parts add up to enough.
+- The bounce buffer is used from its first aligned address, and each staged series of bytes and each plan's block is padded to the address alignment. An empty bounce buffer is allowed.
+- A request that's malformed is refused as such before staging space is considered, and one that could never fit is refused as too small and never as busy.
+- A plan lists all of its pieces, at 16 bytes each, and their number has no limit but the host's memory.

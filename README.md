@@ -1,2 +1,66 @@
 # scatter
-Turns scattered buffers into transfer lists that a fussy device will accept. NOTES.md has the rules.
+Turns scattered buffers into transfer lists that a fussy device will accept. It joins adjacent buffers, splits long ones, and copies only the bytes that the device can't use in place, through a small bounce buffer. It plans addresses and touches no memory, so you make the copies and run the transfers. `scatter/memory` is a simulated address space to do that in.
+
+Add it to a project with `stet add PATH_TO_THIS_FOLDER dma/scatter`.
+
+```stet
+import dma/scatter { Limits, Planner, Span }
+import dma/scatter/memory { Memory }
+
+fn main() {
+  limits = Limits { address_alignment: 8, max_piece_size: 4096, max_pieces: 16 }
+  var planner = Planner(limits, Span { address: 0x8000, size: 256 })
+  var memory = Memory.new()
+  memory.write(0x1005, "hello, device")
+
+  plan = planner.plan([Span { address: 0x1005, size: 13 }], :to_device)
+  memory.apply(plan.copies_before)  // Only "hel" is copied.
+  for pieces in plan.transfers() {
+    // This prints "[0x8000+3, 0x1008+10] hello, device".
+    Console.print("{pieces} {memory.gather(pieces).utf8_lossy()}")
+  }
+
+  memory.apply(plan.copies_after)
+  planner.release(plan)
+}
+```
+
+demo/main.stet is a longer program, which `stet run demo/main.stet` runs.
+
+## Using it
+| Limit | Meaning | Default |
+|-|-|-|
+| `address_alignment` | Each piece starts at a multiple of this power of two. | 1 |
+| `size_alignment` | Each piece's size is a multiple of this power of two. | 1 |
+| `max_piece_size` | The longest piece. It can't be less than either alignment. | no limit |
+| `max_pieces` | The most pieces in a transfer. A longer request becomes several transfers. | no limit |
+| `lowest_address`, `highest_address` | The memory that the device reaches, with both ends included. | all of it |
+
+- Make one `Planner` for each device, with a bounce buffer that the device reaches and nothing else uses.
+- Make all of a plan's `copies_before`, run its `transfers()` in order, make all of its `copies_after`, and `release` it. A program that drops a plan or releases it twice doesn't compile. Any number of plans may be in flight, and they may finish in any order.
+- The direction is `:to_device`, `:from_device` or `:both_ways`. **If a device may deliver less than you asked for, use `:both_ways`.** With `:from_device`, the missing bytes would be filled with what an earlier request left in the bounce buffer.
+
+| `plan` fails with | When |
+|-|-|
+| `:bounce_buffer_busy` | Other plans hold the space. Try again after a release. |
+| `:bounce_buffer_too_small` | The request needs more than the whole bounce buffer. Split it. |
+| `:total_not_aligned` | The sizes don't add up to a multiple of `size_alignment`. |
+| `:total_too_large` | They add up to more than 2^56 bytes. |
+| `:buffer_wraps(index)` | That buffer runs past the last 64-bit address. |
+| `:buffer_in_bounce_buffer(index)` | That buffer overlaps the bounce buffer. |
+
+## What's proved
+- A refused request leaves the planner exactly as it was, so it keeps no staging space.
+- The staging space that a plan holds was free, and planning takes no other. Releasing a plan frees its space and no other. A new planner's free space is all inside its bounce buffer.
+
+## What's only tested
+These are tested byte by byte against a slow, plain planner, on random devices and on all small pairs of buffers in a set of positions. Data is also moved through simulated memory, with several plans in flight.
+- Every transfer meets all the limits, and together they cover each requested byte once, in order.
+- A legal list needs no copying, and stays one transfer. In any other, a byte is copied only if no legal plan could leave it in place.
+- A plan's copies and staged pieces stay inside the staging space that it holds.
+- An idle planner accepts a well-formed request exactly when its staged bytes fit, with their padding.
+
+That a plan's staging space belongs to the planner that releases it is checked at run time, by its address, and a mistake panics.
+
+## Speed
+Planning takes time in proportion to the buffers and pieces, and not to their bytes. On one x86-64 core, bench/main.stet plans and releases one page in about 15 ns, 32 scattered pages in 200 ns, and 32 misaligned fragments in 500 ns. test/large.stet plans 4 million pages in about 30 ms.
