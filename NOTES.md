@@ -4,6 +4,7 @@
 - **What should happen to a request with more pieces than a list holds?** It becomes several transfers, in order. Nothing is copied just to shorten a list. A driver that needs exactly one transfer has to look at the count.
 - **Does "alignment" cover lengths too?** A device can limit either. Addresses and lengths each have an alignment of their own, a power of two that is 1 by default.
 - **May the transfers of one plan reuse the same staging space?** They don't, so that a driver can queue them all at once. A request that needs more than the whole bounce buffer is therefore refused.
+- **May the package ask for random numbers?** `Planner.new` draws one as an id, so an importer has to grant `Random`. Without an id, a planner can't tell its own plan from that of a twin on the same bounce buffer, and rule 5 breaks. `Planner.with_id` needs no grant, and trusts its caller for the id.
 
 ## Rules that must always hold
 1. The device is never handed a transfer that breaks one of its limits.

@@ -1,7 +1,7 @@
 # scatter
 Turns scattered buffers into transfer lists that a fussy device will accept. It joins adjacent buffers, splits long ones, and copies only the bytes that the device can't use in place, through a small bounce buffer. It plans addresses and touches no memory, so you make the copies and run the transfers. `scatter/memory` is a simulated address space to do that in.
 
-Add it to a project with `stet add PATH_TO_THIS_FOLDER dma/scatter`.
+Add it to a project with `stet add PATH_TO_THIS_FOLDER dma/scatter`, and write `may use Random` below its entry in package.stet. It draws one number for each planner, to recognize that planner's plans. On a host with no random numbers, leave that line out and call `Planner.with_id`, with an id that no planner has had before.
 
 ```stet
 import dma/scatter { Limits, Planner, Span }
@@ -38,6 +38,7 @@ demo/main.stet is a longer program, which `stet run demo/main.stet` runs.
 
 - Make one `Planner` for each device, with a bounce buffer that the device reaches and nothing else uses.
 - Make all of a plan's `copies_before`, run its `transfers()` in order, make all of its `copies_after`, and `release` it. A program that drops a plan or releases it twice doesn't compile. Any number of plans may be in flight, and they may finish in any order.
+- Release each plan to the planner that made it, since any other panics. After a device reset, release the plans that were in flight, and then keep the planner or replace it.
 - The direction is `:to_device`, `:from_device` or `:both_ways`. **If a device may deliver less than you asked for, use `:both_ways`.** With `:from_device`, the missing bytes would be filled with what an earlier request left in the bounce buffer.
 
 | `plan` fails with | When |
@@ -60,7 +61,7 @@ These are tested byte by byte against a slow, plain planner, on random devices a
 - A plan's copies and staged pieces stay inside the staging space that it holds.
 - An idle planner accepts a well-formed request exactly when its staged bytes fit, with their padding.
 
-That a plan's staging space belongs to the planner that releases it is checked at run time, by its address, and a mistake panics.
+That a plan came from the planner that releases it is checked on every call, by the planner's id, and a mistake panics. Two planners draw the same id about once in 2^63 times.
 
 ## Speed
 Planning takes time in proportion to the buffers and pieces, and not to their bytes. On one x86-64 core, bench/main.stet plans and releases one page in about 15 ns, 32 scattered pages in 200 ns, and 32 misaligned fragments in 500 ns. test/large.stet plans 4 million pages in about 30 ms.

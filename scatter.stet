@@ -60,6 +60,7 @@ pub unique type Plan {
   pub readonly copies_after: List<ByteCopy>,
   pub readonly staging: Span,  // The part of the bounce buffer that it holds, which may be empty.
   max_pieces: Size,
+  planner_id: Int,
 } must finish
   claim @max_pieces > 0
 
@@ -72,6 +73,7 @@ pub fn Plan.transfer_count(self) -> Int { @pieces.size.ceil_div(@max_pieces) }
 pub unique type Planner {
   pub readonly limits: Limits,
   pub readonly bounce_buffer: Span,
+  id: Int,  // Nothing else tells its plans from those of a planner that was set up and used alike.
   usable: Span,  // This is the bounce buffer from its first aligned address on.
   staging: Staging,
 }
@@ -81,7 +83,15 @@ pub unique type Planner {
 
 // The planner must be the only user of its bounce buffer. With an empty one, it refuses any request
 // that needs copying.
-pub fn Planner.new(limits: Limits, bounce_buffer: Span) -> Planner fails SetupError {
+pub fn Planner.new(limits: Limits, bounce_buffer: Span) -> Planner fails SetupError uses Random {
+  Planner.with_id(limits, bounce_buffer, Random.below(Int.max_value()))
+}
+
+// Does what new does, for a host that has no random numbers. No other planner may have had this id,
+// not even one that this replaces, or release would take that one's plans for its own.
+pub fn Planner.with_id(limits: Limits, bounce_buffer: Span, id: Int) -> Planner fails SetupError {
+  claim if succeeds { result.id == id }
+
   // Staging never uses memory outside the bounce buffer.
   claim if succeeds {
     every address: Int {
@@ -96,6 +106,7 @@ pub fn Planner.new(limits: Limits, bounce_buffer: Span) -> Planner fails SetupEr
   Planner {
     limits,
     bounce_buffer,
+    id,
     usable,
     staging: Staging.new(usable.size, limits.address_alignment),
   }
@@ -107,6 +118,9 @@ pub fn Planner.free_staging_size(self) -> Int { @staging.free_size() }
 pub fn Planner.plan(edit self, buffers: [Span], direction: Direction) -> Plan fails Refusal {
   // A refused request keeps no staging space.
   claim if fails { identical(self, old self) }
+
+  claim @has_setup_of(old self)
+  claim if succeeds { result.planner_id == @id }
 
   // A plan's staging space was free, and it's all that's taken.
   claim if succeeds {
@@ -146,20 +160,22 @@ pub fn Planner.plan(edit self, buffers: [Span], direction: Direction) -> Plan fa
     copies_after,
     staging: held,
     max_pieces: @limits.max_pieces,
+    planner_id: @id,
   }
 }
 
 // Gives a plan's staging space back. Call it once the device has finished and copies_after have
-// been made, or to abandon a plan that was never started. It panics if the space is another
+// been made, or to abandon a plan that was never started. It panics if the plan is another
 // planner's.
 pub fn Planner.release(edit self, take plan: Plan) {
+  claim (old plan).planner_id == @id and @has_setup_of(old self)
   claim every address: Int {
     @is_free(address) == ((old self).is_free(address) or (old plan).holds(address))
   }
 
-  Plan { staging: held, .. } = take plan
+  Plan { staging: held, planner_id, .. } = take plan
+  if planner_id != @id { panic("this plan came from another planner") }
   if held.size == 0 { return }
-  if not @usable.has(held.address) { panic("this plan came from another planner") }
   start = Int(held.address - @usable.address)
   @staging.release(Block { start, end: start + held.size })
 }
@@ -185,6 +201,10 @@ fn Planner.check(self, buffers: [Span]) fails Refusal {
   }
 
   if (total & (@limits.size_alignment - 1)) != 0 { fail :total_not_aligned }
+}
+
+pub spec fn Planner.has_setup_of(self, other: Planner) -> Bool {
+  @limits == other.limits and @bounce_buffer == other.bounce_buffer and @id == other.id
 }
 
 pub spec fn Planner.is_free(self, address: Int) -> Bool {

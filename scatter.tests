@@ -1,3 +1,4 @@
+import runtime
 import sim
 import tasks
 
@@ -104,10 +105,39 @@ test "a planner with no bounce buffer still plans what needs no copying" {
   expect refusal_of(edit planner, [span(1, 9)]) == :bounce_buffer_too_small
 }
 
-test "releasing another planner's staging space panics" {
+fn expect_foreign_plan<E: Copy>(run: fn() fails E) {
   sim.allow_panics(1)
-  expect tasks.isolated(() => {
+  expect tasks.isolated(() => run()) fails tasks.StopReport { reason: :panic, .. }
+  expect runtime.last_stop() is some(stop) and stop.message.contains("came from another planner")
+}
+
+test "releasing another planner's plan panics, even if it holds no staging space" {
+  buffer = each(span(high, 1), span(0, 8))
+  expect_foreign_plan(() => {
     var mine = planner_for_32_bits(), other = Planner(Limits {}, span(0x900, 32))
-    other.release(mine.plan([span(high, 1)], :to_device))
-  }) fails tasks.StopReport { .. }
+    other.release(mine.plan([buffer], :to_device))
+  })
+}
+
+// The two plans look just alike if the driver tries the same request again.
+test "a plan from before a reset can't free the new planner's staging space" {
+  retried = span(each(0x101, 0x1), 7)
+  expect_foreign_plan(() => {
+    limits = Limits { address_alignment: 8 }
+    var first = Planner(limits, span(0x8000, 64)), second = Planner(limits, span(0x8000, 64))
+    stale = first.plan([span(0x1, 7)], :to_device)
+    live = second.plan([retried], :to_device) catch refusal { panic("{refusal}") }
+    second.release(stale)
+    Plan { .. } = take live
+  })
+}
+
+test "planners can be told apart without random numbers" {
+  expect_foreign_plan(() => {
+    var first = Planner.with_id(Limits {}, span(0, 0), 1)
+    var second = Planner.with_id(Limits {}, span(0, 0), 2)
+    second.release(first.plan([span(0, 8)], :to_device))
+  })
+
+  expect Random.below never called
 }
