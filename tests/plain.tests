@@ -1,6 +1,6 @@
 // A slow planner that follows the spec's words byte by byte, and shares no code with the real one.
 
-import scatter { Limits, Span }
+import scatter { Limits, Refusal, Span }
 
 // The address of each requested byte, in order.
 pub fn addresses_of(spans: [Span]) -> List<u64> {
@@ -48,6 +48,40 @@ pub fn staging_needed(limits: Limits, flags: [Bool]) -> Int {
   }
 
   size
+}
+
+// The lowest aligned block of the bounce buffer that has room for size bytes, and that misses the
+// blocks which are held. It's padded to the alignment, as far as the bounce buffer goes.
+pub fn lowest_block(limits: Limits, bounce: Span, held: [Span], size: Int) -> Span? {
+  taken = Set.of(addresses_of(held))
+  bytes = addresses_of([bounce])
+  for start in 0..=bytes.size - size {
+    if bytes[start] % u64(limits.address_alignment) != 0 { continue }
+    if bytes[start..start + size].any(address => taken.has(address)) { continue }
+    padded_size = min(size.round_up(limits.address_alignment), bytes.size - start)
+    return Span { address: bytes[start], size: padded_size }
+  }
+
+  none
+}
+
+// Why a request of small buffers has to be refused, if it does.
+pub fn refusal_of(limits: Limits, bounce: Span, held: [Span], buffers: [Span]) -> Refusal? {
+  staging_bytes = Set.of(addresses_of([bounce]))
+  for i, buffer in buffers {
+    if i128(buffer.address) + i128(buffer.size) > i128(1) << 64 { return :buffer_wraps(i) }
+    if addresses_of([buffer]).any(address => staging_bytes.has(address)) {
+      return :buffer_in_bounce_buffer(i)
+    }
+  }
+
+  if buffers.sum(buffer => buffer.size) % limits.size_alignment != 0 { return :total_not_aligned }
+
+  size = staging_needed(limits, must_copy(limits, addresses_of(buffers)))
+  if size == 0 { return none }
+  if lowest_block(limits, bounce, [], size) is none { return :bounce_buffer_too_small }
+  if lowest_block(limits, bounce, held, size) is none { return :bounce_buffer_busy }
+  none
 }
 
 // Tries every way of cutting bytes into legal pieces.

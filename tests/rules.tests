@@ -1,32 +1,46 @@
 // Checks the rules in NOTES.md against the plain planner, through what a user can import.
 
 import random
-import scatter { ByteCopy, Limits, Plan, Planner, Span }
+import scatter { ByteCopy, Direction, Limits, Plan, Planner, Span }
 import ./plain
-import ./worlds { random_buffers, random_world }
+import ./worlds { random_buffers, random_world, stray_buffer }
 
-// Plans a request on an idle planner, and checks all of the answer. Returns the number of transfers
-// and of copies, or none if it was refused.
-fn check_request(edit planner: Planner, buffers: [Span]) -> (Int, Int)? {
+// Plans a request while other plans hold the given blocks, and checks all of the answer.
+fn checked_plan(
+  edit planner: Planner,
+  held: [Span],
+  buffers: [Span],
+  direction: Direction,
+) -> Plan? {
   limits = planner.limits
+  bounce = planner.bounce_buffer
   free_size = planner.free_staging_size()
-  requested = plain.addresses_of(buffers)
-  must_copy = plain.must_copy(limits, requested)
-  has_room = plain.staging_needed(limits, must_copy) <= free_size
-
-  plan = planner.plan(buffers, :both_ways) catch refusal {
-    expect refusal == :bounce_buffer_too_small and not has_room
-    expect planner.free_staging_size() == free_size
+  expected = plain.refusal_of(limits, bounce, held, buffers)
+  plan = planner.plan(buffers, direction) catch refusal {
+    expect refusal == expected and planner.free_staging_size() == free_size
     return none
   }
 
-  expect has_room
+  expect expected is none
+  requested = plain.addresses_of(buffers)
+  must_copy = plain.must_copy(limits, requested)
   check_transfers(limits, plan)
-  check_coverage(plan, requested, must_copy)
-  if not must_copy.has(true) {
-    expect plan.pieces.size == plain.fewest_pieces(limits, requested)
+  check_coverage(plan, direction, requested, must_copy)
+  if must_copy.has(true) {
+    expect plan.staging
+      == plain.lowest_block(limits, bounce, held, plain.staging_needed(limits, must_copy))
+  } else {
+    expect plan.staging.size == 0 and plan.pieces.size == plain.fewest_pieces(limits, requested)
   }
 
+  plan
+}
+
+// Checks a request on an idle planner. Returns the number of transfers and of copies, or none if it
+// was refused.
+fn check_request(edit planner: Planner, buffers: [Span]) -> (Int, Int)? {
+  free_size = planner.free_staging_size()
+  plan = try checked_plan(edit planner, [], buffers, :both_ways)
   counts = (plan.transfer_count(), plan.copies_before.size)
   planner.release(plan)
   expect planner.free_staging_size() == free_size
@@ -45,9 +59,16 @@ fn check_transfers(limits: Limits, plan: Plan) {
 }
 
 // Follows each byte that the device sees back to the buffer that it belongs to.
-fn check_coverage(plan: Plan, requested: [u64], must_copy: [Bool]) {
+fn check_coverage(plan: Plan, direction: Direction, requested: [u64], must_copy: [Bool]) {
+  undone = plan.copies_after.map(each => ByteCopy { from: each.to, to: each.from, size: each.size })
+  match direction {
+    :to_device => { expect plan.copies_after.is_empty() }
+    :from_device => { expect plan.copies_before.is_empty() }
+    :both_ways => { expect plan.copies_before == undone }
+  }
+
   var origins = Map<u64, u64>()
-  for each in plan.copies_before {
+  for each in if direction is :from_device { undone } else { plan.copies_before } {
     for i in 0..each.size {
       staged = each.to + u64(i)
       expect plan.staging.has(staged) and not origins.has(staged)
@@ -59,8 +80,6 @@ fn check_coverage(plan: Plan, requested: [u64], must_copy: [Bool]) {
   expect seen.map(address => origins.get(address) else address) == requested
   expect seen.map(address => origins.has(address)) == must_copy
   expect origins.size == must_copy.count(flag => flag)
-  expect plan.copies_after
-    == plan.copies_before.map(each => ByteCopy { from: each.to, to: each.from, size: each.size })
 }
 
 test "a plan is legal, covers the request, and copies only what it must" (seed: u64) {
@@ -70,6 +89,26 @@ test "a plan is legal, covers the request, and copies only what it must" (seed: 
     var planner = Planner(world.limits, world.bounce)
     _ = check_request(edit planner, random_buffers(edit rng, world))
   }
+}
+
+test "so is one that's made while others are in flight, and each refusal is right" (seed: u64) {
+  var rng = random.new(seed)
+  world = random_world(edit rng)
+  var planner = Planner(world.limits, world.bounce), plans = List<Plan>()
+  for _ in 0..30 {
+    if plans.size > 0 and rng.below(3) == 0 { planner.release(plans.remove(rng.below(plans.size))) }
+
+    var buffers = random_buffers(edit rng, world)
+    if rng.below(4) == 0 {
+      buffers.insert(rng.below(buffers.size + 1), stray_buffer(edit rng, world))
+    }
+
+    held = plans.map(plan => plan.staging)
+    direction = Direction.all[rng.below(3)]
+    if checked_plan(edit planner, held, buffers, direction) is some(plan) { plans.push(plan) }
+  }
+
+  for plan in take plans { planner.release(plan) }
 }
 
 test "so is the plan for every small pair of buffers" {

@@ -45,6 +45,11 @@ pub fn random_buffers(edit rng: Rng, world: World) -> List<Span> {
   }
 }
 
+// This one may overlap the bounce buffer, run past the last address or spoil a request's total.
+pub fn stray_buffer(edit rng: Rng, world: World) -> Span {
+  Span { address: world.start + u64(rng.below(world_size)), size: rng.below(40) }
+}
+
 fn roughly_aligned(edit rng: Rng, limit: Int) -> Int {
   n = rng.below(limit)
   n - n % (1 << rng.below(5))
