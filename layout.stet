@@ -5,6 +5,9 @@
 // stretch, and are packed together in the bounce buffer.
 
 import ./limits { Limits }
+import ./proofs/multiples {
+  larger_alignment_implies_smaller, mask_is_remainder, multiples_add, multiples_are_apart,
+}
 import ./spans { ByteCopy, Span, total_size }
 import ./staging { align_up }
 
@@ -14,22 +17,31 @@ pub data Layout {
   staged_size: Size = 0,  // How much of the bounce buffer is used, from its start, with padding.
 }
 
+// Each piece is legal, and is either clear of the bounce buffer or in the part that's in use, which
+// begins at start.
+pub spec fn Layout.is_legal(self, limits: Limits, bounce: Span, start: Int) -> Bool {
+  start + @staged_size <= bounce.address + bounce.size and every piece in @pieces {
+    limits.allows(piece) and (piece.misses(bounce) or piece.lies_in(start, start + @staged_size))
+  }
+}
+
+pub spec fn can_stage_in(limits: Limits, bounce: Span) -> Bool {
+  limits.error() is none
+    and limits.reaches(bounce)
+    and (bounce.size == 0 or bounce.address % limits.address_alignment == 0)
+}
+
 pub data NoRoom {}
 
 // Lays a request out as if it had the whole bounce buffer to itself.
 pub fn lay_out(limits: Limits, bounce: Span, buffers: [Span]) -> Layout fails NoRoom {
-  proved require limits.error() is none
-  proved require bounce.size == 0 or bounce.address % limits.address_alignment == 0
-  proved require limits.reaches(bounce)
-  proved require every buffer in buffers { not buffer.wraps() }
+  proved require can_stage_in(limits, bounce)
+  proved require every buffer in buffers { not buffer.wraps() and buffer.misses(bounce) }
   proved require total_size(buffers) <= Size.largest()
   proved require total_size(buffers) % limits.size_alignment == 0
 
-  tested claim if succeeds {
-    every piece in result.pieces { limits.allows(piece) }
-  }
-
-  tested claim if succeeds { total_size(result.pieces) == total_size(buffers) }
+  claim if succeeds { result.is_legal(limits, bounce, bounce.address) }
+  claim if succeeds { total_size(result.pieces) == total_size(buffers) }
 
   tested claim if every buffer in buffers { buffer.size == 0 or limits.allows(buffer) } {
     succeeds and result.copies.is_empty() and result.pieces.size <= buffers.size
@@ -37,7 +49,11 @@ pub fn lay_out(limits: Limits, bounce: Span, buffers: [Span]) -> Layout fails No
 
   var cutter = Cutter { limits, bounce }, run = Span { address: 0, size: 0 }
   cutter.layout.pieces.reserve(buffers.size)
-  for buffer in buffers {
+  for index, buffer in buffers {
+    invariant cutter.limits == limits and cutter.bounce == bounce
+    invariant cutter.position() + run.size == total_size(buffers[..index])
+    invariant not run.wraps() and run.misses(bounce)
+
     if run.is_followed_by(buffer) {
       run.size += buffer.size
     } else if buffer.size > 0 {
@@ -53,7 +69,11 @@ pub fn lay_out(limits: Limits, bounce: Span, buffers: [Span]) -> Layout fails No
 
 // Moves all that's staged further into the bounce buffer. No buffer may overlap that, so an address
 // is enough to tell a staged piece from one that's used in place.
-pub fn Layout.move_staging(edit self, bounce: Span, distance: Size) {
+pub fn Layout.move_staging(edit self, limits: ProofOnly<Limits>, bounce: Span, distance: Size) {
+  proved require can_stage_in(limits, bounce) and @is_legal(limits, bounce, bounce.address)
+  proved require distance % limits.address_alignment == 0 and distance + @staged_size <= bounce.size
+  claim @is_legal(limits, bounce, bounce.address + distance) and @staged_size == old @staged_size
+
   if distance == 0 { return }
   for edit piece in @pieces {
     if bounce.has(piece.address) { piece.address += u64(distance) }
@@ -68,8 +88,19 @@ type Cutter {
   layout: Layout = Layout {},
   stretch_size: Size = 0,  // The last bytes that were staged, which aren't in a piece yet.
 }
+  claim can_stage_in(@limits, @bounce) and @layout.is_legal(@limits, @bounce, @bounce.address)
+  claim total_size(@layout.pieces) % @limits.size_alignment == 0
+  claim @stretch_size <= @layout.staged_size
+  claim @stretch_size == 0 or (@layout.staged_size - @stretch_size) % @limits.address_alignment == 0
+  claim every method { @limits == old @limits and @bounce == old @bounce }
+
+// How many of the request's bytes have been dealt with.
+spec fn Cutter.position(self) -> Int { total_size(@layout.pieces) + @stretch_size }
 
 inline fn Cutter.add_run(edit self, run: Span) {
+  proved require not run.wraps() and run.misses(@bounce)
+  claim if succeeds { @position() == (old self).position() + run.size }
+
   if run.size == 0 { return }
 
   // Most runs are whole pages, and are legal as they are.
@@ -77,6 +108,7 @@ inline fn Cutter.add_run(edit self, run: Span) {
     | u64(run.size & (@limits.size_alignment - 1))
     | u64(@stretch_size)
   if misalignment == 0 and run.size <= @limits.max_piece_size and @limits.reaches(run) {
+    proof mask_is_remainder(run.address, @limits.address_alignment)
     @layout.pieces.push(run)
   } else {
     @add_awkward_run(run)
@@ -84,6 +116,9 @@ inline fn Cutter.add_run(edit self, run: Span) {
 }
 
 fn Cutter.add_awkward_run(edit self, run: Span) {
+  proved require run.size > 0 and not run.wraps() and run.misses(@bounce)
+  claim if succeeds { @position() == (old self).position() + run.size }
+
   (start, end) = direct_part(@limits, run, @stretch_size) else {
     @stage(run.address, run.size)
     return
@@ -91,12 +126,15 @@ fn Cutter.add_awkward_run(edit self, run: Span) {
 
   if start > 0 { @stage(run.address, start) }
   @end_stretch()
-  @add_pieces(Span { address: run.address + u64(start), size: end - start })
+  @layout.add_pieces(@limits, Span { address: run.address + u64(start), size: end - start })
   if end < run.size { @stage(run.address + u64(end), run.size - end) }
 }
 
 // Returns the offsets at which the longest part of a run that needs no copying starts and ends.
 fn direct_part(limits: Limits, run: Span, stretch_size: Size) -> (Int, Int)? {
+  proved require limits.error() is none and run.size > 0 and not run.wraps()
+  claim if result is some((start, end)) { is_direct(limits, run, stretch_size, start, end) }
+
   address_mask = u64(limits.address_alignment - 1)
   size_mask = u64(limits.size_alignment - 1)
   first = max(run.address, limits.lowest_address)
@@ -111,13 +149,32 @@ fn direct_part(limits: Limits, run: Span, stretch_size: Size) -> (Int, Int)? {
 
   end = last - run.address + 1
   if end <= start + size_mask { return none }
+  prove run.address +% start == run.address + start
+  proof mask_is_remainder(run.address +% start, limits.address_alignment)
+  proof mask_is_remainder(end - start, limits.size_alignment)
   (Int(start), Int(start + ((end - start) & ~size_mask)))
 }
 
+// Whether the device can use this part of a run in place, once it's split.
+spec fn is_direct(limits: Limits, run: Span, stretch_size: Int, start: Int, end: Int) -> Bool {
+  0 <= start < end <= run.size
+    and limits.suits(run.address + start, end - start)
+    and (stretch_size + start) % limits.size_alignment == 0
+}
+
 // Returns the distance from n up to the next multiple of mask + 1, which is a power of two.
-fn padding(n: u64, mask: u64) -> u64 { (0 -% n) & mask }
+fn padding(n: u64, mask: u64) -> u64 {
+  proved require mask < Size.largest() and Int(mask + 1).is_power_of_two()
+  claim result <= mask and (n + result) % (mask + 1) == 0
+
+  (0 -% n) & mask
+}
 
 fn Cutter.stage(edit self, address: u64, size: Size) {
+  proved require size > 0
+  claim if succeeds { @stretch_size == old @stretch_size + size }
+  claim @layout.pieces == old @layout.pieces
+
   offset = if @stretch_size == 0 {
     align_up(@layout.staged_size, @limits.address_alignment)
   } else {
@@ -131,21 +188,55 @@ fn Cutter.stage(edit self, address: u64, size: Size) {
 }
 
 fn Cutter.end_stretch(edit self) {
+  proved require @stretch_size % @limits.size_alignment == 0
+  claim @stretch_size == 0 and @position() == (old self).position()
+
   if @stretch_size == 0 { return }
   offset = @layout.staged_size - @stretch_size
-  @add_pieces(Span { address: @bounce.address + u64(offset), size: @stretch_size })
+  @layout.add_pieces(@limits, Span { address: @bounce.address + u64(offset), size: @stretch_size })
   @stretch_size = 0
 }
 
 // Splits a span that's legal but for its size into as few pieces as possible.
-fn Cutter.add_pieces(edit self, span: Span) {
+fn Layout.add_pieces(edit self, limits: Limits, span: Span) {
+  proved require limits.error() is none and limits.suits(span.address, span.size)
+  spec kept = old @pieces.size
+
+  claim @copies == old @copies and @staged_size == old @staged_size
+  claim (old @pieces).is_prefix_of(@pieces)
+  claim every piece in @pieces[kept..] {
+    limits.allows(piece) and piece.lies_in(span.address, span.end())
+  }
+
+  claim total_size(@pieces) == total_size(old @pieces) + span.size
+
   // Every piece but the last has to end where another may start.
-  step = @limits.max_piece_size & ~(max(@limits.address_alignment, @limits.size_alignment) - 1)
+  step = limits.max_piece_size & ~(max(limits.address_alignment, limits.size_alignment) - 1)
+  proof larger_alignment_implies_smaller(
+    step,
+    min(limits.address_alignment, limits.size_alignment),
+    max(limits.address_alignment, limits.size_alignment),
+  )
+  prove 0 < step <= limits.max_piece_size
+    and step % limits.address_alignment == 0
+    and step % limits.size_alignment == 0
   var rest = span
-  while rest.size > @limits.max_piece_size {
-    @layout.pieces.push(Span { address: rest.address, size: step })
+  while rest.size > limits.max_piece_size {
+    invariant limits.suits(rest.address, rest.size)
+      and rest.end() == span.end()
+      and rest.address >= span.address
+    invariant (old @pieces).is_prefix_of(@pieces)
+    invariant every piece in @pieces[kept..] {
+      limits.allows(piece) and piece.lies_in(span.address, span.end())
+    }
+
+    invariant total_size(@pieces) + rest.size == total_size(old @pieces) + span.size
+
+    proof multiples_add(rest.address, step, limits.address_alignment)
+    proof multiples_are_apart(step, rest.size, limits.size_alignment)
+    @pieces.push(Span { address: rest.address, size: step })
     rest = Span { address: rest.address + u64(step), size: rest.size - step }
   }
 
-  @layout.pieces.push(rest)
+  @pieces.push(rest)
 }

@@ -65,3 +65,14 @@ pub spec fn Limits.allows(self, piece: Span) -> Bool {
     and @lowest_address <= piece.address
     and piece.address + piece.size - 1 <= @highest_address
 }
+
+// Whether these bytes would be a legal piece, if a piece could be of any length.
+pub spec fn Limits.suits(self, address: Int, size: Int) -> Bool {
+  @address_alignment > 0
+    and address % @address_alignment == 0
+    and @size_alignment > 0
+    and size % @size_alignment == 0
+    and size >= 1
+    and @lowest_address <= address
+    and address + size - 1 <= @highest_address
+}

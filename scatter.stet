@@ -6,7 +6,7 @@
 
 pub module
 
-import ./layout { Layout, NoRoom, lay_out }
+import ./layout { Layout, NoRoom, can_stage_in, lay_out }
 import ./limits as device
 import ./spans { total_size }
 import ./staging { Block, Staging }
@@ -65,9 +65,17 @@ pub unique type Plan {
   claim @max_pieces > 0
 
 // Returns the lists to hand to the device, in order, as in `for pieces in plan.transfers()`.
-pub fn Plan.transfers(self) -> ListParts<Span> { @pieces.chunks(@max_pieces) }
+pub fn Plan.transfers(self) -> ListParts<Span> {
+  claim result.remaining().flat_map(transfer => transfer) == @pieces
 
-pub fn Plan.transfer_count(self) -> Int { @pieces.size.ceil_div(@max_pieces) }
+  @pieces.chunks(@max_pieces)
+}
+
+pub fn Plan.transfer_count(self) -> Int {
+  claim result == @transfers().remaining().size
+
+  @pieces.size.ceil_div(@max_pieces)
+}
 
 // A planner can't be copied, since both copies would hand out the same staging space.
 pub unique type Planner {
@@ -77,8 +85,8 @@ pub unique type Planner {
   usable: Span,  // This is the bounce buffer from its first aligned address on.
   staging: Staging,
 }
-  claim @limits.error() is none and @limits.reaches(@usable)
-  claim @usable.size == 0 or @usable.address % @limits.address_alignment == 0
+  claim can_stage_in(@limits, @usable)
+  claim @usable.size == 0 or @usable.lies_in(@bounce_buffer.address, @bounce_buffer.end())
   claim @staging.capacity == @usable.size and @staging.alignment == @limits.address_alignment
 
 // The planner must be the only user of its bounce buffer. With an empty one, it refuses any request
@@ -133,8 +141,11 @@ pub fn Planner.plan(edit self, buffers: [Span], direction: Direction) -> Plan fa
     }
   }
 
-  tested claim if succeeds {
-    every piece in result.pieces { @limits.allows(piece) }
+  // Every transfer meets all the limits.
+  claim if succeeds {
+    every transfer in result.transfers().remaining() {
+      1 <= transfer.size <= @limits.max_pieces and every piece in transfer { @limits.allows(piece) }
+    }
   }
 
   @check(buffers)
@@ -145,7 +156,7 @@ pub fn Planner.plan(edit self, buffers: [Span], direction: Direction) -> Plan fa
   if layout.staged_size > 0 {
     block = @staging.reserve(layout.staged_size) else fail :bounce_buffer_busy
     held = Span { address: @usable.address + u64(block.start), size: block.end - block.start }
-    layout.move_staging(@usable, block.start)
+    layout.move_staging(proof_only(@limits), @usable, block.start)
   }
 
   copies_after = if direction is :to_device {

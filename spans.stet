@@ -45,6 +45,14 @@ pub fn Span.from_aligned(self, alignment: Size) -> Span {
   Span { address: @address + skipped, size: @size - Int(skipped) }
 }
 
+pub spec fn Span.end(self) -> Int { @address + @size }
+
+pub spec fn Span.lies_in(self, start: Int, end: Int) -> Bool { start <= @address and @end() <= end }
+
+pub spec fn Span.misses(self, other: Span) -> Bool {
+  max(@address, other.address) >= min(@end(), other.end())
+}
+
 pub spec fn total_size(spans: [Span]) -> Int { spans.sum(span => span.size) }
 
 Span is Shown {
