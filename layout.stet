@@ -4,6 +4,8 @@
 // device can use in place. The bytes between two such parts, which may come from many runs, are a
 // stretch, and are packed together in the bounce buffer.
 
+import ./bytewise { addresses_of, are_staged_in, is_series, moves_needed, moves_of }
+import ./proofs/moves
 import ./limits { Limits }
 import ./proofs/multiples {
   larger_alignment_implies_smaller, mask_is_remainder, multiples_add, multiples_are_apart,
@@ -25,6 +27,13 @@ pub spec fn Layout.is_legal(self, limits: Limits, bounce: Span, start: Int) -> B
   }
 }
 
+// The pieces stand for the requested bytes, and the copies move just those that aren't in place.
+pub spec fn Layout.covers(self, requested: [Int], start: Int) -> Bool {
+  addresses_of(@pieces).size == requested.size
+    and moves_of(@copies) == moves_needed(requested, addresses_of(@pieces))
+    and are_staged_in(moves_of(@copies), start, start + @staged_size)
+}
+
 pub spec fn can_stage_in(limits: Limits, bounce: Span) -> Bool {
   limits.error() is none
     and limits.reaches(bounce)
@@ -41,19 +50,23 @@ pub fn lay_out(limits: Limits, bounce: Span, buffers: [Span]) -> Layout fails No
   proved require total_size(buffers) % limits.size_alignment == 0
 
   claim if succeeds { result.is_legal(limits, bounce, bounce.address) }
-  claim if succeeds { total_size(result.pieces) == total_size(buffers) }
+  claim if succeeds { result.covers(addresses_of(buffers), bounce.address) }
 
   tested claim if every buffer in buffers { buffer.size == 0 or limits.allows(buffer) } {
     succeeds and result.copies.is_empty() and result.pieces.size <= buffers.size
   }
 
-  var cutter = Cutter { limits, bounce }, run = Span { address: 0, size: 0 }
+  proof moves.one_address_for_each_byte(buffers)
+  spec request = Request { addresses: addresses_of(buffers) }
+  var cutter = Cutter { limits, bounce, request: proof_only(request) }
+  var run = Span { address: 0, size: 0 }
   cutter.layout.pieces.reserve(buffers.size)
   for index, buffer in buffers {
-    invariant cutter.limits == limits and cutter.bounce == bounce
+    invariant cutter.limits == limits and cutter.bounce == bounce and cutter.request == request
     invariant cutter.position() + run.size == total_size(buffers[..index])
-    invariant not run.wraps() and run.misses(bounce)
+    invariant cutter.is_next(run)
 
+    proof moves.span_is_in_request(buffers, index)
     if run.is_followed_by(buffer) {
       run.size += buffer.size
     } else if buffer.size > 0 {
@@ -73,6 +86,9 @@ pub fn Layout.move_staging(edit self, limits: ProofOnly<Limits>, bounce: Span, d
   proved require can_stage_in(limits, bounce) and @is_legal(limits, bounce, bounce.address)
   proved require distance % limits.address_alignment == 0 and distance + @staged_size <= bounce.size
   claim @is_legal(limits, bounce, bounce.address + distance) and @staged_size == old @staged_size
+  claim addresses_of(@pieces)
+    == moves.shifted_addresses(addresses_of(old @pieces), bounce, distance)
+  claim moves_of(@copies) == moves.shifted_moves(moves_of(old @copies), distance)
 
   if distance == 0 { return }
   for edit piece in @pieces {
@@ -80,11 +96,16 @@ pub fn Layout.move_staging(edit self, limits: ProofOnly<Limits>, bounce: Span, d
   }
 
   for edit each in @copies { each.to += u64(distance) }
+  proof moves.shifting_pieces_shifts_bytes(old @pieces, @pieces, bounce, distance)
+  proof moves.shifting_copies_shifts_moves(old @copies, @copies, distance)
 }
+
+spec data Request { addresses: List<Int> }
 
 type Cutter {
   limits: Limits,
   bounce: Span,
+  request: ProofOnly<Request>,
   layout: Layout = Layout {},
   stretch_size: Size = 0,  // The last bytes that were staged, which aren't in a piece yet.
 }
@@ -92,13 +113,32 @@ type Cutter {
   claim total_size(@layout.pieces) % @limits.size_alignment == 0
   claim @stretch_size <= @layout.staged_size
   claim @stretch_size == 0 or (@layout.staged_size - @stretch_size) % @limits.address_alignment == 0
-  claim every method { @limits == old @limits and @bounce == old @bounce }
+  claim @position() == @seen().size <= @request.addresses.size
+  claim moves_of(@layout.copies) == moves_needed(@request.addresses, @seen())
+  claim are_staged_in(moves_of(@layout.copies), @bounce.address, @staged_end())
+  claim every method {
+    @limits == old @limits and @bounce == old @bounce and @request == old @request
+  }
 
 // How many of the request's bytes have been dealt with.
 spec fn Cutter.position(self) -> Int { total_size(@layout.pieces) + @stretch_size }
 
+spec fn Cutter.staged_end(self) -> Int { @bounce.address + @layout.staged_size }
+
+// Where the device will see each byte that has been dealt with.
+spec fn Cutter.seen(self) -> [Int] {
+  addresses_of(@layout.pieces) + range_list(@staged_end() - @stretch_size, @staged_end())
+}
+
+// Whether the span holds the request's next bytes.
+spec fn Cutter.is_next(self, span: Span) -> Bool {
+  not span.wraps()
+    and span.misses(@bounce)
+    and is_series(@request.addresses, @position(), span.address, span.size)
+}
+
 inline fn Cutter.add_run(edit self, run: Span) {
-  proved require not run.wraps() and run.misses(@bounce)
+  proved require @is_next(run)
   claim if succeeds { @position() == (old self).position() + run.size }
 
   if run.size == 0 { return }
@@ -108,15 +148,21 @@ inline fn Cutter.add_run(edit self, run: Span) {
     | u64(run.size & (@limits.size_alignment - 1))
     | u64(@stretch_size)
   if misalignment == 0 and run.size <= @limits.max_piece_size and @limits.reaches(run) {
-    proof mask_is_remainder(run.address, @limits.address_alignment)
+    prove @stretch_size == 0 and @limits.allows(run) by {
+      mask_is_remainder(run.address, @limits.address_alignment)
+    }
+
+    proof multiples_add(@position(), run.size, @limits.size_alignment)
+    proof moves.needed_moves_grow(@request.addresses, @seen(), run.address, run.address, run.size)
     @layout.pieces.push(run)
+    prove @seen() == (old self).seen() + run.addresses()
   } else {
     @add_awkward_run(run)
   }
 }
 
 fn Cutter.add_awkward_run(edit self, run: Span) {
-  proved require run.size > 0 and not run.wraps() and run.misses(@bounce)
+  proved require run.size > 0 and @is_next(run)
   claim if succeeds { @position() == (old self).position() + run.size }
 
   (start, end) = direct_part(@limits, run, @stretch_size) else {
@@ -126,7 +172,7 @@ fn Cutter.add_awkward_run(edit self, run: Span) {
 
   if start > 0 { @stage(run.address, start) }
   @end_stretch()
-  @layout.add_pieces(@limits, Span { address: run.address + u64(start), size: end - start })
+  @keep_in_place(Span { address: run.address + u64(start), size: end - start })
   if end < run.size { @stage(run.address + u64(end), run.size - end) }
 }
 
@@ -170,8 +216,17 @@ fn padding(n: u64, mask: u64) -> u64 {
   (0 -% n) & mask
 }
 
+inline fn Cutter.keep_in_place(edit self, part: Span) {
+  proved require @stretch_size == 0 and @is_next(part) and @limits.suits(part.address, part.size)
+  claim @stretch_size == 0 and @position() == (old self).position() + part.size
+
+  proof moves.needed_moves_grow(@request.addresses, @seen(), part.address, part.address, part.size)
+  @layout.add_pieces(@limits, part)
+  prove @seen() == (old self).seen() + part.addresses()
+}
+
 fn Cutter.stage(edit self, address: u64, size: Size) {
-  proved require size > 0
+  proved require size > 0 and @is_next(Span { address, size })
   claim if succeeds { @stretch_size == old @stretch_size + size }
   claim @layout.pieces == old @layout.pieces
 
@@ -182,9 +237,12 @@ fn Cutter.stage(edit self, address: u64, size: Size) {
   }
 
   if offset + size > @bounce.size { fail NoRoom {} }
+  spec to = @bounce.address + offset
+  proof moves.needed_moves_grow(@request.addresses, @seen(), address, to, size)
   @layout.copies.push(ByteCopy { from: address, to: @bounce.address + u64(offset), size })
   @layout.staged_size = offset + size
   @stretch_size += size
+  prove @seen() == (old self).seen() + range_list(to, to + size)
 }
 
 fn Cutter.end_stretch(edit self) {
@@ -195,6 +253,7 @@ fn Cutter.end_stretch(edit self) {
   offset = @layout.staged_size - @stretch_size
   @layout.add_pieces(@limits, Span { address: @bounce.address + u64(offset), size: @stretch_size })
   @stretch_size = 0
+  prove @seen() == (old self).seen()
 }
 
 // Splits a span that's legal but for its size into as few pieces as possible.
@@ -209,6 +268,7 @@ fn Layout.add_pieces(edit self, limits: Limits, span: Span) {
   }
 
   claim total_size(@pieces) == total_size(old @pieces) + span.size
+  claim addresses_of(@pieces) == addresses_of(old @pieces) + span.addresses()
 
   // Every piece but the last has to end where another may start.
   step = limits.max_piece_size & ~(max(limits.address_alignment, limits.size_alignment) - 1)
@@ -230,6 +290,8 @@ fn Layout.add_pieces(edit self, limits: Limits, span: Span) {
       limits.allows(piece) and piece.lies_in(span.address, span.end())
     }
 
+    invariant addresses_of(@pieces)
+      == addresses_of(old @pieces) + range_list(span.address, rest.address)
     invariant total_size(@pieces) + rest.size == total_size(old @pieces) + span.size
 
     proof multiples_add(rest.address, step, limits.address_alignment)

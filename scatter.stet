@@ -6,6 +6,8 @@
 
 pub module
 
+import ./bytewise { addresses_of, are_staged_in, moves_needed, moves_of, reversed_moves }
+import ./proofs/moves
 import ./layout { Layout, NoRoom, can_stage_in, lay_out }
 import ./limits as device
 import ./spans { total_size }
@@ -148,6 +150,19 @@ pub fn Planner.plan(edit self, buffers: [Span], direction: Direction) -> Plan fa
     }
   }
 
+  // The transfers have a byte for each requested byte, in order. Each is either that very byte, or
+  // has a place of its own in the plan's staging space. The copies move the staged bytes in the
+  // direction that was asked for, and touch nothing else.
+  claim if succeeds {
+    requested = addresses_of(buffers)
+    staged = moves_needed(requested, addresses_of(result.pieces))
+    addresses_of(result.pieces).size == requested.size
+      and are_staged_in(staged, result.staging.address, result.staging.end())
+      and moves_of(result.copies_before) == (if direction is :from_device { [] } else { staged })
+      and moves_of(result.copies_after)
+        == (if direction is :to_device { [] } else { reversed_moves(staged) })
+  }
+
   @check(buffers)
   var layout = lay_out(@limits, @usable, buffers) catch NoRoom {} { fail :bounce_buffer_too_small }
 
@@ -156,13 +171,25 @@ pub fn Planner.plan(edit self, buffers: [Span], direction: Direction) -> Plan fa
   if layout.staged_size > 0 {
     block = @staging.reserve(layout.staged_size) else fail :bounce_buffer_busy
     held = Span { address: @usable.address + u64(block.start), size: block.end - block.start }
+    proof moves.bytes_miss_what_their_spans_do(buffers, @usable)
+    proof moves.shifting_bytes_shifts_needed_moves(
+      addresses_of(buffers),
+      addresses_of(layout.pieces),
+      @usable,
+      block.start,
+    )
     layout.move_staging(proof_only(@limits), @usable, block.start)
   }
 
+  prove layout.covers(addresses_of(buffers), held.address) and layout.staged_size <= held.size
   copies_after = if direction is :to_device {
     []
   } else {
     layout.copies.map(each => each.reversed())
+  }
+
+  proof if direction is not :to_device {
+    moves.reversing_copies_reverses_moves(layout.copies, copies_after)
   }
 
   Plan {

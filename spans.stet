@@ -47,6 +47,8 @@ pub fn Span.from_aligned(self, alignment: Size) -> Span {
 
 pub spec fn Span.end(self) -> Int { @address + @size }
 
+pub spec fn Span.addresses(self) -> [Int] { range_list(@address, @end()) }
+
 pub spec fn Span.lies_in(self, start: Int, end: Int) -> Bool { start <= @address and @end() <= end }
 
 pub spec fn Span.misses(self, other: Span) -> Bool {

@@ -1,0 +1,134 @@
+// Facts about the lists of bytes in bytewise.stet.
+
+import ../bytewise {
+  Move, addresses_of, are_staged_in, is_series, moves_between, moves_needed, moves_of, paired,
+  reversed_moves,
+}
+import ../spans { ByteCopy, Span, total_size }
+
+pub proof fn one_address_for_each_byte(spans: [Span]) {
+  claim addresses_of(spans).size == total_size(spans)
+}
+
+pub proof fn ranges_join(start: Int, middle: Int, end: Int) {
+  require start <= middle <= end
+  claim range_list(start, middle) + range_list(middle, end) == range_list(start, end)
+}
+
+pub proof fn needed_moves_grow(requested: [Int], seen: [Int], from: Int, to: Int, size: Int) {
+  require is_series(requested, seen.size, from, size)
+  claim moves_needed(requested, seen + range_list(to, to + size))
+    == moves_needed(requested, seen) + if from == to { [] } else { moves_between(from, to, size) }
+
+  prove paired(requested, seen + range_list(to, to + size))
+    == paired(requested, seen) + moves_between(from, to, size)
+}
+
+pub proof fn reversing_copies_reverses_moves(copies: [ByteCopy], reversed: [ByteCopy]) {
+  require reversed.size == copies.size
+  require every i, each in copies {
+    reversed[i] == ByteCopy { from: each.to, to: each.from, size: each.size }
+  }
+
+  claim moves_of(reversed) == reversed_moves(moves_of(copies))
+}
+
+pub spec fn shifted_address(address: Int, bounce: Span, distance: Int) -> Int {
+  if bounce.address <= address < bounce.end() { address + distance } else { address }
+}
+
+pub spec fn shifted_addresses(addresses: [Int], bounce: Span, distance: Int) -> [Int] {
+  addresses.map(address => shifted_address(address, bounce, distance))
+}
+
+pub spec fn shifted_moves(moves: [Move], distance: Int) -> [Move] {
+  moves.map(move => Move { from: move.from, to: move.to + distance })
+}
+
+pub proof fn shifting_pieces_shifts_bytes(
+  pieces: [Span],
+  shifted: [Span],
+  bounce: Span,
+  distance: Int,
+) {
+  require shifted.size == pieces.size
+  require every i, piece in pieces {
+    (piece.misses(bounce) or piece.lies_in(bounce.address, bounce.end()))
+      and shifted[i].size == piece.size
+      and shifted[i].address == shifted_address(piece.address, bounce, distance)
+  }
+
+  claim addresses_of(shifted) == shifted_addresses(addresses_of(pieces), bounce, distance)
+}
+
+pub proof fn shifting_copies_shifts_moves(copies: [ByteCopy], shifted: [ByteCopy], distance: Int) {
+  require shifted.size == copies.size
+  require every i, each in copies {
+    shifted[i].from == each.from
+      and shifted[i].to == each.to + distance
+      and shifted[i].size == each.size
+  }
+
+  claim moves_of(shifted) == shifted_moves(moves_of(copies), distance)
+}
+
+pub proof fn shifting_bytes_shifts_needed_moves(
+  requested: [Int],
+  seen: [Int],
+  bounce: Span,
+  distance: Int,
+) {
+  require requested.size == seen.size and distance >= 0
+  require every address in requested { not bounce.address <= address < bounce.end() }
+  require are_staged_in(moves_needed(requested, seen), bounce.address, bounce.end() - distance)
+
+  spec shifted = shifted_addresses(seen, bounce, distance)
+
+  claim moves_needed(requested, shifted) == shifted_moves(moves_needed(requested, seen), distance)
+  claim every i, address in requested { (shifted[i] == address) == (seen[i] == address) }
+
+  spec pairs = paired(requested, seen)
+  prove every i, address in requested {
+    seen[i] == address or bounce.address <= seen[i] < bounce.end() - distance
+  } by {
+    prove pairs[i].from == pairs[i].to or moves_needed(requested, seen).has(pairs[i])
+  }
+
+  shifting_keeps_the_same_moves(pairs, paired(requested, shifted), distance)
+}
+
+proof fn shifting_keeps_the_same_moves(pairs: [Move], shifted: [Move], distance: Int) {
+  require shifted.size == pairs.size
+  require every i, pair in pairs {
+    if pair.from == pair.to {
+      shifted[i] == pair
+    } else {
+      shifted[i].from == pair.from
+        and shifted[i].to == pair.to + distance
+        and shifted[i].from != shifted[i].to
+    }
+  }
+
+  claim shifted.filter(move => move.from != move.to)
+    == shifted_moves(pairs.filter(move => move.from != move.to), distance)
+}
+
+pub proof fn bytes_miss_what_their_spans_do(spans: [Span], other: Span) {
+  require every span in spans { span.misses(other) }
+  claim every address in addresses_of(spans) { not other.address <= address < other.end() }
+}
+
+pub proof fn span_is_in_request(spans: [Span], index: Int) {
+  require 0 <= index < spans.size
+  claim is_series(
+    addresses_of(spans),
+    total_size(spans[..index]),
+    spans[index].address,
+    spans[index].size,
+  )
+
+  one_address_for_each_byte(spans[..index])
+  prove spans == spans[..index] + [spans[index]] + spans[index + 1..]
+  prove addresses_of(spans)
+    == addresses_of(spans[..index]) + spans[index].addresses() + addresses_of(spans[index + 1..])
+}
