@@ -1,6 +1,7 @@
 // What requests and plans mean, a byte at a time. This is only for claims, so it shares nothing
 // with the planner.
 
+import ./limits { Limits }
 import ./spans { ByteCopy, Span }
 
 // The address of each byte, in order.
@@ -10,6 +11,34 @@ pub spec fn addresses_of(spans: [Span]) -> [Int] { spans.flat_map(span => span.a
 pub spec fn is_series(addresses: [Int], position: Int, address: Int, size: Int) -> Bool {
   0 <= position <= position + size <= addresses.size
     and every i in position..position + size { addresses[i] == address + i - position }
+}
+
+// Whether these bytes of a request could be a piece where they are, however long. The pieces before
+// it would all have aligned sizes, so it has to start at an aligned position too.
+pub spec fn fits_in_place(limits: Limits, requested: [Int], start: Int, end: Int) -> Bool {
+  0 <= start < end <= requested.size
+    and is_series(requested, start, requested[start], end - start)
+    and limits.suits(requested[start], end - start)
+    and start % limits.size_alignment == 0
+}
+
+// Whether no legal plan could leave the byte at this position in place.
+pub spec fn must_copy(limits: Limits, requested: [Int], position: Int) -> Bool {
+  opaque
+  every start in 0..=position {
+    every end in position + 1..=requested.size { not fits_in_place(limits, requested, start, end) }
+  }
+}
+
+// Whether the bytes that the device sees somewhere else are just those that have to be copied.
+pub spec fn copies_only_what_it_must(limits: Limits, requested: [Int], seen: [Int]) -> Bool {
+  seen.size <= requested.size
+    and every i, address in seen { (address != requested[i]) == must_copy(limits, requested, i) }
+}
+
+// Whether the byte at this position doesn't come right after the one before it in memory.
+pub spec fn is_break(addresses: [Int], position: Int) -> Bool {
+  not 0 < position < addresses.size or addresses[position] != addresses[position - 1] + 1
 }
 
 // One byte that's copied.

@@ -4,11 +4,17 @@
 // device can use in place. The bytes between two such parts, which may come from many runs, are a
 // stretch, and are packed together in the bounce buffer.
 
-import ./bytewise { addresses_of, are_staged_in, is_series, moves_needed, moves_of }
+part proofs/layout
+
+import ./bytewise {
+  copies_only_what_it_must, fits_in_place, is_break, must_copy, addresses_of, are_staged_in,
+  is_series, moves_needed, moves_of,
+}
 import ./proofs/moves
 import ./limits { Limits }
 import ./proofs/multiples {
-  larger_alignment_implies_smaller, mask_is_remainder, multiples_add, multiples_are_apart,
+  larger_alignment_implies_smaller, mask_is_remainder, multiples_add, multiples_are_in_step,
+  multiples_are_apart,
 }
 import ./spans { ByteCopy, Span, total_size }
 import ./staging { align_up }
@@ -51,6 +57,9 @@ pub fn lay_out(limits: Limits, bounce: Span, buffers: [Span]) -> Layout fails No
 
   claim if succeeds { result.is_legal(limits, bounce, bounce.address) }
   claim if succeeds { result.covers(addresses_of(buffers), bounce.address) }
+  claim if succeeds {
+    copies_only_what_it_must(limits, addresses_of(buffers), addresses_of(result.pieces))
+  }
 
   tested claim if every buffer in buffers { buffer.size == 0 or limits.allows(buffer) } {
     succeeds and result.copies.is_empty() and result.pieces.size <= buffers.size
@@ -64,7 +73,8 @@ pub fn lay_out(limits: Limits, bounce: Span, buffers: [Span]) -> Layout fails No
   for index, buffer in buffers {
     invariant cutter.limits == limits and cutter.bounce == bounce and cutter.request == request
     invariant cutter.position() + run.size == total_size(buffers[..index])
-    invariant cutter.is_next(run)
+    invariant cutter.is_next(run) and is_break(request.addresses, cutter.position())
+    invariant run.size > 0 or cutter.position() == 0
 
     proof moves.span_is_in_request(buffers, index)
     if run.is_followed_by(buffer) {
@@ -116,6 +126,7 @@ type Cutter {
   claim @position() == @seen().size <= @request.addresses.size
   claim moves_of(@layout.copies) == moves_needed(@request.addresses, @seen())
   claim are_staged_in(moves_of(@layout.copies), @bounce.address, @staged_end())
+  claim copies_only_what_it_must(@limits, @request.addresses, @seen())
   claim every method {
     @limits == old @limits and @bounce == old @bounce and @request == old @request
   }
@@ -137,8 +148,15 @@ spec fn Cutter.is_next(self, span: Span) -> Bool {
     and is_series(@request.addresses, @position(), span.address, span.size)
 }
 
+// Whether the span also has all of the bytes that they can be joined with.
+spec fn Cutter.is_next_run(self, run: Span) -> Bool {
+  @is_next(run)
+    and is_break(@request.addresses, @position())
+    and is_break(@request.addresses, @position() + run.size)
+}
+
 inline fn Cutter.add_run(edit self, run: Span) {
-  proved require @is_next(run)
+  proved require @is_next_run(run)
   claim if succeeds { @position() == (old self).position() + run.size }
 
   if run.size == 0 { return }
@@ -154,6 +172,7 @@ inline fn Cutter.add_run(edit self, run: Span) {
 
     proof multiples_add(@position(), run.size, @limits.size_alignment)
     proof moves.needed_moves_grow(@request.addresses, @seen(), run.address, run.address, run.size)
+    proof direct_bytes_need_no_copy(@limits, @request.addresses, @position(), run)
     @layout.pieces.push(run)
     prove @seen() == (old self).seen() + run.addresses()
   } else {
@@ -162,14 +181,32 @@ inline fn Cutter.add_run(edit self, run: Span) {
 }
 
 fn Cutter.add_awkward_run(edit self, run: Span) {
-  proved require run.size > 0 and @is_next(run)
+  proved require run.size > 0 and @is_next_run(run)
   claim if succeeds { @position() == (old self).position() + run.size }
 
   (start, end) = direct_part(@limits, run, @stretch_size) else {
+    proof other_bytes_must_be_copied(
+      @limits,
+      @request.addresses,
+      @position(),
+      run,
+      @stretch_size,
+      0,
+      0,
+    )
     @stage(run.address, run.size)
     return
   }
 
+  proof other_bytes_must_be_copied(
+    @limits,
+    @request.addresses,
+    @position(),
+    run,
+    @stretch_size,
+    start,
+    end,
+  )
   if start > 0 { @stage(run.address, start) }
   @end_stretch()
   @keep_in_place(Span { address: run.address + u64(start), size: end - start })
@@ -180,6 +217,11 @@ fn Cutter.add_awkward_run(edit self, run: Span) {
 fn direct_part(limits: Limits, run: Span, stretch_size: Size) -> (Int, Int)? {
   proved require limits.error() is none and run.size > 0 and not run.wraps()
   claim if result is some((start, end)) { is_direct(limits, run, stretch_size, start, end) }
+  claim if result is some((start, end)) {
+    has_every_direct_part(limits, run, stretch_size, start, end)
+  } else {
+    has_every_direct_part(limits, run, stretch_size, 0, 0)
+  }
 
   address_mask = u64(limits.address_alignment - 1)
   size_mask = u64(limits.size_alignment - 1)
@@ -190,13 +232,15 @@ fn direct_part(limits: Limits, run: Span, stretch_size: Size) -> (Int, Int)? {
   // The part has to start at an aligned address, and also leave the stretch before it an aligned
   // size. If rounding up for the second spoils the first, then no offset can satisfy both.
   var start = first - run.address + padding(first, address_mask)
+  spec aligned = start
   start += padding(u64(stretch_size) + start, size_mask)
+  proof direct_part_is_longest(limits, run, stretch_size, aligned, start, last - run.address + 1)
+  proof mask_is_remainder(run.address +% start, limits.address_alignment)
   if ((run.address +% start) & address_mask) != 0 { return none }
 
   end = last - run.address + 1
   if end <= start + size_mask { return none }
   prove run.address +% start == run.address + start
-  proof mask_is_remainder(run.address +% start, limits.address_alignment)
   proof mask_is_remainder(end - start, limits.size_alignment)
   (Int(start), Int(start + ((end - start) & ~size_mask)))
 }
@@ -206,6 +250,21 @@ spec fn is_direct(limits: Limits, run: Span, stretch_size: Int, start: Int, end:
   0 <= start < end <= run.size
     and limits.suits(run.address + start, end - start)
     and (stretch_size + start) % limits.size_alignment == 0
+}
+
+// Whether every such part lies from start up to end.
+spec fn has_every_direct_part(
+  limits: Limits,
+  run: Span,
+  stretch_size: Int,
+  start: Int,
+  end: Int,
+) -> Bool {
+  every from in 0..run.size {
+    every to in 0..=run.size {
+      if is_direct(limits, run, stretch_size, from, to) { start <= from and to <= end }
+    }
+  }
 }
 
 // Returns the distance from n up to the next multiple of mask + 1, which is a power of two.
@@ -221,12 +280,17 @@ inline fn Cutter.keep_in_place(edit self, part: Span) {
   claim @stretch_size == 0 and @position() == (old self).position() + part.size
 
   proof moves.needed_moves_grow(@request.addresses, @seen(), part.address, part.address, part.size)
+  proof direct_bytes_need_no_copy(@limits, @request.addresses, @position(), part)
   @layout.add_pieces(@limits, part)
   prove @seen() == (old self).seen() + part.addresses()
 }
 
 fn Cutter.stage(edit self, address: u64, size: Size) {
   proved require size > 0 and @is_next(Span { address, size })
+  proved require every i in @position()..@position() + size {
+    must_copy(@limits, @request.addresses, i)
+  }
+
   claim if succeeds { @stretch_size == old @stretch_size + size }
   claim @layout.pieces == old @layout.pieces
 

@@ -6,7 +6,9 @@
 
 pub module
 
-import ./bytewise { addresses_of, are_staged_in, moves_needed, moves_of, reversed_moves }
+import ./bytewise {
+  addresses_of, are_staged_in, copies_only_what_it_must, moves_needed, moves_of, reversed_moves,
+}
 import ./proofs/moves
 import ./layout { Layout, NoRoom, can_stage_in, lay_out }
 import ./limits as device
@@ -161,6 +163,11 @@ pub fn Planner.plan(edit self, buffers: [Span], direction: Direction) -> Plan fa
       and moves_of(result.copies_before) == (if direction is :from_device { [] } else { staged })
       and moves_of(result.copies_after)
         == (if direction is :to_device { [] } else { reversed_moves(staged) })
+  }
+
+  // A byte is staged only if no legal plan could leave it in place.
+  claim if succeeds {
+    copies_only_what_it_must(@limits, addresses_of(buffers), addresses_of(result.pieces))
   }
 
   @check(buffers)

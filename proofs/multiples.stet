@@ -22,3 +22,8 @@ pub proof fn mask_is_remainder(n: u64, alignment: Size) {
   claim (n & ~u64(alignment - 1)) == n - n % alignment
   claim (n - n % alignment) % alignment == 0
 }
+
+pub proof fn multiples_are_in_step(a: Int, b: Int, unit: Int) {
+  require 0 <= a, 0 <= b, unit > 0, a % unit == 0, b % unit == 0, b < a + unit
+  claim b <= a and (a - b) % unit == 0
+}

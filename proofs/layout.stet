@@ -1,0 +1,118 @@
+// Why the bytes that layout.stet stages are those that any plan would have to.
+
+part of layout
+
+proof fn direct_bytes_need_no_copy(limits: Limits, requested: [Int], position: Int, part: Span) {
+  require is_series(requested, position, part.address, part.size)
+  require limits.suits(part.address, part.size) and position % limits.size_alignment == 0
+  claim every i in position..position + part.size { not must_copy(limits, requested, i) }
+
+  prove fits_in_place(limits, requested, position, position + part.size)
+}
+
+// A piece can't reach past a break, so one that holds any of a run is a direct part of that run.
+proof fn other_bytes_must_be_copied(
+  limits: Limits,
+  requested: [Int],
+  position: Int,
+  run: Span,
+  stretch_size: Int,
+  start: Int,
+  end: Int,
+) {
+  require limits.error() is none
+  require is_series(requested, position, run.address, run.size)
+  require is_break(requested, position) and is_break(requested, position + run.size)
+  require 0 <= stretch_size <= position and (position - stretch_size) % limits.size_alignment == 0
+  require has_every_direct_part(limits, run, stretch_size, start, end)
+  claim every i in position..position + run.size {
+    start <= i - position < end or must_copy(limits, requested, i)
+  }
+
+  prove every from in 0..position + run.size {
+    every to in position + 1..=requested.size {
+      if fits_in_place(limits, requested, from, to) {
+        start <= from - position and to - position <= end
+      }
+    }
+  } by {
+    prove position <= from and to <= position + run.size
+    multiples_add(position - stretch_size, stretch_size + from - position, limits.size_alignment)
+    prove is_direct(limits, run, stretch_size, from - position, to - position)
+  }
+}
+
+// These are direct_part's steps. `aligned` is the first offset that's in reach and has an aligned
+// address, and `start` is the first from there on that leaves the stretch an aligned size.
+proof fn no_direct_part_starts_sooner(
+  limits: Limits,
+  run: Span,
+  stretch_size: Int,
+  aligned: Int,
+  start: Int,
+  from: Int,
+  to: Int,
+) {
+  require limits.error() is none and stretch_size >= 0
+  require is_direct(limits, run, stretch_size, from, to)
+  require 0 <= aligned
+    and run.address + aligned < max(run.address, limits.lowest_address) + limits.address_alignment
+  require (run.address + aligned) % limits.address_alignment == 0
+  require aligned <= start < aligned + limits.size_alignment
+    and (stretch_size + start) % limits.size_alignment == 0
+  claim start <= from and (run.address + start) % limits.address_alignment == 0
+  claim (to - start) % limits.size_alignment == 0 and start + limits.size_alignment <= to
+
+  spec address_unit = limits.address_alignment
+  spec size_unit = limits.size_alignment
+  multiples_are_in_step(run.address + from, run.address + aligned, address_unit)
+  multiples_are_in_step(stretch_size + from, stretch_size + start, size_unit)
+  multiples_add(from - start, to - from, size_unit)
+  if address_unit <= size_unit {
+    larger_alignment_implies_smaller(from - start, address_unit, size_unit)
+    multiples_add(from - start, run.address + start, address_unit)
+  } else {
+    larger_alignment_implies_smaller(from - aligned, size_unit, address_unit)
+    multiples_add(from - aligned, stretch_size + aligned, size_unit)
+    multiples_are_in_step(stretch_size + aligned, stretch_size + start, size_unit)
+  }
+}
+
+// The run is in reach up to `end`.
+proof fn direct_part_is_longest(
+  limits: Limits,
+  run: Span,
+  stretch_size: Int,
+  aligned: Int,
+  start: Int,
+  end: Int,
+) {
+  require limits.error() is none and stretch_size >= 0
+  require 0 <= aligned
+    and run.address + aligned < max(run.address, limits.lowest_address) + limits.address_alignment
+  require (run.address + aligned) % limits.address_alignment == 0
+  require aligned <= start < aligned + limits.size_alignment
+    and (stretch_size + start) % limits.size_alignment == 0
+  require end == min(run.size, limits.highest_address + 1 - run.address)
+
+  spec unit = limits.size_alignment
+  spec has_part = (run.address + start) % limits.address_alignment == 0 and start + unit <= end
+  spec size = (end - start) - (end - start) % unit
+
+  claim if has_part {
+    has_every_direct_part(limits, run, stretch_size, start, start + size)
+  } else {
+    has_every_direct_part(limits, run, stretch_size, 0, 0)
+  }
+
+  prove every from in 0..run.size {
+    every to in 0..=run.size {
+      if is_direct(limits, run, stretch_size, from, to) {
+        has_part and start <= from and to <= start + size
+      }
+    }
+  } by {
+    no_direct_part_starts_sooner(limits, run, stretch_size, aligned, start, from, to)
+    multiples_are_in_step(size, to - start, unit)
+  }
+}
