@@ -36,6 +36,32 @@ pub spec fn copies_only_what_it_must(limits: Limits, requested: [Int], seen: [In
     and every i, address in seen { (address != requested[i]) == must_copy(limits, requested, i) }
 }
 
+// The room that the first count bytes take in the bounce buffer. Each unbroken series of those that
+// have to be copied starts at an aligned address.
+pub spec fn room_for(limits: Limits, requested: [Int], count: Int) -> Int {
+  decreases count
+  claim result >= 0
+
+  if count <= 0 { return 0 }
+  before = room_for(limits, requested, count - 1)
+  if not must_copy(limits, requested, count - 1) { return before }
+  if count > 1 and must_copy(limits, requested, count - 2) { return before + 1 }
+  rounded_up(before, limits.address_alignment) + 1
+}
+
+pub spec fn room_needed(limits: Limits, buffers: [Span]) -> Int {
+  room_for(limits, addresses_of(buffers), addresses_of(buffers).size)
+}
+
+pub spec fn rounded_up(n: Int, unit: Int) -> Int {
+  opaque
+
+  claim result >= n
+  claim if n >= 0 and unit > 0 { result % unit == 0 and result < n + unit }
+
+  if n <= 0 or unit <= 0 or n % unit == 0 { n } else { n + unit - n % unit }
+}
+
 // Whether the byte at this position doesn't come right after the one before it in memory.
 pub spec fn is_break(addresses: [Int], position: Int) -> Bool {
   not 0 < position < addresses.size or addresses[position] != addresses[position - 1] + 1

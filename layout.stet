@@ -7,8 +7,8 @@
 part proofs/layout
 
 import ./bytewise {
-  copies_only_what_it_must, fits_in_place, is_break, must_copy, addresses_of, are_staged_in,
-  is_series, moves_needed, moves_of,
+  copies_only_what_it_must, fits_in_place, is_break, must_copy, room_for, room_needed, rounded_up,
+  addresses_of, are_staged_in, is_series, moves_needed, moves_of,
 }
 import ./proofs/moves
 import ./limits { Limits }
@@ -60,6 +60,9 @@ pub fn lay_out(limits: Limits, bounce: Span, buffers: [Span]) -> Layout fails No
   claim if succeeds {
     copies_only_what_it_must(limits, addresses_of(buffers), addresses_of(result.pieces))
   }
+
+  claim fails == (room_needed(limits, buffers) > bounce.size)
+  claim if succeeds { result.staged_size == room_needed(limits, buffers) }
 
   tested claim if every buffer in buffers { buffer.size == 0 or limits.allows(buffer) } {
     succeeds and result.copies.is_empty() and result.pieces.size <= buffers.size
@@ -127,6 +130,8 @@ type Cutter {
   claim moves_of(@layout.copies) == moves_needed(@request.addresses, @seen())
   claim are_staged_in(moves_of(@layout.copies), @bounce.address, @staged_end())
   claim copies_only_what_it_must(@limits, @request.addresses, @seen())
+  claim @layout.staged_size == room_for(@limits, @request.addresses, @position())
+  claim if @stretch_size > 0 { @must_copy(@position() - 1) } else { @may_end_stretch() }
   claim every method {
     @limits == old @limits and @bounce == old @bounce and @request == old @request
   }
@@ -139,6 +144,21 @@ spec fn Cutter.staged_end(self) -> Int { @bounce.address + @layout.staged_size }
 // Where the device will see each byte that has been dealt with.
 spec fn Cutter.seen(self) -> [Int] {
   addresses_of(@layout.pieces) + range_list(@staged_end() - @stretch_size, @staged_end())
+}
+
+spec fn Cutter.must_copy(self, position: Int) -> Bool {
+  must_copy(@limits, @request.addresses, position)
+}
+
+// A stretch is never cut in two, which would waste room on padding.
+spec fn Cutter.may_end_stretch(self) -> Bool {
+  not (0 < @position() < @request.addresses.size
+    and @must_copy(@position() - 1)
+    and @must_copy(@position()))
+}
+
+spec fn Cutter.lacks_room(self) -> Bool {
+  room_for(@limits, @request.addresses, @request.addresses.size) > @bounce.size
 }
 
 // Whether the span holds the request's next bytes.
@@ -157,7 +177,7 @@ spec fn Cutter.is_next_run(self, run: Span) -> Bool {
 
 inline fn Cutter.add_run(edit self, run: Span) {
   proved require @is_next_run(run)
-  claim if succeeds { @position() == (old self).position() + run.size }
+  claim if succeeds { @position() == (old self).position() + run.size } else { @lacks_room() }
 
   if run.size == 0 { return }
 
@@ -182,7 +202,7 @@ inline fn Cutter.add_run(edit self, run: Span) {
 
 fn Cutter.add_awkward_run(edit self, run: Span) {
   proved require run.size > 0 and @is_next_run(run)
-  claim if succeeds { @position() == (old self).position() + run.size }
+  claim if succeeds { @position() == (old self).position() + run.size } else { @lacks_room() }
 
   (start, end) = direct_part(@limits, run, @stretch_size) else {
     proof other_bytes_must_be_copied(
@@ -207,9 +227,11 @@ fn Cutter.add_awkward_run(edit self, run: Span) {
     start,
     end,
   )
+  part = Span { address: run.address + u64(start), size: end - start }
+  proof direct_bytes_need_no_copy(@limits, @request.addresses, @position() + start, part)
   if start > 0 { @stage(run.address, start) }
   @end_stretch()
-  @keep_in_place(Span { address: run.address + u64(start), size: end - start })
+  @keep_in_place(part)
   if end < run.size { @stage(run.address + u64(end), run.size - end) }
 }
 
@@ -287,11 +309,9 @@ inline fn Cutter.keep_in_place(edit self, part: Span) {
 
 fn Cutter.stage(edit self, address: u64, size: Size) {
   proved require size > 0 and @is_next(Span { address, size })
-  proved require every i in @position()..@position() + size {
-    must_copy(@limits, @request.addresses, i)
-  }
+  proved require every i in @position()..@position() + size { @must_copy(i) }
 
-  claim if succeeds { @stretch_size == old @stretch_size + size }
+  claim if succeeds { @stretch_size == old @stretch_size + size } else { @lacks_room() }
   claim @layout.pieces == old @layout.pieces
 
   offset = if @stretch_size == 0 {
@@ -300,6 +320,9 @@ fn Cutter.stage(edit self, address: u64, size: Size) {
     @layout.staged_size
   }
 
+  proof staged_bytes_take_room(@limits, @request.addresses, @position(), @position() + size)
+  proof room_only_grows(@limits, @request.addresses, @position() + size, @request.addresses.size)
+  prove offset + size == room_for(@limits, @request.addresses, @position() + size)
   if offset + size > @bounce.size { fail NoRoom {} }
   spec to = @bounce.address + offset
   proof moves.needed_moves_grow(@request.addresses, @seen(), address, to, size)
@@ -310,7 +333,7 @@ fn Cutter.stage(edit self, address: u64, size: Size) {
 }
 
 fn Cutter.end_stretch(edit self) {
-  proved require @stretch_size % @limits.size_alignment == 0
+  proved require @stretch_size % @limits.size_alignment == 0 and @may_end_stretch()
   claim @stretch_size == 0 and @position() == (old self).position()
 
   if @stretch_size == 0 { return }

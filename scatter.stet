@@ -8,6 +8,7 @@ pub module
 
 import ./bytewise {
   addresses_of, are_staged_in, copies_only_what_it_must, moves_needed, moves_of, reversed_moves,
+  room_needed, rounded_up,
 }
 import ./proofs/moves
 import ./layout { Layout, NoRoom, can_stage_in, lay_out }
@@ -90,26 +91,32 @@ pub unique type Planner {
   staging: Staging,
 }
   claim can_stage_in(@limits, @usable)
-  claim @usable.size == 0 or @usable.lies_in(@bounce_buffer.address, @bounce_buffer.end())
+  claim @usable.size == @staging_capacity()
+  claim @usable.size == 0 or @usable.end() == @bounce_buffer.end()
   claim @staging.capacity == @usable.size and @staging.alignment == @limits.address_alignment
 
 // The planner must be the only user of its bounce buffer. With an empty one, it refuses any request
 // that needs copying.
 pub fn Planner.new(limits: Limits, bounce_buffer: Span) -> Planner fails SetupError uses Random {
+  claim fails == (limits.error() is not none or not limits.reaches(bounce_buffer))
+  claim if succeeds {
+    result.limits == limits and result.bounce_buffer == bounce_buffer
+  }
+
+  claim if succeeds { result.is_idle() }
+
   Planner.with_id(limits, bounce_buffer, Random.below(Int.max_value()))
 }
 
 // Does what new does, for a host that has no random numbers. No other planner may have had this id,
 // not even one that this replaces, or release would take that one's plans for its own.
 pub fn Planner.with_id(limits: Limits, bounce_buffer: Span, id: Int) -> Planner fails SetupError {
-  claim if succeeds { result.id == id }
-
-  // Staging never uses memory outside the bounce buffer.
+  claim fails == (limits.error() is not none or not limits.reaches(bounce_buffer))
   claim if succeeds {
-    every address: Int {
-      if result.is_free(address) { 0 <= address - bounce_buffer.address < bounce_buffer.size }
-    }
+    result.limits == limits and result.bounce_buffer == bounce_buffer and result.id == id
   }
+
+  claim if succeeds { result.is_idle() }
 
   if limits.error() is some(error) { fail :bad_limits(error) }
   if not limits.reaches(bounce_buffer) { fail :bounce_buffer_out_of_reach }
@@ -136,7 +143,7 @@ pub fn Planner.plan(edit self, buffers: [Span], direction: Direction) -> Plan fa
 
   // A plan's staging space was free, and it's all that's taken.
   claim if succeeds {
-    every address: Int {
+    every address: u64 {
       if result.holds(address) {
         (old self).is_free(address) and not @is_free(address)
       } else {
@@ -170,12 +177,25 @@ pub fn Planner.plan(edit self, buffers: [Span], direction: Direction) -> Plan fa
     copies_only_what_it_must(@limits, addresses_of(buffers), addresses_of(result.pieces))
   }
 
+  // A request is refused only for a reason that's true of it, and a malformed one always is.
+  claim if fails refusal { @is_reason(refusal, buffers) } else { @is_well_formed(buffers) }
+
+  // A plan holds the lowest block that has room, and no more than it needs.
+  claim if succeeds {
+    size = room_needed(@limits, buffers)
+    size <= result.staging.size < size + @limits.address_alignment
+      and (size == 0) == (result.staging.size == 0)
+      and (size == 0
+        or every start in 0..result.staging.address { not (old self).has_room_at(start, size) })
+  }
+
   @check(buffers)
   var layout = lay_out(@limits, @usable, buffers) catch NoRoom {} { fail :bounce_buffer_too_small }
 
   // Nothing can fail once the space has been reserved.
   var held = Span { address: @usable.address, size: 0 }
   if layout.staged_size > 0 {
+    proof room_is_at_an_offset(self, layout.staged_size)
     block = @staging.reserve(layout.staged_size) else fail :bounce_buffer_busy
     held = Span { address: @usable.address + u64(block.start), size: block.end - block.start }
     proof moves.bytes_miss_what_their_spans_do(buffers, @usable)
@@ -214,7 +234,7 @@ pub fn Planner.plan(edit self, buffers: [Span], direction: Direction) -> Plan fa
 // planner's.
 pub fn Planner.release(edit self, take plan: Plan) {
   claim (old plan).planner_id == @id and @has_setup_of(old self)
-  claim every address: Int {
+  claim every address: u64 {
     @is_free(address) == ((old self).is_free(address) or (old plan).holds(address))
   }
 
@@ -226,13 +246,7 @@ pub fn Planner.release(edit self, take plan: Plan) {
 }
 
 fn Planner.check(self, buffers: [Span]) fails Refusal {
-  claim if succeeds {
-    every buffer in buffers { not buffer.wraps() and not buffer.overlaps(@bounce_buffer) }
-  }
-
-  claim if succeeds {
-    total_size(buffers) <= Size.largest() and total_size(buffers) % @limits.size_alignment == 0
-  }
+  claim if fails refusal { @is_reason(refusal, buffers) } else { @is_well_formed(buffers) }
 
   var total: Size = 0
   for index, buffer in buffers {
@@ -248,6 +262,44 @@ fn Planner.check(self, buffers: [Span]) fails Refusal {
   if (total & (@limits.size_alignment - 1)) != 0 { fail :total_not_aligned }
 }
 
+pub spec fn Planner.is_well_formed(self, buffers: [Span]) -> Bool {
+  (every buffer in buffers { buffer.end() <= 1 << 64 and buffer.misses(@bounce_buffer) })
+    and total_size(buffers) <= 1 << 56
+    and total_size(buffers) % @limits.size_alignment == 0
+}
+
+// When each refusal is right.
+pub spec fn Planner.is_reason(self, refusal: Refusal, buffers: [Span]) -> Bool {
+  size = room_needed(@limits, buffers)
+  match refusal {
+    :buffer_wraps(index) => buffers.get(index) is some(buffer) and buffer.end() > 1 << 64
+    :buffer_in_bounce_buffer(index) =>
+      buffers.get(index) is some(buffer) and not buffer.misses(@bounce_buffer)
+    :total_too_large => total_size(buffers) > 1 << 56
+    :total_not_aligned => total_size(buffers) % @limits.size_alignment != 0
+    :bounce_buffer_too_small => @is_well_formed(buffers) and size > @staging_capacity()
+    :bounce_buffer_busy => @is_well_formed(buffers)
+      and 0 < size <= @staging_capacity()
+      and every start in 0..@bounce_buffer.end() { not @has_room_at(start, size) }
+  }
+}
+
+// The size of the bounce buffer from its first aligned address on.
+pub spec fn Planner.staging_capacity(self) -> Int {
+  max(@bounce_buffer.end() - rounded_up(@bounce_buffer.address, @limits.address_alignment), 0)
+}
+
+// Whether all of that is free, and nothing else is.
+pub spec fn Planner.is_idle(self) -> Bool {
+  every address: u64 {
+    @is_free(address) == (0 < @bounce_buffer.end() - address <= @staging_capacity())
+  }
+}
+
+pub spec fn Planner.has_room_at(self, start: Int, size: Int) -> Bool {
+  every address in start..start + size { @is_free(address) }
+}
+
 pub spec fn Planner.has_setup_of(self, other: Planner) -> Bool {
   @limits == other.limits and @bounce_buffer == other.bounce_buffer and @id == other.id
 }
@@ -258,4 +310,27 @@ pub spec fn Planner.is_free(self, address: Int) -> Bool {
 
 pub spec fn Plan.holds(self, address: Int) -> Bool {
   @staging.address <= address < @staging.address + @staging.size
+}
+
+proof fn room_is_at_an_offset(planner: Planner, size: Int) {
+  require size > 0
+
+  spec base = planner.usable.address
+
+  claim every start in 0..planner.bounce_buffer.end() {
+    if planner.has_room_at(start, size) {
+      0 <= start - base < planner.usable.size and planner.staging.has_room_at(start - base, size)
+    }
+  }
+
+  prove every start in 0..planner.bounce_buffer.end() {
+    if planner.has_room_at(start, size) {
+      0 <= start - base < planner.usable.size and planner.staging.has_room_at(start - base, size)
+    }
+  } by {
+    prove planner.is_free(start)
+    prove every offset in start - base..start - base + size { planner.staging.is_free(offset) } by {
+      prove planner.is_free(base + offset)
+    }
+  }
 }

@@ -30,6 +30,12 @@ pub fn Staging.reserve(edit self, size: Size) -> Block? {
   require size > 0
   claim @capacity == old @capacity and @alignment == old @alignment
   claim (result is none) == (every hole in old @holes { hole.end - hole.start < size })
+  claim if result is some(block) {
+    every start in 0..block.start { not (old self).has_room_at(start, size) }
+  } else {
+    every start: Int { not (old self).has_room_at(start, size) }
+  }
+
   claim if result is none { identical(self, old self) }
   claim if result is some(block) {
     is_well_placed(block, @alignment, @capacity)
@@ -47,6 +53,7 @@ pub fn Staging.reserve(edit self, size: Size) -> Block? {
     }
   }
 
+  proof room_is_in_one_hole(self, size)
   at = try @holes.find_where(hole => hole.end - hole.start >= size)
   hole = @holes[at]
   end = hole.start + align_up(size, @alignment)
@@ -100,4 +107,23 @@ pub spec fn Block.has(self, offset: Int) -> Bool { @start <= offset < @end }
 
 pub spec fn Staging.is_free(self, offset: Int) -> Bool {
   any hole in @holes { hole.has(offset) }
+}
+
+pub spec fn Staging.has_room_at(self, start: Int, size: Int) -> Bool {
+  every offset in start..start + size { @is_free(offset) }
+}
+
+// Holes never touch, so free bytes that follow each other are all in one.
+proof fn room_is_in_one_hole(staging: Staging, size: Int) {
+  require size > 0
+  claim every start: Int {
+    if staging.has_room_at(start, size) {
+      any hole in staging.holes { hole.start <= start and start + size <= hole.end }
+    }
+  }
+
+  prove every hole in staging.holes { not staging.is_free(hole.end) }
+  prove every start: Int {
+    if staging.has_room_at(start, size) { staging.is_free(start) }
+  }
 }

@@ -6,8 +6,11 @@ proof fn direct_bytes_need_no_copy(limits: Limits, requested: [Int], position: I
   require is_series(requested, position, part.address, part.size)
   require limits.suits(part.address, part.size) and position % limits.size_alignment == 0
   claim every i in position..position + part.size { not must_copy(limits, requested, i) }
+  claim room_for(limits, requested, position + part.size) == room_for(limits, requested, position)
 
   prove fits_in_place(limits, requested, position, position + part.size)
+
+  direct_bytes_take_no_room(limits, requested, position, position + part.size)
 }
 
 // A piece can't reach past a break, so one that holds any of a run is a direct part of that run.
@@ -115,4 +118,19 @@ proof fn direct_part_is_longest(
     no_direct_part_starts_sooner(limits, run, stretch_size, aligned, start, from, to)
     multiples_are_in_step(size, to - start, unit)
   }
+}
+
+proof fn direct_bytes_take_no_room(limits: Limits, requested: [Int], start: Int, end: Int) {
+  require 0 <= start <= end and every i in start..end { not must_copy(limits, requested, i) }
+  claim room_for(limits, requested, end) == room_for(limits, requested, start)
+}
+
+proof fn staged_bytes_take_room(limits: Limits, requested: [Int], start: Int, end: Int) {
+  require 0 <= start < end and every i in start..end { must_copy(limits, requested, i) }
+  claim room_for(limits, requested, end) == room_for(limits, requested, start + 1) + end - start - 1
+}
+
+proof fn room_only_grows(limits: Limits, requested: [Int], count: Int, more: Int) {
+  require count <= more
+  claim room_for(limits, requested, count) <= room_for(limits, requested, more)
 }
