@@ -64,8 +64,12 @@ pub fn lay_out(limits: Limits, bounce: Span, buffers: [Span]) -> Layout fails No
   claim fails == (room_needed(limits, buffers) > bounce.size)
   claim if succeeds { result.staged_size == room_needed(limits, buffers) }
 
-  tested claim if every buffer in buffers { buffer.size == 0 or limits.allows(buffer) } {
-    succeeds and result.copies.is_empty() and result.pieces.size <= buffers.size
+  spec is_legal_list = every buffer in buffers { buffer.size == 0 or limits.allows(buffer) }
+  claim if is_legal_list {
+    succeeds
+      and result.copies.is_empty()
+      and result.staged_size == 0
+      and result.pieces.size <= buffers.size
   }
 
   proof moves.one_address_for_each_byte(buffers)
@@ -78,9 +82,16 @@ pub fn lay_out(limits: Limits, bounce: Span, buffers: [Span]) -> Layout fails No
     invariant cutter.position() + run.size == total_size(buffers[..index])
     invariant cutter.is_next(run) and is_break(request.addresses, cutter.position())
     invariant run.size > 0 or cutter.position() == 0
+    invariant if is_legal_list {
+      cutter.keeps_whole(run) and cutter.layout.pieces.size + piece_count(limits, run.size) <= index
+    }
 
     proof moves.span_is_in_request(buffers, index)
     if run.is_followed_by(buffer) {
+      proof if is_legal_list and run.size > 0 and buffer.size > 0 {
+        joining_adds_no_pieces(limits, run, buffer)
+      }
+
       run.size += buffer.size
     } else if buffer.size > 0 {
       cutter.add_run(run)
@@ -175,9 +186,21 @@ spec fn Cutter.is_next_run(self, run: Span) -> Bool {
     and is_break(@request.addresses, @position() + run.size)
 }
 
+// Whether nothing has been staged so far, and none of the run needs to be.
+spec fn Cutter.keeps_whole(self, run: Span) -> Bool {
+  @layout.staged_size == 0
+    and @layout.copies.is_empty()
+    and (run.size == 0 or @limits.suits(run.address, run.size))
+}
+
 inline fn Cutter.add_run(edit self, run: Span) {
   proved require @is_next_run(run)
   claim if succeeds { @position() == (old self).position() + run.size } else { @lacks_room() }
+  claim if (old self).keeps_whole(run) {
+    succeeds
+      and @keeps_whole(run)
+      and @layout.pieces.size == old @layout.pieces.size + piece_count(@limits, run.size)
+  }
 
   if run.size == 0 { return }
 
@@ -203,7 +226,13 @@ inline fn Cutter.add_run(edit self, run: Span) {
 fn Cutter.add_awkward_run(edit self, run: Span) {
   proved require run.size > 0 and @is_next_run(run)
   claim if succeeds { @position() == (old self).position() + run.size } else { @lacks_room() }
+  claim if (old self).keeps_whole(run) {
+    succeeds
+      and @keeps_whole(run)
+      and @layout.pieces.size == old @layout.pieces.size + piece_count(@limits, run.size)
+  }
 
+  prove if @keeps_whole(run) { is_direct(@limits, run, @stretch_size, 0, run.size) }
   (start, end) = direct_part(@limits, run, @stretch_size) else {
     proof other_bytes_must_be_copied(
       @limits,
@@ -335,6 +364,7 @@ fn Cutter.stage(edit self, address: u64, size: Size) {
 fn Cutter.end_stretch(edit self) {
   proved require @stretch_size % @limits.size_alignment == 0 and @may_end_stretch()
   claim @stretch_size == 0 and @position() == (old self).position()
+  claim if old @stretch_size == 0 { @layout == old @layout }
 
   if @stretch_size == 0 { return }
   offset = @layout.staged_size - @stretch_size
@@ -350,6 +380,7 @@ fn Layout.add_pieces(edit self, limits: Limits, span: Span) {
 
   claim @copies == old @copies and @staged_size == old @staged_size
   claim (old @pieces).is_prefix_of(@pieces)
+    and @pieces.size == kept + piece_count(limits, span.size)
   claim every piece in @pieces[kept..] {
     limits.allows(piece) and piece.lies_in(span.address, span.end())
   }
@@ -367,12 +398,14 @@ fn Layout.add_pieces(edit self, limits: Limits, span: Span) {
   prove 0 < step <= limits.max_piece_size
     and step % limits.address_alignment == 0
     and step % limits.size_alignment == 0
+  prove step == longest_step(limits)
   var rest = span
   while rest.size > limits.max_piece_size {
     invariant limits.suits(rest.address, rest.size)
       and rest.end() == span.end()
       and rest.address >= span.address
     invariant (old @pieces).is_prefix_of(@pieces)
+    invariant @pieces.size + piece_count(limits, rest.size) == kept + piece_count(limits, span.size)
     invariant every piece in @pieces[kept..] {
       limits.allows(piece) and piece.lies_in(span.address, span.end())
     }

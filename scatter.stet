@@ -177,6 +177,16 @@ pub fn Planner.plan(edit self, buffers: [Span], direction: Direction) -> Plan fa
     copies_only_what_it_must(@limits, addresses_of(buffers), addresses_of(result.pieces))
   }
 
+  // A legal list needs no copying, however busy the planner is, and doesn't get longer.
+  claim if @is_well_formed(buffers)
+      and every buffer in buffers { buffer.size == 0 or @limits.allows(buffer) } {
+    succeeds
+      and result.copies_before.is_empty()
+      and result.copies_after.is_empty()
+      and result.staging.size == 0
+      and result.pieces.size <= buffers.size
+  }
+
   // A request is refused only for a reason that's true of it, and a malformed one always is.
   claim if fails refusal { @is_reason(refusal, buffers) } else { @is_well_formed(buffers) }
 

@@ -134,3 +134,50 @@ proof fn room_only_grows(limits: Limits, requested: [Int], count: Int, more: Int
   require count <= more
   claim room_for(limits, requested, count) <= room_for(limits, requested, more)
 }
+
+// The longest piece that another can follow directly.
+spec fn longest_step(limits: Limits) -> Int {
+  unit = max(max(limits.address_alignment, limits.size_alignment), 1)
+  limits.max_piece_size - limits.max_piece_size % unit
+}
+
+// How many pieces add_pieces makes of this many bytes.
+spec fn piece_count(limits: Limits, size: Int) -> Int {
+  decreases size
+  claim result >= 0
+
+  if size <= 0 { return 0 }
+  if size <= limits.max_piece_size or longest_step(limits) <= 0 { return 1 }
+  1 + piece_count(limits, size - longest_step(limits))
+}
+
+proof fn joining_adds_no_pieces(limits: Limits, run: Span, next: Span) {
+  require limits.error() is none and limits.suits(run.address, run.size)
+  require limits.allows(next) and next.address == run.end()
+  claim limits.suits(run.address, run.size + next.size)
+  claim piece_count(limits, run.size + next.size) <= piece_count(limits, run.size) + 1
+
+  multiples_add(run.size, next.size, limits.size_alignment)
+  multiples_add(run.address, run.size, limits.address_alignment)
+  one_more_piece_is_enough(limits, run.size, next.size)
+}
+
+proof fn one_more_piece_is_enough(limits: Limits, size: Int, more: Int) {
+  require limits.error() is none and size > 0 and 0 < more <= limits.max_piece_size
+
+  spec unit = max(limits.address_alignment, limits.size_alignment)
+
+  require size % unit == 0
+  decreases size
+
+  claim piece_count(limits, size + more) <= piece_count(limits, size) + 1
+
+  spec step = longest_step(limits)
+  prove step > 0 and step % unit == 0
+  if size <= limits.max_piece_size {
+    multiples_are_in_step(step, size, unit)
+  } else {
+    multiples_are_in_step(size, step, unit)
+    one_more_piece_is_enough(limits, size - step, more)
+  }
+}
