@@ -26,11 +26,13 @@ pub data Layout {
 }
 
 // Each piece is legal, and is either clear of the bounce buffer or in the part that's in use, which
-// begins at start.
+// begins at start. So is where each copy goes.
 pub spec fn Layout.is_legal(self, limits: Limits, bounce: Span, start: Int) -> Bool {
-  start + @staged_size <= bounce.address + bounce.size and every piece in @pieces {
-    limits.allows(piece) and (piece.misses(bounce) or piece.lies_in(start, start + @staged_size))
-  }
+  start + @staged_size <= bounce.end()
+    and (every each in @copies { start <= each.to < start + @staged_size })
+    and every piece in @pieces {
+      limits.allows(piece) and (piece.misses(bounce) or piece.lies_in(start, start + @staged_size))
+    }
 }
 
 // The pieces stand for the requested bytes, and the copies move just those that aren't in place.

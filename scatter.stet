@@ -117,6 +117,7 @@ pub fn Planner.with_id(limits: Limits, bounce_buffer: Span, id: Int) -> Planner 
   }
 
   claim if succeeds { result.is_idle() }
+  claim never panics
 
   if limits.error() is some(error) { fail :bad_limits(error) }
   if not limits.reaches(bounce_buffer) { fail :bounce_buffer_out_of_reach }
@@ -135,6 +136,10 @@ pub fn Planner.with_id(limits: Limits, bounce_buffer: Span, id: Int) -> Planner 
 pub fn Planner.free_staging_size(self) -> Int { @staging.free_size() }
 
 pub fn Planner.plan(edit self, buffers: [Span], direction: Direction) -> Plan fails Refusal {
+  // Every request gets a plan or a refusal, unless the host runs out of memory.
+  claim never panics
+  claim terminates
+
   // A refused request keeps no staging space.
   claim if fails { identical(self, old self) }
 
