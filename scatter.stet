@@ -144,7 +144,7 @@ pub fn Planner.plan(edit self, buffers: [Span], direction: Direction) -> Plan fa
   claim if fails { identical(self, old self) }
 
   claim @has_setup_of(old self)
-  claim if succeeds { result.planner_id == @id }
+  claim if succeeds { @has_made(result) }
 
   // A plan's staging space was free, and it's all that's taken.
   claim if succeeds {
@@ -304,11 +304,13 @@ pub spec fn Planner.staging_capacity(self) -> Int {
   max(@bounce_buffer.end() - rounded_up(@bounce_buffer.address, @limits.address_alignment), 0)
 }
 
-// Whether all of that is free, and nothing else is.
+pub spec fn Planner.stages_at(self, address: Int) -> Bool {
+  0 < @bounce_buffer.end() - address <= @staging_capacity()
+}
+
+// Whether all of its staging space is free, and nothing else is.
 pub spec fn Planner.is_idle(self) -> Bool {
-  every address: u64 {
-    @is_free(address) == (0 < @bounce_buffer.end() - address <= @staging_capacity())
-  }
+  every address: u64 { @is_free(address) == @stages_at(address) }
 }
 
 pub spec fn Planner.has_room_at(self, start: Int, size: Int) -> Bool {
@@ -316,7 +318,17 @@ pub spec fn Planner.has_room_at(self, start: Int, size: Int) -> Bool {
 }
 
 pub spec fn Planner.has_setup_of(self, other: Planner) -> Bool {
-  @limits == other.limits and @bounce_buffer == other.bounce_buffer and @id == other.id
+  @limits == other.limits
+    and @bounce_buffer == other.bounce_buffer
+    and @id == other.id
+    and @usable == other.usable
+}
+
+// Whether the plan has this planner's id, and a block that it could have handed out.
+pub spec fn Planner.has_made(self, plan: Plan) -> Bool {
+  start = plan.staging.address - @usable.address
+  plan.planner_id == @id
+    and (plan.staging.size == 0 or @staging.could_reserve(start, start + plan.staging.size))
 }
 
 pub spec fn Planner.is_free(self, address: Int) -> Bool {
@@ -348,4 +360,21 @@ proof fn room_is_at_an_offset(planner: Planner, size: Int) {
       prove planner.is_free(base + offset)
     }
   }
+}
+
+internal proof fn held_space_is_in_no_hole(planner: Planner, plan: Plan) {
+  require planner.has_made(plan)
+  require every address: u64 { not (plan.holds(address) and planner.is_free(address)) }
+
+  spec start = plan.staging.address - planner.usable.address
+
+  claim planner.staging.has_no_hole_in(start, start + plan.staging.size)
+
+  prove every offset in start..start + plan.staging.size {
+    not planner.staging.is_free(offset)
+  } by {
+    prove not planner.is_free(planner.usable.address + offset)
+  }
+
+  staging.no_hole_where_nothing_is_free(planner.staging, start, start + plan.staging.size)
 }

@@ -109,6 +109,10 @@ pub spec fn Staging.is_free(self, offset: Int) -> Bool {
   any hole in @holes { hole.has(offset) }
 }
 
+pub spec fn Staging.could_reserve(self, start: Int, end: Int) -> Bool {
+  0 <= start < end <= @capacity and is_well_placed(Block { start, end }, @alignment, @capacity)
+}
+
 pub spec fn Staging.has_room_at(self, start: Int, size: Int) -> Bool {
   every offset in start..start + size { @is_free(offset) }
 }
@@ -125,5 +129,18 @@ proof fn room_is_in_one_hole(staging: Staging, size: Int) {
   prove every hole in staging.holes { not staging.is_free(hole.end) }
   prove every start: Int {
     if staging.has_room_at(start, size) { staging.is_free(start) }
+  }
+}
+
+pub spec fn Staging.has_no_hole_in(self, start: Int, end: Int) -> Bool {
+  every hole in @holes { min(hole.end, end) <= max(hole.start, start) }
+}
+
+pub proof fn no_hole_where_nothing_is_free(staging: Staging, start: Int, end: Int) {
+  require every offset in start..end { not staging.is_free(offset) }
+  claim staging.has_no_hole_in(start, end)
+
+  prove every hole in staging.holes {
+    min(hole.end, end) <= max(hole.start, start) or staging.is_free(max(hole.start, start))
   }
 }

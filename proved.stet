@@ -1,0 +1,48 @@
+// This file is only here for its proofs, and the package's users can't import it.
+
+import ./scatter { Direction, Plan, Planner, Refusal, Span, held_space_is_in_no_hole }
+
+// A planner, with all of its plans that are in flight. The claims hold after any series of calls,
+// in whatever order the plans finish.
+pub unique type Driver { planner: Planner, plans: List<Plan> }
+  claim every plan in @plans { @planner.has_made(plan) }
+
+  // Two plans never share staging space.
+  claim every j in 0..@plans.size {
+    every i in 0..j { @plans[i].staging.misses(@plans[j].staging) }
+  }
+
+  // None is ever lost.
+  claim every address: u64 {
+    @planner.is_free(address)
+      == (@planner.stages_at(address) and every plan in @plans { not plan.holds(address) })
+  }
+
+pub fn Driver.new(take planner: Planner) -> Driver {
+  proved require planner.is_idle()
+
+  Driver { planner, plans: [] }
+}
+
+pub fn Driver.start(edit self, buffers: [Span], direction: Direction) fails Refusal {
+  // Nobody is told to wait for a release that will never come.
+  claim if fails :bounce_buffer_busy { not @plans.is_empty() }
+
+  plan = @planner.plan(buffers, direction)
+  prove every other in @plans { other.staging.misses(plan.staging) } by {
+    spec shared = max(other.staging.address, plan.staging.address)
+    prove not (other.holds(shared) and plan.holds(shared))
+  }
+
+  @plans.push(plan)
+}
+
+pub fn Driver.finish(edit self, index: Size) {
+  require index < @plans.size
+
+  // A planner always takes its own plan back.
+  claim never panics
+
+  proof held_space_is_in_no_hole(@planner, @plans[index])
+  @planner.release(@plans.remove(index))
+}
