@@ -26,11 +26,12 @@ fn checked_plan(
   must_copy = plain.must_copy(limits, requested)
   check_transfers(limits, plan)
   check_coverage(plan, direction, requested, must_copy)
+  check_piece_count(limits, plan, must_copy)
   if must_copy.has(true) {
     expect plan.staging
       == plain.lowest_block(limits, bounce, held, plain.staging_needed(limits, must_copy))
   } else {
-    expect plan.staging.size == 0 and plan.pieces.size == plain.fewest_pieces(limits, requested)
+    expect plan.staging.size == 0
   }
 
   plan
@@ -56,6 +57,18 @@ fn check_transfers(limits: Limits, plan: Plan) {
   }
 
   expect pieces == plan.pieces and plan.transfers().count() == plan.transfer_count()
+}
+
+// No series of staged bytes, or of bytes that stay in place, could be cut into fewer pieces.
+fn check_piece_count(limits: Limits, plan: Plan, must_copy: [Bool]) {
+  seen = plain.addresses_of(plan.pieces)
+  var done = 0, fewest = 0
+  for series in must_copy.chunks_by(flag => flag) {
+    fewest += plain.fewest_pieces(limits, seen[done..][..series.size]) else panic("no legal cut")
+    done += series.size
+  }
+
+  expect plan.pieces.size == fewest
 }
 
 // Follows each byte that the device sees back to the buffer that it belongs to.
