@@ -14,7 +14,6 @@ import ./proofs/moves
 import ./limits { Limits }
 import ./proofs/multiples {
   larger_alignment_implies_smaller, mask_is_remainder, multiples_add, multiples_are_in_step,
-  multiples_are_apart,
 }
 import ./spans { ByteCopy, Span, total_size }
 import ./staging { align_up }
@@ -215,6 +214,7 @@ inline fn Cutter.add_run(edit self, run: Span) {
       mask_is_remainder(run.address, @limits.address_alignment)
     }
 
+    // The next piece will start at an aligned position too.
     proof multiples_add(@position(), run.size, @limits.size_alignment)
     proof moves.needed_moves_grow(@request.addresses, @seen(), run.address, run.address, run.size)
     proof direct_bytes_need_no_copy(@limits, @request.addresses, @position(), run)
@@ -236,15 +236,6 @@ fn Cutter.add_awkward_run(edit self, run: Span) {
 
   prove if @keeps_whole(run) { is_direct(@limits, run, @stretch_size, 0, run.size) }
   (start, end) = direct_part(@limits, run, @stretch_size) else {
-    proof other_bytes_must_be_copied(
-      @limits,
-      @request.addresses,
-      @position(),
-      run,
-      @stretch_size,
-      0,
-      0,
-    )
     @stage(run.address, run.size)
     return
   }
@@ -293,7 +284,6 @@ fn direct_part(limits: Limits, run: Span, stretch_size: Size) -> (Int, Int)? {
 
   end = last - run.address + 1
   if end <= start + size_mask { return none }
-  prove run.address +% start == run.address + start
   proof mask_is_remainder(end - start, limits.size_alignment)
   (Int(start), Int(start + ((end - start) & ~size_mask)))
 }
@@ -372,7 +362,6 @@ fn Cutter.end_stretch(edit self) {
   offset = @layout.staged_size - @stretch_size
   @layout.add_pieces(@limits, Span { address: @bounce.address + u64(offset), size: @stretch_size })
   @stretch_size = 0
-  prove @seen() == (old self).seen()
 }
 
 // Splits a span that's legal but for its size into as few pieces as possible.
@@ -400,13 +389,11 @@ fn Layout.add_pieces(edit self, limits: Limits, span: Span) {
   prove 0 < step <= limits.max_piece_size
     and step % limits.address_alignment == 0
     and step % limits.size_alignment == 0
-  prove step == longest_step(limits)
   var rest = span
   while rest.size > limits.max_piece_size {
     invariant limits.suits(rest.address, rest.size)
       and rest.end() == span.end()
       and rest.address >= span.address
-    invariant (old @pieces).is_prefix_of(@pieces)
     invariant @pieces.size + piece_count(limits, rest.size) == kept + piece_count(limits, span.size)
     invariant every piece in @pieces[kept..] {
       limits.allows(piece) and piece.lies_in(span.address, span.end())
@@ -416,8 +403,6 @@ fn Layout.add_pieces(edit self, limits: Limits, span: Span) {
       == addresses_of(old @pieces) + range_list(span.address, rest.address)
     invariant total_size(@pieces) + rest.size == total_size(old @pieces) + span.size
 
-    proof multiples_add(rest.address, step, limits.address_alignment)
-    proof multiples_are_apart(step, rest.size, limits.size_alignment)
     @pieces.push(Span { address: rest.address, size: step })
     rest = Span { address: rest.address + u64(step), size: rest.size - step }
   }

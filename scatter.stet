@@ -223,7 +223,9 @@ pub fn Planner.plan(edit self, buffers: [Span], direction: Direction) -> Plan fa
     layout.move_staging(proof_only(@limits), @usable, block.start)
   }
 
+  // The layout is now right for the block that's held, wherever that is.
   prove layout.covers(addresses_of(buffers), held.address) and layout.staged_size <= held.size
+
   copies_after = if direction is :to_device {
     []
   } else {
@@ -265,8 +267,6 @@ fn Planner.check(self, buffers: [Span]) fails Refusal {
 
   var total: Size = 0
   for index, buffer in buffers {
-    invariant total == total_size(buffers[..index])
-
     if buffer.wraps() { fail :buffer_wraps(index) }
 
     // Staging other bytes there would overwrite it.
@@ -349,17 +349,6 @@ proof fn room_is_at_an_offset(planner: Planner, size: Int) {
       0 <= start - base < planner.usable.size and planner.staging.has_room_at(start - base, size)
     }
   }
-
-  prove every start in 0..planner.bounce_buffer.end() {
-    if planner.has_room_at(start, size) {
-      0 <= start - base < planner.usable.size and planner.staging.has_room_at(start - base, size)
-    }
-  } by {
-    prove planner.is_free(start)
-    prove every offset in start - base..start - base + size { planner.staging.is_free(offset) } by {
-      prove planner.is_free(base + offset)
-    }
-  }
 }
 
 internal proof fn held_space_is_in_no_hole(planner: Planner, plan: Plan) {
@@ -369,12 +358,6 @@ internal proof fn held_space_is_in_no_hole(planner: Planner, plan: Plan) {
   spec start = plan.staging.address - planner.usable.address
 
   claim planner.staging.has_no_hole_in(start, start + plan.staging.size)
-
-  prove every offset in start..start + plan.staging.size {
-    not planner.staging.is_free(offset)
-  } by {
-    prove not planner.is_free(planner.usable.address + offset)
-  }
 
   staging.no_hole_where_nothing_is_free(planner.staging, start, start + plan.staging.size)
 }

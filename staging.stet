@@ -3,6 +3,8 @@
 // It tracks the holes and not the blocks. Requests mostly finish in the order they were made, which
 // leaves just one or two holes however many are in flight.
 
+import ./proofs/multiples { multiples_add }
+
 pub data Block { start: Size, end: Size } where start < end
 
 pub type Staging { pub readonly capacity: Size, pub readonly alignment: Size, holes: List<Block> }
@@ -58,6 +60,9 @@ pub fn Staging.reserve(edit self, size: Size) -> Block? {
   hole = @holes[at]
   end = hole.start + align_up(size, @alignment)
   if end >= hole.end { return @holes.remove(at) }
+
+  // What's left of the hole starts at an aligned offset too.
+  prove end % @alignment == 0 by { multiples_add(hole.start, end - hole.start, @alignment) }
   @holes[at].start = end
   Block { start: hole.start, end }
 }
@@ -127,9 +132,6 @@ proof fn room_is_in_one_hole(staging: Staging, size: Int) {
   }
 
   prove every hole in staging.holes { not staging.is_free(hole.end) }
-  prove every start: Int {
-    if staging.has_room_at(start, size) { staging.is_free(start) }
-  }
 }
 
 pub spec fn Staging.has_no_hole_in(self, start: Int, end: Int) -> Bool {

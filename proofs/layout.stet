@@ -8,9 +8,8 @@ proof fn direct_bytes_need_no_copy(limits: Limits, requested: [Int], position: I
   claim every i in position..position + part.size { not must_copy(limits, requested, i) }
   claim room_for(limits, requested, position + part.size) == room_for(limits, requested, position)
 
+  // The part itself is the piece that could hold them.
   prove fits_in_place(limits, requested, position, position + part.size)
-
-  direct_bytes_take_no_room(limits, requested, position, position + part.size)
 }
 
 // A piece can't reach past a break, so one that holds any of a run is a direct part of that run.
@@ -38,10 +37,6 @@ proof fn other_bytes_must_be_copied(
         start <= from - position and to - position <= end
       }
     }
-  } by {
-    prove position <= from and to <= position + run.size
-    multiples_add(position - stretch_size, stretch_size + from - position, limits.size_alignment)
-    prove is_direct(limits, run, stretch_size, from - position, to - position)
   }
 }
 
@@ -68,16 +63,11 @@ proof fn no_direct_part_starts_sooner(
 
   spec address_unit = limits.address_alignment
   spec size_unit = limits.size_alignment
-  multiples_are_in_step(run.address + from, run.address + aligned, address_unit)
   multiples_are_in_step(stretch_size + from, stretch_size + start, size_unit)
-  multiples_add(from - start, to - from, size_unit)
   if address_unit <= size_unit {
     larger_alignment_implies_smaller(from - start, address_unit, size_unit)
-    multiples_add(from - start, run.address + start, address_unit)
   } else {
     larger_alignment_implies_smaller(from - aligned, size_unit, address_unit)
-    multiples_add(from - aligned, stretch_size + aligned, size_unit)
-    multiples_are_in_step(stretch_size + aligned, stretch_size + start, size_unit)
   }
 }
 
@@ -116,13 +106,7 @@ proof fn direct_part_is_longest(
     }
   } by {
     no_direct_part_starts_sooner(limits, run, stretch_size, aligned, start, from, to)
-    multiples_are_in_step(size, to - start, unit)
   }
-}
-
-proof fn direct_bytes_take_no_room(limits: Limits, requested: [Int], start: Int, end: Int) {
-  require 0 <= start <= end and every i in start..end { not must_copy(limits, requested, i) }
-  claim room_for(limits, requested, end) == room_for(limits, requested, start)
 }
 
 proof fn staged_bytes_take_room(limits: Limits, requested: [Int], start: Int, end: Int) {
@@ -158,7 +142,6 @@ proof fn joining_adds_no_pieces(limits: Limits, run: Span, next: Span) {
   claim piece_count(limits, run.size + next.size) <= piece_count(limits, run.size) + 1
 
   multiples_add(run.size, next.size, limits.size_alignment)
-  multiples_add(run.address, run.size, limits.address_alignment)
   one_more_piece_is_enough(limits, run.size, next.size)
 }
 
@@ -172,12 +155,7 @@ proof fn one_more_piece_is_enough(limits: Limits, size: Int, more: Int) {
 
   claim piece_count(limits, size + more) <= piece_count(limits, size) + 1
 
-  spec step = longest_step(limits)
-  prove step > 0 and step % unit == 0
-  if size <= limits.max_piece_size {
-    multiples_are_in_step(step, size, unit)
-  } else {
-    multiples_are_in_step(size, step, unit)
-    one_more_piece_is_enough(limits, size - step, more)
+  if size > limits.max_piece_size {
+    one_more_piece_is_enough(limits, size - longest_step(limits), more)
   }
 }

@@ -10,11 +10,6 @@ pub proof fn one_address_for_each_byte(spans: [Span]) {
   claim addresses_of(spans).size == total_size(spans)
 }
 
-pub proof fn ranges_join(start: Int, middle: Int, end: Int) {
-  require start <= middle <= end
-  claim range_list(start, middle) + range_list(middle, end) == range_list(start, end)
-}
-
 pub proof fn needed_moves_grow(requested: [Int], seen: [Int], from: Int, to: Int, size: Int) {
   require is_series(requested, seen.size, from, size)
   claim moves_needed(requested, seen + range_list(to, to + size))
@@ -87,14 +82,7 @@ pub proof fn shifting_bytes_shifts_needed_moves(
   claim moves_needed(requested, shifted) == shifted_moves(moves_needed(requested, seen), distance)
   claim every i, address in requested { (shifted[i] == address) == (seen[i] == address) }
 
-  spec pairs = paired(requested, seen)
-  prove every i, address in requested {
-    seen[i] == address or bounce.address <= seen[i] < bounce.end() - distance
-  } by {
-    prove pairs[i].from == pairs[i].to or moves_needed(requested, seen).has(pairs[i])
-  }
-
-  shifting_keeps_the_same_moves(pairs, paired(requested, shifted), distance)
+  shifting_keeps_the_same_moves(paired(requested, seen), paired(requested, shifted), distance)
 }
 
 proof fn shifting_keeps_the_same_moves(pairs: [Move], shifted: [Move], distance: Int) {
@@ -128,7 +116,4 @@ pub proof fn span_is_in_request(spans: [Span], index: Int) {
   )
 
   one_address_for_each_byte(spans[..index])
-  prove spans == spans[..index] + [spans[index]] + spans[index + 1..]
-  prove addresses_of(spans)
-    == addresses_of(spans[..index]) + spans[index].addresses() + addresses_of(spans[index + 1..])
 }

@@ -5,11 +5,6 @@ pub proof fn multiples_add(a: Int, b: Int, unit: Int) {
   claim (a + b) % unit == b % unit
 }
 
-pub proof fn multiples_are_apart(a: Int, b: Int, unit: Int) {
-  require 0 <= a < b, unit > 0, a % unit == 0, b % unit == 0
-  claim a + unit <= b and (b - a) % unit == 0
-}
-
 pub proof fn larger_alignment_implies_smaller(n: Int, small: Size, large: Size) {
   require small.is_power_of_two(), large.is_power_of_two(), small <= large
   require n >= 0, n % large == 0
