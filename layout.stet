@@ -3,15 +3,17 @@
 // Buffers that are adjacent in memory are joined into a run. Each run has at most one part that the
 // device can use in place. The bytes between two such parts, which may come from many runs, are a
 // stretch, and are packed together in the bounce buffer.
+//
+// `stet doc layout.stet --code` prints this file without its proofs.
 
 part proofs/layout
 
 import ./bytewise {
-  copies_only_what_it_must, fits_in_place, is_break, must_copy, room_for, room_needed, rounded_up,
-  addresses_of, are_staged_in, is_series, moves_needed, moves_of,
+  addresses_of, are_staged_in, copies_only_what_it_must, fits_in_place, is_break, is_series,
+  moves_needed, moves_of, must_copy, room_for, room_needed,
 }
-import ./proofs/moves
 import ./limits { Limits }
+import ./proofs/moves
 import ./proofs/multiples {
   larger_alignment_implies_smaller, mask_is_remainder, multiples_add, multiples_are_in_step,
 }
@@ -25,7 +27,7 @@ pub data Layout {
 }
 
 // Each piece is legal, and is either clear of the bounce buffer or in the part that's in use, which
-// begins at start. So is where each copy goes.
+// begins at start. Each copy goes to that part.
 pub spec fn Layout.is_legal(self, limits: Limits, bounce: Span, start: Int) -> Bool {
   start + @staged_size <= bounce.end()
     and (every each in @copies { start <= each.to < start + @staged_size })
@@ -134,65 +136,25 @@ type Cutter {
   layout: Layout = Layout {},
   stretch_size: Size = 0,  // The last bytes that were staged, which aren't in a piece yet.
 }
+  // The pieces are legal, and the stretch starts where a piece may.
   claim can_stage_in(@limits, @bounce) and @layout.is_legal(@limits, @bounce, @bounce.address)
   claim total_size(@layout.pieces) % @limits.size_alignment == 0
   claim @stretch_size <= @layout.staged_size
   claim @stretch_size == 0 or (@layout.staged_size - @stretch_size) % @limits.address_alignment == 0
+
+  // The pieces and the stretch cover the request up to the position.
   claim @position() == @seen().size <= @request.addresses.size
   claim moves_of(@layout.copies) == moves_needed(@request.addresses, @seen())
   claim are_staged_in(moves_of(@layout.copies), @bounce.address, @staged_end())
+
+  // No more has been copied, and no more room taken, than those bytes need.
   claim copies_only_what_it_must(@limits, @request.addresses, @seen())
   claim @layout.staged_size == room_for(@limits, @request.addresses, @position())
   claim if @stretch_size > 0 { @must_copy(@position() - 1) } else { @may_end_stretch() }
+
   claim every method {
     @limits == old @limits and @bounce == old @bounce and @request == old @request
   }
-
-// How many of the request's bytes have been dealt with.
-spec fn Cutter.position(self) -> Int { total_size(@layout.pieces) + @stretch_size }
-
-spec fn Cutter.staged_end(self) -> Int { @bounce.address + @layout.staged_size }
-
-// Where the device will see each byte that has been dealt with.
-spec fn Cutter.seen(self) -> [Int] {
-  addresses_of(@layout.pieces) + range_list(@staged_end() - @stretch_size, @staged_end())
-}
-
-spec fn Cutter.must_copy(self, position: Int) -> Bool {
-  must_copy(@limits, @request.addresses, position)
-}
-
-// A stretch is never cut in two, which would waste room on padding.
-spec fn Cutter.may_end_stretch(self) -> Bool {
-  not (0 < @position() < @request.addresses.size
-    and @must_copy(@position() - 1)
-    and @must_copy(@position()))
-}
-
-spec fn Cutter.lacks_room(self) -> Bool {
-  room_for(@limits, @request.addresses, @request.addresses.size) > @bounce.size
-}
-
-// Whether the span holds the request's next bytes.
-spec fn Cutter.is_next(self, span: Span) -> Bool {
-  not span.wraps()
-    and span.misses(@bounce)
-    and is_series(@request.addresses, @position(), span.address, span.size)
-}
-
-// Whether the span also has all of the bytes that they can be joined with.
-spec fn Cutter.is_next_run(self, run: Span) -> Bool {
-  @is_next(run)
-    and is_break(@request.addresses, @position())
-    and is_break(@request.addresses, @position() + run.size)
-}
-
-// Whether nothing has been staged so far, and none of the run needs to be.
-spec fn Cutter.keeps_whole(self, run: Span) -> Bool {
-  @layout.staged_size == 0
-    and @layout.copies.is_empty()
-    and (run.size == 0 or @limits.suits(run.address, run.size))
-}
 
 inline fn Cutter.add_run(edit self, run: Span) {
   proved require @is_next_run(run)
@@ -286,28 +248,6 @@ fn direct_part(limits: Limits, run: Span, stretch_size: Size) -> (Int, Int)? {
   if end <= start + size_mask { return none }
   proof mask_is_remainder(end - start, limits.size_alignment)
   (Int(start), Int(start + ((end - start) & ~size_mask)))
-}
-
-// Whether the device can use this part of a run in place, once it's split.
-spec fn is_direct(limits: Limits, run: Span, stretch_size: Int, start: Int, end: Int) -> Bool {
-  0 <= start < end <= run.size
-    and limits.suits(run.address + start, end - start)
-    and (stretch_size + start) % limits.size_alignment == 0
-}
-
-// Whether every such part lies from start up to end.
-spec fn has_every_direct_part(
-  limits: Limits,
-  run: Span,
-  stretch_size: Int,
-  start: Int,
-  end: Int,
-) -> Bool {
-  every from in 0..run.size {
-    every to in 0..=run.size {
-      if is_direct(limits, run, stretch_size, from, to) { start <= from and to <= end }
-    }
-  }
 }
 
 // Returns the distance from n up to the next multiple of mask + 1, which is a power of two.

@@ -10,9 +10,9 @@ import ./bytewise {
   addresses_of, are_staged_in, copies_only_what_it_must, moves_needed, moves_of, reversed_moves,
   room_needed, rounded_up,
 }
-import ./proofs/moves
 import ./layout { Layout, NoRoom, can_stage_in, lay_out }
 import ./limits as device
+import ./proofs/moves
 import ./spans { total_size }
 import ./staging { Block, Staging }
 

@@ -1,6 +1,74 @@
-// Why the bytes that layout.stet stages are those that any plan would have to.
+// The terms and lemmas that only the proofs inside layout.stet use.
 
 part of layout
+
+// How many of the request's bytes have been dealt with.
+spec fn Cutter.position(self) -> Int { total_size(@layout.pieces) + @stretch_size }
+
+spec fn Cutter.staged_end(self) -> Int { @bounce.address + @layout.staged_size }
+
+// Where the device will see each byte that has been dealt with.
+spec fn Cutter.seen(self) -> [Int] {
+  addresses_of(@layout.pieces) + range_list(@staged_end() - @stretch_size, @staged_end())
+}
+
+spec fn Cutter.must_copy(self, position: Int) -> Bool {
+  must_copy(@limits, @request.addresses, position)
+}
+
+// A stretch is never cut in two, which would waste room on padding.
+spec fn Cutter.may_end_stretch(self) -> Bool {
+  not (0 < @position() < @request.addresses.size
+    and @must_copy(@position() - 1)
+    and @must_copy(@position()))
+}
+
+spec fn Cutter.lacks_room(self) -> Bool {
+  room_for(@limits, @request.addresses, @request.addresses.size) > @bounce.size
+}
+
+// Whether the span holds the request's next bytes.
+spec fn Cutter.is_next(self, span: Span) -> Bool {
+  not span.wraps()
+    and span.misses(@bounce)
+    and is_series(@request.addresses, @position(), span.address, span.size)
+}
+
+// Whether the span also has all of the bytes that they can be joined with.
+spec fn Cutter.is_next_run(self, run: Span) -> Bool {
+  @is_next(run)
+    and is_break(@request.addresses, @position())
+    and is_break(@request.addresses, @position() + run.size)
+}
+
+// Whether nothing has been staged so far, and none of the run needs to be.
+spec fn Cutter.keeps_whole(self, run: Span) -> Bool {
+  @layout.staged_size == 0
+    and @layout.copies.is_empty()
+    and (run.size == 0 or @limits.suits(run.address, run.size))
+}
+
+// Whether the device can use this part of a run in place, once it's split.
+spec fn is_direct(limits: Limits, run: Span, stretch_size: Int, start: Int, end: Int) -> Bool {
+  0 <= start < end <= run.size
+    and limits.suits(run.address + start, end - start)
+    and (stretch_size + start) % limits.size_alignment == 0
+}
+
+// Whether every such part lies from start up to end.
+spec fn has_every_direct_part(
+  limits: Limits,
+  run: Span,
+  stretch_size: Int,
+  start: Int,
+  end: Int,
+) -> Bool {
+  every from in 0..run.size {
+    every to in 0..=run.size {
+      if is_direct(limits, run, stretch_size, from, to) { start <= from and to <= end }
+    }
+  }
+}
 
 proof fn direct_bytes_need_no_copy(limits: Limits, requested: [Int], position: Int, part: Span) {
   require is_series(requested, position, part.address, part.size)
