@@ -1,6 +1,8 @@
 // This file is only here for its proofs, and the package's users can't import it.
 
-import ./scatter { Direction, Plan, Planner, Refusal, Span, held_space_is_in_no_hole }
+import ./bytewise { is_series, must_copy }
+import ./scatter { Direction, Limits, Plan, Planner, Refusal, Span, held_space_is_in_no_hole }
+import ./spans { total_size }
 
 // A planner, with all of its plans that are in flight. The claims hold after any series of calls,
 // in whatever order the plans finish.
@@ -45,4 +47,29 @@ pub fn Driver.finish(edit self, index: Size) {
 
   proof held_space_is_in_no_hole(@planner, @plans[index])
   @planner.release(@plans.remove(index))
+}
+
+// A plan copies just the bytes that must_copy names, and this shows that it names none needlessly.
+// In any list of legal pieces, whoever made it, a piece that's in place holds none of them.
+pub proof fn no_legal_list_copies_less(
+  limits: Limits,
+  requested: [Int],
+  pieces: [Span],
+  index: Int,
+) {
+  require 0 <= index < pieces.size and every piece in pieces { limits.allows(piece) }
+
+  spec start = total_size(pieces[..index])
+  spec end = start + pieces[index].size
+
+  require is_series(requested, start, pieces[index].address, pieces[index].size)
+
+  claim every position in start..end { not must_copy(limits, requested, position) }
+
+  legal_sizes_add_up(limits, pieces[..index])
+}
+
+proof fn legal_sizes_add_up(limits: Limits, pieces: [Span]) {
+  require limits.size_alignment > 0 and every piece in pieces { limits.allows(piece) }
+  claim total_size(pieces) % limits.size_alignment == 0
 }
