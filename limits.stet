@@ -30,6 +30,14 @@ LimitsError is Shown {
 
 // Returns what's wrong with the description itself, if anything.
 pub fn Limits.error(self) -> LimitsError? {
+  claim (result is none)
+    == (@address_alignment.is_power_of_two()
+      and @size_alignment.is_power_of_two()
+      and @address_alignment <= @max_piece_size
+      and @size_alignment <= @max_piece_size
+      and @max_pieces >= 1
+      and @lowest_address <= @highest_address)
+
   if not @address_alignment.is_power_of_two() or not @size_alignment.is_power_of_two() {
     :alignment_not_power_of_two
   } else if @max_piece_size < max(@address_alignment, @size_alignment) {

@@ -27,6 +27,8 @@ pub fn Driver.new(take planner: Planner) -> Driver {
 }
 
 pub fn Driver.start(edit self, buffers: [Span], direction: Direction) fails Refusal {
+  claim @plans.size == old @plans.size + if succeeds { 1 } else { 0 }
+
   // Nobody is told to wait for a release that will never come.
   claim if fails :bounce_buffer_busy { not @plans.is_empty() }
 
