@@ -51,17 +51,32 @@ demo/main.stet is a longer program, which `stet run demo/main.stet` runs.
 | `:buffer_in_bounce_buffer(index)` | That buffer overlaps the bounce buffer. |
 
 ## What's proved
+These are about what `Planner.plan` returns, for any limits, request and direction, and whatever else is in flight.
+- Every transfer meets all the limits, including `max_pieces`.
+- The transfers cover each requested byte once, in order. Each byte is either used in place, or has a place of its own in the plan's staging space.
+- The copies move exactly the staged bytes, between the buffers and those places, in the direction that you asked for.
+- A legal list that's clear of the bounce buffer, and has at most 2^56 bytes, is always accepted. It needs no copying, and has no more pieces than buffers.
+- In any list, a byte is copied only if no legal piece could hold it in place.
+- A malformed request is refused, for a fault that it really has. Any other is refused as too small exactly when its staged bytes, with their padding, wouldn't fit an idle planner. It's refused as busy exactly when they would, but no unbroken free space has room. Otherwise it gets the lowest block that has.
 - A refused request leaves the planner exactly as it was, so it keeps no staging space.
-- The staging space that a plan holds was free, and planning takes no other. Releasing a plan frees its space and no other. A new planner's free space is all inside its bounce buffer.
+- Planning always ends, and never panics, unless the host runs out of memory.
+
+These hold for any series of calls on one planner, which proved.stet makes.
+- A planner can be made exactly when its limits make sense and the device reaches the bounce buffer.
+- Plans in flight never share staging space. What's free is exactly the bounce buffer, from its first aligned address, less what they hold.
+- A planner with nothing in flight is never busy, and releasing its own plan never panics.
+
+The proofs stop at the plan's addresses. Making the copies, running the transfers in order and keeping everything else out of the bounce buffer, including other planners, are up to you. bytewise.stet defines the terms that the claims use.
+
+## What's checked
+- That a plan came from the planner that releases it is checked on every call, by the planner's id, and a mistake panics. Two planners draw the same id about once in 2^63 times. With `Planner.with_id`, it's up to you that they differ.
+- The compiler refuses to drop a plan, release it twice or copy a planner. test/importer.sh tries each from another project.
 
 ## What's only tested
-These are tested byte by byte against a slow, plain planner, on random devices and on all small pairs of buffers in a set of positions. Data is also moved through simulated memory, with several plans in flight.
-- Every transfer meets all the limits, and together they cover each requested byte once, in order.
-- A legal list needs no copying, and stays one transfer. In any other, a byte is copied only if no legal plan could leave it in place.
-- A plan's copies and staged pieces stay inside the staging space that it holds.
-- An idle planner accepts a well-formed request exactly when its staged bytes fit, with their padding.
-
-That a plan came from the planner that releases it is checked on every call, by the planner's id, and a mistake panics. Two planners draw the same id about once in 2^63 times.
+Plans are compared byte by byte with those of a slow, plain planner, on random devices with several plans in flight, and on all small pairs of buffers in a set of positions. Data is also moved through simulated memory. Those tests cover the rules above again, and these have only tests:
+- Each series of bytes that stays in place, or is staged, is cut into the fewest pieces.
+- Which fault is named, if a request or the limits have several, and which error a bad setup gets.
+- `free_staging_size`, and all of `scatter/memory`.
 
 ## Speed
 Planning takes time in proportion to the buffers and pieces, and not to their bytes. On one x86-64 core, bench/main.stet plans and releases one page in about 15 ns, 32 scattered pages in 200 ns, and 32 misaligned fragments in 500 ns. test/large.stet plans 4 million pages in about 30 ms.
