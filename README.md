@@ -61,8 +61,7 @@ These are about what `Planner.plan` returns, for any limits, request and directi
 - A refused request leaves the planner exactly as it was, so it keeps no staging space.
 - Planning always ends, and never panics, unless the host runs out of memory.
 
-These hold for any series of calls on one planner, which proved.stet makes.
-- A planner can be made exactly when its limits make sense and the device reaches the bounce buffer.
+A planner can be made exactly when its limits make sense and the device reaches the bounce buffer. proved.stet shows that these then hold through any series of calls on it.
 - Plans in flight never share staging space. What's free is exactly the bounce buffer, from its first aligned address, less what they hold.
 - A planner with nothing in flight is never busy, and releasing its own plan never panics.
 
@@ -75,7 +74,7 @@ The proofs stop at the plan's addresses. Making the copies, running the transfer
 ## What's only tested
 Plans are compared byte by byte with those of a slow, plain planner, on random devices with several plans in flight, and on all small pairs of buffers in a set of positions. Data is also moved through simulated memory. Those tests cover the rules above again, and these have only tests:
 - Each series of bytes that stays in place, or is staged, is cut into the fewest pieces.
-- Which fault is named, if a request or the limits have several, and which error a bad setup gets.
+- Which fault is named, if a request has several, and which error a bad setup gets.
 - `free_staging_size`, and all of `scatter/memory`.
 
 ## Speed
