@@ -99,6 +99,23 @@ test "a bad request is refused, even after a part that needs staging" {
   expect refusal_of(edit planner, [span(high, Size.largest())]) is none
 }
 
+// The part that's in reach would be 2^36 pieces, which take a terabyte to list.
+test "a request is refused at once, however many pieces it would have had" {
+  (excess, expected) =
+    each((4097, Refusal.bounce_buffer_too_small), (4096, Refusal.bounce_buffer_busy))
+  refusal = tasks.isolated(limits: tasks.Limits { memory: 1 << 20 }, () => {
+    reach = 1 << 48
+    limits = Limits { max_piece_size: 4096, highest_address: u64(reach - 1) }
+    var planner = Planner(limits, span(0, 4096))
+    other = planner.plan([span(u64(reach), 1)], :to_device) catch e { panic("{e}") }
+    answer = refusal_of(edit planner, [span(4096, reach - 4096 + excess)])
+    planner.release(other)
+    answer
+  })
+
+  expect refusal == expected
+}
+
 test "a planner with no bounce buffer still plans what needs no copying" {
   var planner = Planner(Limits { address_alignment: 4 }, span(0, 0))
   expect refusal_of(edit planner, [span(0, 9)]) is none
