@@ -1,4 +1,5 @@
-// Cuts a request into legal pieces, in one pass over its buffers.
+// Cuts a request into legal pieces. lay_out decides where each byte goes, in one pass over the
+// buffers, and split then cuts up whatever is too long.
 //
 // Buffers that are adjacent in memory are joined into a run. Each run has at most one part that the
 // device can use in place. The bytes between two such parts, which may come from many runs, are a
@@ -21,25 +22,26 @@ import ./spans { ByteCopy, Span, total_size }
 import ./staging { align_up }
 
 pub data Layout {
-  pieces: List<Span> = [],
+  parts: List<Span> = [],  // Each would be a legal piece, but may be too long.
   copies: List<ByteCopy> = [],  // These go from the buffers to the bounce buffer.
   staged_size: Size = 0,  // How much of the bounce buffer is used, from its start, with padding.
 }
 
-// Each piece is legal, and is either clear of the bounce buffer or in the part that's in use, which
-// begins at start. Each copy goes to that part.
+// Each part is legal but for its length, and is either clear of the bounce buffer or in the space
+// that's in use, which begins at start. Each copy goes to that space.
 pub spec fn Layout.is_legal(self, limits: Limits, bounce: Span, start: Int) -> Bool {
   start + @staged_size <= bounce.end()
     and (every each in @copies { start <= each.to < start + @staged_size })
-    and every piece in @pieces {
-      limits.allows(piece) and (piece.misses(bounce) or piece.lies_in(start, start + @staged_size))
+    and every part in @parts {
+      limits.suits(part.address, part.size)
+        and (part.misses(bounce) or part.lies_in(start, start + @staged_size))
     }
 }
 
-// The pieces stand for the requested bytes, and the copies move just those that aren't in place.
+// The parts stand for the requested bytes, and the copies move just those that aren't in place.
 pub spec fn Layout.covers(self, requested: [Int], start: Int) -> Bool {
-  addresses_of(@pieces).size == requested.size
-    and moves_of(@copies) == moves_needed(requested, addresses_of(@pieces))
+  addresses_of(@parts).size == requested.size
+    and moves_of(@copies) == moves_needed(requested, addresses_of(@parts))
     and are_staged_in(moves_of(@copies), start, start + @staged_size)
 }
 
@@ -61,7 +63,7 @@ pub fn lay_out(limits: Limits, bounce: Span, buffers: [Span]) -> Layout fails No
   claim if succeeds { result.is_legal(limits, bounce, bounce.address) }
   claim if succeeds { result.covers(addresses_of(buffers), bounce.address) }
   claim if succeeds {
-    copies_only_what_it_must(limits, addresses_of(buffers), addresses_of(result.pieces))
+    copies_only_what_it_must(limits, addresses_of(buffers), addresses_of(result.parts))
   }
 
   claim fails == (room_needed(limits, buffers) > bounce.size)
@@ -72,21 +74,21 @@ pub fn lay_out(limits: Limits, bounce: Span, buffers: [Span]) -> Layout fails No
     succeeds
       and result.copies.is_empty()
       and result.staged_size == 0
-      and result.pieces.size <= buffers.size
+      and total_piece_count(limits, result.parts) <= buffers.size
   }
 
   proof moves.one_address_for_each_byte(buffers)
   spec request = Request { addresses: addresses_of(buffers) }
   var cutter = Cutter { limits, bounce, request: proof_only(request) }
   var run = Span { address: 0, size: 0 }
-  cutter.layout.pieces.reserve(buffers.size)
+  cutter.layout.parts.reserve(buffers.size)
   for index, buffer in buffers {
     invariant cutter.limits == limits and cutter.bounce == bounce and cutter.request == request
     invariant cutter.position() + run.size == total_size(buffers[..index])
     invariant cutter.is_next(run) and is_break(request.addresses, cutter.position())
     invariant run.size > 0 or cutter.position() == 0
     invariant if is_legal_list {
-      cutter.keeps_whole(run) and cutter.layout.pieces.size + piece_count(limits, run.size) <= index
+      cutter.keeps_whole(run) and cutter.piece_count() + piece_count(limits, run.size) <= index
     }
 
     proof moves.span_is_in_request(buffers, index)
@@ -108,22 +110,21 @@ pub fn lay_out(limits: Limits, bounce: Span, buffers: [Span]) -> Layout fails No
 }
 
 // Moves all that's staged further into the bounce buffer. No buffer may overlap that, so an address
-// is enough to tell a staged piece from one that's used in place.
+// is enough to tell a staged part from one that's used in place.
 pub fn Layout.move_staging(edit self, limits: ProofOnly<Limits>, bounce: Span, distance: Size) {
   proved require can_stage_in(limits, bounce) and @is_legal(limits, bounce, bounce.address)
   proved require distance % limits.address_alignment == 0 and distance + @staged_size <= bounce.size
   claim @is_legal(limits, bounce, bounce.address + distance) and @staged_size == old @staged_size
-  claim addresses_of(@pieces)
-    == moves.shifted_addresses(addresses_of(old @pieces), bounce, distance)
+  claim addresses_of(@parts) == moves.shifted_addresses(addresses_of(old @parts), bounce, distance)
   claim moves_of(@copies) == moves.shifted_moves(moves_of(old @copies), distance)
 
   if distance == 0 { return }
-  for edit piece in @pieces {
-    if bounce.has(piece.address) { piece.address += u64(distance) }
+  for edit part in @parts {
+    if bounce.has(part.address) { part.address += u64(distance) }
   }
 
   for edit each in @copies { each.to += u64(distance) }
-  proof moves.shifting_pieces_shifts_bytes(old @pieces, @pieces, bounce, distance)
+  proof moves.shifting_pieces_shifts_bytes(old @parts, @parts, bounce, distance)
   proof moves.shifting_copies_shifts_moves(old @copies, @copies, distance)
 }
 
@@ -134,15 +135,15 @@ type Cutter {
   bounce: Span,
   request: ProofOnly<Request>,
   layout: Layout = Layout {},
-  stretch_size: Size = 0,  // The last bytes that were staged, which aren't in a piece yet.
+  stretch_size: Size = 0,  // The last bytes that were staged, which aren't in a part yet.
 }
-  // The pieces are legal, and the stretch starts where a piece may.
+  // The parts are legal, and the stretch starts where a piece may.
   claim can_stage_in(@limits, @bounce) and @layout.is_legal(@limits, @bounce, @bounce.address)
-  claim total_size(@layout.pieces) % @limits.size_alignment == 0
+  claim total_size(@layout.parts) % @limits.size_alignment == 0
   claim @stretch_size <= @layout.staged_size
   claim @stretch_size == 0 or (@layout.staged_size - @stretch_size) % @limits.address_alignment == 0
 
-  // The pieces and the stretch cover the request up to the position.
+  // The parts and the stretch cover the request up to the position.
   claim @position() == @seen().size <= @request.addresses.size
   claim moves_of(@layout.copies) == moves_needed(@request.addresses, @seen())
   claim are_staged_in(moves_of(@layout.copies), @bounce.address, @staged_end())
@@ -162,7 +163,7 @@ inline fn Cutter.add_run(edit self, run: Span) {
   claim if (old self).keeps_whole(run) {
     succeeds
       and @keeps_whole(run)
-      and @layout.pieces.size == old @layout.pieces.size + piece_count(@limits, run.size)
+      and @piece_count() == (old self).piece_count() + piece_count(@limits, run.size)
   }
 
   if run.size == 0 { return }
@@ -171,8 +172,8 @@ inline fn Cutter.add_run(edit self, run: Span) {
   misalignment = (run.address & u64(@limits.address_alignment - 1))
     | u64(run.size & (@limits.size_alignment - 1))
     | u64(@stretch_size)
-  if misalignment == 0 and run.size <= @limits.max_piece_size and @limits.reaches(run) {
-    prove @stretch_size == 0 and @limits.allows(run) by {
+  if misalignment == 0 and @limits.reaches(run) {
+    prove @stretch_size == 0 and @limits.suits(run.address, run.size) by {
       mask_is_remainder(run.address, @limits.address_alignment)
     }
 
@@ -180,7 +181,7 @@ inline fn Cutter.add_run(edit self, run: Span) {
     proof multiples_add(@position(), run.size, @limits.size_alignment)
     proof moves.needed_moves_grow(@request.addresses, @seen(), run.address, run.address, run.size)
     proof direct_bytes_need_no_copy(@limits, @request.addresses, @position(), run)
-    @layout.pieces.push(run)
+    @layout.parts.push(run)
     prove @seen() == (old self).seen() + run.addresses()
   } else {
     @add_awkward_run(run)
@@ -193,7 +194,7 @@ fn Cutter.add_awkward_run(edit self, run: Span) {
   claim if (old self).keeps_whole(run) {
     succeeds
       and @keeps_whole(run)
-      and @layout.pieces.size == old @layout.pieces.size + piece_count(@limits, run.size)
+      and @piece_count() == (old self).piece_count() + piece_count(@limits, run.size)
   }
 
   prove if @keeps_whole(run) { is_direct(@limits, run, @stretch_size, 0, run.size) }
@@ -264,7 +265,7 @@ inline fn Cutter.keep_in_place(edit self, part: Span) {
 
   proof moves.needed_moves_grow(@request.addresses, @seen(), part.address, part.address, part.size)
   proof direct_bytes_need_no_copy(@limits, @request.addresses, @position(), part)
-  @layout.add_pieces(@limits, part)
+  @layout.parts.push(part)
   prove @seen() == (old self).seen() + part.addresses()
 }
 
@@ -273,7 +274,7 @@ fn Cutter.stage(edit self, address: u64, size: Size) {
   proved require every i in @position()..@position() + size { @must_copy(i) }
 
   claim if succeeds { @stretch_size == old @stretch_size + size } else { @lacks_room() }
-  claim @layout.pieces == old @layout.pieces
+  claim @layout.parts == old @layout.parts
 
   offset = if @stretch_size == 0 {
     align_up(@layout.staged_size, @limits.address_alignment)
@@ -300,24 +301,43 @@ fn Cutter.end_stretch(edit self) {
 
   if @stretch_size == 0 { return }
   offset = @layout.staged_size - @stretch_size
-  @layout.add_pieces(@limits, Span { address: @bounce.address + u64(offset), size: @stretch_size })
+  @layout.parts.push(Span { address: @bounce.address + u64(offset), size: @stretch_size })
   @stretch_size = 0
 }
 
-// Splits a span that's legal but for its size into as few pieces as possible.
-fn Layout.add_pieces(edit self, limits: Limits, span: Span) {
-  proved require limits.error() is none and limits.suits(span.address, span.size)
-  spec kept = old @pieces.size
+// Splits the parts that are too long. A few parts can make more pieces than memory holds, so this
+// should wait until the request can't be refused.
+pub inline fn split(limits: Limits, take parts: List<Span>) -> List<Span> {
+  proved require limits.error() is none
+  proved require every part in parts { limits.suits(part.address, part.size) }
 
-  claim @copies == old @copies and @staged_size == old @staged_size
-  claim (old @pieces).is_prefix_of(@pieces)
-    and @pieces.size == kept + piece_count(limits, span.size)
-  claim every piece in @pieces[kept..] {
-    limits.allows(piece) and piece.lies_in(span.address, span.end())
+  claim every piece in result { limits.allows(piece) }
+  claim addresses_of(result) == addresses_of(old parts)
+  claim result.size == total_piece_count(limits, old parts)
+
+  if parts.all(part => part.size <= limits.max_piece_size) { return parts }
+
+  var pieces = List<Span>()
+  pieces.reserve(parts.size)
+  for index, part in parts {
+    invariant every piece in pieces { limits.allows(piece) }
+    invariant addresses_of(pieces) == addresses_of(parts[..index])
+    invariant pieces.size == total_piece_count(limits, parts[..index])
+
+    add_pieces(edit pieces, limits, part)
   }
 
-  claim total_size(@pieces) == total_size(old @pieces) + span.size
-  claim addresses_of(@pieces) == addresses_of(old @pieces) + span.addresses()
+  pieces
+}
+
+// Splits a span that's legal but for its size into as few pieces as possible.
+fn add_pieces(edit pieces: List<Span>, limits: Limits, span: Span) {
+  proved require limits.error() is none and limits.suits(span.address, span.size)
+  spec kept = old pieces.size
+
+  claim (old pieces).is_prefix_of(pieces) and pieces.size == kept + piece_count(limits, span.size)
+  claim every piece in pieces[kept..] { limits.allows(piece) }
+  claim addresses_of(pieces) == addresses_of(old pieces) + span.addresses()
 
   // Every piece but the last has to end where another may start.
   step = limits.max_piece_size & ~(max(limits.address_alignment, limits.size_alignment) - 1)
@@ -334,18 +354,14 @@ fn Layout.add_pieces(edit self, limits: Limits, span: Span) {
     invariant limits.suits(rest.address, rest.size)
       and rest.end() == span.end()
       and rest.address >= span.address
-    invariant @pieces.size + piece_count(limits, rest.size) == kept + piece_count(limits, span.size)
-    invariant every piece in @pieces[kept..] {
-      limits.allows(piece) and piece.lies_in(span.address, span.end())
-    }
+    invariant pieces.size + piece_count(limits, rest.size) == kept + piece_count(limits, span.size)
+    invariant every piece in pieces[kept..] { limits.allows(piece) }
+    invariant addresses_of(pieces)
+      == addresses_of(old pieces) + range_list(span.address, rest.address)
 
-    invariant addresses_of(@pieces)
-      == addresses_of(old @pieces) + range_list(span.address, rest.address)
-    invariant total_size(@pieces) + rest.size == total_size(old @pieces) + span.size
-
-    @pieces.push(Span { address: rest.address, size: step })
+    pieces.push(Span { address: rest.address, size: step })
     rest = Span { address: rest.address + u64(step), size: rest.size - step }
   }
 
-  @pieces.push(rest)
+  pieces.push(rest)
 }

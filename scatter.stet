@@ -11,7 +11,7 @@ import ./bytewise {
   addresses_of, are_staged_in, copies_only_what_it_must, moves_needed, moves_of, reversed_moves,
   room_needed, rounded_up,
 }
-import ./layout { Layout, NoRoom, can_stage_in, lay_out }
+import ./layout { Layout, NoRoom, can_stage_in, lay_out, split }
 import ./limits as device
 import ./proofs/moves
 import ./spans { total_size }
@@ -220,7 +220,7 @@ pub fn Planner.plan(edit self, buffers: [Span], direction: Direction) -> Plan fa
     proof moves.bytes_miss_what_their_spans_do(buffers, @usable)
     proof moves.shifting_bytes_shifts_needed_moves(
       addresses_of(buffers),
-      addresses_of(layout.pieces),
+      addresses_of(layout.parts),
       @usable,
       block.start,
     )
@@ -241,7 +241,7 @@ pub fn Planner.plan(edit self, buffers: [Span], direction: Direction) -> Plan fa
   }
 
   Plan {
-    pieces: take layout.pieces,
+    pieces: split(@limits, take layout.parts),
     copies_before: if direction is :from_device { [] } else { take layout.copies },
     copies_after,
     staging: held,

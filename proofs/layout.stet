@@ -3,13 +3,13 @@
 part of layout
 
 // How many of the request's bytes have been dealt with.
-spec fn Cutter.position(self) -> Int { total_size(@layout.pieces) + @stretch_size }
+spec fn Cutter.position(self) -> Int { total_size(@layout.parts) + @stretch_size }
 
 spec fn Cutter.staged_end(self) -> Int { @bounce.address + @layout.staged_size }
 
 // Where the device will see each byte that has been dealt with.
 spec fn Cutter.seen(self) -> [Int] {
-  addresses_of(@layout.pieces) + range_list(@staged_end() - @stretch_size, @staged_end())
+  addresses_of(@layout.parts) + range_list(@staged_end() - @stretch_size, @staged_end())
 }
 
 spec fn Cutter.must_copy(self, position: Int) -> Bool {
@@ -202,6 +202,12 @@ spec fn piece_count(limits: Limits, size: Int) -> Int {
   if size <= limits.max_piece_size or longest_step(limits) <= 0 { return 1 }
   1 + piece_count(limits, size - longest_step(limits))
 }
+
+pub spec fn total_piece_count(limits: Limits, parts: [Span]) -> Int {
+  parts.sum(part => piece_count(limits, part.size))
+}
+
+spec fn Cutter.piece_count(self) -> Int { total_piece_count(@limits, @layout.parts) }
 
 proof fn joining_adds_no_pieces(limits: Limits, run: Span, next: Span) {
   require limits.error() is none and limits.suits(run.address, run.size)
