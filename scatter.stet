@@ -168,6 +168,11 @@ pub fn Planner.plan(edit self, buffers: [Span], direction: Direction) -> Plan fa
     }
   }
 
+  // The pieces go in as few transfers as will hold them, so a list that fits in one stays whole.
+  claim if succeeds {
+    (result.transfers().remaining().size - 1) * @limits.max_pieces < result.pieces.size
+  }
+
   // The transfers have a byte for each requested byte, in order. Each is either that very byte, or
   // has a place of its own in the plan's staging space. The copies move the staged bytes in the
   // direction that was asked for, and touch nothing else.
