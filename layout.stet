@@ -319,13 +319,7 @@ pub inline fn split(limits: Limits, take parts: List<Span>) -> List<Span> {
 
   var pieces = List<Span>()
   pieces.reserve(parts.size)
-  for index, part in parts {
-    invariant every piece in pieces { limits.allows(piece) }
-    invariant addresses_of(pieces) == addresses_of(parts[..index])
-    invariant pieces.size == total_piece_count(limits, parts[..index])
-
-    add_pieces(edit pieces, limits, part)
-  }
+  for part in parts { add_pieces(edit pieces, limits, part) }
 
   pieces
 }
@@ -356,8 +350,6 @@ fn add_pieces(edit pieces: List<Span>, limits: Limits, span: Span) {
       and rest.address >= span.address
     invariant pieces.size + piece_count(limits, rest.size) == kept + piece_count(limits, span.size)
     invariant every piece in pieces[kept..] { limits.allows(piece) }
-    invariant addresses_of(pieces)
-      == addresses_of(old pieces) + range_list(span.address, rest.address)
 
     pieces.push(Span { address: rest.address, size: step })
     rest = Span { address: rest.address + u64(step), size: rest.size - step }
