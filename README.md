@@ -39,7 +39,8 @@ demo/main.stet is a longer program, which `stet run demo/main.stet` runs.
 - Make one `Planner` for each device, with a bounce buffer that the device reaches and nothing else uses.
 - Make all of a plan's `copies_before`, run its `transfers()` in order, make all of its `copies_after`, and `release` it. A program that drops a plan or releases it twice doesn't compile. Any number of plans may be in flight, and they may finish in any order.
 - Release each plan to the planner that made it, since any other panics. After a device reset, release the plans that were in flight, and then keep the planner or replace it.
-- The direction is `:to_device`, `:from_device` or `:both_ways`. **If a device may deliver less than you asked for, use `:both_ways`.** With `:from_device`, the missing bytes would be filled with what an earlier request left in the bounce buffer.
+- The direction is `:to_device`, `:from_device` or `:both_ways`. **If a device may deliver less than you asked for, use `:both_ways`.** With `:from_device`, the missing bytes would be filled with what an earlier request left in the bounce buffer. The buffers of such a request shouldn't overlap each other, or `copies_after` can put old bytes back over ones that were delivered.
+- Check a length that you don't trust before you plan it. A plan lists all of its pieces, so a terabyte in pieces of 4 KiB takes 4 GiB of memory.
 
 | `plan` fails with | When |
 |-|-|
@@ -52,16 +53,16 @@ demo/main.stet is a longer program, which `stet run demo/main.stet` runs.
 
 ## What's proved
 These are about what `Planner.plan` returns, for any limits, request and direction, and whatever else is in flight.
-- Every transfer meets all the limits, including `max_pieces`.
+- Every transfer meets all the limits, including `max_pieces`, and there are as few transfers as will hold the plan's pieces.
 - The transfers cover each requested byte once, in order. Each byte is either used in place, or has a place of its own in the plan's staging space.
 - The copies move exactly the staged bytes, between the buffers and those places, in the direction that you asked for.
 - A legal list that's clear of the bounce buffer, and has at most 2^56 bytes, is always accepted. It needs no copying, and has no more pieces than buffers.
-- In any list, a byte is copied only if no legal piece could hold it in place.
+- In any list, a byte is copied only if no legal plan could leave it in place. With a `size_alignment`, that can be all of an aligned buffer that comes after bytes whose total isn't aligned.
 - A malformed request is refused, for a fault that it really has. Any other is refused as too small exactly when its staged bytes, with their padding, wouldn't fit an idle planner. It's refused as busy exactly when they would, but no unbroken free space has room. Otherwise it gets the lowest block that has.
-- A refused request leaves the planner exactly as it was, so it keeps no staging space.
+- A refused request leaves the planner exactly as it was, so it keeps no staging space. The work of refusing it doesn't depend on how many bytes or pieces it has.
 - Planning always ends, and never panics, unless the host runs out of memory.
 
-A planner can be made exactly when its limits make sense and the device reaches the bounce buffer. proved.stet shows that these then hold through any series of calls on it.
+A planner can be made exactly when its limits are as the table says, allow at least one piece and one address, and reach all of the bounce buffer. proved.stet shows that these then hold through any series of calls on it.
 - Plans in flight never share staging space. What's free is exactly the bounce buffer, from its first aligned address, less what they hold.
 - A planner with nothing in flight is never busy, and releasing its own plan never panics.
 
@@ -73,9 +74,11 @@ The proofs stop at the plan's addresses. Making the copies, running the transfer
 
 ## What's only tested
 Plans are compared byte by byte with those of a slow, plain planner, on random devices with several plans in flight, and on all small pairs of buffers in a set of positions. Data is also moved through simulated memory. Those tests cover the rules above again, and these have only tests:
-- Each series of bytes that stays in place, or is staged, is cut into the fewest pieces.
+- Adjacent buffers are joined, and each unbroken series of bytes, in place or in the bounce buffer, is cut into the fewest pieces.
 - Which fault is named, if a request has several, and which error a bad setup gets.
 - `free_staging_size`, and all of `scatter/memory`.
 
 ## Speed
 Planning takes time in proportion to the buffers and pieces, and not to their bytes. On one x86-64 core, bench/main.stet plans and releases one page in about 15 ns, 32 scattered pages in 200 ns, and 32 misaligned fragments in 500 ns. test/large.stet plans 4 million pages in about 30 ms.
+
+A plan that copies also takes time for each free gap in the bounce buffer, and so does its release. Plans that finish in order leave one or two gaps. With 2,000 gaps a plan takes up to about 4 µs, and with 30,000 about 30 µs.

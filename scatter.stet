@@ -24,6 +24,7 @@ pub type ByteCopy = spans.ByteCopy
 
 // If the device may deliver fewer bytes than were asked for, use both_ways and not from_device.
 // Otherwise copies_after fills the rest with what an earlier request left in the bounce buffer.
+// Such a request's buffers shouldn't overlap, or copies_after can undo bytes that were delivered.
 pub type Direction = to_device | from_device | both_ways
 
 pub type SetupError = bad_limits(LimitsError) | bounce_buffer_out_of_reach
