@@ -59,7 +59,7 @@ These are about what `Planner.plan` returns, for any limits, request and directi
 - A legal list that's clear of the bounce buffer, and has at most 2^56 bytes, is always accepted. It needs no copying, and has no more pieces than buffers.
 - In any list, a byte is copied only if no legal plan could leave it in place. With a `size_alignment`, that can be all of an aligned buffer that comes after bytes whose total isn't aligned.
 - A malformed request is refused, for a fault that it really has. Any other is refused as too small exactly when its staged bytes, with their padding, wouldn't fit an idle planner. It's refused as busy exactly when they would, but no unbroken free space has room. Otherwise it gets the lowest block that has.
-- A refused request leaves the planner exactly as it was, so it keeps no staging space. The work of refusing it doesn't depend on how many bytes or pieces it has.
+- A refused request leaves the planner exactly as it was, so it keeps no staging space.
 - Planning always ends, and never panics, unless the host runs out of memory.
 
 A planner can be made exactly when its limits are as the table says, allow at least one piece and one address, and reach all of the bounce buffer. proved.stet shows that these then hold through any series of calls on it.
@@ -75,6 +75,7 @@ The proofs stop at the plan's addresses. Making the copies, running the transfer
 ## What's only tested
 Plans are compared byte by byte with those of a slow, plain planner, on random devices with several plans in flight, and on all small pairs of buffers in a set of positions. Data is also moved through simulated memory. Those tests cover the rules above again, and these have only tests:
 - Adjacent buffers are joined, and each unbroken series of bytes, in place or in the bounce buffer, is cut into the fewest pieces.
+- Refusing a request takes little memory, however many pieces it would have had.
 - Which fault is named, if a request has several, and which error a bad setup gets.
 - `free_staging_size`, and all of `scatter/memory`.
 

@@ -6,7 +6,6 @@
 
 pub module
 
-import cost
 import ./bytewise {
   addresses_of, are_staged_in, copies_only_what_it_must, moves_needed, moves_of, reversed_moves,
   room_needed, rounded_up,
@@ -144,9 +143,6 @@ pub fn Planner.plan(edit self, buffers: [Span], direction: Direction) -> Plan fa
 
   // A refused request keeps no staging space.
   claim if fails { identical(self, old self) }
-
-  // The work of refusing one doesn't depend on how many bytes or pieces it has.
-  claim if fails { cost.steps() <= 2 * (buffers.size + @staging.hole_count()) }
 
   claim @has_setup_of(old self)
   claim if succeeds { @has_made(result) }

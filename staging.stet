@@ -110,8 +110,6 @@ fn is_well_placed(block: Block, alignment: Size, capacity: Size) -> Bool {
 
 pub spec fn Block.has(self, offset: Int) -> Bool { @start <= offset < @end }
 
-pub spec fn Staging.hole_count(self) -> Int { @holes.size }
-
 pub spec fn Staging.is_free(self, offset: Int) -> Bool {
   any hole in @holes { hole.has(offset) }
 }

@@ -1,7 +1,8 @@
 // Checks the rules in NOTES.md against the plain planner, through what a user can import.
 
 import random
-import scatter { ByteCopy, Direction, Limits, Plan, Planner, Span }
+import scatter { ByteCopy, Direction, Limits, Plan, Planner, Refusal, Span }
+import tasks
 import ./plain
 import ./worlds { random_buffers, random_world, stray_buffer }
 
@@ -197,5 +198,40 @@ test "huge addresses, sizes and alignments overflow nothing" (seed: u64) {
     check_transfers(limits, plan)
     expect plan.pieces.sum(piece => piece.size) == buffers.sum(buffer => buffer.size)
     planner.release(plan)
+  }
+}
+
+// Returns why a request is refused, if it is, while another plan holds some staging space.
+fn refusal_while_busy(limits: Limits, bounce: Span, buffers: [Span]) -> Refusal? {
+  var planner = Planner(limits, bounce) catch error { panic("{error}") }
+  out_of_reach = Span { address: limits.highest_address + 1, size: limits.size_alignment }
+  other = planner.plan([out_of_reach], :both_ways) catch refusal { panic("{refusal}") }
+  var answer: Refusal? = none
+  planner.release(planner.plan(buffers, :both_ways)) catch refusal { answer = refusal }
+  planner.release(other)
+  answer
+}
+
+// A device that takes pieces of any length says cheaply what the answer has to be.
+test "a refusal takes little memory, however short the device's pieces are" (seed: u64) {
+  var rng = random.new(seed)
+  limits = Limits {
+    address_alignment: 1 << rng.below(4),
+    size_alignment: 1 << rng.below(2),
+    highest_address: (u64(1) << 63) + (1 << 57),
+  }
+
+  short = Limits { ..limits, max_piece_size: 8 + rng.below(4096) }
+  bounce = Span { address: 1 << 63, size: 8 + extreme(edit rng, 55) }
+  for _ in 0..20 {
+    buffers = List.filled_by(rng.below(4), _ => Span {
+      address: extreme_address(edit rng),
+      size: if rng.below(3) == 0 { bounce.size } else { extreme(edit rng, 56) },
+    })
+
+    expected = refusal_while_busy(limits, bounce, buffers) else continue
+    little = tasks.Limits { memory: 1 << 20 }
+    expect tasks.isolated(limits: little, () => refusal_while_busy(short, bounce, buffers))
+      == expected
   }
 }
