@@ -1,7 +1,6 @@
 # Notes
 
 ## Open questions about the spec
-- **Should a plan be told how much the device delivered?** It isn't, and `copies_after` copies every staged byte back. So if a device stops short, `:from_device` hands over bytes of an earlier request. `:both_ways` avoids that, but can undo delivered bytes where buffers overlap: with an alignment of 8 and the buffers 0x1000+8 and 0x1003+4, delivering just "ABCDEFGH" leaves "ABC....H". A call that gives the copies for the first n bytes would end both, but drivers would have to use it.
 - **Should a request's pieces have a limit?** A plan lists them all, at 16 bytes each. So a wild length that the device reaches, such as 2^50 bytes in pieces of 4 KiB, runs the host out of memory. A limit, with a refusal of its own, would also turn some legal requests away.
 - **How many plans may hold staging space at once?** Any number, but the free gaps are kept in a plain list, since the spec's bounce buffer is small. Releasing every other plan and then the rest takes 0.25 s for 65,536 plans, and two minutes for a million. A tree would mend that, with more code and proof.
 - **May a device's longest piece be shorter than its address alignment?** Such limits are refused, such as pieces of up to 2048 bytes on 4096-byte boundaries, although some lists are legal for them. Accepting them would mean staging most of any long buffer, with padding after each piece.
@@ -16,12 +15,13 @@
 3. A list that's already legal isn't copied, and no other list has more bytes copied than the limits force.
 4. A refused request keeps no staging space.
 5. Two plans that are in flight never share staging space, and releasing a plan gives all of its space back.
+6. After the copies for a short delivery, each address that was delivered to holds a value that was delivered for it, and the rest of my memory is as it was.
 
 ## Other rules
 - Empty buffers are ignored, wherever they point. A request with no bytes has no transfers.
 - Buffers are joined only if they're neighbors in the list as well as in memory. The last address isn't next to address 0.
 - With a `size_alignment`, even an aligned buffer is copied if the bytes before it in the request don't add up to a multiple of that.
-- Buffers may overlap each other. If the device writes to them, a shared byte gets one of the values that were delivered for it, and not always the last. If the device stops short, that byte may lose what was delivered.
+- Buffers may overlap each other. If the device writes to them, a shared byte gets one of the values that were delivered for it, and not always the last.
 - A plan holds one unbroken block of the bounce buffer, the lowest that fits. So a request can be refused as busy although the free parts add up to enough.
 - The bounce buffer is used from its first aligned address, and each staged series of bytes and each plan's block is padded to the address alignment. An empty bounce buffer is allowed.
 - A request that's malformed is refused as such before staging space is considered, and one that could never fit is refused as too small and never as busy.

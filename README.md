@@ -4,7 +4,7 @@ Turns scattered buffers into transfer lists that a fussy device will accept. It 
 Add it to a project with `stet add PATH_TO_THIS_FOLDER dma/scatter`, and write `may use Random` below its entry in package.stet. It draws one number for each planner, to recognize that planner's plans. On a host with no random numbers, leave that line out and call `Planner.with_id`, with an id that no planner has had before.
 
 ```stet
-import dma/scatter { Limits, Planner, Span }
+import dma/scatter { Limits, Plan, Planner, Span }
 import dma/scatter/memory { Memory }
 
 fn main() {
@@ -39,7 +39,7 @@ demo/main.stet is a longer program, which `stet run demo/main.stet` runs.
 - Make one `Planner` for each device, with a bounce buffer that the device reaches and nothing else uses.
 - Make all of a plan's `copies_before`, run its `transfers()` in order, make all of its `copies_after`, and `release` it. A program that drops a plan or releases it twice doesn't compile. Any number of plans may be in flight, and they may finish in any order.
 - Release each plan to the planner that made it, since any other panics. After a device reset, release the plans that were in flight, and then keep the planner or replace it.
-- The direction is `:to_device`, `:from_device` or `:both_ways`. **If a device may deliver less than you asked for, use `:both_ways`.** With `:from_device`, the missing bytes would be filled with what an earlier request left in the bounce buffer. The buffers of such a request shouldn't overlap each other, or `copies_after` can put old bytes back over ones that were delivered.
+- The direction is `:to_device`, `:from_device` or `:both_ways`. **If a device may deliver less than you asked for, make `copies_after_first(n)` in place of `copies_after`,** as shown below. Otherwise the missing bytes can be filled with what an earlier request left in the bounce buffer, and old bytes can be put back over delivered ones.
 - Check a length that you don't trust before you plan it. A plan lists all of its pieces, so a terabyte in pieces of 4 KiB takes 4 GiB of memory.
 
 | `plan` fails with | When |
@@ -50,6 +50,21 @@ demo/main.stet is a longer program, which `stet run demo/main.stet` runs.
 | `:total_too_large` | They add up to more than 2^56 bytes. |
 | `:buffer_wraps(index)` | That buffer runs past the last 64-bit address. |
 | `:buffer_in_bounce_buffer(index)` | That buffer overlaps the bounce buffer. |
+
+### When a device stops short
+`plan.copies_after_first(n)` returns `copies_after`, less every byte past the request's first n.
+
+```stet
+fn finish_receiving(edit planner: Planner, edit memory: Memory, take plan: Plan, delivered: Int) {
+  memory.apply(plan.copies_after_first(delivered)) catch error { Log.line("{error}") }
+  planner.release(plan)
+}
+```
+
+- n counts the request's bytes in order, across all of its transfers. Padding doesn't count, and n needn't be aligned.
+- **Once a transfer stops short, no later bytes count.** So n is the size of the full transfers before it, plus what that one delivered. A later transfer that still runs will write to any of its pieces that are in place.
+- An n that's above the request's total, or negative, fails with `ImpossibleDelivery`, in any direction.
+- Asking changes nothing. You may ask again, and you release the plan as usual.
 
 ## What's proved
 These are about what `Planner.plan` returns, for any limits, request and direction, and whatever else is in flight.
@@ -75,6 +90,7 @@ The proofs stop at the plan's addresses. Making the copies, running the transfer
 ## What's only tested
 Plans are compared byte by byte with those of a slow, plain planner, on random devices with several plans in flight, and on all small pairs of buffers in a set of positions. Data is also moved through simulated memory. Those tests cover the rules above again, and these have only tests:
 - Adjacent buffers are joined, and each unbroken series of bytes, in place or in the bounce buffer, is cut into the fewest pieces.
+- The copies for a short delivery, and what they leave in memory.
 - Refusing a request takes little memory, however many pieces it would have had.
 - Which fault is named, if a request has several, and which error a bad setup gets.
 - `free_staging_size`, and all of `scatter/memory`.

@@ -2,7 +2,8 @@
 // can't use in place are copied, through a bounce buffer.
 //
 // Make one Planner for each device. For each request, call plan, make the plan's copies_before, run
-// its transfers in order, make its copies_after, and then call release.
+// its transfers in order, make its copies_after, and then call release. If the device may deliver
+// less than was asked for, make the plan's copies_after_first in place of its copies_after.
 
 pub module
 
@@ -10,6 +11,7 @@ import ./bytewise {
   addresses_of, are_staged_in, copies_only_what_it_must, moves_needed, moves_of, reversed_moves,
   room_needed, rounded_up,
 }
+import ./delivery { bytes_staged, first_bytes_of }
 import ./layout { Layout, NoRoom, can_stage_in, lay_out, split }
 import ./limits as device
 import ./proofs/moves
@@ -21,9 +23,6 @@ pub type LimitsError = device.LimitsError
 pub type Span = spans.Span
 pub type ByteCopy = spans.ByteCopy
 
-// If the device may deliver fewer bytes than were asked for, use both_ways and not from_device.
-// Otherwise copies_after fills the rest with what an earlier request left in the bounce buffer.
-// Such a request's buffers shouldn't overlap, or copies_after can undo bytes that were delivered.
 pub type Direction = to_device | from_device | both_ways
 
 pub type SetupError = bad_limits(LimitsError) | bounce_buffer_out_of_reach
@@ -59,11 +58,20 @@ Refusal is Shown {
   }
 }
 
+// A count of delivered bytes that's above the request's total, or below zero.
+pub data ImpossibleDelivery { delivered: Int, total: Int }
+
+ImpossibleDelivery is Shown {
+  fn text(self) -> Text {
+    "a device can't have delivered {@delivered} of {@total} bytes"
+  }
+}
+
 // A plan can't be copied or dropped, so its staging space is released exactly once.
 pub unique type Plan {
   pub readonly pieces: List<Span>,  // These are the pieces of all the transfers, in order.
   pub readonly copies_before: List<ByteCopy>,
-  pub readonly copies_after: List<ByteCopy>,
+  pub readonly copies_after: List<ByteCopy>,  // These are only right if every byte was delivered.
   pub readonly staging: Span,  // The part of the bounce buffer that it holds, which may be empty.
   max_pieces: Size,
   planner_id: Int,
@@ -81,6 +89,17 @@ pub fn Plan.transfer_count(self) -> Int {
   claim result == @transfers().remaining().size
 
   @pieces.size.ceil_div(@max_pieces)
+}
+
+// Returns the copies to make in place of copies_after, if the device delivered only the request's
+// first bytes. Count them across the transfers, in order. Once one stops short, no later bytes
+// count.
+pub fn Plan.copies_after_first(self, delivered: Int) -> List<ByteCopy> fails ImpossibleDelivery {
+  total = @pieces.sum(piece => piece.size)
+  if not 0 <= delivered <= total { fail ImpossibleDelivery { delivered, total } }
+
+  // The copies move the staged bytes in the request's order, so it's enough to count those.
+  first_bytes_of(@copies_after, bytes_staged(@pieces, @staging, delivered))
 }
 
 // A planner can't be copied, since both copies would hand out the same staging space.
@@ -252,7 +271,7 @@ pub fn Planner.plan(edit self, buffers: [Span], direction: Direction) -> Plan fa
   }
 }
 
-// Gives a plan's staging space back. Call it once the device has finished and copies_after have
+// Gives a plan's staging space back. Call it once the device has finished and the last copies have
 // been made, or to abandon a plan that was never started. It panics if the plan is another
 // planner's.
 pub fn Planner.release(edit self, take plan: Plan) {

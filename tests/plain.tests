@@ -1,6 +1,6 @@
 // A slow planner that follows the spec's words byte by byte, and shares no code with the real one.
 
-import scatter { Limits, Refusal, Span }
+import scatter { ByteCopy, Limits, Refusal, Span }
 
 // The address of each requested byte, in order.
 pub fn addresses_of(spans: [Span]) -> List<u64> {
@@ -82,6 +82,18 @@ pub fn refusal_of(limits: Limits, bounce: Span, held: [Span], buffers: [Span]) -
   if lowest_block(limits, bounce, [], size) is none { return :bounce_buffer_too_small }
   if lowest_block(limits, bounce, held, size) is none { return :bounce_buffer_busy }
   none
+}
+
+// The copies, less every byte that isn't among those delivered, and less any that leaves empty.
+pub fn copies_of_delivered(copies: [ByteCopy], delivered: [u64]) -> List<ByteCopy> {
+  var kept = List<ByteCopy>()
+  for each in copies {
+    sources = addresses_of([Span { address: each.from, size: each.size }])
+    size = sources.count(address => delivered.has(address))
+    if size > 0 { kept.push(ByteCopy { ..each, size }) }
+  }
+
+  kept
 }
 
 // Tries every way of cutting bytes into legal pieces.

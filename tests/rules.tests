@@ -28,6 +28,7 @@ fn checked_plan(
   check_transfers(limits, plan)
   check_coverage(plan, direction, requested, must_copy)
   check_piece_count(limits, plan, must_copy)
+  check_short_deliveries(plan)
   if must_copy.has(true) {
     expect plan.staging
       == plain.lowest_block(limits, bounce, held, plain.staging_needed(limits, must_copy))
@@ -94,6 +95,18 @@ fn check_coverage(plan: Plan, direction: Direction, requested: [u64], must_copy:
   expect seen.map(address => origins.get(address) else address) == requested
   expect seen.map(address => origins.has(address)) == must_copy
   expect origins.size == must_copy.count(flag => flag)
+}
+
+fn check_short_deliveries(plan: Plan) {
+  seen = plain.addresses_of(plan.pieces)
+  for count in -1..=seen.size + 1 {
+    copies = plan.copies_after_first(count) catch _ {
+      expect count < 0 or count > seen.size
+      continue
+    }
+
+    expect copies == plain.copies_of_delivered(plan.copies_after, seen[..count])
+  }
 }
 
 test "a plan is legal, covers the request, and copies only what it must" (seed: u64) {

@@ -1,7 +1,7 @@
 // A device that delivers only the first bytes of a request.
 
 import random
-import scatter { ByteCopy, Direction, Limits, Plan, Planner, Span }
+import scatter { ByteCopy, Direction, ImpossibleDelivery, Limits, Plan, Planner, Span }
 import scatter/memory { Memory }
 import ./plain
 import ./worlds { World, random_buffers, random_world, world_size }
@@ -20,8 +20,9 @@ fn deliver(edit memory: Memory, plan: Plan, bytes: [u8]) {
   }
 }
 
-// A plan can't be told how much was delivered, so this is all that a driver can do.
-fn copies_for(plan: Plan, _delivered: Int) -> List<ByteCopy> { plan.copies_after }
+fn copies_for(plan: Plan, delivered: Int) -> List<ByteCopy> {
+  plan.copies_after_first(delivered) catch error { panic("{error}") }
+}
 
 test "a short delivery brings no bytes of an earlier request" {
   var planner = Planner(Limits { address_alignment: 8 }, bounce), memory = Memory.new()
@@ -52,6 +53,47 @@ test "a short delivery to buffers that overlap isn't undone" {
   planner.release(plan)
   expect memory.read(span(0x1000, 8)).utf8() == expected
   expect copies == List.filled(count, ByteCopy { from: 0x8000, to: 0x1003, size: 2 })
+}
+
+fn plan_two_transfers(edit planner: Planner, direction: Direction) -> Plan {
+  planner.plan([span(0x1005, 13), span(0x2001, 4), span(0x3002, 9)], direction)
+}
+
+test "delivered bytes are counted across transfers, without padding" {
+  var planner = Planner(Limits { address_alignment: 8, max_pieces: 2 }, bounce)
+  plan = plan_two_transfers(edit planner, :from_device)
+  expect plan.transfers().map(pieces => copy pieces)
+    == [[span(0x8000, 3), span(0x1008, 10)], [span(0x8008, 10), span(0x3008, 3)]]
+
+  first = ByteCopy { from: 0x8000, to: 0x1005, size: 3 }
+  expect copies_for(plan, 0).is_empty()
+  expect copies_for(plan, 13) == [first]
+  expect copies_for(plan, 19) == [
+    first,
+    ByteCopy { from: 0x8008, to: 0x2001, size: 4 },
+    ByteCopy { from: 0x800c, to: 0x3002, size: 2 },
+  ]
+  expect copies_for(plan, 26) == plan.copies_after
+  expect copies_for(plan, 13) == [first]
+  planner.release(plan)
+}
+
+test "what's only sent needs no copies afterward" {
+  var planner = Planner(Limits { address_alignment: 8, max_pieces: 2 }, bounce)
+  plan = plan_two_transfers(edit planner, :to_device)
+  expect copies_for(plan, 19).is_empty()
+  planner.release(plan)
+}
+
+test "a count that's nonsense is an error in any direction, and the plan is released as usual" {
+  delivered = each(27, Size.largest() + 1, Int.max_value(), -1, Int.min_value())
+  var planner = Planner(Limits { address_alignment: 8, max_pieces: 2 }, bounce)
+  plan = plan_two_transfers(edit planner, each(Direction.all))
+  var error: ImpossibleDelivery? = none
+  _ = plan.copies_after_first(delivered) catch e { error = e }
+  planner.release(plan)
+  expect error == ImpossibleDelivery { delivered, total: 26 }
+  expect planner.free_staging_size() == 256
 }
 
 // No request in a world is this long. So the nth byte that's delivered can be n, and differ from
