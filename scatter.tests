@@ -116,6 +116,16 @@ test "a request is refused at once, however many pieces it would have had" {
   expect refusal == expected
 }
 
+// This would be 2^38 pieces, which take 4 terabytes to list.
+test "a wild length is refused at once, even if the device reaches all of it" {
+  refusal = tasks.isolated(limits: tasks.Limits { memory: 1 << 20 }, () => {
+    var planner = Planner(Limits { max_piece_size: 4096 }, span(0x8000, 256))
+    refusal_of(edit planner, [span(0x10000, 1 << 50)])
+  })
+
+  expect refusal is not none
+}
+
 test "a planner with no bounce buffer still plans what needs no copying" {
   var planner = Planner(Limits { address_alignment: 4 }, span(0, 0))
   expect refusal_of(edit planner, [span(0, 9)]) is none
