@@ -189,6 +189,9 @@ pub fn Planner.plan(edit self, buffers: [Span], direction: Direction) -> Plan fa
     (result.transfers().remaining().size - 1) * @limits.max_pieces < result.pieces.size
   }
 
+  // No length, however wild, makes a plan that fills the host's memory.
+  claim if succeeds { result.pieces.size <= (1 << 25) + 4 * buffers.size }
+
   // The transfers have a byte for each requested byte, in order. Each is either that very byte, or
   // has a place of its own in the plan's staging space. The copies move the staged bytes in the
   // direction that was asked for, and touch nothing else.
