@@ -1,7 +1,6 @@
 # Notes
 
 ## Open questions about the spec
-- **Should a request's pieces have a limit?** A plan lists them all, at 16 bytes each. So a wild length that the device reaches, such as 2^50 bytes in pieces of 4 KiB, runs the host out of memory. A limit, with a refusal of its own, would also turn some legal requests away.
 - **How many plans may hold staging space at once?** Any number, but the free gaps are kept in a plain list, since the spec's bounce buffer is small. Releasing every other plan and then the rest takes 0.25 s for 65,536 plans, and two minutes for a million. A tree would mend that, with more code and proof.
 - **May a device's longest piece be shorter than its address alignment?** Such limits are refused, such as pieces of up to 2048 bytes on 4096-byte boundaries, although some lists are legal for them. Accepting them would mean staging most of any long buffer, with padding after each piece.
 - **What should happen to a request with more pieces than a list holds?** It becomes several transfers, in order. Nothing is copied just to shorten a list. A driver that needs exactly one transfer has to look at the count.
@@ -13,9 +12,11 @@
 1. The device is never handed a transfer that breaks one of its limits.
 2. Each byte that I asked for is transferred once, in order, and no other memory of mine is touched.
 3. A list that's already legal isn't copied, and no other list has more bytes copied than the limits force.
-4. A refused request keeps no staging space.
+4. A refused request keeps no staging space, and that includes one that's too long.
 5. Two plans that are in flight never share staging space, and releasing a plan gives all of its space back.
 6. After the copies for a short delivery, each address that was delivered to holds a value that was delivered for it, and the rest of my memory is as it was.
+7. No length that I give makes the planner list more than about 2^25 pieces, plus a few for each buffer.
+8. A legal list is never too long.
 
 ## Other rules
 - Empty buffers are ignored, wherever they point. A request with no bytes has no transfers.
@@ -24,5 +25,5 @@
 - Buffers may overlap each other. If the device writes to them, a shared byte gets one of the values that were delivered for it, and not always the last.
 - A plan holds one unbroken block of the bounce buffer, the lowest that fits. So a request can be refused as busy although the free parts add up to enough.
 - The bounce buffer is used from its first aligned address, and each staged series of bytes and each plan's block is padded to the address alignment. An empty bounce buffer is allowed.
-- A request that's malformed is refused as such before staging space is considered, and one that could never fit is refused as too small and never as busy.
+- A request gets the first refusal that applies: malformed, too small a bounce buffer, too long, and then busy. So it's only called busy if waiting can help.
 - Requests don't queue for staging space, so a large one can stay busy for as long as small ones keep coming.

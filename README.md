@@ -40,12 +40,13 @@ demo/main.stet is a longer program, which `stet run demo/main.stet` runs.
 - Make all of a plan's `copies_before`, run its `transfers()` in order, make all of its `copies_after`, and `release` it. A program that drops a plan or releases it twice doesn't compile. Any number of plans may be in flight, and they may finish in any order.
 - Release each plan to the planner that made it, since any other panics. After a device reset, release the plans that were in flight, and then keep the planner or replace it.
 - The direction is `:to_device`, `:from_device` or `:both_ways`. **If a device may deliver less than you asked for, make `copies_after_first(n)` in place of `copies_after`,** as shown below. Otherwise the missing bytes can be filled with what an earlier request left in the bounce buffer, and old bytes can be put back over delivered ones.
-- Check a length that you don't trust before you plan it. A plan lists all of its pieces, so a terabyte in pieces of 4 KiB takes 4 GiB of memory.
+- A plan lists all of its pieces, so a request may add up to 2^24 times `max_piece_size`, which is 64 GiB in pieces of 4 KiB. It may be longer if none of its buffers is longer than `max_piece_size`. Split any other into several requests.
 
 | `plan` fails with | When |
 |-|-|
 | `:bounce_buffer_busy` | Other plans hold the space. Try again after a release. |
 | `:bounce_buffer_too_small` | The request needs more than the whole bounce buffer. Split it. |
+| `:request_too_long` | It adds up to more than 2^24 times `max_piece_size`, and has a buffer that's longer than `max_piece_size`. Split it. |
 | `:total_not_aligned` | The sizes don't add up to a multiple of `size_alignment`. |
 | `:total_too_large` | They add up to more than 2^56 bytes. |
 | `:buffer_wraps(index)` | That buffer runs past the last 64-bit address. |
@@ -73,7 +74,8 @@ These are about what `Planner.plan` returns, for any limits, request and directi
 - The copies move exactly the staged bytes, between the buffers and those places, in the direction that you asked for.
 - A legal list that's clear of the bounce buffer, and has at most 2^56 bytes, is always accepted. It needs no copying, and has no more pieces than buffers.
 - In any list, a byte is copied only if no legal plan could leave it in place. With a `size_alignment`, that can be all of an aligned buffer that comes after bytes whose total isn't aligned.
-- A malformed request is refused, for a fault that it really has. Any other is refused as too small exactly when its staged bytes, with their padding, wouldn't fit an idle planner. It's refused as busy exactly when they would, but no unbroken free space has room. Otherwise it gets the lowest block that has.
+- A malformed request is refused, for a fault that it really has. Any other is refused as too small exactly when its staged bytes, with their padding, wouldn't fit an idle planner. If they would, it's refused as too long exactly when the table says, and otherwise as busy exactly when no unbroken free space has room. Any that's left gets the lowest block that has.
+- A plan has at most 2^25 pieces, plus four for each buffer.
 - A refused request leaves the planner exactly as it was, so it keeps no staging space.
 - Planning always ends, and never panics, unless the host runs out of memory.
 

@@ -68,6 +68,7 @@ pub fn lay_out(limits: Limits, bounce: Span, buffers: [Span]) -> Layout fails No
 
   claim fails == (room_needed(limits, buffers) > bounce.size)
   claim if succeeds { result.staged_size == room_needed(limits, buffers) }
+  claim if succeeds { result.parts.size <= 2 * buffers.size + 1 }
 
   spec is_legal_list = every buffer in buffers { buffer.size == 0 or limits.allows(buffer) }
   claim if is_legal_list {
@@ -87,6 +88,7 @@ pub fn lay_out(limits: Limits, bounce: Span, buffers: [Span]) -> Layout fails No
     invariant cutter.position() + run.size == total_size(buffers[..index])
     invariant cutter.is_next(run) and is_break(request.addresses, cutter.position())
     invariant run.size > 0 or cutter.position() == 0
+    invariant cutter.layout.parts.size + 2 * min(run.size, 1) <= 2 * index
     invariant if is_legal_list {
       cutter.keeps_whole(run) and cutter.piece_count() + piece_count(limits, run.size) <= index
     }
@@ -159,6 +161,7 @@ type Cutter {
 
 inline fn Cutter.add_run(edit self, run: Span) {
   proved require @is_next_run(run)
+  claim @layout.parts.size <= old @layout.parts.size + 2 * min(run.size, 1)
   claim if succeeds { @position() == (old self).position() + run.size } else { @lacks_room() }
   claim if (old self).keeps_whole(run) {
     succeeds
@@ -190,6 +193,7 @@ inline fn Cutter.add_run(edit self, run: Span) {
 
 fn Cutter.add_awkward_run(edit self, run: Span) {
   proved require run.size > 0 and @is_next_run(run)
+  claim @layout.parts.size <= old @layout.parts.size + 2
   claim if succeeds { @position() == (old self).position() + run.size } else { @lacks_room() }
   claim if (old self).keeps_whole(run) {
     succeeds
@@ -262,6 +266,7 @@ fn padding(n: u64, mask: u64) -> u64 {
 inline fn Cutter.keep_in_place(edit self, part: Span) {
   proved require @stretch_size == 0 and @is_next(part) and @limits.suits(part.address, part.size)
   claim @stretch_size == 0 and @position() == (old self).position() + part.size
+  claim @layout.parts.size == old @layout.parts.size + 1
 
   proof moves.needed_moves_grow(@request.addresses, @seen(), part.address, part.address, part.size)
   proof direct_bytes_need_no_copy(@limits, @request.addresses, @position(), part)
@@ -298,6 +303,7 @@ fn Cutter.end_stretch(edit self) {
   proved require @stretch_size % @limits.size_alignment == 0 and @may_end_stretch()
   claim @stretch_size == 0 and @position() == (old self).position()
   claim if old @stretch_size == 0 { @layout == old @layout }
+  claim @layout.parts.size <= old @layout.parts.size + 1
 
   if @stretch_size == 0 { return }
   offset = @layout.staged_size - @stretch_size

@@ -12,7 +12,7 @@ import ./bytewise {
   room_needed, rounded_up,
 }
 import ./delivery { bytes_staged, first_bytes_of }
-import ./layout { Layout, NoRoom, can_stage_in, lay_out, split }
+import ./layout { Layout, NoRoom, can_stage_in, lay_out, pieces_are_few, split }
 import ./limits as device
 import ./proofs/moves
 import ./spans { total_size }
@@ -22,6 +22,10 @@ pub type Limits = device.Limits
 pub type LimitsError = device.LimitsError
 pub type Span = spans.Span
 pub type ByteCopy = spans.ByteCopy
+
+// A plan lists all of its pieces. This many times max_piece_size makes at most about 2^25 of them,
+// since alignment can make a piece little more than half as long as it may be.
+const max_total_in_pieces = 1 << 24
 
 pub type Direction = to_device | from_device | both_ways
 
@@ -43,6 +47,7 @@ pub type Refusal =
   | total_too_large
   | total_not_aligned
   | bounce_buffer_too_small
+  | request_too_long
   | bounce_buffer_busy
 
 Refusal is Shown {
@@ -53,6 +58,7 @@ Refusal is Shown {
       :total_too_large => "the buffers add up to more than 2^56 bytes"
       :total_not_aligned => "the buffers don't add up to a multiple of size_alignment"
       :bounce_buffer_too_small => "the request needs more than the whole bounce buffer"
+      :request_too_long => "the buffers add up to more than 2^24 times max_piece_size"
       :bounce_buffer_busy => "other plans hold the part of the bounce buffer that's needed"
     }
   }
@@ -220,8 +226,10 @@ pub fn Planner.plan(edit self, buffers: [Span], direction: Direction) -> Plan fa
       and result.pieces.size <= buffers.size
   }
 
-  // A request is refused only for a reason that's true of it, and a malformed one always is.
+  // A request is refused only for a reason that's true of it, and one that's malformed or too long
+  // always is.
   claim if fails refusal { @is_reason(refusal, buffers) } else { @is_well_formed(buffers) }
+  claim if succeeds { not @is_too_long(buffers) }
 
   // A plan holds the lowest block that has room, and no more than it needs.
   claim if succeeds {
@@ -232,8 +240,14 @@ pub fn Planner.plan(edit self, buffers: [Span], direction: Direction) -> Plan fa
         or every start in 0..result.staging.address { not (old self).has_room_at(start, size) })
   }
 
-  @check(buffers)
+  total = @check(buffers)
   var layout = lay_out(@limits, @usable, buffers) catch NoRoom {} { fail :bounce_buffer_too_small }
+
+  // Buffers that are no longer than a piece make only a few pieces each, however many there are.
+  if i128(total) > i128(@limits.max_piece_size) * max_total_in_pieces
+      and buffers.any(buffer => buffer.size > @limits.max_piece_size) {
+    fail :request_too_long
+  }
 
   // Nothing can fail once the space has been reserved.
   var held = Span { address: @usable.address, size: 0 }
@@ -264,6 +278,7 @@ pub fn Planner.plan(edit self, buffers: [Span], direction: Direction) -> Plan fa
     moves.reversing_copies_reverses_moves(layout.copies, copies_after)
   }
 
+  proof pieces_are_few(@limits, buffers, layout.parts, max_total_in_pieces)
   Plan {
     pieces: split(@limits, take layout.parts),
     copies_before: if direction is :from_device { [] } else { take layout.copies },
@@ -290,8 +305,10 @@ pub fn Planner.release(edit self, take plan: Plan) {
   @staging.release(Block { start, end: start + held.size })
 }
 
-fn Planner.check(self, buffers: [Span]) fails Refusal {
+// Refuses a malformed request, and returns the total size of any other.
+fn Planner.check(self, buffers: [Span]) -> Size fails Refusal {
   claim if fails refusal { @is_reason(refusal, buffers) } else { @is_well_formed(buffers) }
+  claim if succeeds { result == total_size(buffers) }
 
   var total: Size = 0
   for index, buffer in buffers {
@@ -303,12 +320,18 @@ fn Planner.check(self, buffers: [Span]) fails Refusal {
   }
 
   if (total & (@limits.size_alignment - 1)) != 0 { fail :total_not_aligned }
+  total
 }
 
 pub spec fn Planner.is_well_formed(self, buffers: [Span]) -> Bool {
   (every buffer in buffers { buffer.end() <= 1 << 64 and buffer.misses(@bounce_buffer) })
     and total_size(buffers) <= 1 << 56
     and total_size(buffers) % @limits.size_alignment == 0
+}
+
+pub spec fn Planner.is_too_long(self, buffers: [Span]) -> Bool {
+  total_size(buffers) > (1 << 24) * @limits.max_piece_size
+    and any buffer in buffers { buffer.size > @limits.max_piece_size }
 }
 
 // When each refusal is right.
@@ -321,7 +344,10 @@ pub spec fn Planner.is_reason(self, refusal: Refusal, buffers: [Span]) -> Bool {
     :total_too_large => total_size(buffers) > 1 << 56
     :total_not_aligned => total_size(buffers) % @limits.size_alignment != 0
     :bounce_buffer_too_small => @is_well_formed(buffers) and size > @staging_capacity()
+    :request_too_long =>
+      @is_well_formed(buffers) and size <= @staging_capacity() and @is_too_long(buffers)
     :bounce_buffer_busy => @is_well_formed(buffers)
+      and not @is_too_long(buffers)
       and 0 < size <= @staging_capacity()
       and every start in 0..@bounce_buffer.end() { not @has_room_at(start, size) }
   }

@@ -99,12 +99,14 @@ test "a bad request is refused, even after a part that needs staging" {
   expect refusal_of(edit planner, [span(high, Size.largest())]) is none
 }
 
-// The part that's in reach would be 2^36 pieces, which take a terabyte to list.
+// The part that's in reach would be 2^36 or 2^24 pieces, which take a terabyte or 256 MB to list.
 test "a request is refused at once, however many pieces it would have had" {
-  (excess, expected) =
-    each((4097, Refusal.bounce_buffer_too_small), (4096, Refusal.bounce_buffer_busy))
+  (reach, excess, expected) = each(
+    (1 << 48, 4097, Refusal.bounce_buffer_too_small),
+    (1 << 48, 4096, Refusal.request_too_long),
+    (1 << 36, 4096, Refusal.bounce_buffer_busy),
+  )
   refusal = tasks.isolated(limits: tasks.Limits { memory: 1 << 20 }, () => {
-    reach = 1 << 48
     limits = Limits { max_piece_size: 4096, highest_address: u64(reach - 1) }
     var planner = Planner(limits, span(0, 4096))
     other = planner.plan([span(u64(reach), 1)], :to_device) catch e { panic("{e}") }
@@ -116,14 +118,41 @@ test "a request is refused at once, however many pieces it would have had" {
   expect refusal == expected
 }
 
-// This would be 2^38 pieces, which take 4 terabytes to list.
+// The first would be 2^38 pieces, which take 4 terabytes to list.
 test "a wild length is refused at once, even if the device reaches all of it" {
+  size = each(1 << 50, (1 << 36) + 1)
   refusal = tasks.isolated(limits: tasks.Limits { memory: 1 << 20 }, () => {
     var planner = Planner(Limits { max_piece_size: 4096 }, span(0x8000, 256))
-    refusal_of(edit planner, [span(0x10000, 1 << 50)])
+    refusal_of(edit planner, [span(0x10000, size)])
   })
 
-  expect refusal is not none
+  expect refusal == :request_too_long
+}
+
+test "a request that's malformed or could never be staged isn't called too long" {
+  limits = Limits { size_alignment: 2, max_piece_size: 4096, highest_address: (1 << 48) - 1 }
+  var planner = Planner(limits, span(0x8000, 256))
+  wild = span(0x10000, 1 << 40)
+  expect refusal_of(edit planner, [wild]) == :request_too_long
+  expect refusal_of(edit planner, [span(0x10000, 1 << 50)]) == :bounce_buffer_too_small
+  expect refusal_of(edit planner, [wild, span(u64.max_value(), 2)]) == :buffer_wraps(1)
+  expect refusal_of(edit planner, [wild, span(0x8000, 2)]) == :buffer_in_bounce_buffer(1)
+  expect refusal_of(edit planner, [wild, span(high, Size.largest())]) == :total_too_large
+  expect refusal_of(edit planner, [wild, span(0, 1)]) == :total_not_aligned
+}
+
+test "a request that's too long is never called busy, and keeps no staging space" {
+  var planner = Planner(Limits { address_alignment: 8, max_piece_size: 4096 }, span(0x8000, 8))
+  other = planner.plan([span(0x1005, 13)], :to_device)
+  expect refusal_of(edit planner, [span(0x10005, 1 << 40)]) == :request_too_long
+  planner.release(other)
+  expect refusal_of(edit planner, [span(0x10005, 1 << 40)]) == :request_too_long
+  expect planner.free_staging_size() == 8
+}
+
+test "the limit is on the total, even if each buffer is well within it" {
+  var planner = Planner(Limits { max_piece_size: 4096 }, span(0x8000, 256))
+  expect refusal_of(edit planner, List.filled(1025, span(0x10000, 1 << 26))) == :request_too_long
 }
 
 test "a planner with no bounce buffer still plans what needs no copying" {

@@ -233,3 +233,43 @@ proof fn one_more_piece_is_enough(limits: Limits, size: Int, more: Int) {
     one_more_piece_is_enough(limits, size - longest_step(limits), more)
   }
 }
+
+// Every piece but a part's last is more than half as long as a piece may be.
+proof fn pieces_are_half_full(limits: Limits, size: Int) {
+  require limits.error() is none and size >= 0
+  decreases size
+
+  claim (piece_count(limits, size) - 1) * limits.max_piece_size <= 2 * size
+
+  prove limits.max_piece_size < 2 * longest_step(limits)
+
+  if size > limits.max_piece_size { pieces_are_half_full(limits, size - longest_step(limits)) }
+}
+
+proof fn all_pieces_are_half_full(limits: Limits, parts: [Span]) {
+  require limits.error() is none
+  decreases parts.size
+
+  claim (total_piece_count(limits, parts) - parts.size) * limits.max_piece_size
+    <= 2 * total_size(parts)
+
+  if parts.last() is some(last) {
+    all_pieces_are_half_full(limits, parts[..parts.size - 1])
+    pieces_are_half_full(limits, last.size)
+  }
+}
+
+// The parts stand for the buffers, which either add up to at most `count` of the longest pieces, or
+// are each no longer than one.
+pub proof fn pieces_are_few(limits: Limits, buffers: [Span], parts: [Span], count: Int) {
+  require limits.error() is none and count >= 0
+  require addresses_of(parts).size == addresses_of(buffers).size
+  require total_size(buffers) <= count * limits.max_piece_size
+    or every buffer in buffers { buffer.size <= limits.max_piece_size }
+  claim total_piece_count(limits, parts) <= parts.size + 2 * max(count, buffers.size)
+
+  moves.one_address_for_each_byte(buffers)
+  moves.one_address_for_each_byte(parts)
+  all_pieces_are_half_full(limits, parts)
+  prove total_size(buffers) <= max(count, buffers.size) * limits.max_piece_size
+}

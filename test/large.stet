@@ -58,6 +58,27 @@ fn check_many_in_flight(count: Size) {
   planner.release(plan_or_panic(edit planner, [Span { address: 1 << 40, size: bounce.size }]))
 }
 
+// Returns how many pieces a request has, or none if it's too long.
+fn piece_count(device: Limits, buffers: [Span]) -> Int? {
+  var planner = Planner(device, Span { address: 0x8000, size: 256 })
+  plan = planner.plan(buffers, :both_ways) catch :request_too_long { return none }
+  count = plan.pieces.size
+  confirm(plan.copies_before.is_empty() and plan.copies_after.is_empty(), "nothing is copied")
+  planner.release(plan)
+  count
+}
+
+fn check_longest_requests() {
+  longest = [Span { address: 0x10000, size: 1 << 36 }]
+  confirm(piece_count(Limits { max_piece_size: 4096 }, longest) == 1 << 24, "the limit is allowed")
+
+  tiny = Limits { max_piece_size: 1 }
+  var bytes = List.filled_by((1 << 24) + 1, i => Span { address: u64(0x10000 + 2 * i), size: 1 })
+  confirm(piece_count(tiny, bytes) == bytes.size, "a legal list is never too long")
+  bytes[0].size = 2
+  confirm(piece_count(tiny, bytes) is none, "one long buffer makes it too long")
+}
+
 fn main() {
   count = 4_000_000
   base = u64(1) << 32
@@ -72,5 +93,6 @@ fn main() {
     7 * count,
   )
   check_request("one 64 GiB buffer", [Span { address: base, size: 1 << 36 }], 0)
+  check_longest_requests()
   check_many_in_flight(100_000)
 }

@@ -65,6 +65,11 @@ pub fn lowest_block(limits: Limits, bounce: Span, held: [Span], size: Int) -> Sp
   none
 }
 
+pub fn is_too_long(limits: Limits, buffers: [Span]) -> Bool {
+  buffers.sum(buffer => buffer.size).ceil_div(limits.max_piece_size) > 1 << 24
+    and not buffers.all(buffer => buffer.size <= limits.max_piece_size)
+}
+
 // Why a request of small buffers has to be refused, if it does.
 pub fn refusal_of(limits: Limits, bounce: Span, held: [Span], buffers: [Span]) -> Refusal? {
   staging_bytes = Set.of(addresses_of([bounce]))
@@ -78,9 +83,9 @@ pub fn refusal_of(limits: Limits, bounce: Span, held: [Span], buffers: [Span]) -
   if buffers.sum(buffer => buffer.size) % limits.size_alignment != 0 { return :total_not_aligned }
 
   size = staging_needed(limits, must_copy(limits, addresses_of(buffers)))
-  if size == 0 { return none }
-  if lowest_block(limits, bounce, [], size) is none { return :bounce_buffer_too_small }
-  if lowest_block(limits, bounce, held, size) is none { return :bounce_buffer_busy }
+  if size > 0 and lowest_block(limits, bounce, [], size) is none { return :bounce_buffer_too_small }
+  if is_too_long(limits, buffers) { return :request_too_long }
+  if size > 0 and lowest_block(limits, bounce, held, size) is none { return :bounce_buffer_busy }
   none
 }
 

@@ -225,7 +225,8 @@ fn refusal_while_busy(limits: Limits, bounce: Span, buffers: [Span]) -> Refusal?
   answer
 }
 
-// A device that takes pieces of any length says cheaply what the answer has to be.
+// A device that takes pieces of any length says cheaply what the answer has to be, unless the
+// request is too long.
 test "a refusal takes little memory, however short the device's pieces are" (seed: u64) {
   var rng = random.new(seed)
   limits = Limits {
@@ -242,7 +243,12 @@ test "a refusal takes little memory, however short the device's pieces are" (see
       size: if rng.below(3) == 0 { bounce.size } else { extreme(edit rng, 56) },
     })
 
-    expected = refusal_while_busy(limits, bounce, buffers) else continue
+    var expected = refusal_while_busy(limits, bounce, buffers)
+    if expected is none | some(:bounce_buffer_busy) and plain.is_too_long(short, buffers) {
+      expected = :request_too_long
+    }
+
+    if expected is none { continue }
     little = tasks.Limits { memory: 1 << 20 }
     expect tasks.isolated(limits: little, () => refusal_while_busy(short, bounce, buffers))
       == expected
