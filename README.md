@@ -79,6 +79,10 @@ These are about what `Planner.plan` returns, for any limits, request and directi
 - A refused request leaves the planner exactly as it was, so it keeps no staging space.
 - Planning always ends, and never panics, unless the host runs out of memory.
 
+These are about `copies_after_first(n)`, for any such plan and any n.
+- Its copies move just the staged bytes among the request's first n, in order, and each to the address that it was requested for. They're the first of `copies_after`, but that the last may be shorter, and none is empty. `:to_device` has none.
+- It fails exactly when n is negative or above the request's total. It always ends, and never panics, unless the host runs out of memory.
+
 A planner can be made exactly when its limits are as the table says, allow at least one piece and one address, and reach all of the bounce buffer. proved.stet shows that these then hold through any series of calls on it.
 - Plans in flight never share staging space. What's free is exactly the bounce buffer, from its first aligned address, less what they hold.
 - A planner with nothing in flight is never busy, and releasing its own plan never panics.
@@ -92,7 +96,7 @@ The proofs stop at the plan's addresses. Making the copies, running the transfer
 ## What's only tested
 Plans are compared byte by byte with those of a slow, plain planner, on random devices with several plans in flight, and on all small pairs of buffers in a set of positions. Data is also moved through simulated memory. Those tests cover the rules above again, and these have only tests:
 - Adjacent buffers are joined, and each unbroken series of bytes, in place or in the bounce buffer, is cut into the fewest pieces.
-- The copies for a short delivery, and what they leave in memory.
+- What memory holds once the copies for a short delivery have been made, even if buffers overlap.
 - Refusing a request takes little memory, however many pieces it would have had.
 - Which fault is named, if a request has several, and which error a bad setup gets.
 - `free_staging_size`, and all of `scatter/memory`.

@@ -103,3 +103,22 @@ pub spec fn are_staged_in(moves: [Move], start: Int, end: Int) -> Bool {
 pub spec fn reversed_moves(moves: [Move]) -> [Move] {
   moves.map(move => Move { from: move.to, to: move.from })
 }
+
+// The first count items, or all of them if there are fewer.
+pub spec fn first_of<T: Exact>(items: [T], count: Int) -> [T] {
+  items[..max(min(count, items.size), 0)]
+}
+
+pub spec fn count_in(span: Span, addresses: [Int]) -> Int {
+  addresses.count(address => span.address <= address < span.end())
+}
+
+// Whether these are the first of the copies, but that the last may be shorter. None is empty.
+pub spec fn is_cut_short(kept: [ByteCopy], copies: [ByteCopy]) -> Bool {
+  kept.size <= copies.size and every i, each in kept {
+    each.from == copies[i].from
+      and each.to == copies[i].to
+      and 0 < each.size <= copies[i].size
+      and (each.size == copies[i].size or i == kept.size - 1)
+  }
+}

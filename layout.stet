@@ -31,7 +31,7 @@ pub data Layout {
 // that's in use, which begins at start. Each copy goes to that space.
 pub spec fn Layout.is_legal(self, limits: Limits, bounce: Span, start: Int) -> Bool {
   start + @staged_size <= bounce.end()
-    and (every each in @copies { start <= each.to < start + @staged_size })
+    and (every each in @copies { each.size > 0 and start <= each.to < start + @staged_size })
     and every part in @parts {
       limits.suits(part.address, part.size)
         and (part.misses(bounce) or part.lies_in(start, start + @staged_size))
@@ -318,6 +318,10 @@ pub inline fn split(limits: Limits, take parts: List<Span>) -> List<Span> {
   proved require every part in parts { limits.suits(part.address, part.size) }
 
   claim every piece in result { limits.allows(piece) }
+  claim every piece in result {
+    any part in old parts { piece.lies_in(part.address, part.end()) }
+  }
+
   claim addresses_of(result) == addresses_of(old parts)
   claim result.size == total_piece_count(limits, old parts)
 
@@ -336,7 +340,10 @@ fn add_pieces(edit pieces: List<Span>, limits: Limits, span: Span) {
   spec kept = old pieces.size
 
   claim (old pieces).is_prefix_of(pieces) and pieces.size == kept + piece_count(limits, span.size)
-  claim every piece in pieces[kept..] { limits.allows(piece) }
+  claim every piece in pieces[kept..] {
+    limits.allows(piece) and piece.lies_in(span.address, span.end())
+  }
+
   claim addresses_of(pieces) == addresses_of(old pieces) + span.addresses()
 
   // Every piece but the last has to end where another may start.
@@ -355,7 +362,9 @@ fn add_pieces(edit pieces: List<Span>, limits: Limits, span: Span) {
       and rest.end() == span.end()
       and rest.address >= span.address
     invariant pieces.size + piece_count(limits, rest.size) == kept + piece_count(limits, span.size)
-    invariant every piece in pieces[kept..] { limits.allows(piece) }
+    invariant every piece in pieces[kept..] {
+      limits.allows(piece) and piece.lies_in(span.address, span.end())
+    }
 
     pieces.push(Span { address: rest.address, size: step })
     rest = Span { address: rest.address + u64(step), size: rest.size - step }

@@ -1,7 +1,10 @@
 // This file is only here for its proofs, and the package's users can't import it.
 
-import ./bytewise { is_series, must_copy }
-import ./scatter { Direction, Limits, Plan, Planner, Refusal, Span, held_space_is_in_no_hole }
+import ./bytewise { addresses_of, is_series, moves_needed, moves_of, must_copy, reversed_moves }
+import ./proofs/moves
+import ./scatter {
+  ByteCopy, Direction, Limits, Plan, Planner, Refusal, Span, held_space_is_in_no_hole,
+}
 import ./spans { total_size }
 
 // A planner, with all of its plans that are in flight. The claims hold after any series of calls,
@@ -49,6 +52,40 @@ pub fn Driver.finish(edit self, index: Size) {
 
   proof held_space_is_in_no_hole(@planner, @plans[index])
   @planner.release(@plans.remove(index))
+}
+
+// Plans a request, and asks for the copies to make if only its first bytes were delivered.
+pub fn plan_short_delivery(
+  edit planner: Planner,
+  buffers: [Span],
+  direction: Direction,
+  delivered: Int,
+) -> (Plan, List<ByteCopy>?) fails Refusal {
+  claim if succeeds {
+    (result.1 is not none) == (0 <= delivered <= total_size(buffers))
+  }
+
+  // Each delivered byte that isn't in place goes to the address that it was requested for, and
+  // nothing else is copied.
+  claim if succeeds and result.1 is some(copies) {
+    requested = addresses_of(buffers)[..delivered]
+    seen = addresses_of(result.0.pieces)[..delivered]
+    moves_of(copies)
+      == (if direction is :to_device { [] } else { reversed_moves(moves_needed(requested, seen)) })
+  }
+
+  plan = planner.plan(buffers, direction)
+  proof moves.one_address_for_each_byte(buffers)
+  proof moves.one_address_for_each_byte(plan.pieces)
+  copies = plan.copies_after_first(delivered) catch _ { return (plan, none) }
+  proof moves.bytes_miss_what_their_spans_do(buffers, plan.staging)
+  proof moves.first_bytes_need_first_moves(
+    addresses_of(buffers),
+    addresses_of(plan.pieces),
+    plan.staging,
+    delivered,
+  )
+  (plan, copies)
 }
 
 // A plan copies just the bytes that must_copy names, and this shows that it names none needlessly.

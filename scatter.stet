@@ -8,8 +8,8 @@
 pub module
 
 import ./bytewise {
-  addresses_of, are_staged_in, copies_only_what_it_must, moves_needed, moves_of, reversed_moves,
-  room_needed, rounded_up,
+  addresses_of, are_staged_in, copies_only_what_it_must, count_in, first_of, is_cut_short,
+  moves_needed, moves_of, reversed_moves, room_needed, rounded_up,
 }
 import ./delivery { bytes_staged, first_bytes_of }
 import ./layout { Layout, NoRoom, can_stage_in, lay_out, pieces_are_few, split }
@@ -83,6 +83,9 @@ pub unique type Plan {
   planner_id: Int,
 } must finish
   claim @max_pieces > 0
+  claim total_size(@pieces) <= 1 << 56
+  claim every piece in @pieces { piece.is_in_or_clear_of(@staging) }
+  claim every each in @copies_after { each.size > 0 }
 
 // Returns the lists to hand to the device, in order, as in `for pieces in plan.transfers()`.
 pub fn Plan.transfers(self) -> ListParts<Span> {
@@ -101,6 +104,17 @@ pub fn Plan.transfer_count(self) -> Int {
 // first bytes. Count them across the transfers, in order. Once one stops short, no later bytes
 // count.
 pub fn Plan.copies_after_first(self, delivered: Int) -> List<ByteCopy> fails ImpossibleDelivery {
+  claim never panics
+  claim terminates
+  claim fails == (delivered < 0 or delivered > total_size(@pieces))
+
+  // proved.stet shows that these are just the bytes that were delivered to the staging space.
+  claim if succeeds {
+    staged = count_in(@staging, first_of(addresses_of(@pieces), delivered))
+    is_cut_short(result, @copies_after)
+      and moves_of(result) == first_of(moves_of(@copies_after), staged)
+  }
+
   total = @pieces.sum(piece => piece.size)
   if not 0 <= delivered <= total { fail ImpossibleDelivery { delivered, total } }
 
@@ -279,8 +293,11 @@ pub fn Planner.plan(edit self, buffers: [Span], direction: Direction) -> Plan fa
   }
 
   proof pieces_are_few(@limits, buffers, layout.parts, max_total_in_pieces)
+  pieces = split(@limits, take layout.parts)
+  proof moves.one_address_for_each_byte(pieces)
+  proof moves.one_address_for_each_byte(buffers)
   Plan {
-    pieces: split(@limits, take layout.parts),
+    pieces,
     copies_before: if direction is :from_device { [] } else { take layout.copies },
     copies_after,
     staging: held,

@@ -55,6 +55,10 @@ pub spec fn Span.misses(self, other: Span) -> Bool {
   max(@address, other.address) >= min(@end(), other.end())
 }
 
+pub spec fn Span.is_in_or_clear_of(self, other: Span) -> Bool {
+  @lies_in(other.address, other.end()) or @misses(other)
+}
+
 pub spec fn total_size(spans: [Span]) -> Int { spans.sum(span => span.size) }
 
 Span is Shown {

@@ -1,8 +1,8 @@
 // Facts about the lists of bytes in bytewise.stet.
 
 import ../bytewise {
-  Move, addresses_of, are_staged_in, is_series, moves_between, moves_needed, moves_of, paired,
-  reversed_moves,
+  Move, addresses_of, are_staged_in, count_in, first_of, is_series, moves_between, moves_needed,
+  moves_of, paired, reversed_moves,
 }
 import ../spans { ByteCopy, Span, total_size }
 
@@ -116,4 +116,52 @@ pub proof fn span_is_in_request(spans: [Span], index: Int) {
   )
 
   one_address_for_each_byte(spans[..index])
+}
+
+pub proof fn counting_goes_on(done: [Int], piece: Span, staging: Span, count: Int) {
+  require count >= 0 and piece.is_in_or_clear_of(staging)
+
+  spec size = min(piece.size, max(count - done.size, 0))
+  spec is_staged = staging.address <= piece.address < staging.end()
+
+  claim count_in(staging, first_of(done + piece.addresses(), count))
+    == count_in(staging, first_of(done, count)) + if is_staged { size } else { 0 }
+
+  prove first_of(done + piece.addresses(), count)
+    == first_of(done, count) + range_list(piece.address, piece.address + size)
+}
+
+// The moves that the first count bytes need come first, and there's one for each that's staged.
+pub proof fn first_bytes_need_first_moves(
+  requested: [Int],
+  seen: [Int],
+  staging: Span,
+  count: Int,
+) {
+  require requested.size == seen.size and 0 <= count <= seen.size
+  require every address in requested { not staging.address <= address < staging.end() }
+  require are_staged_in(moves_needed(requested, seen), staging.address, staging.end())
+
+  claim first_of(reversed_moves(moves_needed(requested, seen)), count_in(staging, seen[..count]))
+    == reversed_moves(moves_needed(requested[..count], seen[..count]))
+
+  spec pairs = paired(requested, seen)
+  prove every i, pair in pairs {
+    (pair.from != pair.to) == (staging.address <= seen[i] < staging.end())
+  }
+
+  prove paired(requested[..count], seen[..count]) == pairs[..count]
+  one_move_for_each_staged_byte(pairs[..count], seen[..count], staging)
+  prove pairs.filter(move => move.from != move.to)
+    == pairs[..count].filter(move => move.from != move.to)
+      + pairs[count..].filter(move => move.from != move.to)
+}
+
+proof fn one_move_for_each_staged_byte(pairs: [Move], seen: [Int], staging: Span) {
+  require pairs.size == seen.size
+  require every i, pair in pairs {
+    (pair.from != pair.to) == (staging.address <= seen[i] < staging.end())
+  }
+
+  claim pairs.filter(move => move.from != move.to).size == count_in(staging, seen)
 }
