@@ -75,7 +75,6 @@ pub fn plan_short_delivery(
   }
 
   plan = planner.plan(buffers, direction)
-  proof moves.one_address_for_each_byte(buffers)
   proof moves.one_address_for_each_byte(plan.pieces)
   copies = plan.copies_after_first(delivered) catch _ { return (plan, none) }
   proof moves.bytes_miss_what_their_spans_do(buffers, plan.staging)

@@ -293,11 +293,9 @@ pub fn Planner.plan(edit self, buffers: [Span], direction: Direction) -> Plan fa
   }
 
   proof pieces_are_few(@limits, buffers, layout.parts, max_total_in_pieces)
-  pieces = split(@limits, take layout.parts)
-  proof moves.one_address_for_each_byte(pieces)
   proof moves.one_address_for_each_byte(buffers)
   Plan {
-    pieces,
+    pieces: split(@limits, take layout.parts),
     copies_before: if direction is :from_device { [] } else { take layout.copies },
     copies_after,
     staging: held,

@@ -241,6 +241,7 @@ proof fn pieces_are_half_full(limits: Limits, size: Int) {
 
   claim (piece_count(limits, size) - 1) * limits.max_piece_size <= 2 * size
 
+  // An alignment is no longer than a piece, so rounding down to one loses less than half.
   prove limits.max_piece_size < 2 * longest_step(limits)
 
   if size > limits.max_piece_size { pieces_are_half_full(limits, size - longest_step(limits)) }

@@ -126,9 +126,6 @@ pub proof fn counting_goes_on(done: [Int], piece: Span, staging: Span, count: In
 
   claim count_in(staging, first_of(done + piece.addresses(), count))
     == count_in(staging, first_of(done, count)) + if is_staged { size } else { 0 }
-
-  prove first_of(done + piece.addresses(), count)
-    == first_of(done, count) + range_list(piece.address, piece.address + size)
 }
 
 // The moves that the first count bytes need come first, and there's one for each that's staged.
@@ -146,15 +143,13 @@ pub proof fn first_bytes_need_first_moves(
     == reversed_moves(moves_needed(requested[..count], seen[..count]))
 
   spec pairs = paired(requested, seen)
+
+  // No requested byte is in the staging space, so an address tells whether a byte was moved.
   prove every i, pair in pairs {
     (pair.from != pair.to) == (staging.address <= seen[i] < staging.end())
   }
 
-  prove paired(requested[..count], seen[..count]) == pairs[..count]
   one_move_for_each_staged_byte(pairs[..count], seen[..count], staging)
-  prove pairs.filter(move => move.from != move.to)
-    == pairs[..count].filter(move => move.from != move.to)
-      + pairs[count..].filter(move => move.from != move.to)
 }
 
 proof fn one_move_for_each_staged_byte(pairs: [Move], seen: [Int], staging: Span) {
