@@ -1,13 +1,5 @@
 # Notes
 
-## Open questions about the spec
-- **How many plans may hold staging space at once?** Any number, but the free gaps are kept in a plain list, since the spec's bounce buffer is small. Releasing every other plan and then the rest takes 0.25 s for 65,536 plans, and two minutes for a million. A tree would mend that, with more code and proof.
-- **May a device's longest piece be shorter than its address alignment?** Such limits are refused, such as pieces of up to 2048 bytes on 4096-byte boundaries, although some lists are legal for them. Accepting them would mean staging most of any long buffer, with padding after each piece.
-- **What should happen to a request with more pieces than a list holds?** It becomes several transfers, in order. Nothing is copied just to shorten a list. A driver that needs exactly one transfer has to look at the count.
-- **Does "alignment" cover lengths too?** A device can limit either. Addresses and lengths each have an alignment of their own, a power of two that is 1 by default.
-- **May the transfers of one plan reuse the same staging space?** They don't, so that a driver can queue them all at once. A request that needs more than the whole bounce buffer is therefore refused.
-- **May the package ask for random numbers?** `Planner.new` draws one as an id, so an importer has to grant `Random`. Without an id, a planner can't tell its own plan from that of a twin on the same bounce buffer, and rule 5 breaks. `Planner.with_id` needs no grant, and trusts its caller for the id.
-
 ## Rules that must always hold
 1. The device is never handed a transfer that breaks one of its limits.
 2. Each byte that I asked for is transferred once, in order, and no other memory of mine is touched.
@@ -27,3 +19,9 @@
 - The bounce buffer is used from its first aligned address, and each staged series of bytes and each plan's block is padded to the address alignment. An empty bounce buffer is allowed.
 - A request gets the first refusal that applies: malformed, too small a bounce buffer, too long, and then busy. So it's only called busy if waiting can help.
 - Requests don't queue for staging space, so a large one can stay busy for as long as small ones keep coming.
+- Any number of plans may hold staging space, but the free gaps are kept in a plain list, since a bounce buffer is small. Releasing every other plan and then the rest takes 0.25 s for 65,536 plans, and two minutes for a million.
+- A longest piece below either alignment is refused, although some lists would be legal for such a device.
+- More pieces than a list holds become several transfers, in order. Nothing is copied just to shorten a list, so a driver that needs exactly one transfer has to look at the count.
+- Addresses and lengths have separate alignments.
+- The transfers of one plan never reuse staging space, so a driver can queue them all at once.
+- The package may ask for `Random`, so long as `Planner.with_id` works with no grant.
