@@ -102,6 +102,6 @@ Plans are compared byte by byte with those of a slow, plain planner, on random d
 - `free_staging_size`, and all of `scatter/memory`.
 
 ## Speed
-Planning takes time in proportion to the buffers and pieces, and not to their bytes. On one x86-64 core, bench/main.stet plans and releases one page in about 15 ns, 32 scattered pages in 200 ns, and 32 misaligned fragments in 500 ns. test/large.stet plans 4 million pages in about 30 ms.
+Planning takes time in proportion to the buffers and pieces, and not to their bytes. On one x86-64 core, bench/main.stet plans and releases one page in about 15 ns, 32 scattered pages in 200 ns, and 32 misaligned fragments in 500 ns. test/large.stet plans 4 million pages in about 30 ms. A plan of 2^25 pieces takes 512 MB and about 0.1 s. `copies_after_first` takes time in proportion to the plan's pieces and copies.
 
 A plan that copies also takes time for each free gap in the bounce buffer, and so does its release. Plans that finish in order leave one or two gaps. With 2,000 gaps a plan takes up to about 4 µs, and with 30,000 about 30 µs.
