@@ -3,12 +3,15 @@
 ## Rules that must always hold
 1. The device is never handed a transfer that breaks one of its limits.
 2. Each byte that I asked for is transferred once, in order, and no other memory of mine is touched.
-3. A list that's already legal isn't copied, and no other list has more bytes copied than the limits force.
+3. A list that's already legal isn't copied, and no other list has more bytes copied than the limits force. In a job, that's judged on each step's own bytes. The only exception is a job's block that alone has more pieces than a list holds, which is copied whole.
 4. A refused request keeps no staging space, and that includes one that's too long.
 5. Two plans that are in flight never share staging space, and releasing a plan gives all of its space back.
 6. After the copies for a short delivery, each address that was delivered to holds a value that was delivered for it, and the rest of my memory is as it was.
 7. No length that I give makes the planner list more than about 2^25 pieces, plus a few for each buffer.
-8. A legal list is never too long.
+8. A legal list is never too long, and nor is a job as a whole.
+9. A job's steps cover each byte from its start once, in order. Each is one legal transfer of whole blocks, within the largest step.
+10. A refused step keeps no staging space, and skips no bytes.
+11. A step is never called busy unless waiting for a release can help.
 
 ## Other rules
 - Empty buffers are ignored, wherever they point. A request with no bytes has no transfers.
@@ -21,7 +24,13 @@
 - Requests don't queue for staging space, so a large one can stay busy for as long as small ones keep coming.
 - Any number of plans may hold staging space, but the free gaps are kept in a plain list, since a bounce buffer is small. Releasing every other plan and then the rest takes 0.25 s for 65,536 plans, and two minutes for a million.
 - A longest piece below either alignment is refused, although some lists would be legal for such a device.
-- More pieces than a list holds become several transfers, in order. Nothing is copied just to shorten a list, so a driver that needs exactly one transfer has to look at the count.
+- In an ordinary request, more pieces than a list holds become several transfers, in order, and nothing is copied just to shorten a list. A driver that needs exactly one transfer starts a job.
 - Addresses and lengths have separate alignments.
 - The transfers of one plan never reuse staging space, so a driver can queue them all at once.
 - The package may ask for `Random`, so long as `Planner.with_id` works with no grant.
+- A step has the most whole blocks that would be accepted right now as a request of one transfer. It's never shortened to save copying in the next step, so a job can copy parts of a list that was legal as a whole.
+- A step's refusal is judged on the next block alone, and is the first that applies: too large, too small a bounce buffer, too long, and then busy. A scattered block needs staging space for all of its bytes, and is too long if its buffers would be as a request.
+- Starting a job checks the request and then the sizes, but doesn't look ahead. So a block that can never be planned is only refused once the steps reach it.
+- If several of a job's sizes are wrong, the error names the first of these: the block, the total, the largest step and the start.
+- Asking another planner for a job's step panics, even if the job is finished. After a device reset, a new planner needs a new job.
+- A job's time grows with its buffers, pieces and steps, and not with its bytes, its blocks, or its buffers times its steps.
