@@ -225,7 +225,7 @@ fn Cutter.add_awkward_run(edit self, run: Span) {
 }
 
 // Returns the offsets at which the longest part of a run that needs no copying starts and ends.
-fn direct_part(limits: Limits, run: Span, stretch_size: Size) -> (Int, Int)? {
+pub fn direct_part(limits: Limits, run: Span, stretch_size: Size) -> (Int, Int)? {
   proved require limits.error() is none and run.size > 0 and not run.wraps()
   claim if result is some((start, end)) { is_direct(limits, run, stretch_size, start, end) }
   claim if result is some((start, end)) {
@@ -346,16 +346,7 @@ fn add_pieces(edit pieces: List<Span>, limits: Limits, span: Span) {
 
   claim addresses_of(pieces) == addresses_of(old pieces) + span.addresses()
 
-  // Every piece but the last has to end where another may start.
-  step = limits.max_piece_size & ~(max(limits.address_alignment, limits.size_alignment) - 1)
-  proof larger_alignment_implies_smaller(
-    step,
-    min(limits.address_alignment, limits.size_alignment),
-    max(limits.address_alignment, limits.size_alignment),
-  )
-  prove 0 < step <= limits.max_piece_size
-    and step % limits.address_alignment == 0
-    and step % limits.size_alignment == 0
+  step = split_size(limits)
   var rest = span
   while rest.size > limits.max_piece_size {
     invariant limits.suits(rest.address, rest.size)
@@ -371,4 +362,20 @@ fn add_pieces(edit pieces: List<Span>, limits: Limits, span: Span) {
   }
 
   pieces.push(rest)
+}
+
+// Returns the size of each of a part's pieces but the last. They have to end where another may
+// start.
+pub fn split_size(limits: Limits) -> Size {
+  proved require limits.error() is none
+  claim result == longest_step(limits) and 0 < result <= limits.max_piece_size
+  claim result % limits.address_alignment == 0 and result % limits.size_alignment == 0
+
+  size = limits.max_piece_size & ~(max(limits.address_alignment, limits.size_alignment) - 1)
+  proof larger_alignment_implies_smaller(
+    size,
+    min(limits.address_alignment, limits.size_alignment),
+    max(limits.address_alignment, limits.size_alignment),
+  )
+  size
 }
