@@ -7,6 +7,8 @@
 
 pub module
 
+part jobs
+
 import ./bytewise {
   addresses_of, are_staged_in, copies_only_what_it_must, count_in, first_of, is_cut_short,
   moves_needed, moves_of, reversed_moves, room_needed, rounded_up,
@@ -15,6 +17,7 @@ import ./delivery { bytes_staged, first_bytes_of }
 import ./layout { Layout, NoRoom, can_stage_in, lay_out, pieces_are_few, split }
 import ./limits as device
 import ./proofs/moves
+import ./span_queue { SpanQueue }
 import ./spans { total_size }
 import ./staging { Block, Staging }
 
