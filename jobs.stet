@@ -26,7 +26,12 @@ pub unique type Job {
   block_size: Int,
   max_step_size: Int,
   planner_id: Int,
-  buffers: SpanQueue,  // These hold the bytes from the position on.
+
+  // These two hold the bytes from the position on. The runs are joined once, so that no step has to
+  // look through later buffers to see where its last run ends.
+  buffers: SpanQueue,
+  runs: SpanQueue,
+  short_size: Size,  // How many of those bytes come before a buffer that's longer than a piece.
 }
 
 // Starts a job for next_step to plan. All of its sizes are in bytes, and it begins after the
@@ -57,6 +62,61 @@ pub fn Planner.start_job(
     block_size,
     max_step_size,
     planner_id: @id,
+    runs: SpanQueue.of_runs(queue.rest()),
+    short_size: size_before_longer(queue.rest(), @limits.max_piece_size),
     buffers: queue,
   }
+}
+
+// Plans as many of the job's next blocks as fit in one transfer right now, or returns none if the
+// job is finished. Release the step like any other plan. It panics if the job is another planner's.
+pub fn Planner.next_step(edit self, edit job: Job) -> Plan? fails Refusal {
+  if job.planner_id != @id { panic("this job came from another planner") }
+  if job.position == job.total { return none }
+
+  // If not even one block fits, then planning it gives the reason.
+  size = max(@fitting_size(job), job.block_size)
+  var step = @plan(job.buffers.peek(size), job.direction)
+  step.start = job.position
+  job.advance(size, @limits.max_piece_size)
+  step
+}
+
+// Returns the size of the most whole blocks that plan would accept as one transfer, which may be 0.
+fn Planner.fitting_size(self, job: Job) -> Size {
+  piece = i128(@limits.max_piece_size)
+  not_too_long = max(piece * max_total_in_pieces, i128(job.short_size) + piece)
+  most = Int(min(i128(min(job.total - job.position, job.max_step_size)), not_too_long))
+
+  // A step that stages nothing shouldn't take time for each hole in the staging space.
+  var fit = measure(@limits, job.runs.rest(), most, 0)
+  if fit.wants_room {
+    fit = measure(@limits, job.runs.rest(), most, @staging.largest_hole_size())
+  }
+
+  fit.size - fit.size % job.block_size
+}
+
+fn Job.advance(edit self, size: Size, max_piece_size: Size) {
+  @position += size
+  @buffers.skip(size)
+  @runs.skip(size)
+
+  // Searching after every step would look at the same short buffers again and again.
+  @short_size = if size < @short_size {
+    @short_size - size
+  } else {
+    size_before_longer(@buffers.rest(), max_piece_size)
+  }
+}
+
+// Returns how many bytes come before the first buffer that's longer than the limit, or all of them.
+fn size_before_longer(buffers: [Span], limit: Size) -> Size {
+  var size: Size = 0
+  for buffer in buffers {
+    if buffer.size > limit { break }
+    size += buffer.size
+  }
+
+  size
 }

@@ -4,6 +4,9 @@
 // Make one Planner for each device. For each request, call plan, make the plan's copies_before, run
 // its transfers in order, make its copies_after, and then call release. If the device may deliver
 // less than was asked for, make the plan's copies_after_first in place of its copies_after.
+//
+// For a device that takes a request one command at a time, call start_job, and then next_step for
+// each command's plan.
 
 pub module
 
@@ -14,6 +17,7 @@ import ./bytewise {
   moves_needed, moves_of, reversed_moves, room_needed, rounded_up,
 }
 import ./delivery { bytes_staged, first_bytes_of }
+import ./fit { measure }
 import ./layout { Layout, NoRoom, can_stage_in, lay_out, pieces_are_few, split }
 import ./limits as device
 import ./proofs/moves
@@ -82,6 +86,8 @@ pub unique type Plan {
   pub readonly copies_before: List<ByteCopy>,
   pub readonly copies_after: List<ByteCopy>,  // These are only right if every byte was delivered.
   pub readonly staging: Span,  // The part of the bounce buffer that it holds, which may be empty.
+  pub readonly start: Size,  // Where a job's step starts in the whole request. Otherwise it's 0.
+  pub readonly size: Size,  // How many bytes it transfers.
   max_pieces: Size,
   planner_id: Int,
 } must finish
@@ -302,6 +308,8 @@ pub fn Planner.plan(edit self, buffers: [Span], direction: Direction) -> Plan fa
     copies_before: if direction is :from_device { [] } else { take layout.copies },
     copies_after,
     staging: held,
+    start: 0,
+    size: total,
     max_pieces: @limits.max_pieces,
     planner_id: @id,
   }

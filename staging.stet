@@ -27,6 +27,13 @@ pub fn Staging.new(capacity: Size, alignment: Size) -> Staging {
 
 pub fn Staging.free_size(self) -> Int { @holes.sum(hole => hole.end - hole.start) }
 
+// Returns the most bytes that reserve could find room for.
+pub fn Staging.largest_hole_size(self) -> Size {
+  var largest: Size = 0
+  for hole in @holes { largest = max(largest, hole.end - hole.start) }
+  largest
+}
+
 // Takes the lowest block that has room for size bytes, with padding to keep the next one aligned.
 pub fn Staging.reserve(edit self, size: Size) -> Block? {
   require size > 0

@@ -1,6 +1,9 @@
 // Examples of jobs, through what a user can import.
 
-import scatter { JobSizeError, Limits, Planner, Refusal, Span }
+import runtime
+import scatter { ByteCopy, Job, JobSizeError, Limits, Plan, Planner, Refusal, Span }
+import sim
+import tasks
 
 fn span(address: u64, size: Size) -> Span { Span { address, size } }
 
@@ -45,4 +48,182 @@ test "a malformed request starts no job, wherever the fault lies and whatever th
   }
 
   expect answer == expected
+}
+
+fn next(edit planner: Planner, edit job: Job) -> Plan {
+  step = planner.next_step(edit job) catch refusal { panic("{refusal}") }
+  step else panic("the job is finished")
+}
+
+// Returns why the next step is refused, and expects that to have changed nothing.
+fn refusal_of(edit planner: Planner, edit job: Job) -> Refusal {
+  before = (planner.free_staging_size(), job.position)
+  step = planner.next_step(edit job) catch refusal {
+    expect (planner.free_staging_size(), job.position) == before
+    return refusal
+  }
+
+  if take step is some(plan) { planner.release(plan) }
+  panic("the step wasn't refused")
+}
+
+data Step {
+  start: Int,
+  size: Int,
+  pieces: List<Span>,
+  before: List<ByteCopy>,
+  after: List<ByteCopy>,
+}
+
+// Releases each step before it asks for the next.
+fn remaining_steps(edit planner: Planner, edit job: Job) -> List<Step> {
+  var steps = List<Step>()
+  while planner.next_step(edit job) is some(plan) {
+    expect plan.transfer_count() == 1
+    steps.push(Step {
+      start: plan.start,
+      size: plan.size,
+      pieces: plan.pieces,
+      before: plan.copies_before,
+      after: plan.copies_after,
+    })
+
+    planner.release(plan)
+  }
+
+  steps
+}
+
+test "a disk's steps are whole sectors, wherever its list fills" {
+  var planner = Planner(Limits { address_alignment: 4, max_pieces: 128 }, bounce)
+  pages = List.filled_by(255, i => span(u64(0x102000 + 0x2000 * i), 4096))
+  buffers = [span(0x100064, 3996)] + pages + [span(0x400000, 100)]
+
+  var job = planner.start_job(buffers, :both_ways, 512)
+  steps = remaining_steps(edit planner, edit job)
+  expect steps.map(step => (step.start, step.size))
+    == [(0, 523776), (523776, 520192), (1043968, 4608)]
+  expect steps[2].pieces == [span(0x2fce64, 412), span(0x2fe000, 4096), span(0x400000, 100)]
+  expect steps.all(step => step.before.is_empty() and step.after.is_empty())
+
+  job = planner.start_job(buffers, :both_ways, 512, max_step_size: 300000)
+  expect remaining_steps(edit planner, edit job).map(step => step.size)
+    == [299520, 299520, 299520, 150016]
+
+  plan = planner.plan(buffers, :both_ways)
+  expect plan.transfers().map(pieces => pieces.sum(piece => piece.size)) == [524188, 524288, 100]
+  expect plan.start == 0 and plan.size == 1 << 20
+  planner.release(plan)
+}
+
+test "a job may outgrow the bounce buffer" {
+  var planner = Planner(Limits { highest_address: (1 << 32) - 1 }, span(0x8000, 65536))
+  buffers = [span(1 << 32, 1 << 20)]
+  var job = planner.start_job(buffers, :both_ways, 512)
+  expect remaining_steps(edit planner, edit job).map(step => step.pieces)
+    == List.filled(16, List.filled(1, span(0x8000, 65536)))
+
+  var answer: Refusal? = none
+  planner.release(planner.plan(buffers, :both_ways)) catch refusal { answer = refusal }
+  expect answer == :bounce_buffer_too_small
+}
+
+test "a step shrinks to fit the free staging space, and a busy one can be asked for again" {
+  var planner = Planner(Limits { highest_address: 0xffff }, bounce)
+  var job = planner.start_job([span(0x20000, 400)], :both_ways, 40)
+  other = planner.plan([span(0x10000, 100)], :both_ways)
+  first = next(edit planner, edit job)
+  expect first.pieces == [span(0x8064, 120)]
+  expect refusal_of(edit planner, edit job) == :bounce_buffer_busy
+  expect planner.free_staging_size() == 36
+  planner.release(other)
+  planner.release(first)
+
+  expect remaining_steps(edit planner, edit job).map(step => (step.start, step.pieces))
+    == [(120, [span(0x8000, 240)]), (360, [span(0x8000, 40)])]
+  expect remaining_steps(edit planner, edit job).is_empty()
+}
+
+test "a step is sized for the largest gap, and takes the lowest that has room" {
+  var planner = Planner(Limits { highest_address: 0xffff }, bounce)
+  var job = planner.start_job([span(0x20000, 130)], :both_ways, 10), plans = List<Plan>()
+  for size in [45, 1, 95, 1, 114] {
+    plans.push(planner.plan([span(0x10000, size)], :both_ways) catch e { panic("{e}") })
+  }
+
+  planner.release(plans.remove(2))
+  planner.release(plans.remove(0))
+  expect (remaining_steps(edit planner, edit job) catch e { panic("{e}") }).map(step => step.pieces)
+    == [[span(0x802e, 90)], [span(0x8000, 40)]]
+  for plan in take plans { planner.release(plan) }
+}
+
+test "steps may be in flight together, and a short delivery counts from a step's first byte" {
+  var planner = Planner(Limits { address_alignment: 8 }, bounce)
+  var job = planner.start_job([span(0x1005, 48)], :from_device, 12, max_step_size: 30)
+  first = next(edit planner, edit job)
+  second = next(edit planner, edit job)
+  expect first.pieces == [span(0x8000, 3), span(0x1008, 21)]
+  expect second.pieces == [span(0x8008, 3), span(0x1020, 21)]
+  expect second.copies_before.is_empty()
+  expect (second.copies_after_first(2) catch error { panic("{error}") })
+    == [ByteCopy { from: 0x8008, to: 0x101d, size: 2 }]
+  planner.release(first)
+  planner.release(second)
+  expect remaining_steps(edit planner, edit job).is_empty()
+}
+
+test "a job can be resumed partway" {
+  var planner = Planner(Limits { address_alignment: 8 }, bounce)
+  var job = planner.start_job([span(0x1005, 48)], :from_device, 12, max_step_size: 30, start: 36)
+  expect remaining_steps(edit planner, edit job).map(step => (step.start, step.pieces))
+    == [(36, [span(0x8000, 7), span(0x1030, 5)])]
+}
+
+test "a job with no bytes left is finished at once" {
+  var planner = Planner(Limits { size_alignment: 4 }, bounce)
+  var job = planner.start_job([span(0x1000, 1024)], :both_ways, 512, start: 1024)
+  expect remaining_steps(edit planner, edit job).is_empty()
+  job = planner.start_job([span(0x1000, 0)], :both_ways, each(4, 1 << 62))
+  expect remaining_steps(edit planner, edit job).is_empty()
+}
+
+test "a wild length gives a first or a last step at once" {
+  (start, size) = each((0, 524288), ((1 << 50) - 512, 512))
+  answer = tasks.isolated(limits: tasks.Limits { memory: 1 << 20 }, () => {
+    var planner = Planner(Limits { max_piece_size: 4096, max_pieces: 128 }, bounce)
+    var job = planner.start_job([span(0x10000, 1 << 50)], :both_ways, 512, start: start)
+    step = next(edit planner, edit job)
+    extent = (step.start, step.size)
+    planner.release(step)
+    extent
+  })
+
+  expect answer == (start, size)
+}
+
+test "one block is refused as too small, then too long, and then busy" {
+  limits = Limits { max_piece_size: 1, highest_address: (1 << 32) - 1 }
+  (size, excess, expected) = each(
+    (1 << 25, 257, Refusal.bounce_buffer_too_small),
+    (1 << 25, 256, Refusal.request_too_long),
+    (1 << 24, 256, Refusal.bounce_buffer_busy),
+  )
+  var planner = Planner(limits, bounce)
+  var job = planner.start_job([span(u64((1 << 32) + excess - size), 4 * size)], :both_ways, size)
+  other = planner.plan([span(1 << 32, 1)], :both_ways)
+  expect refusal_of(edit planner, edit job) == expected
+  planner.release(other)
+}
+
+test "asking another planner for a step panics, even if the job is finished" {
+  start = each(0, 8)
+  sim.allow_panics(1)
+  expect tasks.isolated(() => {
+    var other = Planner(Limits {}, bounce)
+    var job = Planner(Limits {}, bounce).start_job([span(0, 8)], :to_device, 8, start: start)
+    remaining_steps(edit other, edit job).size
+  }) fails tasks.StopReport { reason: :panic, .. }
+
+  expect runtime.last_stop() is some(stop) and stop.message.contains("came from another planner")
 }
