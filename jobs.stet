@@ -74,12 +74,23 @@ pub fn Planner.next_step(edit self, edit job: Job) -> Plan? fails Refusal {
   if job.planner_id != @id { panic("this job came from another planner") }
   if job.position == job.total { return none }
 
-  // If not even one block fits, then planning it gives the reason.
-  size = max(@fitting_size(job), job.block_size)
-  var step = @plan(job.buffers.peek(size), job.direction)
+  size = @fitting_size(job)
+  var step = if size > 0 { @plan(job.buffers.peek(size), job.direction) } else { @plan_block(job) }
   step.start = job.position
-  job.advance(size, @limits.max_piece_size)
+  job.advance(step.size, @limits.max_piece_size)
   step
+}
+
+// Plans or refuses the job's next block by itself.
+fn Planner.plan_block(edit self, job: Job) -> Plan fails Refusal {
+  size = job.block_size
+  buffers = job.buffers.peek(size)
+  is_scattered = measure(@limits, job.runs.rest(), size, none).size < size
+  if not is_scattered { return @plan(buffers, job.direction) }
+
+  if count_pieces(@limits, size) > @limits.max_pieces { fail :block_too_large }
+  if size > @usable.size { fail :bounce_buffer_too_small }
+  @place(lay_out_whole(@usable, job.runs.peek(size)), buffers, size, job.direction)
 }
 
 // Returns the size of the most whole blocks that plan would accept as one transfer, which may be 0.

@@ -111,6 +111,17 @@ pub fn lay_out(limits: Limits, bounce: Span, buffers: [Span]) -> Layout fails No
   cutter.layout
 }
 
+// Packs all of the runs' bytes together at the start of the bounce buffer, which must have room.
+pub fn lay_out_whole(bounce: Span, runs: [Span]) -> Layout {
+  var copies = List<ByteCopy>(), size: Size = 0
+  for run in runs {
+    copies.push(ByteCopy { from: run.address, to: bounce.address + u64(size), size: run.size })
+    size += run.size
+  }
+
+  Layout { parts: [Span { address: bounce.address, size }], copies, staged_size: size }
+}
+
 // Moves all that's staged further into the bounce buffer. No buffer may overlap that, so an address
 // is enough to tell a staged part from one that's used in place.
 pub fn Layout.move_staging(edit self, limits: ProofOnly<Limits>, bounce: Span, distance: Size) {

@@ -17,8 +17,8 @@ import ./bytewise {
   moves_needed, moves_of, reversed_moves, room_needed, rounded_up,
 }
 import ./delivery { bytes_staged, first_bytes_of }
-import ./fit { measure }
-import ./layout { Layout, NoRoom, can_stage_in, lay_out, pieces_are_few, split }
+import ./fit { count_pieces, measure }
+import ./layout { Layout, NoRoom, can_stage_in, lay_out, lay_out_whole, pieces_are_few, split }
 import ./limits as device
 import ./proofs/moves
 import ./span_queue { SpanQueue }
@@ -53,6 +53,7 @@ pub type Refusal =
   | buffer_in_bounce_buffer(Int)
   | total_too_large
   | total_not_aligned
+  | block_too_large  // Only a job's step gets this.
   | bounce_buffer_too_small
   | request_too_long
   | bounce_buffer_busy
@@ -64,6 +65,7 @@ Refusal is Shown {
       :buffer_in_bounce_buffer(index) => "buffer {index} overlaps the bounce buffer"
       :total_too_large => "the buffers add up to more than 2^56 bytes"
       :total_not_aligned => "the buffers don't add up to a multiple of size_alignment"
+      :block_too_large => "one block needs more pieces than a list holds, even if it's copied"
       :bounce_buffer_too_small => "the request needs more than the whole bounce buffer"
       :request_too_long => "the buffers add up to more than 2^24 times max_piece_size"
       :bounce_buffer_busy => "other plans hold the part of the bounce buffer that's needed"
@@ -264,8 +266,18 @@ pub fn Planner.plan(edit self, buffers: [Span], direction: Direction) -> Plan fa
   }
 
   total = @check(buffers)
-  var layout = lay_out(@limits, @usable, buffers) catch NoRoom {} { fail :bounce_buffer_too_small }
+  layout = lay_out(@limits, @usable, buffers) catch NoRoom {} { fail :bounce_buffer_too_small }
+  @place(layout, buffers, total, direction)
+}
 
+// Finds staging space for a layout of these buffers, and makes it a plan.
+inline fn Planner.place(
+  edit self,
+  take layout: Layout,
+  buffers: [Span],
+  total: Size,
+  direction: Direction,
+) -> Plan fails Refusal {
   // Buffers that are no longer than a piece make only a few pieces each, however many there are.
   if i128(total) > i128(@limits.max_piece_size) * max_total_in_pieces
       and buffers.any(buffer => buffer.size > @limits.max_piece_size) {
@@ -369,6 +381,7 @@ pub spec fn Planner.is_reason(self, refusal: Refusal, buffers: [Span]) -> Bool {
       buffers.get(index) is some(buffer) and not buffer.misses(@bounce_buffer)
     :total_too_large => total_size(buffers) > 1 << 56
     :total_not_aligned => total_size(buffers) % @limits.size_alignment != 0
+    :block_too_large => false
     :bounce_buffer_too_small => @is_well_formed(buffers) and size > @staging_capacity()
     :request_too_long =>
       @is_well_formed(buffers) and size <= @staging_capacity() and @is_too_long(buffers)

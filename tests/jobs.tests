@@ -227,3 +227,84 @@ test "asking another planner for a step panics, even if the job is finished" {
 
   expect runtime.last_stop() is some(stop) and stop.message.contains("came from another planner")
 }
+
+fn packet() -> List<Span> {
+  [span(0x10002, 66)] + List.filled_by(9, i => span(u64(0x11000 + 0x1000 * i), 140))
+}
+
+fn packet_step(limits: Limits) -> Step {
+  var planner = Planner(limits, span(0x8000, 2048))
+  var job = planner.start_job(packet(), :to_device, 1326)
+  [step] = remaining_steps(edit planner, edit job) else panic("a packet is one step")
+  step
+}
+
+test "a packet of too many fragments is copied whole, and cut into the fewest pieces" {
+  step = packet_step(Limits { max_pieces: 8 })
+  expect step.pieces == [span(0x8000, 1326)] and step.after.is_empty()
+  expect step.before.map(each => span(each.from, each.size)) == packet()
+  expect packet_step(Limits { max_pieces: 8, max_piece_size: 1024 }).pieces
+    == [span(0x8000, 1024), span(0x8400, 302)]
+}
+
+test "a packet that fits in a list isn't copied, and nor is an ordinary request" {
+  step = packet_step(Limits { max_pieces: 10 })
+  expect step.pieces == packet() and step.before.is_empty()
+
+  var planner = Planner(Limits { max_pieces: 8 }, span(0x8000, 2048))
+  plan = planner.plan(packet(), :to_device)
+  expect plan.transfer_count() == 2 and plan.copies_before.is_empty()
+  planner.release(plan)
+}
+
+test "a packet is refused as too large before it's called too small" {
+  (max_piece_size, bounce_size, expected) = each(
+    (128, 2048, Refusal.block_too_large),
+    (128, 256, Refusal.block_too_large),
+    (Size.largest(), 256, Refusal.bounce_buffer_too_small),
+  )
+  var planner = Planner(Limits { max_pieces: 8, max_piece_size }, span(0x8000, bounce_size))
+  var job = planner.start_job(packet(), :to_device, 1326)
+  expect refusal_of(edit planner, edit job) == expected
+}
+
+test "only the scattered block of a job is copied" {
+  var planner = Planner(Limits { max_pieces: 2 }, bounce)
+  buffers = [span(0x1000, 10), span(0x2000, 2), span(0x3000, 2), span(0x4000, 10)]
+  var job = planner.start_job(buffers, :both_ways, 8)
+  steps = remaining_steps(edit planner, edit job)
+  expect steps.map(step => step.pieces) == [[span(0x1000, 8)], [span(0x8000, 8)], [span(0x4002, 8)]]
+  expect steps.map(step => step.before.size + step.after.size) == [0, 8, 0]
+  expect steps[1].before == [
+    ByteCopy { from: 0x1008, to: 0x8000, size: 2 },
+    ByteCopy { from: 0x2000, to: 0x8002, size: 2 },
+    ByteCopy { from: 0x3000, to: 0x8004, size: 2 },
+    ByteCopy { from: 0x4000, to: 0x8006, size: 2 },
+  ]
+  expect steps[1].after == steps[1].before.map(each => each.reversed())
+}
+
+test "a scattered block waits for room for all of it, and its adjacent buffers share a copy" {
+  var planner = Planner(Limits { max_pieces: 1, highest_address: 0xffff }, bounce)
+  buffers = [span(0x1000, 3), span(0x7777, 0), span(0x1003, 3), span(0x2000, 2)]
+  var job = planner.start_job(buffers, :to_device, 8)
+  other = planner.plan([span(0x10000, 249)], :to_device)
+  expect refusal_of(edit planner, edit job) == :bounce_buffer_busy
+  planner.release(other)
+  expect remaining_steps(edit planner, edit job)[0].before == [
+    ByteCopy { from: 0x1000, to: 0x8000, size: 6 },
+    ByteCopy { from: 0x2000, to: 0x8006, size: 2 },
+  ]
+}
+
+// In place, each of the two buffers ends in a piece of one byte. Packed together, they don't.
+test "a scattered block can be too long, and then isn't listed" {
+  answer = tasks.isolated(limits: tasks.Limits { memory: 1 << 20 }, () => {
+    size = (1 << 40) + 1
+    var planner = Planner(Limits { max_piece_size: 2, max_pieces: size }, span(1 << 50, 1 << 50))
+    var job = planner.start_job([span(0, size), span(1 << 48, size)], :to_device, 2 * size)
+    refusal_of(edit planner, edit job)
+  })
+
+  expect answer == :request_too_long
+}
