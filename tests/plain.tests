@@ -117,3 +117,56 @@ pub fn fewest_pieces(limits: Limits, bytes: [u64]) -> Int? {
 
   fewest[bytes.size]
 }
+
+// The buffers, cut down to the request's bytes from start up to end.
+pub fn cut_down(buffers: [Span], start: Int, end: Int) -> List<Span> {
+  var kept = List<Span>(), position = 0
+  for buffer in buffers {
+    from = max(start, position)
+    to = min(end, position + buffer.size)
+    if from < to {
+      kept.push(Span { address: buffer.address + u64(from - position), size: to - from })
+    }
+
+    position += buffer.size
+  }
+
+  kept
+}
+
+// How many pieces this many bytes make in one unbroken part of a bounce buffer.
+pub fn staged_piece_count(limits: Limits, size: Int) -> Int {
+  anywhere = Limits { ..limits, lowest_address: 0, highest_address: u64.max_value() }
+  fewest_pieces(anywhere, addresses_of([Span { address: 0, size }])) else panic("no legal cut")
+}
+
+// How many pieces a request of these bytes has, if the bounce buffer is large enough.
+pub fn piece_count(limits: Limits, bytes: [u64]) -> Int {
+  flags = must_copy(limits, bytes)
+  var done = 0, count = 0
+  for series in flags.chunks_by(flag => flag) {
+    count += if series[0] {
+      staged_piece_count(limits, series.size)
+    } else {
+      fewest_pieces(limits, bytes[done..][..series.size]) else panic("no legal cut")
+    }
+
+    done += series.size
+  }
+
+  count
+}
+
+// The copies that pack these bytes together from an address on. Neighbors share one.
+pub fn packing_copies(bytes: [u64], to: u64) -> List<ByteCopy> {
+  var copies = List<ByteCopy>()
+  for i, address in bytes {
+    if i > 0 and i128(address) == i128(bytes[i - 1]) + 1 {
+      copies[copies.size - 1].size += 1
+    } else {
+      copies.push(ByteCopy { from: address, to: to + u64(i), size: 1 })
+    }
+  }
+
+  copies
+}

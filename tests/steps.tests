@@ -1,0 +1,253 @@
+// Checks each step of random jobs against the requests that it could have been. rules.tests checks
+// the plans for those.
+
+import random { Rng }
+import scatter { ByteCopy, Direction, Job, Limits, Plan, Planner, Refusal, Span }
+import scatter/memory { Memory }
+import ./plain
+import ./worlds { World, random_buffers, random_world, world_size }
+
+// What a job was started with, and where its next step should start.
+data Order {
+  buffers: List<Span>,
+  direction: Direction,
+  block_size: Int,
+  max_step_size: Int,
+  position: Int,
+}
+
+fn Order.left(self) -> Int { @buffers.sum(buffer => buffer.size) - @position }
+
+fn Order.next_bytes(self, size: Int) -> List<Span> {
+  plain.cut_down(@buffers, @position, @position + size)
+}
+
+fn Order.start(self, planner: Planner) -> Job {
+  planner.start_job(@buffers, @direction, @block_size, @max_step_size, @position) catch _ {
+    panic("a good job was refused")
+  }
+}
+
+data Contents {
+  size: Int,
+  pieces: List<Span>,
+  before: List<ByteCopy>,
+  after: List<ByteCopy>,
+  staging: Span,
+}
+
+fn contents_of(plan: Plan) -> Contents {
+  Contents {
+    size: plan.pieces.sum(piece => piece.size),
+    pieces: plan.pieces,
+    before: plan.copies_before,
+    after: plan.copies_after,
+    staging: plan.staging,
+  }
+}
+
+// Plans the next bytes as a request, and returns that plan's contents if it's one transfer.
+fn as_one_transfer(edit planner: Planner, order: Order, size: Int) -> Contents? {
+  plan = planner.plan(order.next_bytes(size), order.direction) catch _ { return none }
+  contents = if plan.transfer_count() == 1 { some(contents_of(plan)) } else { none }
+  planner.release(plan)
+  contents
+}
+
+type Answer = finished | refused(Refusal) | planned(Contents) | packed(Span)
+
+// Follows the ticket's words, and tries every count of blocks.
+fn expected_answer(edit planner: Planner, held: [Span], order: Order) -> Answer {
+  limits = planner.limits
+  bounce = planner.bounce_buffer
+  size = order.block_size
+  if order.left() == 0 { return :finished }
+
+  if plain.piece_count(limits, plain.addresses_of(order.next_bytes(size))) > limits.max_pieces {
+    if plain.staged_piece_count(limits, size) > limits.max_pieces {
+      return :refused(:block_too_large)
+    }
+
+    if plain.lowest_block(limits, bounce, [], size) is none {
+      return :refused(:bounce_buffer_too_small)
+    }
+
+    block = plain.lowest_block(limits, bounce, held, size) else return :refused(:bounce_buffer_busy)
+    return :packed(block)
+  }
+
+  for count in reverse 1..=min(order.left(), order.max_step_size) / size {
+    if as_one_transfer(edit planner, order, count * size) is some(contents) {
+      return :planned(contents)
+    }
+  }
+
+  :refused(plain.refusal_of(limits, bounce, held, order.next_bytes(size)) else panic("it fits"))
+}
+
+fn check_packed(limits: Limits, order: Order, step: Plan) {
+  size = order.block_size
+  expect step.pieces.size == plain.staged_piece_count(limits, size)
+  expect plain.addresses_of(step.pieces) == plain.addresses_of([step.staging])[..size]
+
+  copies = plain.packing_copies(plain.addresses_of(order.next_bytes(size)), step.staging.address)
+  undone = copies.map(each => ByteCopy { from: each.to, to: each.from, size: each.size })
+  expect step.copies_before == if order.direction is :from_device { [] } else { copies }
+  expect step.copies_after == if order.direction is :to_device { [] } else { undone }
+}
+
+// Asks for a step while other plans hold the given blocks, and checks all of the answer.
+fn checked_step(edit planner: Planner, held: [Span], edit job: Job, edit order: Order) -> Plan? {
+  expected = expected_answer(edit planner, held, order)
+  free_size = planner.free_staging_size()
+  answer = planner.next_step(edit job) catch refusal {
+    expect expected == :refused(refusal) and planner.free_staging_size() == free_size
+    if refusal is :bounce_buffer_busy {
+      var idle = Planner(planner.limits, planner.bounce_buffer) catch error { panic("{error}") }
+      expect expected_answer(edit idle, [], order) is not :refused(_)
+    }
+
+    return none
+  }
+
+  step = take answer else {
+    expect expected is :finished
+    return none
+  }
+
+  if expected is :packed(block) {
+    expect step.staging == block
+    check_packed(planner.limits, order, step)
+  } else {
+    expect expected == :planned(contents_of(step))
+  }
+
+  expect step.transfer_count() == 1
+  expect step.pieces.all(piece => plain.is_legal(planner.limits, piece))
+  expect step.start == order.position and step.size == contents_of(step).size
+  order.position += step.size
+  step
+}
+
+fn random_order(edit rng: Rng, world: World) -> Order {
+  unit = world.limits.size_alignment
+  block_size = unit * (1 + rng.below(24 / unit) / (1 + rng.below(3)))
+  buffers = random_buffers(edit rng, world) + random_buffers(edit rng, world)
+  count = buffers.sum(buffer => buffer.size) / block_size
+  whole = count * block_size
+  Order {
+    buffers: if buffers.sum(buffer => buffer.size) == whole {
+      buffers
+    } else {
+      plain.cut_down(buffers, 0, whole)
+    },
+    direction: Direction.all[rng.below(3)],
+    block_size,
+    max_step_size: if rng.below(3) == 0 { block_size + rng.below(40) } else { Int.max_value() },
+    position: rng.below(2) * rng.below(count + 1) * block_size,
+  }
+}
+
+test "each step of several jobs at once is the longest that fits, or is rightly refused" (
+  seed: u64,
+) {
+  var rng = random.new(seed)
+  world = random_world(edit rng)
+  var planner = Planner(world.limits, world.bounce), steps = List<Plan>()
+  var orders = List.filled_by(3, _ => random_order(edit rng, world))
+  var jobs = orders.map(order => order.start(planner))
+  for _ in 0..40 {
+    if steps.size > 0 and rng.below(3) == 0 { planner.release(steps.remove(rng.below(steps.size))) }
+
+    i = rng.below(3)
+    held = steps.map(step => step.staging)
+    if checked_step(edit planner, held, edit jobs[i], edit orders[i]) is some(step) {
+      steps.push(step)
+    } else if rng.below(2) == 0 {
+      orders[i] = random_order(edit rng, world)
+      jobs[i] = orders[i].start(planner)
+    }
+  }
+
+  for step in take steps { planner.release(step) }
+}
+
+test "a device reads a job's bytes once and in order, with many steps in flight" (seed: u64) {
+  var rng = random.new(seed)
+  world = random_world(edit rng)
+  order = Order { ..random_order(edit rng, world), direction: :to_device }
+  var planner = Planner(world.limits, world.bounce), memory = Memory.new()
+  memory.write(world.start, List.filled_by(world_size, i => u8(i)))
+
+  var job = order.start(planner), steps = Deque<Plan>(), sent = List<u8>()
+  loop {
+    if (planner.next_step(edit job) catch _ { none }) is some(step) {
+      memory.apply(step.copies_before)
+      steps.push_back(step)
+    } else {
+      step = steps.pop_front() else break
+      sent.extend(memory.gather(step.pieces))
+      planner.release(step)
+    }
+  }
+
+  for step in take steps { planner.release(step) }
+  expect sent == memory.gather(order.buffers)[order.position..job.position]
+}
+
+fn up_to_bits(edit rng: Rng, bits: Int) -> Int { 1 + rng.below(1 << rng.below(bits + 1)) }
+
+test "with huge addresses, sizes and alignments, one more block never fits" (seed: u64) {
+  var rng = random.new(seed)
+  limits = Limits {
+    address_alignment: 1 << rng.below(57),
+    size_alignment: 1 << (rng.below(2) * rng.below(48)),
+    max_pieces: 1 + rng.below(8),
+    highest_address: u64.max_value() - u64(up_to_bits(edit rng, 58)),
+  }
+
+  piece = max(max(limits.address_alignment, limits.size_alignment), (1 << 47) + rng.below(1 << 50))
+  bounce = Span { address: 1 << 63, size: up_to_bits(edit rng, 56) }
+  var planner = Planner(Limits { ..limits, max_piece_size: piece }, bounce)
+  buffers = List.filled_by(8, _ => {
+    size = up_to_bits(edit rng, 53)
+    distance = u64(up_to_bits(edit rng, 58) - 1)
+    Span {
+      address: if rng.below(2) == 0 {
+        distance
+      } else {
+        u64.max_value() - distance - u64(size - 1)
+      },
+      size,
+    }
+  })
+
+  block_size = limits.size_alignment * up_to_bits(edit rng, 6)
+  total = buffers.sum(buffer => buffer.size)
+  var order = Order {
+    buffers: plain.cut_down(buffers, 0, total - total % block_size),
+    direction: :both_ways,
+    block_size,
+    max_step_size: Int.max_value(),
+    position: 0,
+  }
+
+  var job = order.start(planner)
+  for _ in 0..20 {
+    step = (planner.next_step(edit job) catch _ { none }) else {
+      expect order.left() == 0 or as_one_transfer(edit planner, order, block_size) is none
+      return
+    }
+
+    expect step.transfer_count() == 1 and step.size % block_size == 0
+    contents = contents_of(step)
+    planner.release(step)
+    if as_one_transfer(edit planner, order, contents.size) != contents {
+      expect contents.size == block_size and contents.staging.size >= block_size
+    }
+
+    longer = contents.size + block_size
+    expect longer > order.left() or as_one_transfer(edit planner, order, longer) is none
+    order.position += contents.size
+  }
+}
