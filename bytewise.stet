@@ -67,6 +67,56 @@ pub spec fn is_break(addresses: [Int], position: Int) -> Bool {
   not 0 < position < addresses.size or addresses[position] != addresses[position - 1] + 1
 }
 
+// The longest piece that another can follow directly.
+pub spec fn longest_step(limits: Limits) -> Int {
+  unit = max(max(limits.address_alignment, limits.size_alignment), 1)
+  limits.max_piece_size - limits.max_piece_size % unit
+}
+
+// How many pieces a part of this many bytes is split into.
+pub spec fn piece_count(limits: Limits, size: Int) -> Int {
+  decreases size
+  claim result >= 0
+
+  if size <= 0 { return 0 }
+  if size <= limits.max_piece_size or longest_step(limits) <= 0 { return 1 }
+  1 + piece_count(limits, size - longest_step(limits))
+}
+
+// A part is an unbroken series of bytes that have to be copied, or of neighbors that don't.
+pub spec fn starts_part(limits: Limits, requested: [Int], position: Int) -> Bool {
+  position <= 0
+    or if must_copy(limits, requested, position) {
+      not must_copy(limits, requested, position - 1)
+    } else {
+      must_copy(limits, requested, position - 1) or is_break(requested, position)
+    }
+}
+
+// How many of the first count bytes are in the same part as the last of them.
+pub spec fn last_part_size(limits: Limits, requested: [Int], count: Int) -> Int {
+  decreases count
+  claim if count > 0 { 1 <= result <= count } else { result == 0 }
+
+  if count <= 0 { return 0 }
+  if starts_part(limits, requested, count - 1) { return 1 }
+  last_part_size(limits, requested, count - 1) + 1
+}
+
+// The pieces that the first count bytes make, if each part is split by itself.
+pub spec fn pieces_for(limits: Limits, requested: [Int], count: Int) -> Int {
+  decreases count
+  claim result >= 0
+
+  if count <= 0 { return 0 }
+  size = last_part_size(limits, requested, count)
+  pieces_for(limits, requested, count - size) + piece_count(limits, size)
+}
+
+pub spec fn pieces_needed(limits: Limits, buffers: [Span]) -> Int {
+  pieces_for(limits, addresses_of(buffers), addresses_of(buffers).size)
+}
+
 // One byte that's copied.
 pub spec data Move { from: Int, to: Int }
 

@@ -4,9 +4,20 @@
 // One pass is enough, since cutting a request at a multiple of size_alignment doesn't change where
 // any earlier byte goes.
 
-import ./layout { direct_part, split_size }
+part proofs/fit
+
+import ./bytewise {
+  addresses_of, is_break, is_series, last_part_size, must_copy, piece_count, pieces_for, room_for,
+  rounded_up, starts_part,
+}
+import ./layout {
+  Request, direct_bytes_need_no_copy, direct_part, other_bytes_must_be_copied, split_size,
+  room_only_grows, staged_bytes_take_room,
+}
+import ./proofs/moves
+import ./proofs/parts { part_goes_on, pieces_hold, pieces_only_grow }
 import ./limits { Limits }
-import ./spans { Span }
+import ./spans { Span, are_runs, total_size }
 import ./staging { align_up }
 
 pub data Fit {
@@ -14,14 +25,38 @@ pub data Fit {
   wants_room: Bool,  // If this is false, more room wouldn't help.
 }
 
+// Whether the first count bytes need no more pieces than a list holds, and no more than this room.
+pub spec fn fits(limits: Limits, requested: [Int], count: Int, room: Size?) -> Bool {
+  pieces_for(limits, requested, count) <= limits.max_pieces
+    and if room is some(size) { room_for(limits, requested, count) <= size }
+}
+
 // Measures up to `most` bytes of the runs, given this much unbroken staging space. With none for
 // the room, only the list is a limit.
 pub fn measure(limits: Limits, runs: [Span], most: Size, room: Size?) -> Fit {
-  var gauge = Gauge { limits, room, pieces_left: limits.max_pieces }
-  for run in runs {
+  proved require limits.error() is none and are_runs(runs)
+  proved require most <= total_size(runs) <= Size.largest()
+
+  spec requested = addresses_of(runs)
+
+  claim result.size <= most and fits(limits, requested, result.size, room)
+  claim result.size == most
+    or not fits(limits, requested, result.size + 1, if result.wants_room { room } else { none })
+
+  proof moves.one_address_for_each_byte(runs)
+  spec request = Request { addresses: requested }
+  var gauge = Gauge { limits, room, request: proof_only(request), pieces_left: limits.max_pieces }
+  for index, run in runs {
+    invariant gauge.limits == limits and gauge.room == room and gauge.request == request
+    invariant gauge.is_exact() and gauge.size == total_size(runs[..index])
+    invariant is_break(requested, gauge.size)
+
+    proof moves.span_is_in_request(runs, index)
+    proof moves.run_ends_at_a_break(runs, index)
     if gauge.size >= most or not gauge.add_run(run) { break }
   }
 
+  proof fewer_bytes_fit(limits, requested, min(gauge.size, most), gauge.size, room)
   Fit { size: min(gauge.size, most), wants_room: gauge.wants_room and gauge.size < most }
 }
 
@@ -29,31 +64,65 @@ pub fn measure(limits: Limits, runs: [Span], most: Size, room: Size?) -> Fit {
 type Gauge {
   limits: Limits,
   room: Size?,
+  request: ProofOnly<Request>,
   pieces_left: Size,  // The stretch's pieces haven't been taken from this yet.
   size: Size = 0,
   stretch_size: Size = 0,
   staged_size: Size = 0,  // This is only counted if there's a room.
   wants_room: Bool = false,
 }
+  claim every method {
+    @limits == old @limits and @room == old @room and @request == old @request
+  }
 
 fn Gauge.add_run(edit self, run: Span) -> Bool {
-  (start, end) = direct_part(@limits, run, @stretch_size) else return @stage(run.size)
+  proved require @is_exact() and run.size > 0 and not run.wraps()
+  proved require is_series(@request.addresses, @size, run.address, run.size)
+  proved require is_break(@request.addresses, @size)
+    and is_break(@request.addresses, @size + run.size)
+  claim if result { @is_exact() and @size == old @size + run.size } else { @is_full() }
+
+  (start, end) = direct_part(@limits, run, @stretch_size) else {
+    proof other_bytes_must_be_copied(@limits, @request.addresses, @size, run, @stretch_size, 0, 0)
+    return @stage(run.size)
+  }
+
+  proof other_bytes_must_be_copied(
+    @limits, @request.addresses, @size, run, @stretch_size, start, end,
+  )
+  proof direct_bytes_need_no_copy(@limits, @request.addresses, @size + start, Span {
+    address: run.address + u64(start),
+    size: end - start,
+  })
+
   (start == 0 or @stage(start))
     and @keep_in_place(end - start)
     and (end == run.size or @stage(run.size - end))
 }
 
 fn Gauge.keep_in_place(edit self, size: Size) -> Bool {
+  proved require @is_exact() and is_direct_part(@limits, @request.addresses, @size, size)
+  proved require @size % @limits.size_alignment == 0 and size % @limits.size_alignment == 0
+  claim if result { @is_exact() and @size == old @size + size } else { @is_full() }
+
   @pieces_left -= count_pieces(@limits, @stretch_size)
   @stretch_size = 0
 
   fitting = min(size, longest_part(@limits, @pieces_left))
+  proof direct_bytes_need(@limits, @request.addresses, @size, size, fitting)
+  proof if fitting < size {
+    direct_bytes_need(@limits, @request.addresses, @size, size, fitting + 1)
+  }
+
   @pieces_left -= count_pieces(@limits, fitting)
   @size += fitting
   fitting == size
 }
 
 fn Gauge.stage(edit self, size: Size) -> Bool {
+  proved require @is_exact() and @must_copy_next(size)
+  claim if result { @is_exact() and @size == old @size + size } else { @is_full() }
+
   var fitting = min(size, longest_part(@limits, @pieces_left) - @stretch_size)
   if @room is some(room) {
     offset = if @stretch_size == 0 {
@@ -67,6 +136,8 @@ fn Gauge.stage(edit self, size: Size) -> Bool {
     @staged_size = offset + fitting
   }
 
+  proof if fitting > 0 { staged_bytes_need(old self, fitting) }
+  proof if fitting < size { staged_bytes_need(old self, fitting + 1) }
   @stretch_size += fitting
   @size += fitting
   fitting == size
@@ -74,13 +145,30 @@ fn Gauge.stage(edit self, size: Size) -> Bool {
 
 // Returns how many pieces a part of this size is split into.
 pub fn count_pieces(limits: Limits, size: Size) -> Size {
+  proved require limits.error() is none
+  claim result == piece_count(limits, size)
+
   if size <= limits.max_piece_size { return min(size, 1) }
-  1 + (size - limits.max_piece_size).ceil_div(split_size(limits))
+  more = (size - limits.max_piece_size).ceil_div(split_size(limits))
+  proof pieces_hold(limits, more, size)
+  proof pieces_hold(limits, more + 1, size)
+  more + 1
 }
 
 // Returns the size of the longest part that's split into no more than count pieces.
 fn longest_part(limits: Limits, count: Size) -> Size {
+  proved require limits.error() is none
+  claim every size in 0..=Size.largest() {
+    (size <= result) == (piece_count(limits, size) <= count)
+  }
+
   if count == 0 { return 0 }
-  size = i128(count - 1) * i128(split_size(limits)) + i128(limits.max_piece_size)
-  Int(min(size, i128(Size.largest())))
+  longest = i128(count - 1) * i128(split_size(limits)) + i128(limits.max_piece_size)
+  prove every size in 0..=Size.largest() {
+    (size <= longest) == (piece_count(limits, size) <= count)
+  } by {
+    pieces_hold(limits, count, size)
+  }
+
+  Int(min(longest, i128(Size.largest())))
 }

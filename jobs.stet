@@ -26,6 +26,8 @@ pub unique type Job {
   block_size: Int,
   max_step_size: Int,
   planner_id: Int,
+  limits: Limits,  // These two are its planner's.
+  bounce_buffer: Span,
 
   // These two hold the bytes from the position on. The runs are joined once, so that no step has to
   // look through later buffers to see where its last run ends.
@@ -33,6 +35,16 @@ pub unique type Job {
   runs: SpanQueue,
   short_size: Size,  // How many of those bytes come before a buffer that's longer than a piece.
 }
+  claim @limits.error() is none and 0 < @block_size <= @max_step_size
+  claim @block_size % @limits.size_alignment == 0
+  claim @position <= @total and @position % @block_size == 0 and @total % @block_size == 0
+  claim total_size(@buffers.rest()) == @total - @position
+  claim total_size(@runs.rest()) == @total - @position
+  claim @runs.addresses() == @addresses_left() and are_runs(@runs.rest())
+  claim every address in @addresses_left() {
+    not @bounce_buffer.address <= address < @bounce_buffer.end()
+  }
+  claim @short_size == bytes_before_longer(@buffers.rest(), @limits.max_piece_size)
 
 // Starts a job for next_step to plan. All of its sizes are in bytes, and it begins after the
 // request's first `start` of them.
@@ -44,6 +56,34 @@ pub fn Planner.start_job(
   max_step_size: Int = Int.max_value(),
   start: Int = 0,
 ) -> Job fails Refusal | JobSizeError {
+  claim never panics
+  claim terminates
+
+  // A malformed request gets the refusal that plan would give it, whatever the sizes are.
+  claim (fails Refusal) == not @is_well_formed(buffers)
+  claim if fails Refusal(refusal) { @is_reason(refusal, buffers) }
+  claim succeeds
+    == (@is_well_formed(buffers)
+      and 0 < block_size <= max_step_size
+      and block_size % @limits.size_alignment == 0
+      and total_size(buffers) % block_size == 0
+      and 0 <= start <= total_size(buffers)
+      and start % block_size == 0)
+
+  claim if succeeds {
+    @has_started(result)
+      and result.position == start
+      and result.total == total_size(buffers)
+      and result.direction == direction
+      and result.block_size == block_size
+      and result.max_step_size == max_step_size
+  }
+
+  claim if succeeds {
+    start <= addresses_of(buffers).size
+      and result.addresses_left() == addresses_of(buffers)[start..]
+  }
+
   total = @check(buffers)
   if block_size <= 0 or block_size % @limits.size_alignment != 0 {
     fail JobSizeError.bad_block_size
@@ -54,7 +94,13 @@ pub fn Planner.start_job(
   if not 0 <= start <= total or start % block_size != 0 { fail JobSizeError.bad_start }
 
   var queue = SpanQueue.of_buffers(buffers)
+  proof moves.one_address_for_each_byte(buffers)
+  proof moves.one_address_for_each_byte(queue.rest())
+  proof moves.bytes_miss_what_their_spans_do(buffers, @bounce_buffer)
   queue.skip(start)
+  proof moves.one_address_for_each_byte(queue.rest())
+  runs = SpanQueue.of_runs(queue.rest())
+  proof moves.one_address_for_each_byte(runs.rest())
   Job {
     position: start,
     total,
@@ -62,7 +108,9 @@ pub fn Planner.start_job(
     block_size,
     max_step_size,
     planner_id: @id,
-    runs: SpanQueue.of_runs(queue.rest()),
+    limits: @limits,
+    bounce_buffer: @bounce_buffer,
+    runs,
     short_size: size_before_longer(queue.rest(), @limits.max_piece_size),
     buffers: queue,
   }
@@ -71,30 +119,111 @@ pub fn Planner.start_job(
 // Plans as many of the job's next blocks as fit in one transfer right now, or returns none if the
 // job is finished. Release the step like any other plan. It panics if the job is another planner's.
 pub fn Planner.next_step(edit self, edit job: Job) -> Plan? fails Refusal {
-  if job.planner_id != @id { panic("this job came from another planner") }
+  claim terminates
+  claim @has_started(old job) and @has_setup_of(old self) and job.has_setup_of(old job)
+
+  // A refused step keeps no staging space and skips no bytes, and its reason is true of one block.
+  claim if fails refusal {
+    identical(self, old self) and identical(job, old job) and @is_step_reason(refusal, job)
+  }
+
+  claim (succeeds and result is none) == (old job.position == job.total)
+  claim if succeeds and result is none { identical(self, old self) and identical(job, old job) }
+  claim if succeeds and result is some(step) { @has_made(step) and @has_reserved(step, old self) }
+
+  // A step is one legal transfer of whole blocks, within the largest step.
+  claim if succeeds and result is some(step) {
+    step.transfers().remaining().size == 1
+      and step.pieces.size <= @limits.max_pieces
+      and (every piece in step.pieces { @limits.allows(piece) })
+      and (old job).allows_step_of(step.size)
+  }
+
+  // No length, however wild, makes a step that fills the host's memory.
+  claim if succeeds and result is some(step) {
+    step.pieces.size <= (1 << 25) + 4 * (old job).next_bytes(step.size).size
+  }
+
+  // It covers the job's next bytes, and the job goes on from there.
+  claim if succeeds and result is some(step) {
+    left = (old job).addresses_left()
+    step.start == old job.position
+      and job.position == step.start + step.size
+      and step.size <= left.size
+      and step.covers(left[..step.size], job.direction)
+      and job.addresses_left() == left[step.size..]
+  }
+
+  claim if succeeds and result is some(step) { (old self).is_best_step(step, old job) }
+
+  if not @has_started(job) { panic("this job came from another planner") }
   if job.position == job.total { return none }
 
   size = @fitting_size(job)
+  proof next_bytes_are_a_request(self, job, max(size, job.block_size))
+  proof if size > 0 { accepted_blocks_are_not_refused(self, job, size) }
   var step = if size > 0 { @plan(job.buffers.peek(size), job.direction) } else { @plan_block(job) }
+  prove (old self).is_best_step(step, job) and every piece in step.pieces { @limits.allows(piece) }
   step.start = job.position
-  job.advance(step.size, @limits.max_piece_size)
+  job.advance(step.size)
   step
+}
+
+// Whether the job is this planner's.
+pub fn Planner.has_started(self, job: Job) -> Bool {
+  job.planner_id == @id and job.limits == @limits and job.bounce_buffer == @bounce_buffer
 }
 
 // Plans or refuses the job's next block by itself.
 fn Planner.plan_block(edit self, job: Job) -> Plan fails Refusal {
+  proved require @has_started(job) and job.position < job.total
+  proved require not @accepts_as_one_transfer(job.next_bytes(job.block_size))
+
+  claim @has_setup_of(old self)
+  claim if fails refusal { identical(self, old self) and @is_step_reason(refusal, job) }
+  claim if succeeds { @has_made(result) and @has_reserved(result, old self) }
+  claim if succeeds {
+    job.is_scattered() and (old self).is_best_step(result, job) and result.size == job.block_size
+  }
+
+  claim if succeeds {
+    result.covers(addresses_of(job.next_bytes(job.block_size)), job.direction)
+  }
+
+  claim if succeeds {
+    1 <= result.pieces.size <= result.max_pieces == @limits.max_pieces
+      and every piece in result.pieces { @limits.allows(piece) }
+  }
+
+  claim if succeeds {
+    result.pieces.size <= (1 << 25) + 4 * job.next_bytes(job.block_size).size
+  }
+
   size = job.block_size
+  proof next_bytes_are_a_request(self, job, size)
   buffers = job.buffers.peek(size)
-  is_scattered = measure(@limits, job.runs.rest(), size, none).size < size
-  if not is_scattered { return @plan(buffers, job.direction) }
+  listed = measure(@limits, job.runs.rest(), size, none).size
+  proof if listed < size {
+    fewer_bytes_fit(@limits, job.addresses_left(), listed + 1, size, none)
+  }
+
+  if listed == size { return @plan(buffers, job.direction) }
 
   if count_pieces(@limits, size) > @limits.max_pieces { fail :block_too_large }
   if size > @usable.size { fail :bounce_buffer_too_small }
-  @place(lay_out_whole(@usable, job.runs.peek(size)), buffers, size, job.direction)
+  runs = job.runs.peek(size)
+  proof moves.cutting_keeps_the_first_bytes(job.runs.rest(), size)
+  proof moves.spans_miss_what_their_bytes_do(runs, @usable)
+  @place(lay_out_whole(@usable, runs), buffers, size, job.direction)
 }
 
 // Returns the size of the most whole blocks that plan would accept as one transfer, which may be 0.
 fn Planner.fitting_size(self, job: Job) -> Size {
+  proved require @has_started(job)
+  claim result == 0
+    or (job.allows_step_of(result) and @accepts_as_one_transfer(job.next_bytes(result)))
+  claim @accepts_no_more_than(result, job)
+
   piece = i128(@limits.max_piece_size)
   not_too_long = max(piece * max_total_in_pieces, i128(job.short_size) + piece)
   most = Int(min(i128(min(job.total - job.position, job.max_step_size)), not_too_long))
@@ -105,29 +234,137 @@ fn Planner.fitting_size(self, job: Job) -> Size {
     fit = measure(@limits, job.runs.rest(), most, @staging.largest_hole_size())
   }
 
+  prove @can_list_and_stage(job, fit.size) by {
+    room_is_in_staging(self, room_for(@limits, job.addresses_left(), fit.size))
+  }
+
+  prove fit.size == most or not @can_list_and_stage(job, fit.size + 1) by {
+    room_is_in_staging(self, room_for(@limits, job.addresses_left(), fit.size + 1))
+  }
+
+  prove every size in 1..=job.total {
+    if job.allows_step_of(size) {
+      @accepts_as_one_transfer(job.next_bytes(size)) == (size <= fit.size)
+    }
+  } by {
+    next_bytes_are_a_request(self, job, size)
+    if size <= fit.size {
+      fewer_bytes_can_be_staged(self, job, size, fit.size)
+    } else {
+      fewer_bytes_can_be_staged(self, job, fit.size + 1, size)
+    }
+  }
+
   fit.size - fit.size % job.block_size
 }
 
-fn Job.advance(edit self, size: Size, max_piece_size: Size) {
+fn Job.advance(edit self, size: Size) {
+  proved require @allows_step_of(size)
+  claim @has_setup_of(old self) and @position == old @position + size
+  claim size <= (old self).addresses_left().size
+    and @addresses_left() == (old self).addresses_left()[size..]
+
+  proof multiples_add(@position, size, @block_size)
+  proof moves.one_address_for_each_byte(@buffers.rest())
   @position += size
   @buffers.skip(size)
   @runs.skip(size)
+  proof moves.one_address_for_each_byte(@buffers.rest())
+  proof moves.one_address_for_each_byte(@runs.rest())
 
   // Searching after every step would look at the same short buffers again and again.
   @short_size = if size < @short_size {
     @short_size - size
   } else {
-    size_before_longer(@buffers.rest(), max_piece_size)
+    size_before_longer(@buffers.rest(), @limits.max_piece_size)
   }
 }
 
 // Returns how many bytes come before the first buffer that's longer than the limit, or all of them.
 fn size_before_longer(buffers: [Span], limit: Size) -> Size {
+  proved require total_size(buffers) <= Size.largest()
+  claim result == bytes_before_longer(buffers, limit)
+
   var size: Size = 0
-  for buffer in buffers {
+  for index, buffer in buffers {
+    invariant size + bytes_before_longer(buffers[index..], limit)
+      == bytes_before_longer(buffers, limit)
+
     if buffer.size > limit { break }
     size += buffer.size
   }
 
   size
+}
+
+// The address of each byte that no step has covered yet, in order.
+pub spec fn Job.addresses_left(self) -> [Int] { @buffers.addresses() }
+
+// The buffers, cut down to the next size bytes.
+pub spec fn Job.next_bytes(self, size: Int) -> [Span] { cut_to(@buffers.rest(), size) }
+
+pub spec fn Job.allows_step_of(self, size: Int) -> Bool {
+  0 < size <= min(@max_step_size, @total - @position) and size % @block_size == 0
+}
+
+// Whether the next block alone has more pieces than a list holds.
+pub spec fn Job.is_scattered(self) -> Bool {
+  pieces_needed(@limits, @next_bytes(@block_size)) > @limits.max_pieces
+}
+
+pub spec fn Job.has_setup_of(self, other: Job) -> Bool {
+  @total == other.total
+    and @direction == other.direction
+    and @block_size == other.block_size
+    and @max_step_size == other.max_step_size
+    and @planner_id == other.planner_id
+    and @limits == other.limits
+    and @bounce_buffer == other.bounce_buffer
+}
+
+// Whether plan would accept a well-formed request right now, and make one transfer of it.
+pub spec fn Planner.accepts_as_one_transfer(self, buffers: [Span]) -> Bool {
+  pieces_needed(@limits, buffers) <= @limits.max_pieces
+    and @has_room_for(room_needed(@limits, buffers))
+    and not @is_too_long(buffers)
+}
+
+pub spec fn Planner.accepts_no_more_than(self, size: Int, job: Job) -> Bool {
+  every more in size + 1..=job.total {
+    if job.allows_step_of(more) { not @accepts_as_one_transfer(job.next_bytes(more)) }
+  }
+}
+
+// A scattered block is copied whole. Any other step is as long as it can be, and copies and holds
+// no more than a request of its bytes would.
+pub spec fn Planner.is_best_step(self, step: Plan, job: Job) -> Bool {
+  buffers = job.next_bytes(step.size)
+  seen = addresses_of(step.pieces)
+  if job.is_scattered() {
+    step.size == job.block_size
+      and seen == range_list(step.staging.address, step.staging.address + step.size)
+      and step.pieces.size == piece_count(@limits, step.size)
+      and @is_lowest_block(step.staging, step.size)
+  } else {
+    @accepts_no_more_than(step.size, job)
+      and not @is_too_long(buffers)
+      and step.pieces.size == pieces_needed(@limits, buffers)
+      and copies_only_what_it_must(@limits, addresses_of(buffers), seen)
+      and @is_lowest_block(step.staging, room_needed(@limits, buffers))
+  }
+}
+
+// When each refusal of a step is right.
+pub spec fn Planner.is_step_reason(self, refusal: Refusal, job: Job) -> Bool {
+  block = job.next_bytes(job.block_size)
+  size = if job.is_scattered() { job.block_size } else { room_needed(@limits, block) }
+  if job.is_scattered() and piece_count(@limits, job.block_size) > @limits.max_pieces {
+    refusal is :block_too_large
+  } else if size > @staging_capacity() {
+    refusal is :bounce_buffer_too_small
+  } else if @is_too_long(block) {
+    refusal is :request_too_long
+  } else {
+    refusal is :bounce_buffer_busy and not @has_room_for(size)
+  }
 }

@@ -11,13 +11,15 @@ part proofs/layout
 
 import ./bytewise {
   addresses_of, are_staged_in, copies_only_what_it_must, fits_in_place, is_break, is_series,
-  moves_needed, moves_of, must_copy, room_for, room_needed,
+  last_part_size, longest_step, moves_needed, moves_of, must_copy, piece_count, pieces_for,
+  pieces_needed, room_for, room_needed, starts_part,
 }
 import ./limits { Limits }
 import ./proofs/moves
 import ./proofs/multiples {
   larger_alignment_implies_smaller, mask_is_remainder, multiples_add, multiples_are_in_step,
 }
+import ./proofs/parts { part_goes_on }
 import ./spans { ByteCopy, Span, total_size }
 import ./staging { align_up }
 
@@ -69,6 +71,9 @@ pub fn lay_out(limits: Limits, bounce: Span, buffers: [Span]) -> Layout fails No
   claim fails == (room_needed(limits, buffers) > bounce.size)
   claim if succeeds { result.staged_size == room_needed(limits, buffers) }
   claim if succeeds { result.parts.size <= 2 * buffers.size + 1 }
+  claim if succeeds {
+    total_piece_count(limits, result.parts) == pieces_needed(limits, buffers)
+  }
 
   spec is_legal_list = every buffer in buffers { buffer.size == 0 or limits.allows(buffer) }
   claim if is_legal_list {
@@ -113,8 +118,39 @@ pub fn lay_out(limits: Limits, bounce: Span, buffers: [Span]) -> Layout fails No
 
 // Packs all of the runs' bytes together at the start of the bounce buffer, which must have room.
 pub fn lay_out_whole(bounce: Span, runs: [Span]) -> Layout {
+  proved require not bounce.wraps() and total_size(runs) <= bounce.size
+  proved require every run in runs { run.size > 0 and run.misses(bounce) }
+
+  claim result.staged_size == total_size(runs) and result.parts.size == 1
+  claim result.parts[0].address == bounce.address and result.parts[0].size == total_size(runs)
+  claim result.covers(addresses_of(runs), bounce.address)
+  claim every each in result.copies {
+    each.size > 0 and bounce.address <= each.to < bounce.address + result.staged_size
+  }
+
+  spec requested = addresses_of(runs)
+  proof moves.one_address_for_each_byte(runs)
   var copies = List<ByteCopy>(), size: Size = 0
-  for run in runs {
+  for index, run in runs {
+    invariant size == total_size(runs[..index])
+    invariant moves_of(copies)
+      == moves_needed(requested, range_list(bounce.address, bounce.address + size))
+    invariant are_staged_in(moves_of(copies), bounce.address, bounce.address + size)
+    invariant every each in copies {
+      each.size > 0 and bounce.address <= each.to < bounce.address + size
+    }
+
+    spec end = bounce.address + size
+    proof moves.span_is_in_request(runs, index)
+    proof moves.needed_moves_grow(
+      requested,
+      range_list(bounce.address, end),
+      run.address,
+      end,
+      run.size,
+    )
+    prove range_list(bounce.address, end + run.size)
+      == range_list(bounce.address, end) + range_list(end, end + run.size)
     copies.push(ByteCopy { from: run.address, to: bounce.address + u64(size), size: run.size })
     size += run.size
   }
@@ -141,7 +177,7 @@ pub fn Layout.move_staging(edit self, limits: ProofOnly<Limits>, bounce: Span, d
   proof moves.shifting_copies_shifts_moves(old @copies, @copies, distance)
 }
 
-spec data Request { addresses: List<Int> }
+pub spec data Request { addresses: List<Int> }
 
 type Cutter {
   limits: Limits,
@@ -165,6 +201,11 @@ type Cutter {
   claim copies_only_what_it_must(@limits, @request.addresses, @seen())
   claim @layout.staged_size == room_for(@limits, @request.addresses, @position())
   claim if @stretch_size > 0 { @must_copy(@position() - 1) } else { @may_end_stretch() }
+
+  // The parts and the stretch are as long as they can be.
+  claim @piece_count() == pieces_for(@limits, @request.addresses, total_size(@layout.parts))
+  claim @stretch_size == 0
+    or last_part_size(@limits, @request.addresses, @position()) == @stretch_size
 
   claim every method {
     @limits == old @limits and @bounce == old @bounce and @request == old @request
@@ -195,6 +236,7 @@ inline fn Cutter.add_run(edit self, run: Span) {
     proof multiples_add(@position(), run.size, @limits.size_alignment)
     proof moves.needed_moves_grow(@request.addresses, @seen(), run.address, run.address, run.size)
     proof direct_bytes_need_no_copy(@limits, @request.addresses, @position(), run)
+    proof direct_part_takes_pieces(@limits, @request.addresses, @position(), run)
     @layout.parts.push(run)
     prove @seen() == (old self).seen() + run.addresses()
   } else {
@@ -276,11 +318,13 @@ fn padding(n: u64, mask: u64) -> u64 {
 
 inline fn Cutter.keep_in_place(edit self, part: Span) {
   proved require @stretch_size == 0 and @is_next(part) and @limits.suits(part.address, part.size)
+  proved require starts_part(@limits, @request.addresses, @position())
   claim @stretch_size == 0 and @position() == (old self).position() + part.size
   claim @layout.parts.size == old @layout.parts.size + 1
 
   proof moves.needed_moves_grow(@request.addresses, @seen(), part.address, part.address, part.size)
   proof direct_bytes_need_no_copy(@limits, @request.addresses, @position(), part)
+  proof direct_part_takes_pieces(@limits, @request.addresses, @position(), part)
   @layout.parts.push(part)
   prove @seen() == (old self).seen() + part.addresses()
 }
@@ -299,6 +343,7 @@ fn Cutter.stage(edit self, address: u64, size: Size) {
   }
 
   proof staged_bytes_take_room(@limits, @request.addresses, @position(), @position() + size)
+  proof part_goes_on(@limits, @request.addresses, @position(), @position() + size)
   proof room_only_grows(@limits, @request.addresses, @position() + size, @request.addresses.size)
   prove offset + size == room_for(@limits, @request.addresses, @position() + size)
   if offset + size > @bounce.size { fail NoRoom {} }

@@ -3,7 +3,8 @@
 import ./bytewise { addresses_of, is_series, moves_needed, moves_of, must_copy, reversed_moves }
 import ./proofs/moves
 import ./scatter {
-  ByteCopy, Direction, Limits, Plan, Planner, Refusal, Span, held_space_is_in_no_hole,
+  ByteCopy, Direction, Job, Limits, Plan, Planner, Refusal, Span, held_space_is_in_no_hole,
+  idle_planner_has_room,
 }
 import ./spans { total_size }
 
@@ -35,6 +36,7 @@ pub fn Driver.start(edit self, buffers: [Span], direction: Direction) fails Refu
   // Nobody is told to wait for a release that will never come.
   claim if fails :bounce_buffer_busy { not @plans.is_empty() }
 
+  proof idle_planner_has_room(@planner)
   plan = @planner.plan(buffers, direction)
   prove every other in @plans { other.staging.misses(plan.staging) } by {
     spec shared = max(other.staging.address, plan.staging.address)
@@ -42,6 +44,23 @@ pub fn Driver.start(edit self, buffers: [Span], direction: Direction) fails Refu
   }
 
   @plans.push(plan)
+}
+
+pub fn Driver.start_step(edit self, edit job: Job) fails Refusal {
+  require @planner.has_started(job)
+
+  // A planner always has an answer for its own job.
+  claim never panics
+  claim if fails :bounce_buffer_busy { not @plans.is_empty() }
+
+  proof idle_planner_has_room(@planner)
+  step = @planner.next_step(edit job) else return
+  prove every other in @plans { other.staging.misses(step.staging) } by {
+    spec shared = max(other.staging.address, step.staging.address)
+    prove not (other.holds(shared) and step.holds(shared))
+  }
+
+  @plans.push(step)
 }
 
 pub fn Driver.finish(edit self, index: Size) {
@@ -52,6 +71,20 @@ pub fn Driver.finish(edit self, index: Size) {
 
   proof held_space_is_in_no_hole(@planner, @plans[index])
   @planner.release(@plans.remove(index))
+}
+
+// Waiting helps. A step that's called busy is given once every plan has been released, which leaves
+// a planner that's set up alike and idle.
+pub fn retry_when_idle(edit planner: Planner, edit idle: Planner, edit job: Job) -> Plan?
+    fails Refusal {
+  proved require planner.has_started(job) and idle.has_setup_of(planner) and idle.is_idle()
+  claim never panics
+
+  proof idle_planner_has_room(idle)
+  planner.next_step(edit job) catch :bounce_buffer_busy {
+    step = idle.next_step(edit job) catch _ { panic("the step was refused again") }
+    some(step else panic("the step was skipped"))
+  }
 }
 
 // Plans a request, and asks for the copies to make if only its first bytes were delivered.

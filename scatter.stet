@@ -10,19 +10,25 @@
 
 pub module
 
-part jobs
+part jobs, proofs/jobs
 
 import ./bytewise {
   addresses_of, are_staged_in, copies_only_what_it_must, count_in, first_of, is_cut_short,
-  moves_needed, moves_of, reversed_moves, room_needed, rounded_up,
+  moves_needed, moves_of, piece_count, pieces_for, pieces_needed, reversed_moves, room_for,
+  room_needed, rounded_up,
 }
 import ./delivery { bytes_staged, first_bytes_of }
-import ./fit { count_pieces, measure }
-import ./layout { Layout, NoRoom, can_stage_in, lay_out, lay_out_whole, pieces_are_few, split }
+import ./fit { count_pieces, fewer_bytes_fit, measure }
+import ./layout {
+  Layout, NoRoom, can_stage_in, lay_out, lay_out_whole, pieces_are_few, room_only_grows, split,
+  total_piece_count,
+}
 import ./limits as device
 import ./proofs/moves
+import ./proofs/multiples { multiples_add, multiples_of_multiples }
+import ./proofs/parts { cutting_keeps_needs, pieces_only_grow }
 import ./span_queue { SpanQueue }
-import ./spans { total_size }
+import ./spans { are_runs, bytes_before_longer, cut_to, total_size }
 import ./staging { Block, Staging }
 
 pub type Limits = device.Limits
@@ -94,7 +100,7 @@ pub unique type Plan {
   planner_id: Int,
 } must finish
   claim @max_pieces > 0
-  claim total_size(@pieces) <= 1 << 56
+  claim total_size(@pieces) == @size
   claim every piece in @pieces { piece.is_in_or_clear_of(@staging) }
   claim every each in @copies_after { each.size > 0 }
 
@@ -198,15 +204,7 @@ pub fn Planner.plan(edit self, buffers: [Span], direction: Direction) -> Plan fa
   claim if succeeds { @has_made(result) }
 
   // A plan's staging space was free, and it's all that's taken.
-  claim if succeeds {
-    every address: u64 {
-      if result.holds(address) {
-        (old self).is_free(address) and not @is_free(address)
-      } else {
-        @is_free(address) == (old self).is_free(address)
-      }
-    }
-  }
+  claim if succeeds { @has_reserved(result, old self) }
 
   // Every transfer meets all the limits.
   claim if succeeds {
@@ -223,18 +221,11 @@ pub fn Planner.plan(edit self, buffers: [Span], direction: Direction) -> Plan fa
   // No length, however wild, makes a plan that fills the host's memory.
   claim if succeeds { result.pieces.size <= (1 << 25) + 4 * buffers.size }
 
-  // The transfers have a byte for each requested byte, in order. Each is either that very byte, or
-  // has a place of its own in the plan's staging space. The copies move the staged bytes in the
-  // direction that was asked for, and touch nothing else.
-  claim if succeeds {
-    requested = addresses_of(buffers)
-    staged = moves_needed(requested, addresses_of(result.pieces))
-    addresses_of(result.pieces).size == requested.size
-      and are_staged_in(staged, result.staging.address, result.staging.end())
-      and moves_of(result.copies_before) == (if direction is :from_device { [] } else { staged })
-      and moves_of(result.copies_after)
-        == (if direction is :to_device { [] } else { reversed_moves(staged) })
-  }
+  // Each part is split by itself, and the parts are as long as they can be.
+  claim if succeeds { result.pieces.size == pieces_needed(@limits, buffers) }
+
+  claim if succeeds { result.covers(addresses_of(buffers), direction) }
+  claim if succeeds { result.start == 0 and result.size == total_size(buffers) }
 
   // A byte is staged only if no legal plan could leave it in place.
   claim if succeeds {
@@ -255,14 +246,11 @@ pub fn Planner.plan(edit self, buffers: [Span], direction: Direction) -> Plan fa
   // always is.
   claim if fails refusal { @is_reason(refusal, buffers) } else { @is_well_formed(buffers) }
   claim if succeeds { not @is_too_long(buffers) }
+  claim if succeeds { (old self).has_room_for(room_needed(@limits, buffers)) }
 
   // A plan holds the lowest block that has room, and no more than it needs.
   claim if succeeds {
-    size = room_needed(@limits, buffers)
-    size <= result.staging.size < size + @limits.address_alignment
-      and (size == 0) == (result.staging.size == 0)
-      and (size == 0
-        or every start in 0..result.staging.address { not (old self).has_room_at(start, size) })
+    (old self).is_lowest_block(result.staging, room_needed(@limits, buffers))
   }
 
   total = @check(buffers)
@@ -278,6 +266,64 @@ inline fn Planner.place(
   total: Size,
   direction: Direction,
 ) -> Plan fails Refusal {
+  proved require @is_well_formed(buffers) and total == total_size(buffers)
+  proved require layout.is_legal(@limits, @usable, @usable.address)
+  proved require layout.covers(addresses_of(buffers), @usable.address)
+
+  spec requested = addresses_of(buffers)
+  spec needed = old layout.staged_size
+
+  claim @has_setup_of(old self)
+  claim if fails refusal {
+    identical(self, old self)
+      and if @is_too_long(buffers) {
+        refusal is :request_too_long
+      } else {
+        refusal is :bounce_buffer_busy and not @has_room_for(needed)
+      }
+  } else {
+    not @is_too_long(buffers)
+  }
+
+  claim if succeeds { @has_made(result) and @has_reserved(result, old self) }
+  claim if succeeds {
+    (old self).is_lowest_block(result.staging, needed) and (old self).has_room_for(needed)
+  }
+
+  claim if succeeds and needed > 0 {
+    distance = result.staging.address - @usable.address
+    addresses_of(result.pieces)
+      == moves.shifted_addresses(addresses_of(old layout.parts), @usable, distance)
+  }
+
+  claim if succeeds {
+    result.covers(requested, direction) and result.start == 0 and result.size == total
+  }
+
+  claim if succeeds {
+    result.max_pieces == @limits.max_pieces
+      and every piece in result.pieces { @limits.allows(piece) }
+  }
+
+  claim if succeeds {
+    result.pieces.size == total_piece_count(@limits, old layout.parts)
+  }
+
+  claim if succeeds {
+    result.pieces.size <= old layout.parts.size + 2 * max(1 << 24, buffers.size)
+  }
+
+  claim if succeeds and old layout.copies.is_empty() {
+    result.copies_before.is_empty() and result.copies_after.is_empty()
+  }
+
+  // The bytes that are staged are those that the layout staged.
+  claim if succeeds {
+    every i, address in requested {
+      (addresses_of(result.pieces)[i] == address) == (addresses_of(old layout.parts)[i] == address)
+    }
+  }
+
   // Buffers that are no longer than a piece make only a few pieces each, however many there are.
   if i128(total) > i128(@limits.max_piece_size) * max_total_in_pieces
       and buffers.any(buffer => buffer.size > @limits.max_piece_size) {
@@ -290,6 +336,7 @@ inline fn Planner.place(
     proof room_is_at_an_offset(self, layout.staged_size)
     block = @staging.reserve(layout.staged_size) else fail :bounce_buffer_busy
     held = Span { address: @usable.address + u64(block.start), size: block.end - block.start }
+    prove (old self).has_room_at(held.address, layout.staged_size)
     proof moves.bytes_miss_what_their_spans_do(buffers, @usable)
     proof moves.shifting_bytes_shifts_needed_moves(
       addresses_of(buffers),
@@ -314,9 +361,11 @@ inline fn Planner.place(
   }
 
   proof pieces_are_few(@limits, buffers, layout.parts, max_total_in_pieces)
+  pieces = split(@limits, take layout.parts)
   proof moves.one_address_for_each_byte(buffers)
+  proof moves.one_address_for_each_byte(pieces)
   Plan {
-    pieces: split(@limits, take layout.parts),
+    pieces,
     copies_before: if direction is :from_device { [] } else { take layout.copies },
     copies_after,
     staging: held,
@@ -388,7 +437,7 @@ pub spec fn Planner.is_reason(self, refusal: Refusal, buffers: [Span]) -> Bool {
     :bounce_buffer_busy => @is_well_formed(buffers)
       and not @is_too_long(buffers)
       and 0 < size <= @staging_capacity()
-      and every start in 0..@bounce_buffer.end() { not @has_room_at(start, size) }
+      and not @has_room_for(size)
   }
 }
 
@@ -408,6 +457,29 @@ pub spec fn Planner.is_idle(self) -> Bool {
 
 pub spec fn Planner.has_room_at(self, start: Int, size: Int) -> Bool {
   every address in start..start + size { @is_free(address) }
+}
+
+pub spec fn Planner.has_room_for(self, size: Int) -> Bool {
+  size <= 0 or any start in 0..@bounce_buffer.end() { @has_room_at(start, size) }
+}
+
+// Whether this is the lowest block that has room for size bytes, and is no longer than it needs to
+// be.
+pub spec fn Planner.is_lowest_block(self, block: Span, size: Int) -> Bool {
+  size <= block.size < size + @limits.address_alignment
+    and (size == 0) == (block.size == 0)
+    and (size == 0 or every start in 0..block.address { not @has_room_at(start, size) })
+}
+
+// Whether the plan's staging space was free before, and is all that has been taken since.
+pub spec fn Planner.has_reserved(self, plan: Plan, before: Planner) -> Bool {
+  every address: u64 {
+    if plan.holds(address) {
+      before.is_free(address) and not @is_free(address)
+    } else {
+      @is_free(address) == before.is_free(address)
+    }
+  }
 }
 
 pub spec fn Planner.has_setup_of(self, other: Planner) -> Bool {
@@ -432,6 +504,18 @@ pub spec fn Plan.holds(self, address: Int) -> Bool {
   @staging.address <= address < @staging.address + @staging.size
 }
 
+// Whether the transfers have a byte for each requested byte, in order. Each is either that very
+// byte, or has a place of its own in the plan's staging space. The copies move the staged bytes in
+// the direction that was asked for, and touch nothing else.
+pub spec fn Plan.covers(self, requested: [Int], direction: Direction) -> Bool {
+  staged = moves_needed(requested, addresses_of(@pieces))
+  addresses_of(@pieces).size == requested.size
+    and are_staged_in(staged, @staging.address, @staging.end())
+    and moves_of(@copies_before) == (if direction is :from_device { [] } else { staged })
+    and moves_of(@copies_after)
+      == (if direction is :to_device { [] } else { reversed_moves(staged) })
+}
+
 proof fn room_is_at_an_offset(planner: Planner, size: Int) {
   require size > 0
 
@@ -453,4 +537,16 @@ internal proof fn held_space_is_in_no_hole(planner: Planner, plan: Plan) {
   claim planner.staging.has_no_hole_in(start, start + plan.staging.size)
 
   staging.no_hole_where_nothing_is_free(planner.staging, start, start + plan.staging.size)
+}
+
+internal proof fn idle_planner_has_room(planner: Planner) {
+  claim if planner.is_idle() {
+    every size in 0..=planner.staging_capacity() { planner.has_room_for(size) }
+  }
+
+  if planner.is_idle() {
+    prove every size in 1..=planner.usable.size {
+      planner.has_room_at(planner.usable.address, size)
+    }
+  }
 }

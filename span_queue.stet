@@ -1,19 +1,34 @@
 // The part of a request that's still to be planned. Bytes leave it from the front, and each call
 // takes time only for the spans that hold those bytes.
 
-import ./spans { Span }
+import ./bytewise { addresses_of }
+import ./proofs/moves
+import ./spans { Span, are_runs, bytes_before_longer, cut_to, total_size }
 
 pub type SpanQueue { spans: List<Span>, first: Size = 0 }
+  claim @first <= @spans.size
+  claim every span in @spans { span.size > 0 and span.end() <= 1 << 64 }
 
 // Queues the buffers as they are, but for the empty ones.
 pub fn SpanQueue.of_buffers(buffers: [Span]) -> SpanQueue {
+  proved require every buffer in buffers { not buffer.wraps() }
+  claim result.addresses() == addresses_of(buffers)
+
   SpanQueue { spans: buffers.filter(buffer => buffer.size > 0) }
 }
 
 // Queues the same bytes, with adjacent buffers joined into runs.
 pub fn SpanQueue.of_runs(buffers: [Span]) -> SpanQueue {
+  proved require every buffer in buffers { not buffer.wraps() }
+  proved require total_size(buffers) <= Size.largest()
+  claim result.addresses() == addresses_of(buffers) and are_runs(result.rest())
+
   var runs = List<Span>(), run = Span { address: 0, size: 0 }
-  for buffer in buffers {
+  for index, buffer in buffers {
+    invariant addresses_of(runs) + run.addresses() == addresses_of(buffers[..index])
+    invariant run.size <= total_size(buffers[..index]) and not run.wraps() and are_runs(runs)
+    invariant runs.is_empty() or (run.size > 0 and runs[runs.size - 1].end() != run.address)
+
     if run.is_followed_by(buffer) {
       run.size += buffer.size
     } else if buffer.size > 0 {
@@ -28,10 +43,16 @@ pub fn SpanQueue.of_runs(buffers: [Span]) -> SpanQueue {
 
 pub fn SpanQueue.rest(self) -> [Span] { @spans[@first..] }
 
+pub spec fn SpanQueue.addresses(self) -> [Int] { addresses_of(@rest()) }
+
 // Returns the spans, cut down to their first count bytes.
 pub fn SpanQueue.peek(self, count: Size) -> List<Span> {
+  claim result == cut_to(@rest(), count)
+
   var kept = List<Span>(), left = count
-  for span in @rest() {
+  for index, span in @rest() {
+    invariant kept + cut_to(@rest()[index..], left) == cut_to(@rest(), count)
+
     if left == 0 { break }
     size = min(span.size, left)
     kept.push(Span { address: span.address, size })
@@ -43,11 +64,40 @@ pub fn SpanQueue.peek(self, count: Size) -> List<Span> {
 
 // Removes the first count bytes, which it must have.
 pub fn SpanQueue.skip(edit self, count: Size) {
+  proved require count <= total_size(@rest())
+
+  spec before = (old self).rest()
+
+  claim addresses_of(before).size >= count and @addresses() == addresses_of(before)[count..]
+  claim if are_runs(before) { are_runs(@rest()) }
+  claim every limit: Size {
+    if count < bytes_before_longer(before, limit) {
+      bytes_before_longer(@rest(), limit) == bytes_before_longer(before, limit) - count
+    }
+  }
+
+  proof moves.one_address_for_each_byte(before)
   var left = count
   while left > 0 {
+    invariant @spans == old @spans and old @first <= @first <= @spans.size
+    invariant left <= count and left <= total_size(@spans[@first..])
+    invariant addresses_of(@spans[@first..]) == addresses_of(before)[count - left..]
+    invariant every limit: Size {
+      if count < bytes_before_longer(before, limit) {
+        bytes_before_longer(@spans[@first..], limit)
+          == bytes_before_longer(before, limit) - count + left
+      }
+    }
+
+    decreases left
+
     span = @spans[@first]
+    spec later = @spans[@first + 1..]
+    prove addresses_of(@spans[@first..]) == span.addresses() + addresses_of(later)
     if left < span.size {
       @spans[@first] = Span { address: span.address + u64(left), size: span.size - left }
+      prove @spans[@first..] == [@spans[@first]] + later
+      prove addresses_of(@spans[@first..]) == @spans[@first].addresses() + addresses_of(later)
       return
     }
 

@@ -61,6 +61,30 @@ pub spec fn Span.is_in_or_clear_of(self, other: Span) -> Bool {
 
 pub spec fn total_size(spans: [Span]) -> Int { spans.sum(span => span.size) }
 
+// The spans, cut down to their first count bytes.
+pub spec fn cut_to(spans: [Span], count: Int) -> [Span] {
+  decreases spans.size
+
+  if spans.size == 0 or count <= 0 { return [] }
+  if count < spans[0].size { return [Span { address: spans[0].address, size: count }] }
+  [spans[0]] + cut_to(spans[1..], count - spans[0].size)
+}
+
+// How many bytes come before the first span that's longer than the limit, or all of them.
+pub spec fn bytes_before_longer(spans: [Span], limit: Int) -> Int {
+  decreases spans.size
+  claim 0 <= result <= total_size(spans)
+
+  if spans.size == 0 or spans[0].size > limit { return 0 }
+  spans[0].size + bytes_before_longer(spans[1..], limit)
+}
+
+// Whether each span has bytes, stays in the address space and can't be joined to the one before it.
+pub spec fn are_runs(spans: [Span]) -> Bool {
+  (every span in spans { span.size > 0 and span.end() <= 1 << 64 })
+    and every i in 1..spans.size { spans[i - 1].end() != spans[i].address }
+}
+
 Span is Shown {
   fn text(self) -> Text { "0x{@address.hex(1)}+{@size}" }
 }

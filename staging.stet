@@ -29,8 +29,23 @@ pub fn Staging.free_size(self) -> Int { @holes.sum(hole => hole.end - hole.start
 
 // Returns the most bytes that reserve could find room for.
 pub fn Staging.largest_hole_size(self) -> Size {
+  claim every size: Size { @can_hold(size) == (size <= result) }
+
   var largest: Size = 0
-  for hole in @holes { largest = max(largest, hole.end - hole.start) }
+  for index, hole in @holes {
+    invariant @can_hold(largest)
+    invariant every other in @holes[..index] { other.end - other.start <= largest }
+
+    prove @has_room_at(hole.start, hole.end - hole.start)
+    largest = max(largest, hole.end - hole.start)
+  }
+
+  prove every size in 1..=Size.largest() {
+    if @can_hold(size) { size <= largest }
+  } by {
+    room_is_in_one_hole(self, size)
+  }
+
   largest
 }
 
@@ -127,6 +142,10 @@ pub spec fn Staging.could_reserve(self, start: Int, end: Int) -> Bool {
 
 pub spec fn Staging.has_room_at(self, start: Int, size: Int) -> Bool {
   every offset in start..start + size { @is_free(offset) }
+}
+
+pub spec fn Staging.can_hold(self, size: Int) -> Bool {
+  size <= 0 or any start in 0..@capacity { @has_room_at(start, size) }
 }
 
 // Holes never touch, so free bytes that follow each other are all in one.

@@ -70,7 +70,12 @@ spec fn has_every_direct_part(
   }
 }
 
-proof fn direct_bytes_need_no_copy(limits: Limits, requested: [Int], position: Int, part: Span) {
+pub proof fn direct_bytes_need_no_copy(
+  limits: Limits,
+  requested: [Int],
+  position: Int,
+  part: Span,
+) {
   require is_series(requested, position, part.address, part.size)
   require limits.suits(part.address, part.size) and position % limits.size_alignment == 0
   claim every i in position..position + part.size { not must_copy(limits, requested, i) }
@@ -80,8 +85,18 @@ proof fn direct_bytes_need_no_copy(limits: Limits, requested: [Int], position: I
   prove fits_in_place(limits, requested, position, position + part.size)
 }
 
+proof fn direct_part_takes_pieces(limits: Limits, requested: [Int], position: Int, part: Span) {
+  require is_series(requested, position, part.address, part.size) and part.size > 0
+  require every i in position..position + part.size { not must_copy(limits, requested, i) }
+  require starts_part(limits, requested, position)
+  claim pieces_for(limits, requested, position + part.size)
+    == pieces_for(limits, requested, position) + piece_count(limits, part.size)
+
+  part_goes_on(limits, requested, position, position + part.size)
+}
+
 // A piece can't reach past a break, so one that holds any of a run is a direct part of that run.
-proof fn other_bytes_must_be_copied(
+pub proof fn other_bytes_must_be_copied(
   limits: Limits,
   requested: [Int],
   position: Int,
@@ -177,30 +192,14 @@ proof fn direct_part_is_longest(
   }
 }
 
-proof fn staged_bytes_take_room(limits: Limits, requested: [Int], start: Int, end: Int) {
+pub proof fn staged_bytes_take_room(limits: Limits, requested: [Int], start: Int, end: Int) {
   require 0 <= start < end and every i in start..end { must_copy(limits, requested, i) }
   claim room_for(limits, requested, end) == room_for(limits, requested, start + 1) + end - start - 1
 }
 
-proof fn room_only_grows(limits: Limits, requested: [Int], count: Int, more: Int) {
+pub proof fn room_only_grows(limits: Limits, requested: [Int], count: Int, more: Int) {
   require count <= more
   claim room_for(limits, requested, count) <= room_for(limits, requested, more)
-}
-
-// The longest piece that another can follow directly.
-spec fn longest_step(limits: Limits) -> Int {
-  unit = max(max(limits.address_alignment, limits.size_alignment), 1)
-  limits.max_piece_size - limits.max_piece_size % unit
-}
-
-// How many pieces add_pieces makes of this many bytes.
-spec fn piece_count(limits: Limits, size: Int) -> Int {
-  decreases size
-  claim result >= 0
-
-  if size <= 0 { return 0 }
-  if size <= limits.max_piece_size or longest_step(limits) <= 0 { return 1 }
-  1 + piece_count(limits, size - longest_step(limits))
 }
 
 pub spec fn total_piece_count(limits: Limits, parts: [Span]) -> Int {

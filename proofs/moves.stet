@@ -1,10 +1,10 @@
 // Facts about the lists of bytes in bytewise.stet.
 
 import ../bytewise {
-  Move, addresses_of, are_staged_in, count_in, first_of, is_series, moves_between, moves_needed,
-  moves_of, paired, reversed_moves,
+  Move, addresses_of, are_staged_in, count_in, first_of, is_break, is_series, moves_between,
+  moves_needed, moves_of, paired, reversed_moves,
 }
-import ../spans { ByteCopy, Span, total_size }
+import ../spans { ByteCopy, Span, are_runs, bytes_before_longer, cut_to, total_size }
 
 pub proof fn one_address_for_each_byte(spans: [Span]) {
   claim addresses_of(spans).size == total_size(spans)
@@ -106,6 +106,51 @@ pub proof fn bytes_miss_what_their_spans_do(spans: [Span], other: Span) {
   claim every address in addresses_of(spans) { not other.address <= address < other.end() }
 }
 
+pub proof fn spans_miss_what_their_bytes_do(spans: [Span], other: Span) {
+  require every address in addresses_of(spans) { not other.address <= address < other.end() }
+  claim every span in spans { span.misses(other) }
+
+  prove every index, span in spans { span.misses(other) } by {
+    span_is_in_request(spans, index)
+    spec shared = max(span.address, other.address)
+    prove span.misses(other)
+      or addresses_of(spans)[total_size(spans[..index]) + shared - span.address] == shared
+  }
+}
+
+pub proof fn cutting_keeps_the_first_bytes(spans: [Span], count: Int) {
+  require 0 <= count <= total_size(spans)
+  require every span in spans { span.size > 0 and span.end() <= 1 << 64 }
+  decreases spans.size
+
+  spec cut = cut_to(spans, count)
+
+  claim addresses_of(cut) == first_of(addresses_of(spans), count) and total_size(cut) == count
+  claim every span in cut { span.size > 0 and span.end() <= 1 << 64 }
+
+  if spans.size > 0 {
+    prove addresses_of(spans) == spans[0].addresses() + addresses_of(spans[1..])
+    if count >= spans[0].size {
+      cutting_keeps_the_first_bytes(spans[1..], count - spans[0].size)
+    }
+  }
+}
+
+pub proof fn cutting_shortens_spans(spans: [Span], count: Int, limit: Int) {
+  require 0 <= count <= total_size(spans) and limit >= 0
+  decreases spans.size
+
+  claim (any span in cut_to(spans, count) { span.size > limit })
+    == (count > bytes_before_longer(spans, limit) + limit)
+
+  if spans.size > 0 and count > 0 {
+    prove cut_to(spans, count)[0].size == min(count, spans[0].size)
+    if count >= spans[0].size {
+      cutting_shortens_spans(spans[1..], count - spans[0].size, limit)
+    }
+  }
+}
+
 pub proof fn span_is_in_request(spans: [Span], index: Int) {
   require 0 <= index < spans.size
   claim is_series(
@@ -116,6 +161,15 @@ pub proof fn span_is_in_request(spans: [Span], index: Int) {
   )
 
   one_address_for_each_byte(spans[..index])
+}
+
+pub proof fn run_ends_at_a_break(runs: [Span], index: Int) {
+  require 0 <= index < runs.size and are_runs(runs)
+  claim is_break(addresses_of(runs), total_size(runs[..index]) + runs[index].size)
+
+  one_address_for_each_byte(runs)
+  span_is_in_request(runs, index)
+  if index + 1 < runs.size { span_is_in_request(runs, index + 1) }
 }
 
 pub proof fn counting_goes_on(done: [Int], piece: Span, staging: Span, count: Int) {

@@ -22,3 +22,8 @@ pub proof fn multiples_are_in_step(a: Int, b: Int, unit: Int) {
   require 0 <= a, 0 <= b, unit > 0, a % unit == 0, b % unit == 0, b < a + unit
   claim b <= a and (a - b) % unit == 0
 }
+
+pub proof fn multiples_of_multiples(n: Int, large: Int, small: Int) {
+  require n >= 0, large > 0, small > 0, n % large == 0, large % small == 0
+  claim n % small == 0
+}
