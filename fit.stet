@@ -47,9 +47,7 @@ pub fn measure(limits: Limits, runs: [Span], most: Size, room: Size?) -> Fit {
   spec request = Request { addresses: requested }
   var gauge = Gauge { limits, room, request: proof_only(request), pieces_left: limits.max_pieces }
   for index, run in runs {
-    invariant gauge.limits == limits and gauge.room == room and gauge.request == request
     invariant gauge.is_exact() and gauge.size == total_size(runs[..index])
-    invariant is_break(requested, gauge.size)
 
     proof moves.span_is_in_request(runs, index)
     proof moves.run_ends_at_a_break(runs, index)
@@ -82,11 +80,7 @@ fn Gauge.add_run(edit self, run: Span) -> Bool {
     and is_break(@request.addresses, @size + run.size)
   claim if result { @is_exact() and @size == old @size + run.size } else { @is_full() }
 
-  (start, end) = direct_part(@limits, run, @stretch_size) else {
-    proof other_bytes_must_be_copied(@limits, @request.addresses, @size, run, @stretch_size, 0, 0)
-    return @stage(run.size)
-  }
-
+  (start, end) = direct_part(@limits, run, @stretch_size) else return @stage(run.size)
   proof other_bytes_must_be_copied(
     @limits, @request.addresses, @size, run, @stretch_size, start, end,
   )

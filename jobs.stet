@@ -95,12 +95,9 @@ pub fn Planner.start_job(
 
   var queue = SpanQueue.of_buffers(buffers)
   proof moves.one_address_for_each_byte(buffers)
-  proof moves.one_address_for_each_byte(queue.rest())
   proof moves.bytes_miss_what_their_spans_do(buffers, @bounce_buffer)
   queue.skip(start)
-  proof moves.one_address_for_each_byte(queue.rest())
   runs = SpanQueue.of_runs(queue.rest())
-  proof moves.one_address_for_each_byte(runs.rest())
   Job {
     position: start,
     total,
@@ -264,13 +261,10 @@ fn Job.advance(edit self, size: Size) {
   claim size <= (old self).addresses_left().size
     and @addresses_left() == (old self).addresses_left()[size..]
 
-  proof multiples_add(@position, size, @block_size)
   proof moves.one_address_for_each_byte(@buffers.rest())
   @position += size
   @buffers.skip(size)
   @runs.skip(size)
-  proof moves.one_address_for_each_byte(@buffers.rest())
-  proof moves.one_address_for_each_byte(@runs.rest())
 
   // Searching after every step would look at the same short buffers again and again.
   @short_size = if size < @short_size {

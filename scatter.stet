@@ -25,7 +25,7 @@ import ./layout {
 }
 import ./limits as device
 import ./proofs/moves
-import ./proofs/multiples { multiples_add, multiples_of_multiples }
+import ./proofs/multiples { multiples_of_multiples }
 import ./proofs/parts { cutting_keeps_needs, pieces_only_grow }
 import ./span_queue { SpanQueue }
 import ./spans { are_runs, bytes_before_longer, cut_to, total_size }

@@ -50,9 +50,7 @@ pub fn SpanQueue.peek(self, count: Size) -> List<Span> {
   claim result == cut_to(@rest(), count)
 
   var kept = List<Span>(), left = count
-  for index, span in @rest() {
-    invariant kept + cut_to(@rest()[index..], left) == cut_to(@rest(), count)
-
+  for span in @rest() {
     if left == 0 { break }
     size = min(span.size, left)
     kept.push(Span { address: span.address, size })

@@ -33,7 +33,6 @@ pub fn Staging.largest_hole_size(self) -> Size {
 
   var largest: Size = 0
   for index, hole in @holes {
-    invariant @can_hold(largest)
     invariant every other in @holes[..index] { other.end - other.start <= largest }
 
     prove @has_room_at(hole.start, hole.end - hole.start)

@@ -144,7 +144,6 @@ pub proof fn cutting_shortens_spans(spans: [Span], count: Int, limit: Int) {
     == (count > bytes_before_longer(spans, limit) + limit)
 
   if spans.size > 0 and count > 0 {
-    prove cut_to(spans, count)[0].size == min(count, spans[0].size)
     if count >= spans[0].size {
       cutting_shortens_spans(spans[1..], count - spans[0].size, limit)
     }
@@ -168,8 +167,6 @@ pub proof fn run_ends_at_a_break(runs: [Span], index: Int) {
   claim is_break(addresses_of(runs), total_size(runs[..index]) + runs[index].size)
 
   one_address_for_each_byte(runs)
-  span_is_in_request(runs, index)
-  if index + 1 < runs.size { span_is_in_request(runs, index + 1) }
 }
 
 pub proof fn counting_goes_on(done: [Int], piece: Span, staging: Span, count: Int) {

@@ -40,8 +40,6 @@ pub proof fn pieces_only_grow(limits: Limits, requested: [Int], count: Int, more
     pieces_only_grow(limits, requested, count, more - 1)
     size = last_part_size(limits, requested, more)
     longer_parts_have_more_pieces(limits, size - 1, size)
-    prove pieces_for(limits, requested, more - 1)
-      == pieces_for(limits, requested, more - size) + piece_count(limits, size - 1)
   }
 }
 
@@ -51,18 +49,11 @@ proof fn cutting_keeps_what_is_copied(limits: Limits, requested: [Int], size: In
   require 0 <= position < size <= requested.size
   claim must_copy(limits, requested[..size], position) == must_copy(limits, requested, position)
 
+  // A piece that's in place starts at an aligned position, so what's before the cut is legal too.
   prove every start in 0..=position {
     every end in position + 1..=requested.size {
       if fits_in_place(limits, requested, start, end) {
         fits_in_place(limits, requested[..size], start, min(end, size))
-      }
-    }
-  }
-
-  prove every start in 0..=position {
-    every end in position + 1..=size {
-      if fits_in_place(limits, requested[..size], start, end) {
-        fits_in_place(limits, requested, start, end)
       }
     }
   }
@@ -79,10 +70,6 @@ pub proof fn cutting_keeps_needs(limits: Limits, requested: [Int], size: Int, co
 
   if count > 0 {
     cutting_keeps_what_is_copied(limits, requested, size, count - 1)
-    if count > 1 {
-      cutting_keeps_what_is_copied(limits, requested, size, count - 2)
-    }
-
     cutting_keeps_needs(limits, requested, size, count - 1)
     cutting_keeps_needs(limits, requested, size, count - last_part_size(limits, requested, count))
   }
