@@ -125,6 +125,12 @@ fn checked_step(edit planner: Planner, held: [Span], edit job: Job, edit order: 
   expect step.transfer_count() == 1
   expect step.pieces.all(piece => plain.is_legal(planner.limits, piece))
   expect step.start == order.position and step.size == contents_of(step).size
+  seen = plain.addresses_of(step.pieces)
+  for count in 0..=step.size {
+    expect (step.copies_after_first(count) catch error { panic("{error}") })
+      == plain.copies_of_delivered(step.copies_after, seen[..count])
+  }
+
   order.position += step.size
   step
 }
