@@ -33,7 +33,7 @@ demo/main.stet is a longer program, which `stet run demo/main.stet` runs.
 | `address_alignment` | Each piece starts at a multiple of this power of two. | 1 |
 | `size_alignment` | Each piece's size is a multiple of this power of two. | 1 |
 | `max_piece_size` | The longest piece. It can't be less than either alignment. | no limit |
-| `max_pieces` | The most pieces in a transfer. A longer request becomes several transfers. | no limit |
+| `max_pieces` | The most pieces in a transfer. A longer request becomes several transfers, unless you plan it as a job. | no limit |
 | `lowest_address`, `highest_address` | The memory that the device reaches, with both ends included. | all of it |
 
 - Make one `Planner` for each device, with a bounce buffer that the device reaches and nothing else uses.
@@ -45,8 +45,8 @@ demo/main.stet is a longer program, which `stet run demo/main.stet` runs.
 | `plan` fails with | When |
 |-|-|
 | `:bounce_buffer_busy` | Other plans hold the space. Try again after a release. |
-| `:bounce_buffer_too_small` | The request needs more than the whole bounce buffer. Split it. |
-| `:request_too_long` | It adds up to more than 2^24 times `max_piece_size`, and has a buffer that's longer than `max_piece_size`. Split it. |
+| `:bounce_buffer_too_small` | The request needs more than the whole bounce buffer. Split it, or plan it as a job. |
+| `:request_too_long` | It adds up to more than 2^24 times `max_piece_size`, and has a buffer that's longer than `max_piece_size`. Split it, or plan it as a job. |
 | `:total_not_aligned` | The sizes don't add up to a multiple of `size_alignment`. |
 | `:total_too_large` | They add up to more than 2^56 bytes. |
 | `:buffer_wraps(index)` | That buffer runs past the last 64-bit address. |
@@ -67,6 +67,55 @@ fn finish_receiving(edit planner: Planner, edit memory: Memory, take plan: Plan,
 - An n that's above the request's total, or negative, fails with `ImpossibleDelivery`, in any direction.
 - Asking changes nothing. You may ask again, and you release the plan as usual.
 
+### One command at a time
+A disk takes each transfer as one command, of whole sectors. So start a *job*, and ask for its *steps*. Each is an ordinary plan with exactly one transfer, which is its `pieces`. Its `start` and `size` say which bytes of the request it has.
+
+```stet
+fn write_to_disk(edit planner: Planner, edit memory: Memory, buffers: [Span]) {
+  var job = planner.start_job(buffers, :to_device, block_size: 512, max_step_size: 65536)
+  while planner.next_step(edit job) is some(step) {
+    memory.apply(step.copies_before)
+    Console.print("write {step.size / 512} sectors at {step.start / 512}: {step.pieces}")
+    memory.apply(step.copies_after)
+    planner.release(step)
+  }
+}
+```
+
+A packet mustn't be cut in two, so send it as one block.
+
+```stet
+fn send_packet(edit planner: Planner, edit memory: Memory, fragments: [Span]) {
+  size = fragments.sum(fragment => fragment.size)
+  var job = planner.start_job(fragments, :to_device, block_size: size)
+  step = planner.next_step(edit job) else panic("a job of one block has one step")
+  memory.apply(step.copies_before)
+  Console.print("send {step.pieces}")
+  planner.release(step)
+}
+```
+
+| Size, in bytes | Rule | Default |
+|-|-|-|
+| `block_size` | It's a positive multiple of `size_alignment`, and the request's total is whole blocks. | |
+| `max_step_size` | It's at least one block. | no limit |
+| `start` | It's whole blocks, from 0 up to the total. To resume after a device error, start a new job from the first block that wasn't transferred. | 0 |
+
+- `start_job` refuses a malformed request as `plan` does. Otherwise, sizes that break those rules fail with a `JobSizeError`.
+- A step has the most whole blocks that `plan` would accept right now as one transfer, and has that plan's pieces, copies and staging space. So it shrinks to fit the free staging space, and it's never shortened to save copying in the next step.
+- A block that alone has more pieces than a list holds is *scattered*. It becomes a step by itself, and is copied whole into the bounce buffer.
+- Several steps may be in flight, among other plans. A step's `copies_after_first` counts from its own first byte.
+- `next_step` returns none once no bytes are left. Ask only the planner that started the job, since any other panics. A job holds no staging space, so you may drop it at any time.
+
+If not even one block fits, `next_step` fails with the first of these that's true of that block. The job stays where it was, at `job.position`.
+
+| `next_step` fails with | When |
+|-|-|
+| `:block_too_large` | It has more pieces than a list holds, and still would if it were copied whole. |
+| `:bounce_buffer_too_small` | It needs more than the whole bounce buffer. |
+| `:request_too_long` | It would be too long as a request. A job as a whole never is. |
+| `:bounce_buffer_busy` | Other plans or steps hold the space. Ask again after a release. |
+
 ## What's proved
 These are about what `Planner.plan` returns, for any limits, request and direction, and whatever else is in flight.
 - Every transfer meets all the limits, including `max_pieces`, and there are as few transfers as will hold the plan's pieces.
@@ -83,25 +132,39 @@ These are about `copies_after_first(n)`, for any such plan and any n.
 - Its copies move just the staged bytes among the request's first n, in order, and each to the address that it was requested for. They're the first of `copies_after`, but that the last may be shorter, and none is empty. `:to_device` has none.
 - It fails exactly when n is negative or above the request's total. It always ends, and never panics, unless the host runs out of memory.
 
-A planner can be made exactly when its limits are as the table says, allow at least one piece and one address, and reach all of the bounce buffer. proved.stet shows that these then hold through any series of calls on it.
+These are about jobs, for any limits, request, direction and sizes, and whatever else is in flight.
+- A job starts exactly when its request is well formed and its sizes are as the table says. A malformed request is refused for a fault that it really has, whatever the sizes.
+- The steps cover each byte from the job's start once, in order, and have the right `start` and `size`. Each is one legal transfer of whole blocks, within the largest step, and its copies move exactly its staged bytes. The job is finished exactly when no bytes are left.
+- Unless the next block is scattered, no more blocks would be accepted as one transfer. The step has as many pieces as a request of its bytes, copies only the bytes that the limits force, and holds the lowest staging space that has room.
+- A scattered block is a step by itself, and all of it lies in one unbroken part of the bounce buffer, the lowest that has room.
+- A step has at most 2^25 pieces, plus four for each of its buffers.
+- A step is refused exactly as the table says, and that leaves the planner and the job as they were. A step that's called busy would be given if the planner were idle.
+- Starting a job, and asking its own planner for a step, always end and never panic, unless the host runs out of memory.
+
+A planner can be made exactly when its limits are as the table says, allow at least one piece and one address, and reach all of the bounce buffer. proved.stet shows that these then hold through any series of calls on it, and a job's steps count as plans.
 - Plans in flight never share staging space. What's free is exactly the bounce buffer, from its first aligned address, less what they hold.
 - A planner with nothing in flight is never busy, and releasing its own plan never panics.
 
 The proofs stop at the plan's addresses. Making the copies, running the transfers in order and keeping everything else out of the bounce buffer, including other planners, are up to you. bytewise.stet defines the terms that the claims use.
 
 ## What's checked
-- That a plan came from the planner that releases it is checked on every call, by the planner's id, and a mistake panics. Two planners draw the same id about once in 2^63 times. With `Planner.with_id`, it's up to you that they differ.
-- The compiler refuses to drop a plan, release it twice or copy a planner. test/importer.sh tries each from another project.
+- That a plan came from the planner that releases it, or a job from the planner that's asked for its step, is checked on every call, by the planner's id, and a mistake panics. Two planners draw the same id about once in 2^63 times. With `Planner.with_id`, it's up to you that they differ.
+- The compiler refuses to drop a plan, release it twice, or copy a planner or a job. test/importer.sh tries each from another project.
 
 ## What's only tested
-Plans are compared byte by byte with those of a slow, plain planner, on random devices with several plans in flight, and on all small pairs of buffers in a set of positions. Data is also moved through simulated memory. Those tests cover the rules above again, and these have only tests:
-- Adjacent buffers are joined, and each unbroken series of bytes, in place or in the bounce buffer, is cut into the fewest pieces.
+Plans are compared byte by byte with those of a slow, plain planner, on random devices with several plans in flight, and on all small pairs of buffers in a set of positions. Each step of random jobs is compared with the plans for every count of blocks. Data is also moved through simulated memory. Those tests cover the rules above again, and these have only tests:
+- Each unbroken series of bytes, in place or in the bounce buffer, is cut into the fewest pieces, and adjacent buffers share a copy. The proofs count pieces as the planner splits them, and don't show that no other split has fewer.
+- A job keeps the edges between your buffers, which decide whether a step is too long.
+- A short delivery of a step gets the right copies. It's proved to get the first of the step's `copies_after`, one byte for each delivered byte that's in its staging space.
 - What memory holds once the copies for a short delivery have been made, even if buffers overlap.
 - Refusing a request takes little memory, however many pieces it would have had.
-- Which fault is named, if a request has several, and which error a bad setup gets.
+- Which fault is named, if a request has several, and which error a bad setup or a job's bad sizes get.
+- How long a job takes.
 - `free_staging_size`, and all of `scatter/memory`.
 
 ## Speed
 Planning takes time in proportion to the buffers and pieces, and not to their bytes. On one x86-64 core, bench/main.stet plans and releases one page in about 15 ns, 32 scattered pages in 200 ns, and 32 misaligned fragments in 500 ns. test/large.stet plans 4 million pages in about 30 ms. A plan of 2^25 pieces takes 512 MB and about 0.1 s. `copies_after_first` takes time in proportion to the plan's pieces and copies.
 
-A plan that copies also takes time for each free gap in the bounce buffer, and so does its release. Plans that finish in order leave one or two gaps. With 2,000 gaps a plan takes up to about 4 µs, and with 30,000 about 30 µs.
+A job keeps two lists of its buffers, and takes time in proportion to its buffers, pieces and steps. test/large_jobs.stet plans a million steps of a page each in about 0.2 s.
+
+A plan or a step that copies also takes time for each free gap in the bounce buffer, and so does its release. Plans that finish in order leave one or two gaps. With 2,000 gaps a plan takes up to about 4 µs, and with 30,000 about 30 µs.
