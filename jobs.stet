@@ -171,7 +171,8 @@ pub fn Planner.has_started(self, job: Job) -> Bool {
   job.planner_id == @id and job.limits == @limits and job.bounce_buffer == @bounce_buffer
 }
 
-// Plans or refuses the job's next block by itself.
+// Handles a block that plan wouldn't accept as one transfer. If it's scattered, it's copied whole.
+// Otherwise plan gives the refusal.
 fn Planner.plan_block(edit self, job: Job) -> Plan fails Refusal {
   proved require @has_started(job) and job.position < job.total
   proved require not @accepts_as_one_transfer(job.next_bytes(job.block_size))
