@@ -1,5 +1,8 @@
 # Notes
 
+## Open questions
+- Is it right that a boundary can make a request too long? The ticket doesn't name that refusal, but cutting a wild length at every line would break rule 7. So the rule is kept, and only a request of more than 2^25 times the boundary is newly refused, as README.md's table says.
+
 ## Rules that must always hold
 1. The device is never handed a transfer that breaks one of its limits.
 2. Each byte that I asked for is transferred once, in order, and no other memory of mine is touched.
@@ -12,6 +15,9 @@
 9. A job's steps cover each byte from its start once, in order. Each is one legal transfer of whole blocks, within the largest step.
 10. A refused step keeps no staging space, and skips no bytes.
 11. A step is never called busy unless waiting for a release can help.
+12. No piece of any plan or step crosses a line, which is a multiple of the boundary.
+13. An ordinary plan has the same copies and staging space as it would with no boundary.
+14. A boundary costs nothing, in answers or in speed, to a device that has none.
 
 ## Other rules
 - Empty buffers are ignored, wherever they point. A request with no bytes has no transfers.
@@ -33,4 +39,7 @@
 - Starting a job checks the request and then the sizes, but doesn't look ahead. So a block that can never be planned is only refused once the steps reach it.
 - If several of a job's sizes are wrong, the error names the first of these: the block, the total, the largest step and the start.
 - Asking another planner for a job's step panics, even if the job is finished. After a device reset, a new planner needs a new job.
-- A job's time grows with its buffers, pieces and steps, and not with its bytes, its blocks, or its buffers times its steps.
+- A job's time grows with its buffers, pieces and steps, and not with its bytes, its blocks, the lines past a step's end, or its buffers times its steps.
+- If a setup has several faults, those that aren't about the boundary come first, even a bounce buffer that's out of reach. Then the error names the first of these: a boundary that isn't a power of two, one below the address alignment, a size alignment above the address alignment, and a bounce buffer that crosses a line.
+- A boundary of 0 isn't a power of two, and doesn't mean that there's none.
+- To judge whether a block is scattered or too large, each series of staged bytes is counted as if it began at a line. That only matters if it's longer than the boundary, and so fits no bounce buffer. So with one piece to a list, a block that's longer than the boundary is called too large, and not too big for the bounce buffer.
