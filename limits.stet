@@ -9,6 +9,7 @@ pub data Limits {
   max_pieces: Size = Size.largest(),  // This is for one transfer.
   lowest_address: u64 = 0,
   highest_address: u64 = u64.max_value(),  // The device can reach this address too.
+  boundary: Size? = none,  // No piece crosses a line, which is a multiple of this power of two.
 }
 
 pub type LimitsError =
@@ -16,6 +17,9 @@ pub type LimitsError =
   | max_piece_size_below_alignment
   | no_pieces_allowed
   | nothing_reachable
+  | boundary_not_power_of_two
+  | boundary_below_address_alignment
+  | size_alignment_above_address_alignment  // This is allowed if there's no boundary.
 
 LimitsError is Shown {
   fn text(self) -> Text {
@@ -24,6 +28,10 @@ LimitsError is Shown {
       :max_piece_size_below_alignment => "max_piece_size can't be less than either alignment"
       :no_pieces_allowed => "max_pieces must be at least 1"
       :nothing_reachable => "lowest_address can't be above highest_address"
+      :boundary_not_power_of_two => "boundary must be a power of two"
+      :boundary_below_address_alignment => "boundary can't be less than address_alignment"
+      :size_alignment_above_address_alignment =>
+        "with a boundary, size_alignment can't be more than address_alignment"
     }
   }
 }
@@ -36,7 +44,10 @@ pub fn Limits.error(self) -> LimitsError? {
       and @address_alignment <= @max_piece_size
       and @size_alignment <= @max_piece_size
       and @max_pieces >= 1
-      and @lowest_address <= @highest_address)
+      and @lowest_address <= @highest_address
+      and if @boundary is some(boundary) {
+        boundary.is_power_of_two() and @size_alignment <= @address_alignment <= boundary
+      })
 
   if not @address_alignment.is_power_of_two() or not @size_alignment.is_power_of_two() {
     :alignment_not_power_of_two
@@ -48,8 +59,38 @@ pub fn Limits.error(self) -> LimitsError? {
   } else if @lowest_address > @highest_address {
     :nothing_reachable
   } else {
+    @boundary_error()
+  }
+}
+
+fn Limits.boundary_error(self) -> LimitsError? {
+  boundary = try @boundary
+  if not boundary.is_power_of_two() {
+    :boundary_not_power_of_two
+  } else if boundary < @address_alignment {
+    :boundary_below_address_alignment
+  } else if @size_alignment > @address_alignment {
+    // Otherwise a cut at a line could leave a piece whose size isn't aligned.
+    :size_alignment_above_address_alignment
+  } else {
     none
   }
+}
+
+internal fn Limits.without_boundary(self) -> Limits { Limits { ..self, boundary: none } }
+
+// Returns how many of the span's bytes come before the first line that it crosses, or all of them.
+internal fn Limits.size_before_line(self, span: Span) -> Size {
+  proved require @error() is none
+
+  boundary = @boundary else return span.size
+  min(span.size, boundary - Int(span.address & u64(boundary - 1)))
+}
+
+internal fn Limits.has_line_in(self, span: Span) -> Bool {
+  proved require @error() is none
+
+  @size_before_line(span) < span.size
 }
 
 // Whether the device can reach every byte of the span.
@@ -61,6 +102,11 @@ pub fn Limits.reaches(self, span: Span) -> Bool {
   span.size == 0
     or (@lowest_address <= span.address <= @highest_address
       and u64(span.size - 1) <= @highest_address - span.address)
+}
+
+// Whether these bytes are all on the same side of every line.
+pub spec fn Limits.is_between_lines(self, address: Int, size: Int) -> Bool {
+  if @boundary is some(boundary) { boundary > 0 and address % boundary + size <= boundary }
 }
 
 // What "legal" means for one piece. It's only for claims, so it shares nothing with the planner.

@@ -42,13 +42,17 @@ const max_total_in_pieces = 1 << 24
 
 pub type Direction = to_device | from_device | both_ways
 
-pub type SetupError = bad_limits(LimitsError) | bounce_buffer_out_of_reach
+pub type SetupError =
+  | bad_limits(LimitsError)
+  | bounce_buffer_out_of_reach
+  | bounce_buffer_crosses_line
 
 SetupError is Shown {
   fn text(self) -> Text {
     match self {
       :bad_limits(error) => "{error}"
       :bounce_buffer_out_of_reach => "the device can't reach all of the bounce buffer"
+      :bounce_buffer_crosses_line => "the bounce buffer can't cross a multiple of boundary"
     }
   }
 }
@@ -155,7 +159,10 @@ pub unique type Planner {
 // The planner must be the only user of its bounce buffer. With an empty one, it refuses any request
 // that needs copying.
 pub fn Planner.new(limits: Limits, bounce_buffer: Span) -> Planner fails SetupError uses Random {
-  claim fails == (limits.error() is not none or not limits.reaches(bounce_buffer))
+  claim succeeds
+    == (limits.error() is none
+      and limits.reaches(bounce_buffer)
+      and limits.is_between_lines(bounce_buffer.address, bounce_buffer.size))
   claim if succeeds {
     result.limits == limits and result.bounce_buffer == bounce_buffer
   }
@@ -168,7 +175,10 @@ pub fn Planner.new(limits: Limits, bounce_buffer: Span) -> Planner fails SetupEr
 // Does what new does, for a host that has no random numbers. No other planner may have had this id,
 // not even one that this replaces, or release would take that one's plans for its own.
 pub fn Planner.with_id(limits: Limits, bounce_buffer: Span, id: Int) -> Planner fails SetupError {
-  claim fails == (limits.error() is not none or not limits.reaches(bounce_buffer))
+  claim succeeds
+    == (limits.error() is none
+      and limits.reaches(bounce_buffer)
+      and limits.is_between_lines(bounce_buffer.address, bounce_buffer.size))
   claim if succeeds {
     result.limits == limits and result.bounce_buffer == bounce_buffer and result.id == id
   }
@@ -176,8 +186,11 @@ pub fn Planner.with_id(limits: Limits, bounce_buffer: Span, id: Int) -> Planner 
   claim if succeeds { result.is_idle() }
   claim never panics
 
-  if limits.error() is some(error) { fail :bad_limits(error) }
+  // The errors that a boundary adds come after all of the others.
+  if limits.without_boundary().error() is some(error) { fail :bad_limits(error) }
   if not limits.reaches(bounce_buffer) { fail :bounce_buffer_out_of_reach }
+  if limits.error() is some(error) { fail :bad_limits(error) }
+  if limits.has_line_in(bounce_buffer) { fail :bounce_buffer_crosses_line }
 
   usable = bounce_buffer.from_aligned(limits.address_alignment)
   Planner {
