@@ -1,5 +1,5 @@
 // Cuts a request into legal pieces. lay_out decides where each byte goes, in one pass over the
-// buffers, and split then cuts up whatever is too long.
+// buffers, and split then cuts up whatever is too long or crosses a line.
 //
 // Buffers that are adjacent in memory are joined into a run. Each run has at most one part that the
 // device can use in place. The bytes between two such parts, which may come from many runs, are a
@@ -24,7 +24,7 @@ import ./spans { ByteCopy, Span, total_size }
 import ./staging { align_up }
 
 pub data Layout {
-  parts: List<Span> = [],  // Each would be a legal piece, but may be too long.
+  parts: List<Span> = [],  // Each would be a legal piece, but may be too long or cross lines.
   copies: List<ByteCopy> = [],  // These go from the buffers to the bounce buffer.
   staged_size: Size = 0,  // How much of the bounce buffer is used, from its start, with padding.
 }
@@ -367,8 +367,8 @@ fn Cutter.end_stretch(edit self) {
   @stretch_size = 0
 }
 
-// Splits the parts that are too long. A few parts can make more pieces than memory holds, so this
-// should wait until the request can't be refused.
+// Splits the parts that are too long or cross a line. A few parts can make more pieces than memory
+// holds, so this should wait until the request can't be refused.
 pub inline fn split(limits: Limits, take parts: List<Span>) -> List<Span> {
   proved require limits.error() is none
   proved require every part in parts { limits.suits(part.address, part.size) }
@@ -381,13 +381,30 @@ pub inline fn split(limits: Limits, take parts: List<Span>) -> List<Span> {
   claim addresses_of(result) == addresses_of(old parts)
   claim result.size == total_piece_count(limits, old parts)
 
-  if parts.all(part => part.size <= limits.max_piece_size) { return parts }
+  if parts.all(part => part.size <= limits.max_piece_size)
+      and (limits.boundary is none or not parts.any(part => limits.has_line_in(part))) {
+    return parts
+  }
 
   var pieces = List<Span>()
   pieces.reserve(parts.size)
-  for part in parts { add_pieces(edit pieces, limits, part) }
+  for part in parts { add_part(edit pieces, limits, part) }
 
   pieces
+}
+
+// Cuts a part at each line that it crosses, and splits what's between them.
+fn add_part(edit pieces: List<Span>, limits: Limits, part: Span) {
+  proved require limits.error() is none and limits.suits(part.address, part.size)
+
+  var rest = part
+  while limits.has_line_in(rest) {
+    size = limits.size_before_line(rest)
+    add_pieces(edit pieces, limits, Span { address: rest.address, size })
+    rest = Span { address: rest.address + u64(size), size: rest.size - size }
+  }
+
+  add_pieces(edit pieces, limits, rest)
 }
 
 // Splits a span that's legal but for its size into as few pieces as possible.

@@ -118,9 +118,10 @@ pub spec fn Limits.allows(self, piece: Span) -> Bool {
     and 1 <= piece.size <= @max_piece_size
     and @lowest_address <= piece.address
     and piece.address + piece.size - 1 <= @highest_address
+    and @is_between_lines(piece.address, piece.size)
 }
 
-// Whether these bytes would be a legal piece, if a piece could be of any length.
+// Whether these bytes would be a legal piece, if a piece could be of any length and cross lines.
 pub spec fn Limits.suits(self, address: Int, size: Int) -> Bool {
   @address_alignment > 0
     and address % @address_alignment == 0

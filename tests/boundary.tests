@@ -1,6 +1,6 @@
 // Examples of a device whose pieces can't cross a line, through what a user can import.
 
-import scatter { Limits, Planner, Span }
+import scatter { ByteCopy, Limits, Plan, Planner, Span }
 
 fn span(address: u64, size: Size) -> Span { Span { address, size } }
 
@@ -51,4 +51,83 @@ test "a setup's other errors come before the boundary's" {
     Limits { ..limits, highest_address: 0x9000 },
     crossing,
   ) fails :bounce_buffer_out_of_reach
+}
+
+data Answer { transfers: List<List<Span>>, before: List<ByteCopy> = [], after: List<ByteCopy> = [] }
+
+fn answer_to(limits: Limits, buffers: [Span]) -> Answer {
+  var planner = Planner(limits, bounce)
+  plan = planner.plan(buffers, :both_ways)
+  answer = contents_of(plan)
+  planner.release(plan)
+  answer
+}
+
+fn contents_of(plan: Plan) -> Answer {
+  Answer {
+    transfers: plan.transfers().map(pieces => copy pieces),
+    before: plan.copies_before,
+    after: plan.copies_after,
+  }
+}
+
+// One transfer, with nothing copied.
+fn in_place(pieces: [Span]) -> Answer { Answer { transfers: [copy pieces] } }
+
+// These transfers, with one span copied to the start of the bounce buffer and back.
+fn copying(copied: Span, take transfers: List<List<Span>>) -> Answer {
+  Answer {
+    transfers,
+    before: [ByteCopy { from: copied.address, to: 0x8000, size: copied.size }],
+    after: [ByteCopy { from: 0x8000, to: copied.address, size: copied.size }],
+  }
+}
+
+test "a disk's pieces stop at each 64 KiB line, if it has a boundary" {
+  limits = Limits { address_alignment: 2, size_alignment: 2, max_piece_size: 65536 }
+  buffers = [span(0x20f000, 262144)]
+  expect answer_to(Limits { ..limits, boundary: 65536 }, buffers) == in_place([
+    span(0x20f000, 4096),
+    span(0x210000, 65536),
+    span(0x220000, 65536),
+    span(0x230000, 65536),
+    span(0x240000, 61440),
+  ])
+  expect answer_to(limits, buffers) == in_place([
+    span(0x20f000, 65536),
+    span(0x21f000, 65536),
+    span(0x22f000, 65536),
+    span(0x23f000, 65536),
+  ])
+}
+
+test "a piece may start at a line, or end just before one" {
+  limits = Limits { boundary: 4096 }
+  whole = each(span(0x1000, 4096), span(0x1fff, 1))
+  expect answer_to(limits, [whole]) == in_place([whole])
+  expect answer_to(limits, [span(0x1fff, 2)]) == in_place([span(0x1fff, 1), span(0x2000, 1)])
+}
+
+test "adjacent buffers are joined only up to a line" {
+  buffers = [span(0x1f00, 128), span(0x1f80, 128), span(0x2000, 64)]
+  expect answer_to(Limits { boundary: 4096 }, buffers)
+    == in_place([span(0x1f00, 256), span(0x2000, 64)])
+}
+
+test "the last bytes of memory are cut like any others" {
+  expect answer_to(Limits { boundary: 4096 }, [span(0xffff_ffff_ffff_efff, 4097)])
+    == in_place([span(0xffff_ffff_ffff_efff, 1), span(0xffff_ffff_ffff_f000, 4096)])
+}
+
+test "what's between two lines is split by itself, and the extra pieces fill the lists" {
+  limits = Limits { address_alignment: 8, max_piece_size: 100, boundary: 256, max_pieces: 4 }
+  expect answer_to(limits, [span(0x1005, 400)]) == copying(span(0x1005, 3), [
+    [span(0x8000, 3), span(0x1008, 96), span(0x1068, 96), span(0x10c8, 56)],
+    [span(0x1100, 96), span(0x1160, 53)],
+  ])
+}
+
+test "a copy isn't cut at a line" {
+  expect answer_to(Limits { highest_address: 0xffff, boundary: 4096 }, [span(0x10ff0, 32)])
+    == copying(span(0x10ff0, 32), [[span(0x8000, 32)]])
 }

@@ -13,6 +13,12 @@ pub fn is_legal(limits: Limits, piece: Span) -> Bool {
     and 1 <= piece.size <= limits.max_piece_size
     and piece.address >= limits.lowest_address
     and i128(piece.address) + i128(piece.size - 1) <= i128(limits.highest_address)
+    and not crosses_line(limits, piece)
+}
+
+pub fn crosses_line(limits: Limits, span: Span) -> Bool {
+  boundary = u64(limits.boundary else return false)
+  span.size > 0 and span.address / boundary != (span.address + u64(span.size - 1)) / boundary
 }
 
 fn is_legal_in_place(limits: Limits, bytes: [u64]) -> Bool {

@@ -4,7 +4,7 @@ import random
 import scatter { ByteCopy, Direction, Limits, Plan, Planner, Refusal, Span }
 import tasks
 import ./plain
-import ./worlds { random_buffers, random_world, stray_buffer }
+import ./worlds { random_buffers, random_world, stray_buffer, with_boundary }
 
 // Plans a request while other plans hold the given blocks, and checks all of the answer.
 fn checked_plan(
@@ -118,6 +118,15 @@ test "a plan is legal, covers the request, and copies only what it must" (seed: 
   }
 }
 
+test "so is one that's cut at lines" (seed: u64) {
+  var rng = random.new(seed)
+  for _ in 0..10 {
+    world = with_boundary(edit rng, random_world(edit rng))
+    var planner = Planner(world.limits, world.bounce)
+    _ = check_request(edit planner, random_buffers(edit rng, world))
+  }
+}
+
 test "so is one that's made while others are in flight, and each refusal is right" (seed: u64) {
   var rng = random.new(seed)
   world = random_world(edit rng)
@@ -178,6 +187,44 @@ test "a legal list stays one transfer, with no copying" (seed: u64) {
   buffers.truncate(world.limits.max_pieces)
   var planner = Planner(world.limits, Span { address: 0, size: 0 })
   expect check_request(edit planner, buffers) == (min(buffers.size, 1), 0)
+}
+
+type Staged = staged(List<ByteCopy>, List<ByteCopy>, Span) | refused(Refusal)
+
+// Plans a request and keeps it in flight. Returns its copies and staging space, or its refusal.
+fn start(
+  edit planner: Planner,
+  edit plans: List<Plan>,
+  buffers: [Span],
+  direction: Direction,
+) -> Staged {
+  plan = planner.plan(buffers, direction) catch refusal { return :refused(refusal) }
+  answer = Staged.staged(plan.copies_before, plan.copies_after, plan.staging)
+  plans.push(plan)
+  answer
+}
+
+test "a boundary changes no copies and no staging space" (seed: u64) {
+  var rng = random.new(seed)
+  world = with_boundary(edit rng, random_world(edit rng))
+  var lined = Planner(world.limits, world.bounce)
+  var unlined = Planner(Limits { ..world.limits, boundary: none }, world.bounce)
+  var lined_plans = List<Plan>(), plans = List<Plan>()
+  for _ in 0..30 {
+    if plans.size > 0 and rng.below(2) == 0 {
+      index = rng.below(plans.size)
+      lined.release(lined_plans.remove(index))
+      unlined.release(plans.remove(index))
+    }
+
+    buffers = random_buffers(edit rng, world)
+    direction = Direction.all[rng.below(3)]
+    expect start(edit lined, edit lined_plans, buffers, direction)
+      == start(edit unlined, edit plans, buffers, direction)
+  }
+
+  for plan in take lined_plans { lined.release(plan) }
+  for plan in take plans { unlined.release(plan) }
 }
 
 // This returns 0 to 2^bits, and leans toward powers of two and their neighbors.

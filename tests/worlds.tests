@@ -28,6 +28,22 @@ pub fn random_world(edit rng: Rng) -> World {
   }
 }
 
+// Gives a world a boundary, and cuts its size alignment and its bounce buffer down to suit that.
+pub fn with_boundary(edit rng: Rng, world: World) -> World {
+  alignment = world.limits.address_alignment
+  boundary = alignment << rng.below(6)
+  room = boundary - Int(world.bounce.address % u64(boundary))
+  World {
+    start: world.start,
+    limits: Limits {
+      ..world.limits,
+      boundary,
+      size_alignment: min(world.limits.size_alignment, alignment),
+    },
+    bounce: Span { ..world.bounce, size: min(world.bounce.size, room) },
+  }
+}
+
 // The buffers may be empty, adjacent or overlapping. Their total is aligned, and none of them
 // overlaps the bounce buffer.
 pub fn random_buffers(edit rng: Rng, world: World) -> List<Span> {
