@@ -33,7 +33,7 @@ pub unique type Job {
   // look through later buffers to see where its last run ends.
   buffers: SpanQueue,
   runs: SpanQueue,
-  short_size: Size,  // How many of those bytes come before a buffer that's longer than a piece.
+  short_size: Size,  // How many of those bytes come before a buffer longer than length_unit.
 }
   claim @limits.error() is none and 0 < @block_size <= @max_step_size
   claim @block_size % @limits.size_alignment == 0
@@ -44,7 +44,7 @@ pub unique type Job {
   claim every address in @addresses_left() {
     not @bounce_buffer.address <= address < @bounce_buffer.end()
   }
-  claim @short_size == bytes_before_longer(@buffers.rest(), @limits.max_piece_size)
+  claim @short_size == bytes_before_longer(@buffers.rest(), @limits.length_unit())
 
 // Starts a job for next_step to plan. All of its sizes are in bytes, and it begins after the
 // request's first `start` of them.
@@ -108,7 +108,7 @@ pub fn Planner.start_job(
     limits: @limits,
     bounce_buffer: @bounce_buffer,
     runs,
-    short_size: size_before_longer(queue.rest(), @limits.max_piece_size),
+    short_size: size_before_longer(queue.rest(), @limits.length_unit()),
     buffers: queue,
   }
 }
@@ -222,8 +222,8 @@ fn Planner.fitting_size(self, job: Job) -> Size {
     or (job.allows_step_of(result) and @accepts_as_one_transfer(job.next_bytes(result)))
   claim @accepts_no_more_than(result, job)
 
-  piece = i128(@limits.max_piece_size)
-  not_too_long = max(piece * max_total_in_pieces, i128(job.short_size) + piece)
+  unit = i128(@limits.length_unit())
+  not_too_long = max(unit * max_total_in_units, i128(job.short_size) + unit)
   most = Int(min(i128(min(job.total - job.position, job.max_step_size)), not_too_long))
 
   // A step that stages nothing shouldn't take time for each hole in the staging space.
@@ -271,7 +271,7 @@ fn Job.advance(edit self, size: Size) {
   @short_size = if size < @short_size {
     @short_size - size
   } else {
-    size_before_longer(@buffers.rest(), @limits.max_piece_size)
+    size_before_longer(@buffers.rest(), @limits.length_unit())
   }
 }
 

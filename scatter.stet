@@ -36,9 +36,9 @@ pub type LimitsError = device.LimitsError
 pub type Span = spans.Span
 pub type ByteCopy = spans.ByteCopy
 
-// A plan lists all of its pieces. This many times max_piece_size makes at most about 2^25 of them,
-// since alignment can make a piece little more than half as long as it may be.
-const max_total_in_pieces = 1 << 24
+// A plan lists all of its pieces. This many times Limits.length_unit makes at most about 2^25 of
+// them.
+const max_total_in_units = 1 << 24
 
 pub type Direction = to_device | from_device | both_ways
 
@@ -77,7 +77,8 @@ Refusal is Shown {
       :total_not_aligned => "the buffers don't add up to a multiple of size_alignment"
       :block_too_large => "one block needs more pieces than a list holds, even if it's copied"
       :bounce_buffer_too_small => "the request needs more than the whole bounce buffer"
-      :request_too_long => "the buffers add up to more than 2^24 times max_piece_size"
+      :request_too_long =>
+        "the buffers add up to more than 2^24 times max_piece_size, or 2^25 times boundary"
       :bounce_buffer_busy => "other plans hold the part of the bounce buffer that's needed"
     }
   }
@@ -337,9 +338,9 @@ inline fn Planner.place(
     }
   }
 
-  // Buffers that are no longer than a piece make only a few pieces each, however many there are.
-  if i128(total) > i128(@limits.max_piece_size) * max_total_in_pieces
-      and buffers.any(buffer => buffer.size > @limits.max_piece_size) {
+  // Buffers that are no longer than the unit make only a few pieces each, however many there are.
+  unit = @limits.length_unit()
+  if i128(total) > i128(unit) * max_total_in_units and buffers.any(buffer => buffer.size > unit) {
     fail :request_too_long
   }
 
@@ -373,7 +374,7 @@ inline fn Planner.place(
     moves.reversing_copies_reverses_moves(layout.copies, copies_after)
   }
 
-  proof pieces_are_few(@limits, buffers, layout.parts, max_total_in_pieces)
+  proof pieces_are_few(@limits, buffers, layout.parts, max_total_in_units)
   pieces = split(@limits, take layout.parts)
   proof moves.one_address_for_each_byte(buffers)
   proof moves.one_address_for_each_byte(pieces)
@@ -430,8 +431,12 @@ pub spec fn Planner.is_well_formed(self, buffers: [Span]) -> Bool {
 }
 
 pub spec fn Planner.is_too_long(self, buffers: [Span]) -> Bool {
-  total_size(buffers) > (1 << 24) * @limits.max_piece_size
-    and any buffer in buffers { buffer.size > @limits.max_piece_size }
+  is_long_for(buffers, @limits.max_piece_size)
+    or (@limits.boundary is some(boundary) and is_long_for(buffers, 2 * boundary))
+}
+
+internal spec fn is_long_for(buffers: [Span], unit: Int) -> Bool {
+  total_size(buffers) > (1 << 24) * unit and any buffer in buffers { buffer.size > unit }
 }
 
 // When each refusal is right.

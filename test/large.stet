@@ -60,7 +60,7 @@ fn check_many_in_flight(count: Size) {
 
 // Returns how many pieces a request has, or none if it's too long.
 fn piece_count(device: Limits, buffers: [Span]) -> Int? {
-  var planner = Planner(device, Span { address: 0x8000, size: 256 })
+  var planner = Planner(device, Span { address: 0x8000, size: min(256, device.boundary else 256) })
   plan = planner.plan(buffers, :both_ways) catch :request_too_long { return none }
   count = plan.pieces.size
   confirm(plan.copies_before.is_empty() and plan.copies_after.is_empty(), "nothing is copied")
@@ -79,6 +79,26 @@ fn check_longest_requests() {
   confirm(piece_count(tiny, bytes) is none, "one long buffer makes it too long")
 }
 
+fn check_longest_requests_with_lines() {
+  lined = Limits { boundary: 4096 }
+  longest = Span { address: 0x10001, size: 1 << 37 }
+  confirm(piece_count(lined, [longest]) == (1 << 25) + 1, "2^25 times the boundary is allowed")
+  confirm(piece_count(lined, [Span { ..longest, size: longest.size + 1 }]) is none, "no more is")
+
+  // Each line is followed by a full piece, and then by a piece of one byte.
+  nearly = Limits { ..lined, max_piece_size: 4095 }
+  confirm(
+    piece_count(nearly, [Span { address: 0x10000, size: 4095 << 24 }]) == 4095 << 13,
+    "the longest piece is still a limit",
+  )
+
+  tiny = Limits { boundary: 1 }
+  var bytes = List.filled((1 << 25) + 1, Span { address: 0x10000, size: 1 })
+  confirm(piece_count(tiny, bytes) == bytes.size, "a legal list is never too long")
+  bytes[0].size = 3
+  confirm(piece_count(tiny, bytes) is none, "one long buffer makes it too long")
+}
+
 fn main() {
   count = 4_000_000
   base = u64(1) << 32
@@ -94,5 +114,6 @@ fn main() {
   )
   check_request("one 64 GiB buffer", [Span { address: base, size: 1 << 36 }], 0)
   check_longest_requests()
+  check_longest_requests_with_lines()
   check_many_in_flight(100_000)
 }

@@ -1,6 +1,7 @@
 // Examples of a device whose pieces can't cross a line, through what a user can import.
 
-import scatter { ByteCopy, Limits, Plan, Planner, Span }
+import scatter { ByteCopy, Limits, Plan, Planner, Refusal, Span }
+import tasks
 
 fn span(address: u64, size: Size) -> Span { Span { address, size } }
 
@@ -130,4 +131,17 @@ test "what's between two lines is split by itself, and the extra pieces fill the
 test "a copy isn't cut at a line" {
   expect answer_to(Limits { highest_address: 0xffff, boundary: 4096 }, [span(0x10ff0, 32)])
     == copying(span(0x10ff0, 32), [[span(0x8000, 32)]])
+}
+
+// The first would be 2^38 pieces, which take 4 terabytes to list.
+test "a length that lines would cut into too many pieces is refused at once" {
+  size = each(1 << 50, (1 << 37) + 1)
+  limits = Limits { boundary: 4096, max_piece_size: each(8192, 1 << 30, Size.largest()) }
+  refusal = tasks.isolated(limits: tasks.Limits { memory: 1 << 20 }, () => {
+    var planner = Planner(limits, bounce), answer: Refusal? = none
+    planner.release(planner.plan([span(0x10000, size)], :both_ways)) catch error { answer = error }
+    answer
+  })
+
+  expect refusal == :request_too_long
 }

@@ -72,8 +72,15 @@ pub fn lowest_block(limits: Limits, bounce: Span, held: [Span], size: Int) -> Sp
 }
 
 pub fn is_too_long(limits: Limits, buffers: [Span]) -> Bool {
-  buffers.sum(buffer => buffer.size).ceil_div(limits.max_piece_size) > 1 << 24
-    and not buffers.all(buffer => buffer.size <= limits.max_piece_size)
+  total = buffers.sum(buffer => buffer.size)
+  longest = buffers.map(buffer => buffer.size).max() else return false
+  if total.ceil_div(limits.max_piece_size) > 1 << 24 and longest > limits.max_piece_size {
+    return true
+  }
+
+  limits.boundary is some(boundary)
+    and total.ceil_div(boundary) > 1 << 25
+    and longest > 2 * boundary
 }
 
 // Why a request of small buffers has to be refused, if it does.

@@ -272,8 +272,6 @@ fn refusal_while_busy(limits: Limits, bounce: Span, buffers: [Span]) -> Refusal?
   answer
 }
 
-// A device that takes pieces of any length says cheaply what the answer has to be, unless the
-// request is too long.
 test "a refusal takes little memory, however short the device's pieces are" (seed: u64) {
   var rng = random.new(seed)
   limits = Limits {
@@ -283,7 +281,28 @@ test "a refusal takes little memory, however short the device's pieces are" (see
   }
 
   short = Limits { ..limits, max_piece_size: 8 + rng.below(4096) }
-  bounce = Span { address: 1 << 63, size: 8 + extreme(edit rng, 55) }
+  check_refusals(edit rng, limits, short, Span {
+    address: 1 << 63,
+    size: 8 + extreme(edit rng, 55),
+  })
+}
+
+test "so it does however close the lines are" (seed: u64) {
+  var rng = random.new(seed)
+  limits = Limits {
+    address_alignment: 1 << rng.below(4),
+    highest_address: (u64(1) << 63) + (1 << 57),
+  }
+
+  boundary = 8 << rng.below(20)
+  max_piece_size = if rng.below(2) == 0 { Size.largest() } else { 8 + rng.below(4 * boundary) }
+  lined = Limits { ..limits, boundary, max_piece_size }
+  check_refusals(edit rng, limits, lined, Span { address: 1 << 63, size: boundary })
+}
+
+// A device that takes pieces of any length says cheaply what the answer has to be, unless the
+// request is too long.
+fn check_refusals(edit rng: random.Rng, limits: Limits, short: Limits, bounce: Span) {
   for _ in 0..20 {
     buffers = List.filled_by(rng.below(4), _ => Span {
       address: extreme_address(edit rng),
