@@ -84,33 +84,36 @@ fn Gauge.add_run(edit self, run: Span) -> Bool {
   proof other_bytes_must_be_copied(
     @limits, @request.addresses, @size, run, @stretch_size, start, end,
   )
-  proof direct_bytes_need_no_copy(@limits, @request.addresses, @size + start, Span {
-    address: run.address + u64(start),
-    size: end - start,
-  })
+  part = Span { address: run.address + u64(start), size: end - start }
+  proof direct_bytes_need_no_copy(@limits, @request.addresses, @size + start, part)
 
   (start == 0 or @stage(start))
-    and @keep_in_place(end - start)
+    and @keep_in_place(part)
     and (end == run.size or @stage(run.size - end))
 }
 
-fn Gauge.keep_in_place(edit self, size: Size) -> Bool {
-  proved require @is_exact() and is_direct_part(@limits, @request.addresses, @size, size)
-  proved require @size % @limits.size_alignment == 0 and size % @limits.size_alignment == 0
-  claim if result { @is_exact() and @size == old @size + size } else { @is_full() }
+fn Gauge.keep_in_place(edit self, part: Span) -> Bool {
+  proved require @is_exact() and is_direct_part(@limits, @request.addresses, @size, part.size)
+  proved require @size % @limits.size_alignment == 0 and part.size % @limits.size_alignment == 0
+  claim if result { @is_exact() and @size == old @size + part.size } else { @is_full() }
 
   @pieces_left -= count_pieces(@limits, @stretch_size)
   @stretch_size = 0
 
-  fitting = min(size, longest_part(@limits, @pieces_left))
-  proof direct_bytes_need(@limits, @request.addresses, @size, size, fitting)
-  proof if fitting < size {
-    direct_bytes_need(@limits, @request.addresses, @size, size, fitting + 1)
+  // What comes after the first line begins at one, so the others needn't be visited.
+  head = @limits.size_before_line(part)
+  var fitting = take_pieces(@limits, edit @pieces_left, head)
+  if fitting == head and head < part.size {
+    fitting += take_pieces(@limits, edit @pieces_left, part.size - head)
   }
 
-  @pieces_left -= count_pieces(@limits, fitting)
+  proof direct_bytes_need(@limits, @request.addresses, @size, part.size, fitting)
+  proof if fitting < part.size {
+    direct_bytes_need(@limits, @request.addresses, @size, part.size, fitting + 1)
+  }
+
   @size += fitting
-  fitting == size
+  fitting == part.size
 }
 
 fn Gauge.stage(edit self, size: Size) -> Bool {
@@ -137,8 +140,31 @@ fn Gauge.stage(edit self, size: Size) -> Bool {
   fitting == size
 }
 
-// Returns how many pieces a part of this size is split into.
+// Takes the pieces for as many of size bytes as there are pieces left for, and returns how many
+// bytes that was. They either begin at a line or cross none.
+fn take_pieces(limits: Limits, edit pieces_left: Size, size: Size) -> Size {
+  proved require limits.error() is none
+
+  fitting = min(size, longest_part(limits, pieces_left))
+  pieces_left -= count_pieces(limits, fitting)
+  fitting
+}
+
+// Returns how many pieces a part of this size is split into, if it begins at a line or crosses
+// none.
 pub fn count_pieces(limits: Limits, size: Size) -> Size {
+  proved require limits.error() is none
+  claim result == piece_count(limits, size)
+
+  if limits.boundary is some(boundary) and size > boundary {
+    return size / boundary * count_between_lines(limits, boundary)
+      + count_between_lines(limits, size % boundary)
+  }
+
+  count_between_lines(limits, size)
+}
+
+fn count_between_lines(limits: Limits, size: Size) -> Size {
   proved require limits.error() is none
   claim result == piece_count(limits, size)
 
@@ -149,8 +175,22 @@ pub fn count_pieces(limits: Limits, size: Size) -> Size {
   more + 1
 }
 
-// Returns the size of the longest part that's split into no more than count pieces.
+// Returns the size of the longest part that begins at a line, and is split into no more than count
+// pieces.
 fn longest_part(limits: Limits, count: Size) -> Size {
+  proved require limits.error() is none
+  claim every size in 0..=Size.largest() {
+    (size <= result) == (piece_count(limits, size) <= count)
+  }
+
+  boundary = limits.boundary else return longest_between_lines(limits, count)
+  per_line = count_between_lines(limits, boundary)
+  longest =
+    i128(count / per_line) * i128(boundary) + i128(longest_between_lines(limits, count % per_line))
+  Int(min(longest, i128(Size.largest())))
+}
+
+fn longest_between_lines(limits: Limits, count: Size) -> Size {
   proved require limits.error() is none
   claim every size in 0..=Size.largest() {
     (size <= result) == (piece_count(limits, size) <= count)

@@ -41,3 +41,16 @@ test "huge sizes and alignments overflow nothing" {
   expect fitting(limits, runs, none) == 400
   expect fitting(limits, runs, Size.largest()) == 3
 }
+
+test "each line starts a new piece, and the last piece may still be the longest" {
+  (max_pieces, expected) = each((1, 8), (2, 8 + 20), (4, 8 + 52), (5, 8 + 64), (6, 8 + 64 + 20))
+  limits = Limits { address_alignment: 8, max_piece_size: 20, max_pieces, boundary: 64 }
+  expect fitting(limits, [span(56, 200)], 0) == expected
+}
+
+test "lines are counted without visiting them" {
+  all = [span(1, Size.largest())]
+  expect fitting(Limits { boundary: 1 }, all, 0) == Size.largest()
+  expect fitting(Limits { boundary: 2, max_pieces: 1 << 50 }, all, 0) == (1 << 51) - 1
+  expect fitting(Limits { boundary: Size.largest() }, all, 0) == Size.largest()
+}

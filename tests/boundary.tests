@@ -133,6 +133,58 @@ test "a copy isn't cut at a line" {
     == copying(span(0x10ff0, 32), [[span(0x8000, 32)]])
 }
 
+// Releases each step before it asks for the next.
+fn steps_of(limits: Limits, buffers: [Span], block_size: Int) -> List<Answer> {
+  var planner = Planner(limits, bounce), steps = List<Answer>()
+  var job = planner.start_job(buffers, :both_ways, block_size)
+  while planner.next_step(edit job) is some(step) {
+    steps.push(contents_of(step))
+    planner.release(step)
+  }
+
+  steps
+}
+
+test "a line makes a step shorter" {
+  expect steps_of(Limits { boundary: 4096, max_pieces: 2 }, [span(0x10f00, 6144)], 512) == [
+    in_place([span(0x10f00, 256), span(0x11000, 3840)]),
+    in_place([span(0x11f00, 256), span(0x12000, 1792)]),
+  ]
+}
+
+test "a line makes a block scattered" {
+  expect steps_of(Limits { boundary: 4096, max_pieces: 1 }, [span(0x10f60, 384)], 128) == [
+    in_place([span(0x10f60, 128)]),
+    copying(span(0x10fe0, 128), [[span(0x8000, 128)]]),
+    in_place([span(0x11060, 128)]),
+  ]
+}
+
+test "a block is too large if it would cross too many lines wherever it was" {
+  limits = Limits { boundary: 4096, max_pieces: 2, highest_address: each(0xffff, u64.max_value()) }
+  expect steps_of(limits, [span(0x10001, 8193)], 8193) fails Refusal.block_too_large
+  expect steps_of(limits, [span(0x10001, 8192)], 8192) fails Refusal.bounce_buffer_too_small
+}
+
+test "a block of a wild length is refused at once" {
+  (max_pieces, expected) =
+    each((128, Refusal.block_too_large), (Size.largest(), Refusal.request_too_long))
+  refusal = tasks.isolated(limits: tasks.Limits { memory: 1 << 20 }, () => {
+    var answer: Refusal? = none
+    _ = steps_of(
+      Limits { boundary: 256, max_pieces },
+      [span(0x10000, 1 << 55)],
+      1 << 55,
+    ) catch Refusal(error) {
+      answer = error
+    }
+
+    answer
+  })
+
+  expect refusal == expected
+}
+
 // The first would be 2^38 pieces, which take 4 terabytes to list.
 test "a length that lines would cut into too many pieces is refused at once" {
   size = each(1 << 50, (1 << 37) + 1)

@@ -14,8 +14,8 @@ fn random_bytes(edit rng: Rng, size: Int) -> List<u8> {
   List.filled_by(size, _ => u8(rng.below(256)))
 }
 
-fn Machine.new(edit rng: Rng) -> Machine {
-  world = random_world(edit rng)
+fn Machine.new(edit rng: Rng, has_boundary: Bool) -> Machine {
+  world = random_world(edit rng, has_boundary)
   var memory = Memory.new()
   memory.write(world.start, random_bytes(edit rng, world_size))
   Machine { world, planner: Planner(world.limits, world.bounce), memory, expected: memory }
@@ -69,7 +69,7 @@ fn Machine.finish(edit self, edit rng: Rng, take job: Job) {
 
 test "requests that are in flight together don't disturb each other" (seed: u64) {
   var rng = random.new(seed)
-  var machine = Machine(edit rng), jobs = List<Job>()
+  var machine = Machine(edit rng, has_boundary: each(false, true)), jobs = List<Job>()
   free_size = machine.planner.free_staging_size()
   for _ in 0..40 {
     if jobs.size > 0 and rng.below(3) == 0 {

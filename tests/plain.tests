@@ -147,7 +147,8 @@ pub fn cut_down(buffers: [Span], start: Int, end: Int) -> List<Span> {
   kept
 }
 
-// How many pieces this many bytes make in one unbroken part of a bounce buffer.
+// How many pieces this many bytes make in one unbroken part of a bounce buffer. If that would have
+// to cross a line, they begin at one.
 pub fn staged_piece_count(limits: Limits, size: Int) -> Int {
   anywhere = Limits { ..limits, lowest_address: 0, highest_address: u64.max_value() }
   fewest_pieces(anywhere, addresses_of([Span { address: 0, size }])) else panic("no legal cut")

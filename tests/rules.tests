@@ -4,7 +4,7 @@ import random
 import scatter { ByteCopy, Direction, Limits, Plan, Planner, Refusal, Span }
 import tasks
 import ./plain
-import ./worlds { random_buffers, random_world, stray_buffer, with_boundary }
+import ./worlds { random_buffers, random_world, stray_buffer }
 
 // Plans a request while other plans hold the given blocks, and checks all of the answer.
 fn checked_plan(
@@ -112,7 +112,7 @@ fn check_short_deliveries(plan: Plan) {
 test "a plan is legal, covers the request, and copies only what it must" (seed: u64) {
   var rng = random.new(seed)
   for _ in 0..10 {
-    world = random_world(edit rng)
+    world = random_world(edit rng, has_boundary: false)
     var planner = Planner(world.limits, world.bounce)
     _ = check_request(edit planner, random_buffers(edit rng, world))
   }
@@ -121,7 +121,7 @@ test "a plan is legal, covers the request, and copies only what it must" (seed: 
 test "so is one that's cut at lines" (seed: u64) {
   var rng = random.new(seed)
   for _ in 0..10 {
-    world = with_boundary(edit rng, random_world(edit rng))
+    world = random_world(edit rng, has_boundary: true)
     var planner = Planner(world.limits, world.bounce)
     _ = check_request(edit planner, random_buffers(edit rng, world))
   }
@@ -129,7 +129,7 @@ test "so is one that's cut at lines" (seed: u64) {
 
 test "so is one that's made while others are in flight, and each refusal is right" (seed: u64) {
   var rng = random.new(seed)
-  world = random_world(edit rng)
+  world = random_world(edit rng, has_boundary: each(false, true))
   var planner = Planner(world.limits, world.bounce), plans = List<Plan>()
   for _ in 0..30 {
     if plans.size > 0 and rng.below(3) == 0 { planner.release(plans.remove(rng.below(plans.size))) }
@@ -176,7 +176,7 @@ test "so is the plan for every small pair of buffers" {
 
 test "a legal list stays one transfer, with no copying" (seed: u64) {
   var rng = random.new(seed)
-  world = random_world(edit rng)
+  world = random_world(edit rng, has_boundary: each(false, true))
   var buffers = List<Span>()
   for _ in 0..30 {
     buffers.append(
@@ -206,7 +206,7 @@ fn start(
 
 test "a boundary changes no copies and no staging space" (seed: u64) {
   var rng = random.new(seed)
-  world = with_boundary(edit rng, random_world(edit rng))
+  world = random_world(edit rng, has_boundary: true)
   var lined = Planner(world.limits, world.bounce)
   var unlined = Planner(Limits { ..world.limits, boundary: none }, world.bounce)
   var lined_plans = List<Plan>(), plans = List<Plan>()

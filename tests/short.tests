@@ -123,7 +123,7 @@ fn check_delivery(world: World, buffers: [Span], plan: Plan, count: Size) {
 // The plans stay in flight, so that they stage in different places.
 test "wherever a device stops, memory has what was delivered and no other change" (seed: u64) {
   var rng = random.new(seed)
-  world = random_world(edit rng)
+  world = random_world(edit rng, has_boundary: each(false, true))
   var planner = Planner(world.limits, world.bounce), plans = List<Plan>()
   for _ in 0..5 {
     buffers = random_buffers(edit rng, world)

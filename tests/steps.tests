@@ -158,7 +158,7 @@ test "each step of several jobs at once is the longest that fits, or is rightly 
   seed: u64,
 ) {
   var rng = random.new(seed)
-  world = random_world(edit rng)
+  world = random_world(edit rng, has_boundary: each(false, true))
   var planner = Planner(world.limits, world.bounce), steps = List<Plan>()
   var orders = List.filled_by(3, _ => random_order(edit rng, world))
   var jobs = orders.map(order => order.start(planner))
@@ -180,7 +180,7 @@ test "each step of several jobs at once is the longest that fits, or is rightly 
 
 test "a device reads a job's bytes once and in order, with many steps in flight" (seed: u64) {
   var rng = random.new(seed)
-  world = random_world(edit rng)
+  world = random_world(edit rng, has_boundary: each(false, true))
   order = Order { ..random_order(edit rng, world), direction: :to_device }
   var planner = Planner(world.limits, world.bounce), memory = Memory.new()
   memory.write(world.start, List.filled_by(world_size, i => u8(i)))
@@ -214,7 +214,30 @@ test "with huge addresses, sizes and alignments, one more block never fits" (see
 
   piece = max(max(limits.address_alignment, limits.size_alignment), (1 << 47) + rng.below(1 << 50))
   bounce = Span { address: 1 << 63, size: up_to_bits(edit rng, 56) }
-  var planner = Planner(Limits { ..limits, max_piece_size: piece }, bounce)
+  check_huge_job(edit rng, Limits { ..limits, max_piece_size: piece }, bounce)
+}
+
+test "nor does it with a huge boundary" (seed: u64) {
+  var rng = random.new(seed)
+  boundary = 1 << (46 + rng.below(11))
+  address_alignment = min(1 << rng.below(57), boundary)
+  limits = Limits {
+    address_alignment,
+    size_alignment: min(1 << (rng.below(2) * rng.below(48)), address_alignment),
+    max_piece_size: max(address_alignment, (1 << 47) + rng.below(1 << 50)),
+    max_pieces: 1 + rng.below(8),
+    highest_address: u64.max_value() - u64(up_to_bits(edit rng, 58)),
+    boundary,
+  }
+
+  check_huge_job(edit rng, limits, Span {
+    address: 1 << 63,
+    size: min(up_to_bits(edit rng, 56), boundary),
+  })
+}
+
+fn check_huge_job(edit rng: Rng, limits: Limits, bounce: Span) {
+  var planner = Planner(limits, bounce)
   buffers = List.filled_by(8, _ => {
     size = up_to_bits(edit rng, 53)
     distance = u64(up_to_bits(edit rng, 58) - 1)

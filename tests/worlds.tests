@@ -7,8 +7,13 @@ pub const world_size = 256
 
 pub data World { start: u64, limits: Limits, bounce: Span }
 
+pub fn random_world(edit rng: Rng, has_boundary: Bool) -> World {
+  world = world_without_boundary(edit rng)
+  if has_boundary { with_boundary(edit rng, world) } else { world }
+}
+
 // The world is at the very bottom or the very top of the address space.
-pub fn random_world(edit rng: Rng) -> World {
+fn world_without_boundary(edit rng: Rng) -> World {
   start = if rng.below(2) == 0 { 0 } else { u64.max_value() - (world_size - 1) }
   address_alignment = 1 << rng.below(5)
   size_alignment = 1 << rng.below(4)
@@ -29,7 +34,7 @@ pub fn random_world(edit rng: Rng) -> World {
 }
 
 // Gives a world a boundary, and cuts its size alignment and its bounce buffer down to suit that.
-pub fn with_boundary(edit rng: Rng, world: World) -> World {
+fn with_boundary(edit rng: Rng, world: World) -> World {
   alignment = world.limits.address_alignment
   boundary = alignment << rng.below(6)
   room = boundary - Int(world.bounce.address % u64(boundary))
