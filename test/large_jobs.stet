@@ -93,11 +93,28 @@ fn check_longest_steps() {
   confirm(steps_of("short buffers", tiny, buffers, 1) == [most, most + 6, 2], "it may be longer")
 }
 
+fn check_lines() {
+  one_piece = Limits { boundary: 4096, max_pieces: 1 }
+  expected = List.filled(million, 4096)
+  long = Span { address: 0x10000, size: 4096 * million }
+  confirm(steps_of("a million lines", one_piece, [long], 512) == expected, "steps end at lines")
+
+  // Each block lies across a line.
+  shifted = Span { ..long, address: 0x10001 }
+  confirm(steps_of("blocks on lines", one_piece, [shifted], 4096) == expected, "blocks are steps")
+
+  most = 1 << 37
+  sizes =
+    steps_of("2^25 lines", Limits { boundary: 4096 }, [Span { ..long, size: most + 512 }], 512)
+  confirm(sizes == [most, 512], "a step isn't too long")
+}
+
 fn main() {
   check_a_step_for_each_page()
   check_scattered_blocks()
   check_many_gaps()
   check_longest_steps()
+  check_lines()
 
   all = [Span { address: 0x10000, size: Size.largest() }]
   confirm(steps_of("2^56 blocks", Limits {}, all, 1) == [Size.largest()], "they're one step")
