@@ -92,21 +92,15 @@ fn Gauge.add_run(edit self, run: Span) -> Bool {
     and (end == run.size or @stage(run.size - end))
 }
 
-fn Gauge.keep_in_place(edit self, part: Span) -> Bool {
+inline fn Gauge.keep_in_place(edit self, part: Span) -> Bool {
   proved require @is_exact() and is_direct_part(@limits, @request.addresses, @size, part.size)
   proved require @size % @limits.size_alignment == 0 and part.size % @limits.size_alignment == 0
   claim if result { @is_exact() and @size == old @size + part.size } else { @is_full() }
 
-  @pieces_left -= count_pieces(@limits, @stretch_size)
+  if @stretch_size > 0 { @pieces_left -= count_pieces(@limits, @stretch_size) }
   @stretch_size = 0
 
-  // What comes after the first line begins at one, so the others needn't be visited.
-  head = @limits.size_before_line(part)
-  var fitting = take_pieces(@limits, edit @pieces_left, head)
-  if fitting == head and head < part.size {
-    fitting += take_pieces(@limits, edit @pieces_left, part.size - head)
-  }
-
+  fitting = take_pieces(@limits, edit @pieces_left, part)
   proof direct_bytes_need(@limits, @request.addresses, @size, part.size, fitting)
   proof if fitting < part.size {
     direct_bytes_need(@limits, @request.addresses, @size, part.size, fitting + 1)
@@ -140,14 +134,25 @@ fn Gauge.stage(edit self, size: Size) -> Bool {
   fitting == size
 }
 
-// Takes the pieces for as many of size bytes as there are pieces left for, and returns how many
-// bytes that was. They either begin at a line or cross none.
-fn take_pieces(limits: Limits, edit pieces_left: Size, size: Size) -> Size {
+// Takes the pieces for as much of a part as there are pieces left for, and returns its size.
+inline fn take_pieces(limits: Limits, edit pieces_left: Size, part: Span) -> Size {
   proved require limits.error() is none
 
-  fitting = min(size, longest_part(limits, pieces_left))
-  pieces_left -= count_pieces(limits, fitting)
-  fitting
+  // Most parts are one piece.
+  head = limits.size_before_line(part)
+  if head == part.size and head <= limits.max_piece_size and pieces_left > 0 {
+    pieces_left -= 1
+    return head
+  }
+
+  fitting = min(head, longest_between_lines(limits, pieces_left))
+  pieces_left -= count_between_lines(limits, fitting)
+  if fitting < head or head == part.size { return fitting }
+
+  // The rest begins at a line, so the later lines needn't be visited.
+  more = min(part.size - head, longest_part(limits, pieces_left))
+  pieces_left -= count_pieces(limits, more)
+  head + more
 }
 
 // Returns how many pieces a part of this size is split into, if it begins at a line or crosses

@@ -9,6 +9,7 @@
 
 part proofs/layout
 
+import hint
 import ./bytewise {
   addresses_of, are_staged_in, copies_only_what_it_must, fits_in_place, is_break, is_series,
   last_part_size, longest_step, moves_needed, moves_of, must_copy, piece_count, pieces_for,
@@ -381,8 +382,24 @@ pub inline fn split(limits: Limits, take parts: List<Span>) -> List<Span> {
   claim addresses_of(result) == addresses_of(old parts)
   claim result.size == total_piece_count(limits, old parts)
 
-  if parts.all(part => part.size <= limits.max_piece_size)
-      and (limits.boundary is none or not parts.any(part => limits.has_line_in(part))) {
+  if limits.boundary is not none { return split_at_lines(limits, parts) }
+  if parts.all(part => part.size <= limits.max_piece_size) { return parts }
+
+  var pieces = List<Span>()
+  pieces.reserve(parts.size)
+  for part in parts { add_pieces(edit pieces, limits, part) }
+
+  pieces
+}
+
+// Does what split does, for a device that has a boundary.
+fn split_at_lines(limits: Limits, take parts: List<Span>) -> List<Span> {
+  proved require limits.error() is none
+  proved require every part in parts { limits.suits(part.address, part.size) }
+
+  // Inlined, this would make plan too long to inline, which slows small requests on every device.
+  hint.no_inline()
+  if parts.all(part => part.size <= limits.max_piece_size and not limits.has_line_in(part)) {
     return parts
   }
 
