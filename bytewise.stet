@@ -73,14 +73,34 @@ pub spec fn longest_step(limits: Limits) -> Int {
   limits.max_piece_size - limits.max_piece_size % unit
 }
 
-// How many pieces a part of this many bytes is split into.
-pub spec fn piece_count(limits: Limits, size: Int) -> Int {
+// How many pieces this many bytes are split into, if they cross no line.
+pub spec fn pieces_between_lines(limits: Limits, size: Int) -> Int {
   decreases size
   claim result >= 0
 
   if size <= 0 { return 0 }
   if size <= limits.max_piece_size or longest_step(limits) <= 0 { return 1 }
-  1 + piece_count(limits, size - longest_step(limits))
+  1 + pieces_between_lines(limits, size - longest_step(limits))
+}
+
+// How many pieces a part of this many bytes is split into, if it begins at a line.
+pub spec fn piece_count(limits: Limits, size: Int) -> Int {
+  decreases size
+  claim result >= 0
+
+  if limits.boundary is some(boundary) and 0 < boundary < size {
+    pieces_between_lines(limits, boundary) + piece_count(limits, size - boundary)
+  } else {
+    pieces_between_lines(limits, size)
+  }
+}
+
+// How many it's split into, if it begins at this address.
+pub spec fn piece_count_at(limits: Limits, address: Int, size: Int) -> Int {
+  claim result >= 0
+
+  head = limits.bytes_before_line(address, size)
+  pieces_between_lines(limits, head) + piece_count(limits, size - head)
 }
 
 // A part is an unbroken series of bytes that have to be copied, or of neighbors that don't.
@@ -103,14 +123,20 @@ pub spec fn last_part_size(limits: Limits, requested: [Int], count: Int) -> Int 
   last_part_size(limits, requested, count - 1) + 1
 }
 
-// The pieces that the first count bytes make, if each part is split by itself.
+// The pieces that the first count bytes make, if each part is split by itself. Staged bytes cross
+// no line unless they're too many for any bounce buffer, and are then counted from one.
 pub spec fn pieces_for(limits: Limits, requested: [Int], count: Int) -> Int {
   decreases count
   claim result >= 0
 
   if count <= 0 { return 0 }
   size = last_part_size(limits, requested, count)
-  pieces_for(limits, requested, count - size) + piece_count(limits, size)
+  pieces_for(limits, requested, count - size)
+    + if must_copy(limits, requested, count - 1) {
+      piece_count(limits, size)
+    } else {
+      piece_count_at(limits, requested.get(count - size) else 0, size)
+    }
 }
 
 pub spec fn pieces_needed(limits: Limits, buffers: [Span]) -> Int {

@@ -7,15 +7,16 @@
 part proofs/fit
 
 import ./bytewise {
-  addresses_of, is_break, is_series, last_part_size, must_copy, piece_count, pieces_for, room_for,
-  rounded_up, starts_part,
+  addresses_of, is_break, is_series, last_part_size, must_copy, piece_count, piece_count_at,
+  pieces_between_lines, pieces_for, room_for, rounded_up, starts_part,
 }
 import ./layout {
   Request, direct_bytes_need_no_copy, direct_part, other_bytes_must_be_copied, split_size,
   room_only_grows, staged_bytes_take_room,
 }
+import ./proofs/counts { lines_add_pieces, longer_parts_have_more_pieces, pieces_hold }
 import ./proofs/moves
-import ./proofs/parts { part_goes_on, pieces_hold, pieces_only_grow }
+import ./proofs/parts { part_goes_on, pieces_only_grow }
 import ./limits { Limits }
 import ./spans { Span, are_runs, total_size }
 import ./staging { align_up }
@@ -94,6 +95,7 @@ fn Gauge.add_run(edit self, run: Span) -> Bool {
 
 inline fn Gauge.keep_in_place(edit self, part: Span) -> Bool {
   proved require @is_exact() and is_direct_part(@limits, @request.addresses, @size, part.size)
+  proved require @request.addresses[@size] == part.address
   proved require @size % @limits.size_alignment == 0 and part.size % @limits.size_alignment == 0
   claim if result { @is_exact() and @size == old @size + part.size } else { @is_full() }
 
@@ -136,7 +138,10 @@ fn Gauge.stage(edit self, size: Size) -> Bool {
 
 // Takes the pieces for as much of a part as there are pieces left for, and returns its size.
 inline fn take_pieces(limits: Limits, edit pieces_left: Size, part: Span) -> Size {
-  proved require limits.error() is none
+  proved require limits.error() is none and part.size > 0
+  claim result <= part.size
+  claim pieces_left == old pieces_left - piece_count_at(limits, part.address, result)
+  claim result == part.size or piece_count_at(limits, part.address, result + 1) > old pieces_left
 
   // Most parts are one piece.
   head = limits.size_before_line(part)
@@ -162,6 +167,7 @@ pub fn count_pieces(limits: Limits, size: Size) -> Size {
   claim result == piece_count(limits, size)
 
   if limits.boundary is some(boundary) and size > boundary {
+    proof lines_add_pieces(limits, boundary, size / boundary, size % boundary)
     return size / boundary * count_between_lines(limits, boundary)
       + count_between_lines(limits, size % boundary)
   }
@@ -171,7 +177,7 @@ pub fn count_pieces(limits: Limits, size: Size) -> Size {
 
 fn count_between_lines(limits: Limits, size: Size) -> Size {
   proved require limits.error() is none
-  claim result == piece_count(limits, size)
+  claim result == pieces_between_lines(limits, size) and result <= size
 
   if size <= limits.max_piece_size { return min(size, 1) }
   more = (size - limits.max_piece_size).ceil_div(split_size(limits))
@@ -190,21 +196,36 @@ fn longest_part(limits: Limits, count: Size) -> Size {
 
   boundary = limits.boundary else return longest_between_lines(limits, count)
   per_line = count_between_lines(limits, boundary)
-  longest =
-    i128(count / per_line) * i128(boundary) + i128(longest_between_lines(limits, count % per_line))
+  lines = count / per_line
+  rest = longest_between_lines(limits, count % per_line)
+  longest = i128(lines) * i128(boundary) + i128(rest)
+  prove rest < boundary
+  proof lines_add_pieces(limits, boundary, lines, rest)
+  proof lines_add_pieces(limits, boundary, lines, rest + 1)
+  prove piece_count(limits, longest) <= count < piece_count(limits, longest + 1)
+  prove every size in 0..=Size.largest() {
+    (size <= longest) == (piece_count(limits, size) <= count)
+  } by {
+    if size <= longest {
+      longer_parts_have_more_pieces(limits, size, longest)
+    } else {
+      longer_parts_have_more_pieces(limits, longest + 1, size)
+    }
+  }
+
   Int(min(longest, i128(Size.largest())))
 }
 
 fn longest_between_lines(limits: Limits, count: Size) -> Size {
   proved require limits.error() is none
   claim every size in 0..=Size.largest() {
-    (size <= result) == (piece_count(limits, size) <= count)
+    (size <= result) == (pieces_between_lines(limits, size) <= count)
   }
 
   if count == 0 { return 0 }
   longest = i128(count - 1) * i128(split_size(limits)) + i128(limits.max_piece_size)
   prove every size in 0..=Size.largest() {
-    (size <= longest) == (piece_count(limits, size) <= count)
+    (size <= longest) == (pieces_between_lines(limits, size) <= count)
   } by {
     pieces_hold(limits, count, size)
   }

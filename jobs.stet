@@ -138,7 +138,7 @@ pub fn Planner.next_step(edit self, edit job: Job) -> Plan? fails Refusal {
 
   // No length, however wild, makes a step that fills the host's memory.
   claim if succeeds and result is some(step) {
-    step.pieces.size <= (1 << 25) + 4 * (old job).next_bytes(step.size).size
+    step.pieces.size <= (1 << 25) + @pieces_per_buffer() * (old job).next_bytes(step.size).size
   }
 
   // It covers the job's next bytes, and the job goes on from there.
@@ -194,7 +194,7 @@ fn Planner.plan_block(edit self, job: Job) -> Plan fails Refusal {
   }
 
   claim if succeeds {
-    result.pieces.size <= (1 << 25) + 4 * job.next_bytes(job.block_size).size
+    result.pieces.size <= (1 << 25) + @pieces_per_buffer() * job.next_bytes(job.block_size).size
   }
 
   size = job.block_size
@@ -212,6 +212,7 @@ fn Planner.plan_block(edit self, job: Job) -> Plan fails Refusal {
   runs = job.runs.peek(size)
   proof moves.cutting_keeps_the_first_bytes(job.runs.rest(), size)
   proof moves.spans_miss_what_their_bytes_do(runs, @usable)
+  proof staged_part_takes_pieces(@limits, @usable, @usable.address, size)
   @place(lay_out_whole(@usable, runs), buffers, size, job.direction)
 }
 

@@ -12,10 +12,14 @@ part proofs/layout
 import hint
 import ./bytewise {
   addresses_of, are_staged_in, copies_only_what_it_must, fits_in_place, is_break, is_series,
-  last_part_size, longest_step, moves_needed, moves_of, must_copy, piece_count, pieces_for,
-  pieces_needed, room_for, room_needed, starts_part,
+  last_part_size, longest_step, moves_needed, moves_of, must_copy, piece_count, piece_count_at,
+  pieces_between_lines, pieces_for, pieces_needed, room_for, room_needed, starts_part,
 }
 import ./limits { Limits }
+import ./proofs/counts {
+  cutting_at_a_line, few_pieces_are_short, inner_bytes_cross_no_line, joining_adds_no_pieces,
+  no_line_adds_no_pieces, short_piece_count,
+}
 import ./proofs/moves
 import ./proofs/multiples {
   larger_alignment_implies_smaller, mask_is_remainder, multiples_add, multiples_are_in_step,
@@ -51,6 +55,7 @@ pub spec fn Layout.covers(self, requested: [Int], start: Int) -> Bool {
 pub spec fn can_stage_in(limits: Limits, bounce: Span) -> Bool {
   limits.error() is none
     and limits.reaches(bounce)
+    and limits.is_between_lines(bounce.address, bounce.size)
     and (bounce.size == 0 or bounce.address % limits.address_alignment == 0)
 }
 
@@ -96,13 +101,14 @@ pub fn lay_out(limits: Limits, bounce: Span, buffers: [Span]) -> Layout fails No
     invariant run.size > 0 or cutter.position() == 0
     invariant cutter.layout.parts.size + 2 * min(run.size, 1) <= 2 * index
     invariant if is_legal_list {
-      cutter.keeps_whole(run) and cutter.piece_count() + piece_count(limits, run.size) <= index
+      cutter.keeps_whole(run)
+        and cutter.piece_count() + piece_count_at(limits, run.address, run.size) <= index
     }
 
     proof moves.span_is_in_request(buffers, index)
     if run.is_followed_by(buffer) {
       proof if is_legal_list and run.size > 0 and buffer.size > 0 {
-        joining_adds_no_pieces(limits, run, buffer)
+        joining_adds_no_pieces(limits, run.address, run.size, buffer.size)
       }
 
       run.size += buffer.size
@@ -167,6 +173,7 @@ pub fn Layout.move_staging(edit self, limits: ProofOnly<Limits>, bounce: Span, d
   claim @is_legal(limits, bounce, bounce.address + distance) and @staged_size == old @staged_size
   claim addresses_of(@parts) == moves.shifted_addresses(addresses_of(old @parts), bounce, distance)
   claim moves_of(@copies) == moves.shifted_moves(moves_of(old @copies), distance)
+  claim total_piece_count(limits, @parts) == total_piece_count(limits, old @parts)
 
   if distance == 0 { return }
   for edit part in @parts {
@@ -175,6 +182,7 @@ pub fn Layout.move_staging(edit self, limits: ProofOnly<Limits>, bounce: Span, d
 
   for edit each in @copies { each.to += u64(distance) }
   proof moves.shifting_pieces_shifts_bytes(old @parts, @parts, bounce, distance)
+  proof shifting_keeps_pieces(limits, bounce, old @parts, @parts)
   proof moves.shifting_copies_shifts_moves(old @copies, @copies, distance)
 }
 
@@ -219,7 +227,8 @@ inline fn Cutter.add_run(edit self, run: Span) {
   claim if (old self).keeps_whole(run) {
     succeeds
       and @keeps_whole(run)
-      and @piece_count() == (old self).piece_count() + piece_count(@limits, run.size)
+      and @piece_count()
+        == (old self).piece_count() + piece_count_at(@limits, run.address, run.size)
   }
 
   if run.size == 0 { return }
@@ -252,7 +261,8 @@ fn Cutter.add_awkward_run(edit self, run: Span) {
   claim if (old self).keeps_whole(run) {
     succeeds
       and @keeps_whole(run)
-      and @piece_count() == (old self).piece_count() + piece_count(@limits, run.size)
+      and @piece_count()
+        == (old self).piece_count() + piece_count_at(@limits, run.address, run.size)
   }
 
   prove if @keeps_whole(run) { is_direct(@limits, run, @stretch_size, 0, run.size) }
@@ -364,6 +374,7 @@ fn Cutter.end_stretch(edit self) {
 
   if @stretch_size == 0 { return }
   offset = @layout.staged_size - @stretch_size
+  proof staged_part_takes_pieces(@limits, @bounce, @bounce.address + offset, @stretch_size)
   @layout.parts.push(Span { address: @bounce.address + u64(offset), size: @stretch_size })
   @stretch_size = 0
 }
@@ -397,6 +408,14 @@ fn split_at_lines(limits: Limits, take parts: List<Span>) -> List<Span> {
   proved require limits.error() is none
   proved require every part in parts { limits.suits(part.address, part.size) }
 
+  claim every piece in result { limits.allows(piece) }
+  claim every piece in result {
+    any part in old parts { piece.lies_in(part.address, part.end()) }
+  }
+
+  claim addresses_of(result) == addresses_of(old parts)
+  claim result.size == total_piece_count(limits, old parts)
+
   // Inlined, this would make plan too long to inline, which slows small requests on every device.
   hint.no_inline()
   if parts.all(part => part.size <= limits.max_piece_size and not limits.has_line_in(part)) {
@@ -413,9 +432,32 @@ fn split_at_lines(limits: Limits, take parts: List<Span>) -> List<Span> {
 // Cuts a part at each line that it crosses, and splits what's between them.
 fn add_part(edit pieces: List<Span>, limits: Limits, part: Span) {
   proved require limits.error() is none and limits.suits(part.address, part.size)
+  spec kept = old pieces.size
+  spec count = piece_count_at(limits, part.address, part.size)
+
+  claim (old pieces).is_prefix_of(pieces) and pieces.size == kept + count
+  claim every piece in pieces[kept..] {
+    limits.allows(piece) and piece.lies_in(part.address, part.end())
+  }
+
+  claim addresses_of(pieces) == addresses_of(old pieces) + part.addresses()
 
   var rest = part
   while limits.has_line_in(rest) {
+    invariant limits.suits(rest.address, rest.size)
+      and rest.end() == part.end()
+      and rest.address >= part.address
+    invariant (old pieces).is_prefix_of(pieces)
+    invariant pieces.size + piece_count_at(limits, rest.address, rest.size) == kept + count
+    invariant every piece in pieces[kept..] {
+      limits.allows(piece) and piece.lies_in(part.address, part.end())
+    }
+
+    invariant addresses_of(pieces)
+      == addresses_of(old pieces) + range_list(part.address, rest.address)
+    decreases rest.size
+
+    proof cutting_at_a_line(limits, rest.address, rest.size)
     size = limits.size_before_line(rest)
     add_pieces(edit pieces, limits, Span { address: rest.address, size })
     rest = Span { address: rest.address + u64(size), size: rest.size - size }
@@ -427,9 +469,11 @@ fn add_part(edit pieces: List<Span>, limits: Limits, part: Span) {
 // Splits a span that's legal but for its size into as few pieces as possible.
 fn add_pieces(edit pieces: List<Span>, limits: Limits, span: Span) {
   proved require limits.error() is none and limits.suits(span.address, span.size)
+  proved require limits.is_between_lines(span.address, span.size)
   spec kept = old pieces.size
 
-  claim (old pieces).is_prefix_of(pieces) and pieces.size == kept + piece_count(limits, span.size)
+  claim (old pieces).is_prefix_of(pieces)
+    and pieces.size == kept + pieces_between_lines(limits, span.size)
   claim every piece in pieces[kept..] {
     limits.allows(piece) and piece.lies_in(span.address, span.end())
   }
@@ -442,15 +486,18 @@ fn add_pieces(edit pieces: List<Span>, limits: Limits, span: Span) {
     invariant limits.suits(rest.address, rest.size)
       and rest.end() == span.end()
       and rest.address >= span.address
-    invariant pieces.size + piece_count(limits, rest.size) == kept + piece_count(limits, span.size)
+    invariant pieces.size + pieces_between_lines(limits, rest.size)
+      == kept + pieces_between_lines(limits, span.size)
     invariant every piece in pieces[kept..] {
       limits.allows(piece) and piece.lies_in(span.address, span.end())
     }
 
+    proof inner_bytes_cross_no_line(limits, span.address, span.size, rest.address, step)
     pieces.push(Span { address: rest.address, size: step })
     rest = Span { address: rest.address + u64(step), size: rest.size - step }
   }
 
+  proof inner_bytes_cross_no_line(limits, span.address, span.size, rest.address, rest.size)
   pieces.push(rest)
 }
 

@@ -1,5 +1,6 @@
 // What a device accepts.
 
+import ./proofs/multiples { mask_is_remainder }
 import ./spans { Span }
 
 pub data Limits {
@@ -82,13 +83,16 @@ internal fn Limits.without_boundary(self) -> Limits { Limits { ..self, boundary:
 // Returns how many of the span's bytes come before the first line that it crosses, or all of them.
 internal fn Limits.size_before_line(self, span: Span) -> Size {
   proved require @error() is none
+  claim result == @bytes_before_line(span.address, span.size)
 
   boundary = @boundary else return span.size
+  proof mask_is_remainder(span.address, boundary)
   min(span.size, boundary - Int(span.address & u64(boundary - 1)))
 }
 
 internal fn Limits.has_line_in(self, span: Span) -> Bool {
   proved require @error() is none
+  claim result == not @is_between_lines(span.address, span.size)
 
   @size_before_line(span) < span.size
 }
@@ -114,6 +118,14 @@ pub fn Limits.reaches(self, span: Span) -> Bool {
 // Whether these bytes are all on the same side of every line.
 pub spec fn Limits.is_between_lines(self, address: Int, size: Int) -> Bool {
   if @boundary is some(boundary) { boundary > 0 and address % boundary + size <= boundary }
+}
+
+pub spec fn Limits.bytes_before_line(self, address: Int, size: Int) -> Int {
+  if @boundary is some(boundary) and boundary > 0 {
+    min(size, boundary - address % boundary)
+  } else {
+    size
+  }
 }
 
 // What "legal" means for one piece. It's only for claims, so it shares nothing with the planner.

@@ -21,9 +21,10 @@ import ./delivery { bytes_staged, first_bytes_of }
 import ./fit { count_pieces, fewer_bytes_fit, measure }
 import ./layout {
   Layout, NoRoom, can_stage_in, lay_out, lay_out_whole, pieces_are_few, room_only_grows, split,
-  total_piece_count,
+  staged_part_takes_pieces, total_piece_count,
 }
 import ./limits as device
+import ./proofs/counts { inner_bytes_cross_no_line, short_piece_count }
 import ./proofs/moves
 import ./proofs/multiples { multiples_of_multiples }
 import ./proofs/parts { cutting_keeps_needs, pieces_only_grow }
@@ -194,6 +195,12 @@ pub fn Planner.with_id(limits: Limits, bounce_buffer: Span, id: Int) -> Planner 
   if limits.has_line_in(bounce_buffer) { fail :bounce_buffer_crosses_line }
 
   usable = bounce_buffer.from_aligned(limits.address_alignment)
+  proof if usable.size > 0 {
+    inner_bytes_cross_no_line(
+      limits, bounce_buffer.address, bounce_buffer.size, usable.address, usable.size,
+    )
+  }
+
   Planner {
     limits,
     bounce_buffer,
@@ -233,7 +240,9 @@ pub fn Planner.plan(edit self, buffers: [Span], direction: Direction) -> Plan fa
   }
 
   // No length, however wild, makes a plan that fills the host's memory.
-  claim if succeeds { result.pieces.size <= (1 << 25) + 4 * buffers.size }
+  claim if succeeds {
+    result.pieces.size <= (1 << 25) + @pieces_per_buffer() * buffers.size
+  }
 
   // Each part is split by itself, and the parts are as long as they can be.
   claim if succeeds { result.pieces.size == pieces_needed(@limits, buffers) }
@@ -324,7 +333,8 @@ inline fn Planner.place(
   }
 
   claim if succeeds {
-    result.pieces.size <= old layout.parts.size + 2 * max(1 << 24, buffers.size)
+    result.pieces.size
+      <= short_piece_count(@limits) * old layout.parts.size + 2 * max(1 << 24, buffers.size)
   }
 
   claim if succeeds and old layout.copies.is_empty() {
@@ -437,6 +447,11 @@ pub spec fn Planner.is_too_long(self, buffers: [Span]) -> Bool {
 
 internal spec fn is_long_for(buffers: [Span], unit: Int) -> Bool {
   total_size(buffers) > (1 << 24) * unit and any buffer in buffers { buffer.size > unit }
+}
+
+// The most pieces that each buffer adds to a plan's first 2^25.
+pub spec fn Planner.pieces_per_buffer(self) -> Int {
+  if @limits.boundary is none { 4 } else { 6 }
 }
 
 // When each refusal is right.

@@ -40,7 +40,7 @@ proof fn direct_bytes_need(limits: Limits, requested: [Int], position: Int, size
   decreases count
 
   claim pieces_for(limits, requested, position + count)
-    == pieces_for(limits, requested, position) + piece_count(limits, count)
+    == pieces_for(limits, requested, position) + piece_count_at(limits, requested[position], count)
   claim room_for(limits, requested, position + count) == room_for(limits, requested, position)
 
   if count > 0 {

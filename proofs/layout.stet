@@ -90,7 +90,7 @@ proof fn direct_part_takes_pieces(limits: Limits, requested: [Int], position: In
   require every i in position..position + part.size { not must_copy(limits, requested, i) }
   require starts_part(limits, requested, position)
   claim pieces_for(limits, requested, position + part.size)
-    == pieces_for(limits, requested, position) + piece_count(limits, part.size)
+    == pieces_for(limits, requested, position) + piece_count_at(limits, part.address, part.size)
 
   part_goes_on(limits, requested, position, position + part.size)
 }
@@ -203,73 +203,70 @@ pub proof fn room_only_grows(limits: Limits, requested: [Int], count: Int, more:
 }
 
 pub spec fn total_piece_count(limits: Limits, parts: [Span]) -> Int {
-  parts.sum(part => piece_count(limits, part.size))
+  parts.sum(part => piece_count_at(limits, part.address, part.size))
 }
 
 spec fn Cutter.piece_count(self) -> Int { total_piece_count(@limits, @layout.parts) }
-
-proof fn joining_adds_no_pieces(limits: Limits, run: Span, next: Span) {
-  require limits.error() is none and limits.suits(run.address, run.size)
-  require limits.allows(next) and next.address == run.end()
-  claim limits.suits(run.address, run.size + next.size)
-  claim piece_count(limits, run.size + next.size) <= piece_count(limits, run.size) + 1
-
-  multiples_add(run.size, next.size, limits.size_alignment)
-  one_more_piece_is_enough(limits, run.size, next.size)
-}
-
-proof fn one_more_piece_is_enough(limits: Limits, size: Int, more: Int) {
-  require limits.error() is none and size > 0 and 0 < more <= limits.max_piece_size
-
-  spec unit = max(limits.address_alignment, limits.size_alignment)
-
-  require size % unit == 0
-  decreases size
-
-  claim piece_count(limits, size + more) <= piece_count(limits, size) + 1
-
-  if size > limits.max_piece_size {
-    one_more_piece_is_enough(limits, size - longest_step(limits), more)
-  }
-}
-
-// Every piece but a part's last is more than half as long as a piece may be.
-proof fn pieces_are_half_full(limits: Limits, size: Int) {
-  require limits.error() is none and size >= 0
-  decreases size
-
-  claim (piece_count(limits, size) - 1) * limits.max_piece_size <= 2 * size
-
-  // An alignment is no longer than a piece, so rounding down to one loses less than half.
-  prove limits.max_piece_size < 2 * longest_step(limits)
-
-  if size > limits.max_piece_size { pieces_are_half_full(limits, size - longest_step(limits)) }
-}
 
 proof fn all_pieces_are_half_full(limits: Limits, parts: [Span]) {
   require limits.error() is none
   decreases parts.size
 
-  claim (total_piece_count(limits, parts) - parts.size) * limits.max_piece_size
+  claim (total_piece_count(limits, parts) - short_piece_count(limits) * parts.size)
+      * limits.length_unit()
     <= 2 * total_size(parts)
 
   if parts.last() is some(last) {
     all_pieces_are_half_full(limits, parts[..parts.size - 1])
-    pieces_are_half_full(limits, last.size)
+    few_pieces_are_short(limits, last.address, last.size)
   }
 }
 
-// The parts stand for the buffers, which either add up to at most `count` of the longest pieces, or
-// are each no longer than one.
+// The parts stand for the buffers, which either add up to at most `count` of length_unit, or are
+// each no longer than one.
 pub proof fn pieces_are_few(limits: Limits, buffers: [Span], parts: [Span], count: Int) {
   require limits.error() is none and count >= 0
   require addresses_of(parts).size == addresses_of(buffers).size
-  require total_size(buffers) <= count * limits.max_piece_size
-    or every buffer in buffers { buffer.size <= limits.max_piece_size }
-  claim total_piece_count(limits, parts) <= parts.size + 2 * max(count, buffers.size)
+  require total_size(buffers) <= count * limits.length_unit()
+    or every buffer in buffers { buffer.size <= limits.length_unit() }
+  claim total_piece_count(limits, parts)
+    <= short_piece_count(limits) * parts.size + 2 * max(count, buffers.size)
 
   moves.one_address_for_each_byte(buffers)
   moves.one_address_for_each_byte(parts)
   all_pieces_are_half_full(limits, parts)
-  prove total_size(buffers) <= max(count, buffers.size) * limits.max_piece_size
+  prove total_size(buffers) <= max(count, buffers.size) * limits.length_unit()
+}
+
+// Staged parts cross no line, wherever in the bounce buffer they are.
+pub proof fn staged_part_takes_pieces(limits: Limits, bounce: Span, address: Int, size: Int) {
+  require can_stage_in(limits, bounce) and size > 0
+  require bounce.address <= address and address + size <= bounce.end()
+  claim piece_count_at(limits, address, size) == piece_count(limits, size)
+
+  inner_bytes_cross_no_line(limits, bounce.address, bounce.size, address, size)
+  no_line_adds_no_pieces(limits, address, size)
+}
+
+proof fn shifting_keeps_pieces(limits: Limits, bounce: Span, parts: [Span], shifted: [Span]) {
+  require can_stage_in(limits, bounce) and shifted.size == parts.size
+  require every i, part in parts {
+    shifted[i] == part
+      or (shifted[i].size == part.size > 0
+        and part.lies_in(bounce.address, bounce.end())
+        and shifted[i].lies_in(bounce.address, bounce.end()))
+  }
+
+  decreases parts.size
+
+  claim total_piece_count(limits, shifted) == total_piece_count(limits, parts)
+
+  last = parts.size - 1
+  if last >= 0 {
+    shifting_keeps_pieces(limits, bounce, parts[..last], shifted[..last])
+    if shifted[last] != parts[last] {
+      staged_part_takes_pieces(limits, bounce, parts[last].address, parts[last].size)
+      staged_part_takes_pieces(limits, bounce, shifted[last].address, shifted[last].size)
+    }
+  }
 }

@@ -27,3 +27,8 @@ pub proof fn multiples_of_multiples(n: Int, large: Int, small: Int) {
   require n >= 0, large > 0, small > 0, n % large == 0, large % small == 0
   claim n % small == 0
 }
+
+pub proof fn remainders_add(a: Int, b: Int, unit: Int) {
+  require a >= 0, b >= 0, unit > 0, a % unit + b < unit
+  claim (a + b) % unit == a % unit + b
+}

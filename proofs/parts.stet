@@ -1,10 +1,8 @@
 // Facts about the pieces and the room that a request's first bytes need.
 
-import ../bytewise {
-  fits_in_place, last_part_size, longest_step, must_copy, piece_count, pieces_for, room_for,
-  starts_part,
-}
+import ../bytewise { fits_in_place, last_part_size, must_copy, pieces_for, room_for, starts_part }
 import ../limits { Limits }
+import ./counts { longer_parts_have_more_pieces, longer_parts_have_more_pieces_at }
 
 // The bytes from start up to end are all in one part, which may have begun before them.
 pub proof fn part_goes_on(limits: Limits, requested: [Int], start: Int, end: Int) {
@@ -18,18 +16,6 @@ pub proof fn part_goes_on(limits: Limits, requested: [Int], start: Int, end: Int
   if end > start + 1 { part_goes_on(limits, requested, start, end - 1) }
 }
 
-pub proof fn longer_parts_have_more_pieces(limits: Limits, size: Int, more: Int) {
-  require size <= more
-  decreases size
-
-  claim piece_count(limits, size) <= piece_count(limits, more)
-
-  step = longest_step(limits)
-  if size > limits.max_piece_size and step > 0 {
-    longer_parts_have_more_pieces(limits, size - step, more - step)
-  }
-}
-
 pub proof fn pieces_only_grow(limits: Limits, requested: [Int], count: Int, more: Int) {
   require 0 <= count <= more
   decreases more
@@ -40,6 +26,7 @@ pub proof fn pieces_only_grow(limits: Limits, requested: [Int], count: Int, more
     pieces_only_grow(limits, requested, count, more - 1)
     size = last_part_size(limits, requested, more)
     longer_parts_have_more_pieces(limits, size - 1, size)
+    longer_parts_have_more_pieces_at(limits, requested.get(more - size) else 0, size - 1, size)
   }
 }
 
@@ -73,15 +60,4 @@ pub proof fn cutting_keeps_needs(limits: Limits, requested: [Int], size: Int, co
     cutting_keeps_needs(limits, requested, size, count - 1)
     cutting_keeps_needs(limits, requested, size, count - last_part_size(limits, requested, count))
   }
-}
-
-pub proof fn pieces_hold(limits: Limits, count: Int, size: Int) {
-  require count >= 1 and longest_step(limits) > 0
-  decreases count
-
-  spec step = longest_step(limits)
-
-  claim (piece_count(limits, size) <= count) == (size <= (count - 1) * step + limits.max_piece_size)
-
-  if count > 1 { pieces_hold(limits, count - 1, size - step) }
 }

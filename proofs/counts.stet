@@ -1,0 +1,200 @@
+// Facts about lines, and about how many pieces one part is split into.
+
+import ../bytewise { longest_step, piece_count, piece_count_at, pieces_between_lines }
+import ../limits { Limits }
+import ./multiples {
+  larger_alignment_implies_smaller, multiples_add, multiples_are_in_step, remainders_add,
+}
+
+pub proof fn inner_bytes_cross_no_line(
+  limits: Limits,
+  address: Int,
+  size: Int,
+  inner: Int,
+  count: Int,
+) {
+  require limits.is_between_lines(address, size)
+  require 0 <= address <= inner and count > 0 and inner + count <= address + size
+  claim limits.is_between_lines(inner, count)
+
+  if limits.boundary is some(boundary) { remainders_add(address, inner - address, boundary) }
+}
+
+pub proof fn no_line_adds_no_pieces(limits: Limits, address: Int, size: Int) {
+  require address >= 0 and size >= 0 and limits.is_between_lines(address, size)
+  claim piece_count_at(limits, address, size) == pieces_between_lines(limits, size)
+  claim piece_count(limits, size) == pieces_between_lines(limits, size)
+}
+
+// A line is aligned in both ways, so the bytes on each side of it suit the device if all of them
+// do.
+pub proof fn cutting_at_a_line(limits: Limits, address: Int, size: Int) {
+  require limits.error() is none and limits.suits(address, size)
+  require not limits.is_between_lines(address, size)
+
+  spec head = limits.bytes_before_line(address, size)
+
+  claim 0 < head < size and limits.is_between_lines(address, head)
+  claim limits.suits(address, head) and limits.suits(address + head, size - head)
+  claim piece_count_at(limits, address, size)
+    == pieces_between_lines(limits, head) + piece_count_at(limits, address + head, size - head)
+
+  if limits.boundary is some(boundary) {
+    prove (address + head) % boundary == 0
+    larger_alignment_implies_smaller(address + head, limits.address_alignment, boundary)
+    multiples_are_in_step(address + head, address, limits.address_alignment)
+    larger_alignment_implies_smaller(head, limits.size_alignment, limits.address_alignment)
+    multiples_are_in_step(size, head, limits.size_alignment)
+  }
+}
+
+proof fn more_bytes_have_more_pieces(limits: Limits, size: Int, more: Int) {
+  require size <= more
+  decreases size
+
+  claim pieces_between_lines(limits, size) <= pieces_between_lines(limits, more)
+
+  step = longest_step(limits)
+  if size > limits.max_piece_size and step > 0 {
+    more_bytes_have_more_pieces(limits, size - step, more - step)
+  }
+}
+
+pub proof fn longer_parts_have_more_pieces(limits: Limits, size: Int, more: Int) {
+  require size <= more
+  decreases size
+
+  claim piece_count(limits, size) <= piece_count(limits, more)
+
+  more_bytes_have_more_pieces(limits, size, more)
+  if limits.boundary is some(boundary) and boundary > 0 {
+    if size > boundary {
+      longer_parts_have_more_pieces(limits, size - boundary, more - boundary)
+    } else {
+      more_bytes_have_more_pieces(limits, size, boundary)
+    }
+  }
+}
+
+pub proof fn longer_parts_have_more_pieces_at(limits: Limits, address: Int, size: Int, more: Int) {
+  require size <= more
+  claim piece_count_at(limits, address, size) <= piece_count_at(limits, address, more)
+
+  head = limits.bytes_before_line(address, size)
+  longer_head = limits.bytes_before_line(address, more)
+  more_bytes_have_more_pieces(limits, head, longer_head)
+  longer_parts_have_more_pieces(limits, size - head, more - longer_head)
+}
+
+pub proof fn pieces_hold(limits: Limits, count: Int, size: Int) {
+  require count >= 1 and longest_step(limits) > 0
+  decreases count
+
+  spec step = longest_step(limits)
+
+  claim (pieces_between_lines(limits, size) <= count)
+    == (size <= (count - 1) * step + limits.max_piece_size)
+
+  if count > 1 { pieces_hold(limits, count - 1, size - step) }
+}
+
+// The bytes from one line to the next always make the same number of pieces.
+pub proof fn lines_add_pieces(limits: Limits, boundary: Size, lines: Int, rest: Int) {
+  require limits.boundary == some(boundary)
+    and boundary > 0
+    and lines >= 0
+    and 0 <= rest <= boundary
+  decreases lines
+
+  claim piece_count(limits, lines * boundary + rest)
+    == lines * pieces_between_lines(limits, boundary) + pieces_between_lines(limits, rest)
+
+  if lines > 0 { lines_add_pieces(limits, boundary, lines - 1, rest) }
+}
+
+proof fn one_more_piece_is_enough(limits: Limits, size: Int, more: Int) {
+  require limits.error() is none and size > 0 and 0 < more <= limits.max_piece_size
+
+  spec unit = max(limits.address_alignment, limits.size_alignment)
+
+  require size % unit == 0
+  decreases size
+
+  claim pieces_between_lines(limits, size + more) <= pieces_between_lines(limits, size) + 1
+
+  if size > limits.max_piece_size {
+    one_more_piece_is_enough(limits, size - longest_step(limits), more)
+  }
+}
+
+pub proof fn joining_adds_no_pieces(limits: Limits, address: Int, size: Int, more: Int) {
+  require limits.error() is none and limits.suits(address, size)
+  require limits.suits(address + size, more) and more <= limits.max_piece_size
+  require limits.is_between_lines(address + size, more)
+  decreases size
+
+  claim limits.suits(address, size + more)
+  claim piece_count_at(limits, address, size + more) <= piece_count_at(limits, address, size) + 1
+
+  multiples_add(size, more, limits.size_alignment)
+  multiples_are_in_step(address + size, address, limits.address_alignment)
+  head = limits.bytes_before_line(address, size + more)
+  if limits.is_between_lines(address, size + more) {
+    one_more_piece_is_enough(limits, size, more)
+  } else if head < size {
+    cutting_at_a_line(limits, address, size)
+    cutting_at_a_line(limits, address, size + more)
+    joining_adds_no_pieces(limits, address + head, size - head, more)
+  } else if limits.boundary is some(boundary) {
+    // The last bytes cross no line, so this one is just before them.
+    if head > size { remainders_add(address, size, boundary) }
+    prove head == size
+    prove piece_count(limits, more) == 1
+  }
+}
+
+// Unless there's only one, the pieces are on average at least half as long as a piece may be.
+proof fn pieces_are_half_full(limits: Limits, size: Int) {
+  require limits.error() is none and size >= 0
+  decreases size
+
+  claim size <= limits.max_piece_size
+    or pieces_between_lines(limits, size) * limits.max_piece_size <= 2 * size
+
+  // An alignment is no longer than a piece, so rounding down to one loses less than half.
+  prove limits.max_piece_size < 2 * longest_step(limits)
+
+  if size > limits.max_piece_size { pieces_are_half_full(limits, size - longest_step(limits)) }
+}
+
+proof fn a_unit_makes_two_pieces(limits: Limits, size: Int) {
+  require limits.error() is none and size >= 0
+  decreases size
+
+  spec unit = limits.length_unit()
+
+  claim (pieces_between_lines(limits, size) - 1) * unit <= 2 * size
+  claim (piece_count(limits, size) - 1) * unit <= 2 * size
+
+  pieces_are_half_full(limits, size)
+  if limits.boundary is some(boundary) and size > boundary {
+    pieces_are_half_full(limits, boundary)
+    prove pieces_between_lines(limits, boundary) * unit <= 2 * boundary
+    a_unit_makes_two_pieces(limits, size - boundary)
+  }
+}
+
+// How many of a part's pieces may be short. They're its last, and the last before its first line.
+pub spec fn short_piece_count(limits: Limits) -> Int {
+  if limits.boundary is none { 1 } else { 2 }
+}
+
+pub proof fn few_pieces_are_short(limits: Limits, address: Int, size: Int) {
+  require limits.error() is none and address >= 0 and size >= 0
+  claim (piece_count_at(limits, address, size) - short_piece_count(limits)) * limits.length_unit()
+    <= 2 * size
+
+  head = limits.bytes_before_line(address, size)
+  a_unit_makes_two_pieces(limits, head)
+  a_unit_makes_two_pieces(limits, size - head)
+}
