@@ -1,7 +1,11 @@
 // This file is only here for its proofs, and the package's users can't import it.
 
-import ./bytewise { addresses_of, is_series, moves_needed, moves_of, must_copy, reversed_moves }
+import ./bytewise {
+  addresses_of, copies_only_what_it_must, is_series, moves_needed, moves_of, must_copy,
+  reversed_moves, room_for, room_needed,
+}
 import ./proofs/moves
+import ./proofs/multiples { remainders_add }
 import ./scatter {
   ByteCopy, Direction, Job, Limits, Plan, Planner, Refusal, Span, held_space_is_in_no_hole,
   idle_planner_has_room,
@@ -118,6 +122,48 @@ pub fn plan_short_delivery(
     delivered,
   )
   (plan, copies)
+}
+
+// Every piece of a plan or a step is one that the limits allow. This shows, in the device's terms,
+// that such a piece never steps over a line.
+pub proof fn only_a_first_byte_is_at_a_line(limits: Limits, piece: Span, address: Int) {
+  require limits.allows(piece) and piece.address < address < piece.end()
+  claim if limits.boundary is some(boundary) { address % boundary != 0 }
+
+  if limits.boundary is some(boundary) {
+    remainders_add(piece.address, address - piece.address, boundary)
+  }
+}
+
+// A plan stages the bytes, and holds the space, that it would with no boundary.
+pub fn plan_with_boundary(edit planner: Planner, buffers: [Span], direction: Direction) -> Plan
+    fails Refusal {
+  spec unlined = (old planner).limits.without_boundary()
+
+  claim if succeeds {
+    copies_only_what_it_must(unlined, addresses_of(buffers), addresses_of(result.pieces))
+      and (old planner).is_lowest_block(result.staging, room_needed(unlined, buffers))
+  }
+
+  proof lines_force_no_copies(planner.limits, addresses_of(buffers), addresses_of(buffers).size)
+  planner.plan(buffers, direction)
+}
+
+proof fn lines_force_no_copies(limits: Limits, requested: [Int], count: Int) {
+  decreases count
+
+  spec unlined = limits.without_boundary()
+
+  claim every i in 0..count {
+    must_copy(unlined, requested, i) == must_copy(limits, requested, i)
+  }
+
+  claim room_for(unlined, requested, count) == room_for(limits, requested, count)
+
+  if count > 0 {
+    lines_force_no_copies(limits, requested, count - 1)
+    prove must_copy(unlined, requested, count - 1) == must_copy(limits, requested, count - 1)
+  }
 }
 
 // A plan copies just the bytes that must_copy names, and this shows that it names none needlessly.
