@@ -199,10 +199,11 @@ fn longest_part(limits: Limits, count: Size) -> Size {
   lines = count / per_line
   rest = longest_between_lines(limits, count % per_line)
   longest = i128(lines) * i128(boundary) + i128(rest)
+
+  // The pieces that are left over don't reach the next line.
   prove rest < boundary
   proof lines_add_pieces(limits, boundary, lines, rest)
   proof lines_add_pieces(limits, boundary, lines, rest + 1)
-  prove piece_count(limits, longest) <= count < piece_count(limits, longest + 1)
   prove every size in 0..=Size.largest() {
     (size <= longest) == (piece_count(limits, size) <= count)
   } by {

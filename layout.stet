@@ -18,7 +18,7 @@ import ./bytewise {
 import ./limits { Limits }
 import ./proofs/counts {
   cutting_at_a_line, few_pieces_are_short, inner_bytes_cross_no_line, joining_adds_no_pieces,
-  no_line_adds_no_pieces, short_piece_count,
+  short_piece_count,
 }
 import ./proofs/moves
 import ./proofs/multiples {
@@ -265,7 +265,6 @@ fn Cutter.add_awkward_run(edit self, run: Span) {
         == (old self).piece_count() + piece_count_at(@limits, run.address, run.size)
   }
 
-  prove if @keeps_whole(run) { is_direct(@limits, run, @stretch_size, 0, run.size) }
   (start, end) = direct_part(@limits, run, @stretch_size) else {
     @stage(run.address, run.size)
     return
@@ -447,14 +446,8 @@ fn add_part(edit pieces: List<Span>, limits: Limits, part: Span) {
     invariant limits.suits(rest.address, rest.size)
       and rest.end() == part.end()
       and rest.address >= part.address
-    invariant (old pieces).is_prefix_of(pieces)
     invariant pieces.size + piece_count_at(limits, rest.address, rest.size) == kept + count
-    invariant every piece in pieces[kept..] {
-      limits.allows(piece) and piece.lies_in(part.address, part.end())
-    }
 
-    invariant addresses_of(pieces)
-      == addresses_of(old pieces) + range_list(part.address, rest.address)
     decreases rest.size
 
     proof cutting_at_a_line(limits, rest.address, rest.size)
@@ -492,11 +485,13 @@ fn add_pieces(edit pieces: List<Span>, limits: Limits, span: Span) {
       limits.allows(piece) and piece.lies_in(span.address, span.end())
     }
 
+    // Each piece is within the span, so it crosses no line either.
     proof inner_bytes_cross_no_line(limits, span.address, span.size, rest.address, step)
     pieces.push(Span { address: rest.address, size: step })
     rest = Span { address: rest.address + u64(step), size: rest.size - step }
   }
 
+  // Nor does the last.
   proof inner_bytes_cross_no_line(limits, span.address, span.size, rest.address, rest.size)
   pieces.push(rest)
 }

@@ -5,7 +5,6 @@ import ./bytewise {
   reversed_moves, room_for, room_needed,
 }
 import ./proofs/moves
-import ./proofs/multiples { remainders_add }
 import ./scatter {
   ByteCopy, Direction, Job, Limits, Plan, Planner, Refusal, Span, held_space_is_in_no_hole,
   idle_planner_has_room,
@@ -129,10 +128,6 @@ pub fn plan_short_delivery(
 pub proof fn only_a_first_byte_is_at_a_line(limits: Limits, piece: Span, address: Int) {
   require limits.allows(piece) and piece.address < address < piece.end()
   claim if limits.boundary is some(boundary) { address % boundary != 0 }
-
-  if limits.boundary is some(boundary) {
-    remainders_add(piece.address, address - piece.address, boundary)
-  }
 }
 
 // A plan stages the bytes, and holds the space, that it would with no boundary.
@@ -160,10 +155,7 @@ proof fn lines_force_no_copies(limits: Limits, requested: [Int], count: Int) {
 
   claim room_for(unlined, requested, count) == room_for(limits, requested, count)
 
-  if count > 0 {
-    lines_force_no_copies(limits, requested, count - 1)
-    prove must_copy(unlined, requested, count - 1) == must_copy(limits, requested, count - 1)
-  }
+  if count > 0 { lines_force_no_copies(limits, requested, count - 1) }
 }
 
 // A plan copies just the bytes that must_copy names, and this shows that it names none needlessly.

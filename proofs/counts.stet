@@ -2,9 +2,7 @@
 
 import ../bytewise { longest_step, piece_count, piece_count_at, pieces_between_lines }
 import ../limits { Limits }
-import ./multiples {
-  larger_alignment_implies_smaller, multiples_add, multiples_are_in_step, remainders_add,
-}
+import ./multiples { multiples_are_in_step, remainders_add }
 
 pub proof fn inner_bytes_cross_no_line(
   limits: Limits,
@@ -16,14 +14,6 @@ pub proof fn inner_bytes_cross_no_line(
   require limits.is_between_lines(address, size)
   require 0 <= address <= inner and count > 0 and inner + count <= address + size
   claim limits.is_between_lines(inner, count)
-
-  if limits.boundary is some(boundary) { remainders_add(address, inner - address, boundary) }
-}
-
-pub proof fn no_line_adds_no_pieces(limits: Limits, address: Int, size: Int) {
-  require address >= 0 and size >= 0 and limits.is_between_lines(address, size)
-  claim piece_count_at(limits, address, size) == pieces_between_lines(limits, size)
-  claim piece_count(limits, size) == pieces_between_lines(limits, size)
 }
 
 // A line is aligned in both ways, so the bytes on each side of it suit the device if all of them
@@ -41,10 +31,7 @@ pub proof fn cutting_at_a_line(limits: Limits, address: Int, size: Int) {
 
   if limits.boundary is some(boundary) {
     prove (address + head) % boundary == 0
-    larger_alignment_implies_smaller(address + head, limits.address_alignment, boundary)
     multiples_are_in_step(address + head, address, limits.address_alignment)
-    larger_alignment_implies_smaller(head, limits.size_alignment, limits.address_alignment)
-    multiples_are_in_step(size, head, limits.size_alignment)
   }
 }
 
@@ -136,20 +123,16 @@ pub proof fn joining_adds_no_pieces(limits: Limits, address: Int, size: Int, mor
   claim limits.suits(address, size + more)
   claim piece_count_at(limits, address, size + more) <= piece_count_at(limits, address, size) + 1
 
-  multiples_add(size, more, limits.size_alignment)
   multiples_are_in_step(address + size, address, limits.address_alignment)
   head = limits.bytes_before_line(address, size + more)
   if limits.is_between_lines(address, size + more) {
     one_more_piece_is_enough(limits, size, more)
   } else if head < size {
     cutting_at_a_line(limits, address, size)
-    cutting_at_a_line(limits, address, size + more)
     joining_adds_no_pieces(limits, address + head, size - head, more)
   } else if limits.boundary is some(boundary) {
     // The last bytes cross no line, so this one is just before them.
     if head > size { remainders_add(address, size, boundary) }
-    prove head == size
-    prove piece_count(limits, more) == 1
   }
 }
 
@@ -178,8 +161,6 @@ proof fn a_unit_makes_two_pieces(limits: Limits, size: Int) {
 
   pieces_are_half_full(limits, size)
   if limits.boundary is some(boundary) and size > boundary {
-    pieces_are_half_full(limits, boundary)
-    prove pieces_between_lines(limits, boundary) * unit <= 2 * boundary
     a_unit_makes_two_pieces(limits, size - boundary)
   }
 }
@@ -195,6 +176,5 @@ pub proof fn few_pieces_are_short(limits: Limits, address: Int, size: Int) {
     <= 2 * size
 
   head = limits.bytes_before_line(address, size)
-  a_unit_makes_two_pieces(limits, head)
   a_unit_makes_two_pieces(limits, size - head)
 }

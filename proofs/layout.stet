@@ -243,9 +243,6 @@ pub proof fn staged_part_takes_pieces(limits: Limits, bounce: Span, address: Int
   require can_stage_in(limits, bounce) and size > 0
   require bounce.address <= address and address + size <= bounce.end()
   claim piece_count_at(limits, address, size) == piece_count(limits, size)
-
-  inner_bytes_cross_no_line(limits, bounce.address, bounce.size, address, size)
-  no_line_adds_no_pieces(limits, address, size)
 }
 
 proof fn shifting_keeps_pieces(limits: Limits, bounce: Span, parts: [Span], shifted: [Span]) {
@@ -264,9 +261,5 @@ proof fn shifting_keeps_pieces(limits: Limits, bounce: Span, parts: [Span], shif
   last = parts.size - 1
   if last >= 0 {
     shifting_keeps_pieces(limits, bounce, parts[..last], shifted[..last])
-    if shifted[last] != parts[last] {
-      staged_part_takes_pieces(limits, bounce, parts[last].address, parts[last].size)
-      staged_part_takes_pieces(limits, bounce, shifted[last].address, shifted[last].size)
-    }
   }
 }
