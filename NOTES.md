@@ -1,7 +1,7 @@
 # Notes
 
 ## Open questions
-- Is it right that a boundary can make a request too long? The ticket doesn't name that refusal, but cutting a wild length at every line would break rule 7. So the rule is kept, and only a request of more than 2^25 times the boundary is newly refused, as README.md's table says.
+- Is it right that a boundary can make a request too long? The ticket doesn't name that refusal, but cutting a wild length at every line would break rule 7. So the rule is kept, and only a request of more than 2^25 times the boundary is newly refused, as README.md says.
 
 ## Rules that must always hold
 1. The device is never handed a transfer that breaks one of its limits.
@@ -17,7 +17,7 @@
 11. A step is never called busy unless waiting for a release can help.
 12. No piece of any plan or step crosses a line, which is a multiple of the boundary.
 13. An ordinary plan has the same copies and staging space as it would with no boundary.
-14. A boundary costs nothing, in answers or in speed, to a device that has none.
+14. A device with no boundary has no line anywhere, and isn't slowed by the rules for lines.
 
 ## Other rules
 - Empty buffers are ignored, wherever they point. A request with no bytes has no transfers.

@@ -35,12 +35,13 @@ demo/main.stet is a longer program, which `stet run demo/main.stet` runs.
 | `max_piece_size` | The longest piece. It can't be less than either alignment. | no limit |
 | `max_pieces` | The most pieces in a transfer. A longer request becomes several transfers, unless you plan it as a job. | no limit |
 | `lowest_address`, `highest_address` | The memory that the device reaches, with both ends included. | all of it |
+| `boundary` | No piece crosses a multiple of this power of two. It needs `size_alignment` ≤ `address_alignment` ≤ `boundary`. | none |
 
 - Make one `Planner` for each device, with a bounce buffer that the device reaches and nothing else uses.
 - Make all of a plan's `copies_before`, run its `transfers()` in order, make all of its `copies_after`, and `release` it. A program that drops a plan or releases it twice doesn't compile. Any number of plans may be in flight, and they may finish in any order.
 - Release each plan to the planner that made it, since any other panics. After a device reset, release the plans that were in flight, and then keep the planner or replace it.
 - The direction is `:to_device`, `:from_device` or `:both_ways`. **If a device may deliver less than you asked for, make `copies_after_first(n)` in place of `copies_after`,** as shown below. Otherwise the missing bytes can be filled with what an earlier request left in the bounce buffer, and old bytes can be put back over delivered ones.
-- A plan lists all of its pieces, so a request may add up to 2^24 times `max_piece_size`, which is 64 GiB in pieces of 4 KiB. It may be longer if none of its buffers is longer than `max_piece_size`. Split any other into several requests.
+- A plan lists all of its pieces, so a request may add up to 2^24 times `max_piece_size`, which is 64 GiB in pieces of 4 KiB. It may be longer if none of its buffers is longer than `max_piece_size`. Split any other into several requests. With a `boundary`, read `max_piece_size` here and in the next table as the smaller of it and twice the boundary. So with a boundary of 4 KiB alone, a request may add up to 128 GiB.
 
 | `plan` fails with | When |
 |-|-|
@@ -51,6 +52,22 @@ demo/main.stet is a longer program, which `stet run demo/main.stet` runs.
 | `:total_too_large` | They add up to more than 2^56 bytes. |
 | `:buffer_wraps(index)` | That buffer runs past the last 64-bit address. |
 | `:buffer_in_bounce_buffer(index)` | That buffer overlaps the bounce buffer. |
+
+### A boundary
+Some disk and USB controllers can't take a piece that crosses a 64 KiB line in memory. Describe one with `Limits { boundary: 65536 }`. The boundary's multiples are *lines*. A piece may start at a line, or end just before one, but never has bytes on both sides of one.
+
+- Bytes that are used in place are cut at every line, even where adjacent buffers would be joined. What's between two lines is then split into the fewest pieces.
+- The extra pieces count toward `max_pieces`. So a request may have more transfers, a job's step may be shorter, and a block may become scattered.
+- Copies aren't cut at lines. An ordinary plan has the same copies and staging space as it would with no boundary.
+
+After its other checks, making a planner fails with the first of these that's true.
+
+| `SetupError` | When |
+|-|-|
+| `:bad_limits(:boundary_not_power_of_two)` | The boundary isn't a power of two. |
+| `:bad_limits(:boundary_below_address_alignment)` | It's less than `address_alignment`. |
+| `:bad_limits(:size_alignment_above_address_alignment)` | There's a boundary, and `size_alignment` is more than `address_alignment`. |
+| `:bounce_buffer_crosses_line` | The bounce buffer, as you gave it, crosses a line. An empty one never does. |
 
 ### When a device stops short
 `plan.copies_after_first(n)` returns `copies_after`, less every byte past the request's first n.
@@ -118,13 +135,14 @@ If not even one block fits, `next_step` fails with the first of these that's tru
 
 ## What's proved
 These are about what `Planner.plan` returns, for any limits, request and direction, and whatever else is in flight.
-- Every transfer meets all the limits, including `max_pieces`, and there are as few transfers as will hold the plan's pieces.
+- Every transfer meets all the limits, including `max_pieces` and `boundary`, so no piece crosses a line. There are as few transfers as will hold the plan's pieces.
 - The transfers cover each requested byte once, in order. Each byte is either used in place, or has a place of its own in the plan's staging space.
 - The copies move exactly the staged bytes, between the buffers and those places, in the direction that you asked for.
 - A legal list that's clear of the bounce buffer, and has at most 2^56 bytes, is always accepted. It needs no copying, and has no more pieces than buffers.
 - In any list, a byte is copied only if no legal plan could leave it in place. With a `size_alignment`, that can be all of an aligned buffer that comes after bytes whose total isn't aligned.
+- A plan stages just the bytes that it would with no boundary, and needs the same room for them.
 - A malformed request is refused, for a fault that it really has. Any other is refused as too small exactly when its staged bytes, with their padding, wouldn't fit an idle planner. If they would, it's refused as too long exactly when the table says, and otherwise as busy exactly when no unbroken free space has room. Any that's left gets the lowest block that has.
-- A plan has at most 2^25 pieces, plus four for each buffer.
+- A plan has at most 2^25 pieces, plus four for each buffer, or six with a boundary.
 - A refused request leaves the planner exactly as it was, so it keeps no staging space.
 - Planning always ends, and never panics, unless the host runs out of memory.
 
@@ -134,14 +152,14 @@ These are about `copies_after_first(n)`, for any such plan and any n.
 
 These are about jobs, for any limits, request, direction and sizes, and whatever else is in flight.
 - A job starts exactly when its request is well formed and its sizes are as the table says. A malformed request is refused for a fault that it really has, whatever the sizes.
-- The steps cover each byte from the job's start once, in order, and have the right `start` and `size`. Each is one legal transfer of whole blocks, within the largest step, and its copies move exactly its staged bytes. The job is finished exactly when no bytes are left.
+- The steps cover each byte from the job's start once, in order, and have the right `start` and `size`. Each is one legal transfer of whole blocks, within the largest step, with no piece that crosses a line, and its copies move exactly its staged bytes. The job is finished exactly when no bytes are left.
 - Unless the next block is scattered, no more blocks would be accepted as one transfer. The step has as many pieces as a request of its bytes, copies only the bytes that the limits force, and holds the lowest staging space that has room.
 - A scattered block is a step by itself, and all of it lies in one unbroken part of the bounce buffer, the lowest that has room.
-- A step has at most 2^25 pieces, plus four for each of its buffers.
+- A step has at most 2^25 pieces, plus four for each of its buffers, or six with a boundary.
 - A step is refused exactly as the table says, and that leaves the planner and the job as they were. A step that's called busy would be given if the planner were idle.
 - Starting a job, and asking its own planner for a step, always end and never panic, unless the host runs out of memory.
 
-A planner can be made exactly when its limits are as the table says, allow at least one piece and one address, and reach all of the bounce buffer. proved.stet shows that these then hold through any series of calls on it, and a job's steps count as plans.
+A planner can be made exactly when its limits are as the table says, allow at least one piece and one address, and reach all of the bounce buffer, and that crosses no line. proved.stet shows that these then hold through any series of calls on it, and a job's steps count as plans.
 - Plans in flight never share staging space. What's free is exactly the bounce buffer, from its first aligned address, less what they hold.
 - A planner with nothing in flight is never busy, and releasing its own plan never panics.
 
@@ -154,6 +172,7 @@ The proofs stop at the plan's addresses. Making the copies, running the transfer
 ## What's only tested
 Plans are compared byte by byte with those of a slow, plain planner, on random devices with several plans in flight, and on all small pairs of buffers in a set of positions. Each step of random jobs is compared with the plans for every count of blocks. Data is also moved through simulated memory. Those tests cover the rules above again, and these have only tests:
 - Each unbroken series of bytes, in place or in the bounce buffer, is cut into the fewest pieces, and adjacent buffers share a copy. The proofs count pieces as the planner splits them, and don't show that no other split has fewer.
+- With a boundary, an ordinary plan's list of copies and its staging space are identical to those without one. The proofs show only that the same bytes are staged, in the lowest block that has room.
 - A job keeps the edges between your buffers, which decide whether a step is too long.
 - A short delivery of a step gets the right copies. It's proved to get the first of the step's `copies_after`, one byte for each delivered byte that's in its staging space.
 - What memory holds once the copies for a short delivery have been made, even if buffers overlap.
@@ -164,6 +183,8 @@ Plans are compared byte by byte with those of a slow, plain planner, on random d
 
 ## Speed
 Planning takes time in proportion to the buffers and pieces, and not to their bytes. On one x86-64 core, bench/main.stet plans and releases one page in about 15 ns, 32 scattered pages in 200 ns, and 32 misaligned fragments in 500 ns. test/large.stet plans 4 million pages in about 30 ms. A plan of 2^25 pieces takes 512 MB and about 0.1 s. `copies_after_first` takes time in proportion to the plan's pieces and copies.
+
+A device with no boundary only pays for the tests that it has none, which are about 2% of the instructions for a one-page request.
 
 A job keeps two lists of its buffers, and takes time in proportion to its buffers, pieces and steps. test/large_jobs.stet plans a million steps of a page each in about 0.2 s.
 
