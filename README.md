@@ -184,7 +184,7 @@ Plans are compared byte by byte with those of a slow, plain planner, on random d
 ## Speed
 Planning takes time in proportion to the buffers and pieces, and not to their bytes. On one x86-64 core, bench/main.stet plans and releases one page in about 15 ns, 32 scattered pages in 200 ns, and 32 misaligned fragments in 500 ns. test/large.stet plans 4 million pages in about 30 ms. A plan of 2^25 pieces takes 512 MB and about 0.1 s. `copies_after_first` takes time in proportion to the plan's pieces and copies.
 
-A device with no boundary only pays for the tests that it has none, which are about 2% of the instructions for a one-page request.
+A device with no boundary only pays for testing that it has none. That adds about 3% to the instructions for a one-page request, and 6% where every buffer has to be split.
 
 A job keeps two lists of its buffers, and takes time in proportion to its buffers, pieces and steps. test/large_jobs.stet plans a million steps of a page each in about 0.2 s.
 

@@ -9,7 +9,6 @@
 
 part proofs/layout
 
-import hint
 import ./bytewise {
   addresses_of, are_staged_in, copies_only_what_it_must, fits_in_place, is_break, is_series,
   last_part_size, longest_step, moves_needed, moves_of, must_copy, piece_count, piece_count_at,
@@ -392,32 +391,7 @@ pub inline fn split(limits: Limits, take parts: List<Span>) -> List<Span> {
   claim addresses_of(result) == addresses_of(old parts)
   claim result.size == total_piece_count(limits, old parts)
 
-  if limits.boundary is not none { return split_at_lines(limits, parts) }
-  if parts.all(part => part.size <= limits.max_piece_size) { return parts }
-
-  var pieces = List<Span>()
-  pieces.reserve(parts.size)
-  for part in parts { add_pieces(edit pieces, limits, part) }
-
-  pieces
-}
-
-// Does what split does, for a device that has a boundary.
-fn split_at_lines(limits: Limits, take parts: List<Span>) -> List<Span> {
-  proved require limits.error() is none
-  proved require every part in parts { limits.suits(part.address, part.size) }
-
-  claim every piece in result { limits.allows(piece) }
-  claim every piece in result {
-    any part in old parts { piece.lies_in(part.address, part.end()) }
-  }
-
-  claim addresses_of(result) == addresses_of(old parts)
-  claim result.size == total_piece_count(limits, old parts)
-
-  // Inlined, this would make plan too long to inline, which slows small requests on every device.
-  hint.no_inline()
-  if parts.all(part => part.size <= limits.max_piece_size and not limits.has_line_in(part)) {
+  if limits.boundary is none and parts.all(part => part.size <= limits.max_piece_size) {
     return parts
   }
 
@@ -442,21 +416,20 @@ fn add_part(edit pieces: List<Span>, limits: Limits, part: Span) {
   claim addresses_of(pieces) == addresses_of(old pieces) + part.addresses()
 
   var rest = part
-  while limits.has_line_in(rest) {
+  loop {
     invariant limits.suits(rest.address, rest.size)
       and rest.end() == part.end()
       and rest.address >= part.address
     invariant pieces.size + piece_count_at(limits, rest.address, rest.size) == kept + count
-
+    invariant addresses_of(pieces) + rest.addresses() == addresses_of(old pieces) + part.addresses()
     decreases rest.size
 
-    proof cutting_at_a_line(limits, rest.address, rest.size)
     size = limits.size_before_line(rest)
+    proof if size < rest.size { cutting_at_a_line(limits, rest.address, rest.size) }
     add_pieces(edit pieces, limits, Span { address: rest.address, size })
+    if size == rest.size { return }
     rest = Span { address: rest.address + u64(size), size: rest.size - size }
   }
-
-  add_pieces(edit pieces, limits, rest)
 }
 
 // Splits a span that's legal but for its size into as few pieces as possible.
