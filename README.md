@@ -134,36 +134,49 @@ If not even one block fits, `next_step` fails with the first of these that's tru
 | `:bounce_buffer_busy` | Other plans or steps hold the space. Ask again after a release. |
 
 ## What's proved
+A byte is *staged* if it's copied through the bounce buffer, and otherwise it's used *in place*. A plan's *staging space* is the part of the bounce buffer that it holds.
+
 These are about what `Planner.plan` returns, for any limits, request and direction, and whatever else is in flight.
 - Every transfer meets all the limits, including `max_pieces` and `boundary`, so no piece crosses a line. There are as few transfers as will hold the plan's pieces.
 - The transfers cover each requested byte once, in order. Each byte is either used in place, or has a place of its own in the plan's staging space.
 - The copies move exactly the staged bytes, between the buffers and those places, in the direction that you asked for.
 - A legal list that's clear of the bounce buffer, and has at most 2^56 bytes, is always accepted. It needs no copying, and has no more pieces than buffers.
 - In any list, a byte is copied only if no legal plan could leave it in place. With a `size_alignment`, that can be all of an aligned buffer that comes after bytes whose total isn't aligned.
-- A plan stages just the bytes that it would with no boundary, and needs the same room for them.
-- A malformed request is refused, for a fault that it really has. Any other is refused as too small exactly when its staged bytes, with their padding, wouldn't fit an idle planner. If they would, it's refused as too long exactly when the table says, and otherwise as busy exactly when no unbroken free space has room. Any that's left gets the lowest block that has.
+- A boundary doesn't change which bytes a plan stages, or how much room they need.
+- A request gets the first of these answers that applies.
+  1. If it's malformed, it's refused for a fault that it really has.
+  2. If its staged bytes, with their padding, wouldn't fit an idle planner, the bounce buffer is too small.
+  3. If it meets both conditions in the table's row for `:request_too_long`, it's too long.
+  4. If no unbroken free space has room for its staged bytes, the bounce buffer is busy.
+  5. Otherwise it's accepted, and gets the lowest free space that has room.
 - A plan has at most 2^25 pieces, plus four for each buffer, or six with a boundary.
 - A refused request leaves the planner exactly as it was, so it keeps no staging space.
 - Planning always ends, and never panics, unless the host runs out of memory.
 
 These are about `copies_after_first(n)`, for any such plan and any n.
-- Its copies move just the staged bytes among the request's first n, in order, and each to the address that it was requested for. They're the first of `copies_after`, but that the last may be shorter, and none is empty. `:to_device` has none.
+- Its copies move just the staged bytes among the request's first n, in order, and each to the address that it was requested for. `:to_device` has none.
+- They're the first few of `copies_after`, and the last of them may be cut short. None is empty.
 - It fails exactly when n is negative or above the request's total. It always ends, and never panics, unless the host runs out of memory.
 
 These are about jobs, for any limits, request, direction and sizes, and whatever else is in flight.
 - A job starts exactly when its request is well formed and its sizes are as the table says. A malformed request is refused for a fault that it really has, whatever the sizes.
 - The steps cover each byte from the job's start once, in order, and have the right `start` and `size`. Each is one legal transfer of whole blocks, within the largest step, with no piece that crosses a line, and its copies move exactly its staged bytes. The job is finished exactly when no bytes are left.
-- Unless the next block is scattered, no more blocks would be accepted as one transfer. The step has as many pieces as a request of its bytes, copies only the bytes that the limits force, and holds the lowest staging space that has room.
+- Unless its block is scattered, a step has the most blocks that would be accepted as one transfer. It has as many pieces as a request of just its bytes would, stages the same bytes, and holds the lowest free space that has room.
 - A scattered block is a step by itself, and all of it lies in one unbroken part of the bounce buffer, the lowest that has room.
 - A step has at most 2^25 pieces, plus four for each of its buffers, or six with a boundary.
-- A step is refused exactly as the table says, and that leaves the planner and the job as they were. A step that's called busy would be given if the planner were idle.
+- A step is refused only for the reason that `next_step`'s table gives, and that leaves the planner and the job as they were. A step that's called busy would be given if the planner were idle.
 - Starting a job, and asking its own planner for a step, always end and never panic, unless the host runs out of memory.
 
-A planner can be made exactly when its limits are as the table says, allow at least one piece and one address, and reach all of the bounce buffer, and that crosses no line. proved.stet shows that these then hold through any series of calls on it, and a job's steps count as plans.
+**A job that starts may not finish, even if its list is legal.** Each step is judged by itself, so one may end at an unaligned address, and leave the next with bytes to copy. If the bounce buffer is too small for those, the job is refused there, after its earlier steps have been given.
+
+These are about a planner, through any series of calls on it. A job's steps count as plans.
+- It can be made exactly when its limits are as the first table says and allow at least one piece and one address, and its bounce buffer is all within reach and crosses no line.
 - Plans in flight never share staging space. What's free is exactly the bounce buffer, from its first aligned address, less what they hold.
 - A planner with nothing in flight is never busy, and releasing its own plan never panics.
 
-The proofs stop at the plan's addresses. Making the copies, running the transfers in order and keeping everything else out of the bounce buffer, including other planners, are up to you. bytewise.stet defines the terms that the claims use.
+The proofs stop at the plan's addresses. Making the copies, running the transfers in order and keeping everything else out of the bounce buffer, including other planners, are up to you. If the device writes to buffers that overlap, a shared byte ends up with one of the values that were delivered for it, and not always the last.
+
+bytewise.stet defines the terms that the claims use, and proved.stet has the claims about several calls.
 
 ## What's checked
 - That a plan came from the planner that releases it, or a job from the planner that's asked for its step, is checked on every call, by the planner's id, and a mistake panics. Two planners draw the same id about once in 2^63 times. With `Planner.with_id`, it's up to you that they differ.
@@ -173,8 +186,8 @@ The proofs stop at the plan's addresses. Making the copies, running the transfer
 Plans are compared byte by byte with those of a slow, plain planner, on random devices with several plans in flight, and on all small pairs of buffers in a set of positions. Each step of random jobs is compared with the plans for every count of blocks. Data is also moved through simulated memory. Those tests cover the rules above again, and these have only tests:
 - Each unbroken series of bytes, in place or in the bounce buffer, is cut into the fewest pieces, and adjacent buffers share a copy. The proofs count pieces as the planner splits them, and don't show that no other split has fewer.
 - With a boundary, an ordinary plan's list of copies and its staging space are identical to those without one. The proofs show only that the same bytes are staged, in the lowest block that has room.
-- A job keeps the edges between your buffers, which decide whether a step is too long.
-- A short delivery of a step gets the right copies. It's proved to get the first of the step's `copies_after`, one byte for each delivered byte that's in its staging space.
+- Whether a step is too long is judged on your buffers as you gave them, even where they're adjacent.
+- A short delivery of a step gets the right copies. It's proved to get the first few of the step's `copies_after`, one byte for each delivered byte that's in its staging space.
 - What memory holds once the copies for a short delivery have been made, even if buffers overlap.
 - Refusing a request takes little memory, however many pieces it would have had.
 - Which fault is named, if a request has several, and which error a bad setup or a job's bad sizes get.
