@@ -308,3 +308,41 @@ test "a scattered block can be too long, and then isn't listed" {
 
   expect answer == :request_too_long
 }
+
+// Its first and last buffers each need an aligned place, so as a request it needs 4100 bytes.
+const padded_packet = [span(0x10001, 14), span(0x20000, 1496), span(0x30001, 4)]
+const page_aligned = Limits { address_alignment: 4096, max_pieces: 3 }
+
+test "a packet that only its padding makes too big is copied whole, but not as a request" {
+  bounce_size = each(4096, 1514, 1513)
+  var planner = Planner(page_aligned, span(0x8000, bounce_size)), answer: Refusal? = none
+  planner.release(planner.plan(padded_packet, :both_ways)) catch refusal { answer = refusal }
+  expect answer == :bounce_buffer_too_small
+
+  var job = planner.start_job(padded_packet, :both_ways, 1514)
+  if bounce_size == 1513 {
+    expect refusal_of(edit planner, edit job) == :bounce_buffer_too_small
+    return
+  }
+
+  [step] = remaining_steps(edit planner, edit job) else panic("a packet is one step")
+  expect step.pieces == [span(0x8000, 1514)]
+  expect step.before == [
+    ByteCopy { from: 0x10001, to: 0x8000, size: 14 },
+    ByteCopy { from: 0x20000, to: 0x800e, size: 1496 },
+    ByteCopy { from: 0x30001, to: 0x85e6, size: 4 },
+  ]
+  expect step.after == step.before.map(each => each.reversed())
+}
+
+test "such a packet waits for room, and is never copied whole just to avoid waiting" {
+  (bounce_size, expected) =
+    each((4096, "[0x8000+1514]"), (8192, "[0x8000+14, 0x20000+1496, 0x9000+4]"))
+  var planner = Planner(page_aligned, span(0x8000, bounce_size))
+  var job = planner.start_job(padded_packet, :both_ways, 1514)
+  other = planner.plan([span(0x40001, 8)], :both_ways)
+  expect refusal_of(edit planner, edit job) == :bounce_buffer_busy
+  expect planner.free_staging_size() == bounce_size - 4096
+  planner.release(other)
+  expect remaining_steps(edit planner, edit job).map(step => "{step.pieces}") == [expected]
+}
