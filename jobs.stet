@@ -124,6 +124,9 @@ pub fn Planner.next_step(edit self, edit job: Job) -> Plan? fails Refusal {
     identical(self, old self) and identical(job, old job) and @is_step_reason(refusal, job)
   }
 
+  // A bounce buffer that would take the block whole is never called too small.
+  claim if fails :bounce_buffer_too_small { not @could_copy_whole(job.block_size) }
+
   claim (succeeds and result is none) == (old job.position == job.total)
   claim if succeeds and result is none { identical(self, old self) and identical(job, old job) }
   claim if succeeds and result is some(step) { @has_made(step) and @has_reserved(step, old self) }
@@ -316,6 +319,11 @@ pub spec fn Job.has_setup_of(self, other: Job) -> Bool {
     and @planner_id == other.planner_id
     and @limits == other.limits
     and @bounce_buffer == other.bounce_buffer
+}
+
+// Whether this many bytes would fit both the bounce buffer and a list, if they were copied whole.
+pub spec fn Planner.could_copy_whole(self, size: Int) -> Bool {
+  size <= @staging_capacity() and piece_count(@limits, size) <= @limits.max_pieces
 }
 
 // Whether plan would accept a well-formed request right now, and make one transfer of it.
