@@ -6,7 +6,7 @@
 ## Rules that must always hold
 1. The device is never handed a transfer that breaks one of its limits.
 2. Each byte that I asked for is transferred once, in order, and no other memory of mine is touched.
-3. A list that's already legal isn't copied, and no other list has more bytes copied than the limits force. In a job, that's judged on each step's own bytes. The only exception is a job's block that alone has more pieces than a list holds, which is copied whole.
+3. A list that's already legal isn't copied, and no other list has more bytes copied than the limits force. In a job, that's judged on each step's own bytes. There are two exceptions, and both are a job's block that's copied whole: one that alone has more pieces than a list holds, and one that alone needs more than the whole bounce buffer but would fit that and a list when copied whole. Neither is ever done just to avoid waiting.
 4. A refused request keeps no staging space, and that includes one that's too long.
 5. Two plans that are in flight never share staging space, and releasing a plan gives all of its space back.
 6. After the copies for a short delivery, each address that was delivered to holds a value that was delivered for it, and the rest of my memory is as it was.
@@ -18,6 +18,7 @@
 12. No piece of any plan or step crosses a line, which is a multiple of the boundary.
 13. An ordinary plan has the same copies and staging space as it would with no boundary.
 14. A device with no boundary has no line anywhere, and isn't slowed by the rules for lines.
+15. A block that would fit the bounce buffer and a list when copied whole is never refused for too small a bounce buffer.
 
 ## Other rules
 - Empty buffers are ignored, wherever they point. A request with no bytes has no transfers.
@@ -35,7 +36,7 @@
 - The transfers of one plan never reuse staging space, so a driver can queue them all at once.
 - The package may ask for `Random`, so long as `Planner.with_id` works with no grant.
 - A step has the most whole blocks that would be accepted right now as a request of one transfer. It's never shortened to save copying in the next step, so a job can copy parts of a list that was legal as a whole.
-- A step's refusal is judged on the next block alone, and is the first that applies: too large, too small a bounce buffer, too long, and then busy. A scattered block needs staging space for all of its bytes, and is too long if its buffers would be as a request.
+- A step's refusal is judged on the next block alone, and is the first that applies: too large, too small a bounce buffer, too long, and then busy. A block that's copied whole needs staging space for all of its bytes, from the bounce buffer's first aligned address, and is too long if its buffers would be as a request. One that fits a list as it lies, but wouldn't when copied whole, is never called too large.
 - Starting a job checks the request and then the sizes, but doesn't look ahead. So a block that can never be planned is only refused once the steps reach it.
 - If several of a job's sizes are wrong, the error names the first of these: the block, the total, the largest step and the start.
 - Asking another planner for a job's step panics, even if the job is finished. After a device reset, a new planner needs a new job.

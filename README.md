@@ -121,6 +121,7 @@ fn send_packet(edit planner: Planner, edit memory: Memory, fragments: [Span]) {
 - `start_job` refuses a malformed request as `plan` does. Otherwise, sizes that break those rules fail with a `JobSizeError`.
 - A step has the most whole blocks that `plan` would accept right now as one transfer, and has that plan's pieces, copies and staging space. So it shrinks to fit the free staging space, and it's never shortened to save copying in the next step.
 - A block that alone has more pieces than a list holds is *scattered*. It becomes a step by itself, and is copied whole into the bounce buffer.
+- So is a *padded* block. That's one that alone needs more than the whole bounce buffer, because each series of its copied bytes starts at an aligned address, but would fit both that and a list when copied whole. A block is never copied whole just to avoid waiting.
 - Several steps may be in flight, among other plans. A step's `copies_after_first` counts from its own first byte.
 - `next_step` returns none once no bytes are left. Ask only the planner that started the job, since any other panics. A job holds no staging space, so you may drop it at any time.
 
@@ -129,7 +130,7 @@ If not even one block fits, `next_step` fails with the first of these that's tru
 | `next_step` fails with | When |
 |-|-|
 | `:block_too_large` | It has more pieces than a list holds, and still would if it were copied whole. |
-| `:bounce_buffer_too_small` | It needs more than the whole bounce buffer. |
+| `:bounce_buffer_too_small` | It needs more than the whole bounce buffer, and copying it whole wouldn't help. |
 | `:request_too_long` | It would be too long as a request. A job as a whole never is. |
 | `:bounce_buffer_busy` | Other plans or steps hold the space. Ask again after a release. |
 

@@ -174,8 +174,8 @@ pub fn Planner.has_started(self, job: Job) -> Bool {
   job.planner_id == @id and job.limits == @limits and job.bounce_buffer == @bounce_buffer
 }
 
-// Handles a block that plan wouldn't accept as one transfer. If it's scattered, it's copied whole.
-// Otherwise plan gives the refusal.
+// Handles a block that plan wouldn't accept as one transfer. If it's scattered or padded, it's
+// copied whole. Otherwise plan gives the refusal.
 fn Planner.plan_block(edit self, job: Job) -> Plan fails Refusal {
   proved require @has_started(job) and job.position < job.total
   proved require not @accepts_as_one_transfer(job.next_bytes(job.block_size))
@@ -184,7 +184,7 @@ fn Planner.plan_block(edit self, job: Job) -> Plan fails Refusal {
   claim if fails refusal { identical(self, old self) and @is_step_reason(refusal, job) }
   claim if succeeds { @has_made(result) and @has_reserved(result, old self) }
   claim if succeeds {
-    job.is_scattered() and (old self).is_best_step(result, job) and result.size == job.block_size
+    @copies_whole(job) and (old self).is_best_step(result, job) and result.size == job.block_size
   }
 
   claim if succeeds {
@@ -203,12 +203,16 @@ fn Planner.plan_block(edit self, job: Job) -> Plan fails Refusal {
   size = job.block_size
   proof next_bytes_are_a_request(self, job, size)
   buffers = job.buffers.peek(size)
-  listed = measure(@limits, job.runs.rest(), size, none).size
-  proof if listed < size {
-    fewer_bytes_fit(@limits, job.addresses_left(), listed + 1, size, none)
+
+  // It's measured against the whole bounce buffer, so it's never copied just to avoid waiting.
+  room = if @fits_whole(size) { some(@usable.size) } else { none }
+  fitting = measure(@limits, job.runs.rest(), size, room).size
+  proof if fitting < size {
+    fewer_bytes_fit(@limits, job.addresses_left(), fitting + 1, size, room)
+    fewer_bytes_fit(@limits, job.addresses_left(), fitting + 1, size, none)
   }
 
-  if listed == size { return @plan(buffers, job.direction) }
+  if fitting == size { return @plan(buffers, job.direction) }
 
   if count_pieces(@limits, size) > @limits.max_pieces { fail :block_too_large }
   if size > @usable.size { fail :bounce_buffer_too_small }
@@ -217,6 +221,12 @@ fn Planner.plan_block(edit self, job: Job) -> Plan fails Refusal {
   proof moves.spans_miss_what_their_bytes_do(runs, @usable)
   proof staged_part_takes_pieces(@limits, @usable, @usable.address, size)
   @place(lay_out_whole(@usable, runs), buffers, size, job.direction)
+}
+
+fn Planner.fits_whole(self, size: Size) -> Bool {
+  claim result == @could_copy_whole(size)
+
+  size <= @usable.size and count_pieces(@limits, size) <= @limits.max_pieces
 }
 
 // Returns the size of the most whole blocks that plan would accept as one transfer, which may be 0.
@@ -326,6 +336,14 @@ pub spec fn Planner.could_copy_whole(self, size: Int) -> Bool {
   size <= @staging_capacity() and piece_count(@limits, size) <= @limits.max_pieces
 }
 
+// Whether the next block is scattered, or padded. A padded block needs more than the whole bounce
+// buffer, but wouldn't if it were copied whole.
+pub spec fn Planner.copies_whole(self, job: Job) -> Bool {
+  job.is_scattered()
+    or (room_needed(@limits, job.next_bytes(job.block_size)) > @staging_capacity()
+      and @could_copy_whole(job.block_size))
+}
+
 // Whether plan would accept a well-formed request right now, and make one transfer of it.
 pub spec fn Planner.accepts_as_one_transfer(self, buffers: [Span]) -> Bool {
   pieces_needed(@limits, buffers) <= @limits.max_pieces
@@ -339,12 +357,12 @@ pub spec fn Planner.accepts_no_more_than(self, size: Int, job: Job) -> Bool {
   }
 }
 
-// A scattered block is copied whole. Any other step is as long as it can be, and copies and holds
-// no more than a request of its bytes would.
+// A scattered or padded block is copied whole. Any other step is as long as it can be, and copies
+// and holds no more than a request of its bytes would.
 pub spec fn Planner.is_best_step(self, step: Plan, job: Job) -> Bool {
   buffers = job.next_bytes(step.size)
   seen = addresses_of(step.pieces)
-  if job.is_scattered() {
+  if @copies_whole(job) {
     step.size == job.block_size
       and seen == range_list(step.staging.address, step.staging.address + step.size)
       and step.pieces.size == piece_count(@limits, step.size)
@@ -361,7 +379,7 @@ pub spec fn Planner.is_best_step(self, step: Plan, job: Job) -> Bool {
 // When each refusal of a step is right.
 pub spec fn Planner.is_step_reason(self, refusal: Refusal, job: Job) -> Bool {
   block = job.next_bytes(job.block_size)
-  size = if job.is_scattered() { job.block_size } else { room_needed(@limits, block) }
+  size = if @copies_whole(job) { job.block_size } else { room_needed(@limits, block) }
   if job.is_scattered() and piece_count(@limits, job.block_size) > @limits.max_pieces {
     refusal is :block_too_large
   } else if size > @staging_capacity() {

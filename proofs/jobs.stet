@@ -56,11 +56,12 @@ proof fn next_bytes_are_a_request(planner: Planner, job: Job, size: Int) {
 proof fn accepted_blocks_are_not_refused(planner: Planner, job: Job, size: Int) {
   require planner.has_started(job) and job.allows_step_of(size)
   require planner.accepts_as_one_transfer(job.next_bytes(size))
-  claim not job.is_scattered()
+  claim not planner.copies_whole(job)
   claim room_needed(planner.limits, job.next_bytes(size)) <= planner.staging_capacity()
 
   next_bytes_are_a_request(planner, job, size)
   next_bytes_are_a_request(planner, job, job.block_size)
   fewer_bytes_can_be_staged(planner, job, job.block_size, size)
   room_is_in_staging(planner, room_needed(planner.limits, job.next_bytes(size)))
+  room_is_in_staging(planner, room_needed(planner.limits, job.next_bytes(job.block_size)))
 }

@@ -63,7 +63,13 @@ fn expected_answer(edit planner: Planner, held: [Span], order: Order) -> Answer 
   size = order.block_size
   if order.left() == 0 { return :finished }
 
-  if plain.piece_count(limits, plain.addresses_of(order.next_bytes(size))) > limits.max_pieces {
+  is_scattered =
+    plain.piece_count(limits, plain.addresses_of(order.next_bytes(size))) > limits.max_pieces
+  is_padded = plain.refusal_of(limits, bounce, [], order.next_bytes(size))
+      == :bounce_buffer_too_small
+    and plain.lowest_block(limits, bounce, [], size) is not none
+    and plain.staged_piece_count(limits, size) <= limits.max_pieces
+  if is_scattered or is_padded {
     if plain.staged_piece_count(limits, size) > limits.max_pieces {
       return :refused(:block_too_large)
     }
