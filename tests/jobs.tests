@@ -346,3 +346,42 @@ test "such a packet waits for room, and is never copied whole just to avoid wait
   planner.release(other)
   expect remaining_steps(edit planner, edit job).map(step => "{step.pieces}") == [expected]
 }
+
+const no_bounce = span(0x8000, 0)
+
+test "a step gives up blocks if the next couldn't start where it would end" {
+  var planner = Planner(Limits { address_alignment: 4096 }, no_bounce)
+  var job = planner.start_job([span(0x100000, 1048576)], :both_ways, 512, max_step_size: 130560)
+  steps = remaining_steps(edit planner, edit job)
+  expect steps.flat_map(step => step.pieces)
+    == List.filled_by(8, i => span(u64(0x100000 + 126976 * i), 126976)) + [span(0x1f8000, 32768)]
+  expect steps.size == 9 and steps.all(step => step.before.is_empty() and step.after.is_empty())
+}
+
+test "it gives up none just to save copying" {
+  var planner = Planner(Limits { address_alignment: 4096 }, span(0x8000, 4096))
+  var job = planner.start_job([span(0x100000, 1048576)], :both_ways, 512, max_step_size: 130560)
+  expect remaining_steps(edit planner, edit job).first_items(2).map(step => "{step.pieces}")
+    == ["[0x100000+130560]", "[0x8000+512, 0x120000+130048]"]
+}
+
+test "a step that fills its list gives up blocks too" {
+  var planner = Planner(Limits { address_alignment: 32, max_pieces: 2 }, no_bounce)
+  buffers = [span(0x10000, 4096), span(0x20000, 4096), span(0x30000, 4096), span(0x40000, 1824)]
+  var job = planner.start_job(buffers, :both_ways, 2352)
+  expect remaining_steps(edit planner, edit job).map(step => "{step.pieces}") == [
+    "[0x10000+4096, 0x20000+608]",
+    "[0x20260+3488, 0x30000+1216]",
+    "[0x304c0+2880, 0x40000+1824]",
+  ]
+}
+
+test "a step keeps its blocks if none starts at an aligned address, however many it has" {
+  var planner = Planner(Limits { address_alignment: 4 }, no_bounce)
+  buffers = [span(0x1000, 1), span(0x10000, (1 << 50) - 1)]
+  var job = planner.start_job(buffers, :both_ways, 512, max_step_size: 1 << 49)
+  step = next(edit planner, edit job)
+  expect step.pieces == [span(0x1000, 1), span(0x10000, (1 << 49) - 1)]
+  planner.release(step)
+  expect refusal_of(edit planner, edit job) == :bounce_buffer_too_small
+}
