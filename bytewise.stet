@@ -143,6 +143,37 @@ pub spec fn pieces_needed(limits: Limits, buffers: [Span]) -> Int {
   pieces_for(limits, addresses_of(buffers), addresses_of(buffers).size)
 }
 
+// Whether a block starts at this position, and at an aligned address.
+pub spec fn starts_aligned_block(
+  requested: [Int],
+  block_size: Int,
+  alignment: Int,
+  position: Int,
+) -> Bool {
+  0 <= position < requested.size
+    and (block_size > 0 and position % block_size == 0)
+    and (alignment > 0 and requested[position] % alignment == 0)
+}
+
+// The last such position up to `most`, or 0 if there's none.
+pub spec fn last_aligned_block(
+  requested: [Int],
+  block_size: Int,
+  alignment: Int,
+  most: Int,
+) -> Int {
+  decreases most
+  claim 0 <= result <= max(most, 0)
+  claim result == 0 or starts_aligned_block(requested, block_size, alignment, result)
+  claim every later in result + 1..=most {
+    not starts_aligned_block(requested, block_size, alignment, later)
+  }
+
+  if most <= 0 { return 0 }
+  if starts_aligned_block(requested, block_size, alignment, most) { return most }
+  last_aligned_block(requested, block_size, alignment, most - 1)
+}
+
 // One byte that's copied.
 pub spec data Move { from: Int, to: Int }
 

@@ -1,0 +1,107 @@
+// The terms and lemmas that only the proofs inside aligned.stet use.
+
+part of aligned
+
+spec fn is_in_step(n: Int, stride: Int) -> Bool { n >= 0 and stride > 0 and n % stride == 0 }
+
+// Whether the distance is whole blocks, and leads back to an aligned address.
+spec fn is_way_back(address: Int, block_size: Int, alignment: Int, distance: Int) -> Bool {
+  is_in_step(distance, block_size) and is_in_step(address - distance, alignment)
+}
+
+proof fn blocks_are_counted_back(position: Int, last_byte: Int, block_size: Int) {
+  require 0 <= position <= last_byte and block_size > 0
+
+  spec last_block = last_byte - last_byte % block_size
+
+  claim is_in_step(position, block_size) == is_in_step(last_block - position, block_size)
+
+  prove last_block % block_size == 0
+  if position % block_size == 0 { multiples_are_in_step(last_block, position, block_size) }
+  if is_in_step(last_block - position, block_size) {
+    multiples_add(last_block - position, position, block_size)
+  }
+}
+
+proof fn multiples_are_odd_or_even(n: Int, unit: Int) {
+  require is_in_step(n, unit)
+  claim is_in_step(n, 2 * unit) != is_in_step(n - unit, 2 * unit)
+}
+
+proof fn odd_multiples_cancel(a: Int, b: Int, unit: Int) {
+  require is_in_step(a, unit) and is_in_step(b, unit) and b <= a and b % (2 * unit) != 0
+  claim is_in_step(a - b, 2 * unit) == (a % (2 * unit) != 0)
+
+  multiples_are_odd_or_even(a, unit)
+  multiples_are_odd_or_even(b, unit)
+  if a % (2 * unit) != 0 {
+    multiples_are_in_step(a - unit, b - unit, 2 * unit)
+  } else if is_in_step(a - b, 2 * unit) {
+    multiples_add(a - b, b, 2 * unit)
+  }
+}
+
+// Going back this far from the address clears the bit that's worth `unit`, and those below it.
+proof fn strides_flip_the_bit(address: Int, distance: Int, stride: Int, unit: Int) {
+  require is_in_step(address, unit) and is_in_step(stride, unit) and is_in_step(distance, stride)
+  require is_in_step(address - distance, 2 * unit)
+
+  spec is_bit_set = address % (2 * unit) != 0
+
+  claim if stride % (2 * unit) == 0 {
+    not is_bit_set
+  } else {
+    is_in_step(if is_bit_set { distance - stride } else { distance }, 2 * stride)
+  }
+
+  multiples_add(address - distance, distance, 2 * unit)
+  multiples_are_odd_or_even(distance, stride)
+  prove (2 * stride) % (2 * unit) == 0
+  if stride % (2 * unit) == 0 {
+    multiples_of_multiples(distance, stride, 2 * unit)
+  } else if is_in_step(distance, 2 * stride) {
+    multiples_of_multiples(distance, 2 * stride, 2 * unit)
+  } else {
+    multiples_of_multiples(distance - stride, 2 * stride, 2 * unit)
+    multiples_add(distance - stride, stride, 2 * unit)
+  }
+}
+
+// This is one pass of distance_back's loop.
+proof fn next_bit_halves_the_ways(
+  address: Int,
+  block_size: Int,
+  alignment: Size,
+  most: Int,
+  distance: Int,
+  stride: Int,
+  unit: Size,
+) {
+  require alignment.is_power_of_two() and unit.is_power_of_two() and unit < alignment
+  require is_in_step(distance, block_size) and is_in_step(stride, block_size)
+  require is_in_step(address - distance, unit) and is_in_step(stride, unit)
+  require 0 < stride <= address - distance
+  require every other in 0..=most {
+    if is_way_back(address, block_size, alignment, other) { is_in_step(other - distance, stride) }
+  }
+
+  spec is_bit_set = (address - distance) % (2 * unit) != 0
+  spec flips = stride % (2 * unit) != 0
+  spec next = if is_bit_set { distance + stride } else { distance }
+
+  claim 2 * unit <= alignment and (2 * unit).is_power_of_two()
+  claim is_in_step(2 * stride, block_size) and is_in_step(2 * stride, 2 * unit)
+  claim is_in_step(next, block_size) and if flips { is_in_step(address - next, 2 * unit) }
+  claim every other in 0..=most {
+    if is_way_back(address, block_size, alignment, other) {
+      if flips { is_in_step(other - next, 2 * stride) } else { not is_bit_set }
+    }
+  } by {
+    larger_alignment_implies_smaller(address - other, 2 * unit, alignment)
+    strides_flip_the_bit(address - distance, other - distance, stride, unit)
+  }
+
+  multiples_add(stride, stride, block_size)
+  multiples_add(distance, stride, block_size)
+  if flips { odd_multiples_cancel(address - distance, stride, unit) }
+}
