@@ -120,6 +120,7 @@ fn send_packet(edit planner: Planner, edit memory: Memory, fragments: [Span]) {
 
 - `start_job` refuses a malformed request as `plan` does. Otherwise, sizes that break those rules fail with a `JobSizeError`.
 - A step has the most whole blocks that `plan` would accept right now as one transfer, and has that plan's pieces, copies and staging space. So it shrinks to fit the free staging space, and it's never shortened to save copying in the next step.
+- But if even an idle planner would refuse the block that follows, the step gives up the fewest blocks, perhaps none, that leave the job's next byte at an aligned address. If no step of one block or more does that, it gives up none.
 - A block that alone has more pieces than a list holds is *scattered*. It becomes a step by itself, and is copied whole into the bounce buffer.
 - So is a *padded* block. That's one that alone needs more than the whole bounce buffer, because each series of its copied bytes starts at an aligned address, but would fit both that and a list when copied whole. A block is never copied whole just to avoid waiting.
 - Several steps may be in flight, among other plans. A step's `copies_after_first` counts from its own first byte.

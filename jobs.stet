@@ -114,7 +114,8 @@ pub fn Planner.start_job(
 }
 
 // Plans as many of the job's next blocks as fit in one transfer right now, or returns none if the
-// job is finished. Release the step like any other plan. It panics if the job is another planner's.
+// job is finished. A step may give up blocks so that the job can go on. Release it like any other
+// plan. It panics if the job is another planner's.
 pub fn Planner.next_step(edit self, edit job: Job) -> Plan? fails Refusal {
   claim terminates
   claim @has_started(old job) and @has_setup_of(old self) and job.has_setup_of(old job)
@@ -152,6 +153,7 @@ pub fn Planner.next_step(edit self, edit job: Job) -> Plan? fails Refusal {
       and step.size <= left.size
       and step.covers(left[..step.size], job.direction)
       and job.addresses_left() == left[step.size..]
+      and job.next_bytes(job.block_size) == (old job).block_after(step.size)
   }
 
   claim if succeeds and result is some(step) { (old self).is_best_step(step, old job) }
@@ -159,7 +161,7 @@ pub fn Planner.next_step(edit self, edit job: Job) -> Plan? fails Refusal {
   if not @has_started(job) { panic("this job came from another planner") }
   if job.position == job.total { return none }
 
-  size = @fitting_size(job)
+  size = @size_to_keep(job, @fitting_size(job))
   proof next_bytes_are_a_request(self, job, max(size, job.block_size))
   proof if size > 0 { accepted_blocks_are_not_refused(self, job, size) }
   var step = if size > 0 { @plan(job.buffers.peek(size), job.direction) } else { @plan_block(job) }
@@ -232,9 +234,7 @@ fn Planner.fits_whole(self, size: Size) -> Bool {
 // Returns the size of the most whole blocks that plan would accept as one transfer, which may be 0.
 fn Planner.fitting_size(self, job: Job) -> Size {
   proved require @has_started(job)
-  claim result == 0
-    or (job.allows_step_of(result) and @accepts_as_one_transfer(job.next_bytes(result)))
-  claim @accepts_no_more_than(result, job)
+  claim result == @longest_accepted(job, job.total)
 
   unit = i128(@limits.length_unit())
   not_too_long = max(unit * max_total_in_units, i128(job.short_size) + unit)
@@ -270,11 +270,50 @@ fn Planner.fitting_size(self, job: Job) -> Size {
   fit.size - fit.size % job.block_size
 }
 
+// Returns how much of a step to keep. If the block after it could never be planned, it ends where
+// the job can go on from an aligned address.
+fn Planner.size_to_keep(self, job: Job, size: Size) -> Size {
+  proved require @has_started(job) and job.position < job.total
+  proved require size == 0 or job.allows_step_of(size)
+  claim result == @kept_size(job, size)
+
+  if size == job.total - job.position or @takes_any_block_of(job.block_size) { return size }
+  aligned = job.last_aligned_size(size)
+  if 0 < aligned < size and @never_takes_block_after(job, size) { aligned } else { size }
+}
+
+// Whether an idle planner takes a block of this size, wherever its bytes lie.
+fn Planner.takes_any_block_of(self, size: Size) -> Bool {
+  @fits_whole(size) and i128(size) <= i128(@limits.length_unit()) * max_total_in_units
+}
+
+fn Planner.never_takes_block_after(self, job: Job, size: Size) -> Bool {
+  proved require @has_started(job) and job.allows_step_of(size) and size < job.total - job.position
+  claim result == @refuses_when_idle(job.block_after(size))
+
+  block = job.buffers.peek_after(size, job.block_size)
+  if @exceeds_length_limit(block, job.block_size) { return true }
+  if @fits_whole(job.block_size) { return false }
+  runs = SpanQueue.of_runs(block)
+  measure(@limits, runs.rest(), job.block_size, @usable.size).size < job.block_size
+}
+
+// Returns the size of the most blocks, up to this size, that leave the job's next byte at an
+// aligned address, or 0.
+fn Job.last_aligned_size(self, most: Size) -> Size {
+  proved require most < @total - @position
+  claim result
+    == last_aligned_block(@addresses_left(), @block_size, @limits.address_alignment, most)
+
+  find_aligned_block(@runs.rest(), @block_size, @limits.address_alignment, most)
+}
+
 fn Job.advance(edit self, size: Size) {
   proved require @allows_step_of(size)
   claim @has_setup_of(old self) and @position == old @position + size
   claim size <= (old self).addresses_left().size
     and @addresses_left() == (old self).addresses_left()[size..]
+  claim @next_bytes(@block_size) == (old self).block_after(size)
 
   proof moves.one_address_for_each_byte(@buffers.rest())
   @position += size
@@ -311,6 +350,11 @@ pub spec fn Job.addresses_left(self) -> [Int] { @buffers.addresses() }
 
 // The buffers, cut down to the next size bytes.
 pub spec fn Job.next_bytes(self, size: Int) -> [Span] { cut_to(@buffers.rest(), size) }
+
+// The buffers, cut down to the block that follows the next size bytes.
+pub spec fn Job.block_after(self, size: Int) -> [Span] {
+  cut_to(cut_from(@buffers.rest(), size), @block_size)
+}
 
 pub spec fn Job.allows_step_of(self, size: Int) -> Bool {
   0 < size <= min(@max_step_size, @total - @position) and size % @block_size == 0
@@ -351,13 +395,46 @@ pub spec fn Planner.accepts_as_one_transfer(self, buffers: [Span]) -> Bool {
     and not @is_too_long(buffers)
 }
 
-pub spec fn Planner.accepts_no_more_than(self, size: Int, job: Job) -> Bool {
-  every more in size + 1..=job.total {
-    if job.allows_step_of(more) { not @accepts_as_one_transfer(job.next_bytes(more)) }
-  }
+// Whether it would, if nothing were in flight.
+pub spec fn Planner.accepts_when_idle(self, buffers: [Span]) -> Bool {
+  pieces_needed(@limits, buffers) <= @limits.max_pieces
+    and room_needed(@limits, buffers) <= @staging_capacity()
+    and not @is_too_long(buffers)
 }
 
-// A scattered or padded block is copied whole. Any other step is as long as it can be, and copies
+// Whether even an idle planner would refuse a step that begins with this block.
+pub spec fn Planner.refuses_when_idle(self, block: [Span]) -> Bool {
+  @is_too_long(block) or not (@accepts_when_idle(block) or @could_copy_whole(total_size(block)))
+}
+
+// The size of the most blocks, up to this size, that would be accepted as one transfer, or 0.
+pub spec fn Planner.longest_accepted(self, job: Job, most: Int) -> Int {
+  decreases most
+  claim 0 <= result <= max(most, 0)
+  claim result == 0
+    or (job.allows_step_of(result) and @accepts_as_one_transfer(job.next_bytes(result)))
+  claim every more in result + 1..=most {
+    if job.allows_step_of(more) { not @accepts_as_one_transfer(job.next_bytes(more)) }
+  }
+
+  if most <= 0 { return 0 }
+  if job.allows_step_of(most) and @accepts_as_one_transfer(job.next_bytes(most)) { return most }
+  @longest_accepted(job, most - 1)
+}
+
+// What's left of a step once it has given up the blocks that it should.
+pub spec fn Planner.kept_size(self, job: Job, size: Int) -> Int {
+  aligned =
+    last_aligned_block(job.addresses_left(), job.block_size, @limits.address_alignment, size)
+  is_stuck = size < job.total - job.position and @refuses_when_idle(job.block_after(size))
+  if is_stuck and aligned > 0 { aligned } else { size }
+}
+
+pub spec fn Planner.step_size(self, job: Job) -> Int {
+  @kept_size(job, @longest_accepted(job, job.total))
+}
+
+// A scattered or padded block is copied whole. Any other step has the right size, and copies
 // and holds no more than a request of its bytes would.
 pub spec fn Planner.is_best_step(self, step: Plan, job: Job) -> Bool {
   buffers = job.next_bytes(step.size)
@@ -368,7 +445,7 @@ pub spec fn Planner.is_best_step(self, step: Plan, job: Job) -> Bool {
       and step.pieces.size == piece_count(@limits, step.size)
       and @is_lowest_block(step.staging, step.size)
   } else {
-    @accepts_no_more_than(step.size, job)
+    step.size == @step_size(job)
       and not @is_too_long(buffers)
       and step.pieces.size == pieces_needed(@limits, buffers)
       and copies_only_what_it_must(@limits, addresses_of(buffers), seen)

@@ -12,10 +12,11 @@ pub module
 
 part jobs, proofs/jobs
 
+import ./aligned { find_aligned_block }
 import ./bytewise {
   addresses_of, are_staged_in, copies_only_what_it_must, count_in, first_of, is_cut_short,
-  moves_needed, moves_of, piece_count, pieces_for, pieces_needed, reversed_moves, room_for,
-  room_needed, rounded_up,
+  last_aligned_block, moves_needed, moves_of, piece_count, pieces_for, pieces_needed,
+  reversed_moves, room_for, room_needed, rounded_up,
 }
 import ./delivery { bytes_staged, first_bytes_of }
 import ./fit { count_pieces, fewer_bytes_fit, measure }
@@ -29,7 +30,7 @@ import ./proofs/moves
 import ./proofs/multiples { multiples_of_multiples }
 import ./proofs/parts { cutting_keeps_needs, pieces_only_grow }
 import ./span_queue { SpanQueue }
-import ./spans { are_runs, bytes_before_longer, cut_to, total_size }
+import ./spans { are_runs, bytes_before_longer, cut_from, cut_to, total_size }
 import ./staging { Block, Staging }
 
 pub type Limits = device.Limits
@@ -348,11 +349,7 @@ inline fn Planner.place(
     }
   }
 
-  // Buffers that are no longer than the unit make only a few pieces each, however many there are.
-  unit = @limits.length_unit()
-  if i128(total) > i128(unit) * max_total_in_units and buffers.any(buffer => buffer.size > unit) {
-    fail :request_too_long
-  }
+  if @exceeds_length_limit(buffers, total) { fail :request_too_long }
 
   // Nothing can fail once the space has been reserved.
   var held = Span { address: @usable.address, size: 0 }
@@ -398,6 +395,12 @@ inline fn Planner.place(
     max_pieces: @limits.max_pieces,
     planner_id: @id,
   }
+}
+
+inline fn Planner.exceeds_length_limit(self, buffers: [Span], total: Size) -> Bool {
+  // Buffers that are no longer than the unit make only a few pieces each, however many there are.
+  unit = @limits.length_unit()
+  i128(total) > i128(unit) * max_total_in_units and buffers.any(buffer => buffer.size > unit)
 }
 
 // Gives a plan's staging space back. Call it once the device has finished and the last copies have

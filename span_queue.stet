@@ -3,7 +3,7 @@
 
 import ./bytewise { addresses_of }
 import ./proofs/moves
-import ./spans { Span, are_runs, bytes_before_longer, cut_to, total_size }
+import ./spans { Span, are_runs, bytes_before_longer, cut_from, cut_to, total_size }
 
 pub type SpanQueue { spans: List<Span>, first: Size = 0 }
   claim @first <= @spans.size
@@ -60,6 +60,16 @@ pub fn SpanQueue.peek(self, count: Size) -> List<Span> {
   kept
 }
 
+// Returns what peek would, once `skipped` bytes had been removed.
+pub fn SpanQueue.peek_after(self, skipped: Size, count: Size) -> List<Span> {
+  proved require skipped + count <= total_size(@rest()) <= Size.largest()
+  claim result == cut_to(cut_from(@rest(), skipped), count)
+
+  var ahead = SpanQueue { spans: @peek(skipped + count) }
+  ahead.skip(skipped)
+  copy ahead.rest()
+}
+
 // Removes the first count bytes, which it must have.
 pub fn SpanQueue.skip(edit self, count: Size) {
   proved require count <= total_size(@rest())
@@ -67,6 +77,7 @@ pub fn SpanQueue.skip(edit self, count: Size) {
   spec before = (old self).rest()
 
   claim addresses_of(before).size >= count and @addresses() == addresses_of(before)[count..]
+  claim @rest() == cut_from(before, count)
   claim if are_runs(before) { are_runs(@rest()) }
   claim every limit: Size {
     if count < bytes_before_longer(before, limit) {
@@ -79,6 +90,7 @@ pub fn SpanQueue.skip(edit self, count: Size) {
   while left > 0 {
     invariant @spans == old @spans and old @first <= @first <= @spans.size
     invariant left <= count and left <= total_size(@spans[@first..])
+    invariant cut_from(@spans[@first..], left) == cut_from(before, count)
     invariant addresses_of(@spans[@first..]) == addresses_of(before)[count - left..]
     invariant every limit: Size {
       if count < bytes_before_longer(before, limit) {

@@ -12,6 +12,7 @@ test "bytes are seen and removed from the front" {
   var queue = SpanQueue.of_buffers(buffers)
   expect queue.peek(0).is_empty()
   expect queue.peek(4) == [span(16, 3), span(19, 1)]
+  expect queue.peek_after(4, 5) == [span(20, 4), span(8, 1)]
   queue.skip(4)
   expect queue.peek(4) == [span(20, 4)]
   queue.skip(4)

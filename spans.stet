@@ -70,6 +70,16 @@ pub spec fn cut_to(spans: [Span], count: Int) -> [Span] {
   [spans[0]] + cut_to(spans[1..], count - spans[0].size)
 }
 
+// The spans, less their first count bytes.
+pub spec fn cut_from(spans: [Span], count: Int) -> [Span] {
+  decreases spans.size
+
+  if spans.size == 0 or count <= 0 { return spans }
+  if count >= spans[0].size { return cut_from(spans[1..], count - spans[0].size) }
+  address = u64.wrap(spans[0].address + count)
+  [Span { address, size: spans[0].size - count }] + spans[1..]
+}
+
 // How many bytes come before the first span that's longer than the limit, or all of them.
 pub spec fn bytes_before_longer(spans: [Span], limit: Int) -> Int {
   decreases spans.size

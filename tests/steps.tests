@@ -56,8 +56,8 @@ fn as_one_transfer(edit planner: Planner, order: Order, size: Int) -> Contents? 
 
 type Answer = finished | refused(Refusal) | planned(Contents) | packed(Span)
 
-// Follows the ticket's words, and tries every count of blocks.
-fn expected_answer(edit planner: Planner, held: [Span], order: Order) -> Answer {
+// Returns the answer if the step gave up no blocks. It tries every count of them.
+fn longest_answer(edit planner: Planner, held: [Span], order: Order) -> Answer {
   limits = planner.limits
   bounce = planner.bounce_buffer
   size = order.block_size
@@ -91,6 +91,34 @@ fn expected_answer(edit planner: Planner, held: [Span], order: Order) -> Answer 
   :refused(plain.refusal_of(limits, bounce, held, order.next_bytes(size)) else panic("it fits"))
 }
 
+fn idle_twin(planner: Planner) -> Planner {
+  Planner(planner.limits, planner.bounce_buffer) catch error { panic("{error}") }
+}
+
+fn Order.after(self, size: Int) -> Order { Order { ..self, position: @position + size } }
+
+fn Order.is_aligned(self, limits: Limits) -> Bool {
+  @next_bytes(1)[0].address % u64(limits.address_alignment) == 0
+}
+
+// If even an idle planner would refuse the next block, the step gives up the fewest blocks that
+// leave the job at an aligned address.
+fn expected_answer(edit planner: Planner, held: [Span], order: Order) -> Answer {
+  longest = longest_answer(edit planner, held, order)
+  :planned(contents) = longest else return longest
+  var idle = idle_twin(planner)
+  if longest_answer(edit idle, [], order.after(contents.size)) is not :refused(_) { return longest }
+
+  for count in reverse 1..=contents.size / order.block_size {
+    size = count * order.block_size
+    if order.after(size).is_aligned(planner.limits) {
+      return :planned(as_one_transfer(edit planner, order, size) else panic("fewer blocks fit"))
+    }
+  }
+
+  longest
+}
+
 fn check_packed(limits: Limits, order: Order, step: Plan) {
   size = order.block_size
   expect step.pieces.size == plain.staged_piece_count(limits, size)
@@ -109,7 +137,7 @@ fn checked_step(edit planner: Planner, held: [Span], edit job: Job, edit order: 
   answer = planner.next_step(edit job) catch refusal {
     expect expected == :refused(refusal) and planner.free_staging_size() == free_size
     if refusal is :bounce_buffer_busy {
-      var idle = Planner(planner.limits, planner.bounce_buffer) catch error { panic("{error}") }
+      var idle = idle_twin(planner)
       expect expected_answer(edit idle, [], order) is not :refused(_)
     }
 
@@ -160,9 +188,7 @@ fn random_order(edit rng: Rng, world: World) -> Order {
   }
 }
 
-test "each step of several jobs at once is the longest that fits, or is rightly refused" (
-  seed: u64,
-) {
+test "each step of several jobs at once has the right size, or is rightly refused" (seed: u64) {
   var rng = random.new(seed)
   world = random_world(edit rng, has_boundary: each(false, true))
   var planner = Planner(world.limits, world.bounce), steps = List<Plan>()
@@ -182,6 +208,29 @@ test "each step of several jobs at once is the longest that fits, or is rightly 
   }
 
   for step in take steps { planner.release(step) }
+}
+
+test "a job that its longest steps would finish takes just those steps" (seed: u64) {
+  var rng = random.new(seed)
+  world = random_world(edit rng, has_boundary: each(false, true))
+  var planner = Planner(world.limits, world.bounce), order = random_order(edit rng, world)
+  var job = order.start(planner), sizes = List<Int>()
+  while order.left() > 0 {
+    size = match longest_answer(edit planner, [], order) {
+      :planned(contents) => contents.size
+      :packed(_) => order.block_size
+      :finished | :refused(_) => return
+    }
+
+    sizes.push(size)
+    order.position += size
+  }
+
+  for size in sizes {
+    step = planner.next_step(edit job) else panic("the job isn't finished")
+    expect step.size == size
+    planner.release(step)
+  }
 }
 
 test "a device reads a job's bytes once and in order, with many steps in flight" (seed: u64) {
@@ -209,7 +258,9 @@ test "a device reads a job's bytes once and in order, with many steps in flight"
 
 fn up_to_bits(edit rng: Rng, bits: Int) -> Int { 1 + rng.below(1 << rng.below(bits + 1)) }
 
-test "with huge addresses, sizes and alignments, one more block never fits" (seed: u64) {
+test "with huge addresses, sizes and alignments, a step is only cut short to let the job go on" (
+  seed: u64,
+) {
   var rng = random.new(seed)
   limits = Limits {
     address_alignment: 1 << rng.below(57),
@@ -223,7 +274,7 @@ test "with huge addresses, sizes and alignments, one more block never fits" (see
   check_huge_job(edit rng, Limits { ..limits, max_piece_size: piece }, bounce)
 }
 
-test "nor does it with a huge boundary" (seed: u64) {
+test "so it is with a huge boundary" (seed: u64) {
   var rng = random.new(seed)
   boundary = 1 << (46 + rng.below(11))
   address_alignment = min(1 << rng.below(57), boundary)
@@ -240,6 +291,23 @@ test "nor does it with a huge boundary" (seed: u64) {
     address: 1 << 63,
     size: min(up_to_bits(edit rng, 56), boundary),
   })
+}
+
+// The step of this size ends at an aligned address, and the longest would have left the job stuck.
+fn check_blocks_given_up(edit planner: Planner, order: Order, size: Int) {
+  var fitting = size / order.block_size, too_many = order.left() / order.block_size + 1
+  while fitting + 1 < too_many {
+    count = (fitting + too_many) / 2
+    fits = as_one_transfer(edit planner, order, count * order.block_size) is not none
+    if fits { fitting = count } else { too_many = count }
+  }
+
+  stuck = order.after(fitting * order.block_size)
+  expect order.after(size).is_aligned(planner.limits) and not stuck.is_aligned(planner.limits)
+  var job = stuck.start(planner)
+  step = planner.next_step(edit job) catch _ { return }
+  if take step is some(plan) { planner.release(plan) }
+  panic("the job could have gone on")
 }
 
 fn check_huge_job(edit rng: Rng, limits: Limits, bounce: Span) {
@@ -282,7 +350,10 @@ fn check_huge_job(edit rng: Rng, limits: Limits, bounce: Span) {
     }
 
     longer = contents.size + block_size
-    expect longer > order.left() or as_one_transfer(edit planner, order, longer) is none
+    if longer <= order.left() and as_one_transfer(edit planner, order, longer) is not none {
+      check_blocks_given_up(edit planner, order, contents.size)
+    }
+
     order.position += contents.size
   }
 }
