@@ -41,7 +41,7 @@
 - A step gives up blocks whichever refusal an idle planner would give the block that follows it, and whether or not that gets the job any further. Only the address alignment decides where it then ends, even if that address is out of reach.
 - A step's refusal is judged on the next block alone, and is the first that applies: too large, too small a bounce buffer, too long, and then busy. A block that's copied whole needs staging space for all of its bytes, from the bounce buffer's first aligned address, and is too long if its buffers would be as a request. One that fits a list as it lies, but wouldn't when copied whole, is never called too large.
 - Starting a job checks the request and then the sizes, but doesn't look ahead. So a block that can never be planned is only refused once the steps reach it.
-- If several of a job's sizes are wrong, the error names the first of these: the block, the total, the largest step and the start.
+- If several of a job's sizes are wrong, the error names the first of these: the block, the total, the largest step, the start and the smallest step.
 - Asking another planner for a job's step panics, even if the job is finished. After a device reset, a new planner needs a new job.
 - A job's time grows with its buffers, pieces and steps, and not with its bytes, its blocks, the lines past a step's end, or its buffers times its steps.
 - If a setup has several faults, those that aren't about the boundary come first, even a bounce buffer that's out of reach. Then the error names the first of these: a boundary that isn't a power of two, one below the address alignment, a size alignment above the address alignment, and a bounce buffer that crosses a line.

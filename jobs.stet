@@ -3,7 +3,12 @@
 part of scatter
 
 // Which of a job's sizes is wrong.
-pub type JobSizeError = bad_block_size | total_not_whole_blocks | max_step_below_block | bad_start
+pub type JobSizeError =
+  | bad_block_size
+  | total_not_whole_blocks
+  | max_step_below_block
+  | bad_start
+  | negative_min_step
 
 JobSizeError is Shown {
   fn text(self) -> Text {
@@ -12,6 +17,7 @@ JobSizeError is Shown {
       :total_not_whole_blocks => "the buffers don't add up to a multiple of block_size"
       :max_step_below_block => "max_step_size can't be less than block_size"
       :bad_start => "start must be a multiple of block_size, from 0 up to the buffers' total"
+      :negative_min_step => "min_step_size can't be negative"
     }
   }
 }
@@ -25,6 +31,7 @@ pub unique type Job {
   direction: Direction,
   block_size: Int,
   max_step_size: Int,
+  min_step_size: Int,
   planner_id: Int,
   limits: Limits,  // These two are its planner's.
   bounce_buffer: Span,
@@ -55,6 +62,7 @@ pub fn Planner.start_job(
   block_size: Int,
   max_step_size: Int = Int.max_value(),
   start: Int = 0,
+  min_step_size: Int = 0,
 ) -> Job fails Refusal | JobSizeError {
   claim never panics
   claim terminates
@@ -68,7 +76,8 @@ pub fn Planner.start_job(
       and block_size % @limits.size_alignment == 0
       and total_size(buffers) % block_size == 0
       and 0 <= start <= total_size(buffers)
-      and start % block_size == 0)
+      and start % block_size == 0
+      and min_step_size >= 0)
 
   claim if succeeds {
     @has_started(result)
@@ -77,6 +86,7 @@ pub fn Planner.start_job(
       and result.direction == direction
       and result.block_size == block_size
       and result.max_step_size == max_step_size
+      and result.min_step_size == min_step_size
   }
 
   claim if succeeds {
@@ -92,6 +102,7 @@ pub fn Planner.start_job(
   if total % block_size != 0 { fail JobSizeError.total_not_whole_blocks }
   if max_step_size < block_size { fail JobSizeError.max_step_below_block }
   if not 0 <= start <= total or start % block_size != 0 { fail JobSizeError.bad_start }
+  if min_step_size < 0 { fail JobSizeError.negative_min_step }
 
   var queue = SpanQueue.of_buffers(buffers)
   proof moves.one_address_for_each_byte(buffers)
@@ -104,6 +115,7 @@ pub fn Planner.start_job(
     direction,
     block_size,
     max_step_size,
+    min_step_size,
     planner_id: @id,
     limits: @limits,
     bounce_buffer: @bounce_buffer,
@@ -370,6 +382,7 @@ pub spec fn Job.has_setup_of(self, other: Job) -> Bool {
     and @direction == other.direction
     and @block_size == other.block_size
     and @max_step_size == other.max_step_size
+    and @min_step_size == other.min_step_size
     and @planner_id == other.planner_id
     and @limits == other.limits
     and @bounce_buffer == other.bounce_buffer

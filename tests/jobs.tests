@@ -29,6 +29,30 @@ test "a job's sizes have to be whole blocks" {
   expect planner.start_job(buffers, :both_ways, 512, max_step_size: 513, start: 512).position == 512
 }
 
+test "a smallest step can't be negative, and that's named after the other sizes" {
+  planner = Planner(Limits {}, bounce)
+  (block_size, max_step_size, start, expected) = each(
+    (0, 512, 0, JobSizeError.bad_block_size),
+    (384, 512, 0, JobSizeError.total_not_whole_blocks),
+    (512, 511, 0, JobSizeError.max_step_below_block),
+    (512, 512, 100, JobSizeError.bad_start),
+    (512, 512, 0, JobSizeError.negative_min_step),
+  )
+  var answer: JobSizeError? = none
+  _ = planner.start_job(
+    [span(0x1000, 1024)],
+    :both_ways,
+    block_size,
+    max_step_size,
+    start,
+    min_step_size: -1,
+  ) catch JobSizeError(error) {
+    answer = error
+  }
+
+  expect answer == expected
+}
+
 test "a malformed request starts no job, wherever the fault lies and whatever the sizes" {
   planner = Planner(Limits { size_alignment: 4 }, bounce)
   (second, expected) = each(
