@@ -1,5 +1,6 @@
 // Examples of jobs, through what a user can import.
 
+import random
 import runtime
 import scatter { ByteCopy, Job, JobSizeError, Limits, Plan, Planner, Refusal, Span }
 import sim
@@ -408,4 +409,68 @@ test "a step keeps its blocks if none starts at an aligned address, however many
   expect step.pieces == [span(0x1000, 1), span(0x10000, (1 << 49) - 1)]
   planner.release(step)
   expect refusal_of(edit planner, edit job) == :bounce_buffer_too_small
+}
+
+fn low_planner() -> Planner {
+  Planner(Limits { highest_address: 0xffff }, span(0x8000, 4096))
+}
+
+test "a step that's below the smallest waits for a longer one" {
+  var planner = low_planner()
+  min_step_size = each(1025, 2048, Int.max_value())
+  var job = planner.start_job([span(0x20000, 5120)], :both_ways, 512, min_step_size: min_step_size)
+  other = planner.plan([span(0x10000, 3072)], :both_ways)
+  expect refusal_of(edit planner, edit job) == :bounce_buffer_busy
+  expect job.position == 0 and planner.free_staging_size() == 1024
+  planner.release(other)
+  expect remaining_steps(edit planner, edit job).map(step => "{step.pieces}")
+    == ["[0x8000+4096]", "[0x8000+1024]"]
+}
+
+test "a step doesn't wait if it's long enough, or if waiting wouldn't make it longer" {
+  (size, max_step_size, min_step_size, expected) = each(
+    (5120, Int.max_value(), 0, 1024),
+    (5120, Int.max_value(), 1024, 1024),
+    (1024, Int.max_value(), 2048, 1024),
+    (5120, 512, 2048, 512),
+  )
+  var planner = low_planner()
+  var job =
+    planner.start_job([span(0x20000, size)], :both_ways, 512, max_step_size, 0, min_step_size)
+  other = planner.plan([span(0x10000, 3072)], :both_ways)
+  step = next(edit planner, edit job)
+  expect step.pieces == [span(0x8c00, expected)]
+  planner.release(step)
+  planner.release(other)
+}
+
+test "an idle planner gives a step that's below the smallest" {
+  var planner = low_planner()
+  var job = planner.start_job([span(0x20000, 5120)], :both_ways, 512, min_step_size: 8192)
+  expect remaining_steps(edit planner, edit job)[0].pieces == [span(0x8000, 4096)]
+}
+
+test "with a smallest step, a busy disk's steps don't dwindle" {
+  var planner = Planner(Limits { highest_address: 0xffff_ffff }, span(1 << 20, 1 << 20))
+  var rng = random.new(1), in_flight = Deque<Plan>(), early_sizes = List<Int>()
+  for _ in 0..1000 {
+    buffers = [span(1 << 32, 512 * (1 + rng.below(2048)))]
+    var job = planner.start_job(buffers, :to_device, 512, min_step_size: 65536) catch _ {
+      panic("no job")
+    }
+
+    while job.position < job.total {
+      if in_flight.size < 256 and (planner.next_step(edit job) catch _ { none }) is some(step) {
+        if job.position < job.total { early_sizes.push(step.size) }
+        in_flight.push_back(step)
+      } else {
+        planner.release(in_flight.pop_front() else panic("an idle planner refused a step"))
+      }
+    }
+  }
+
+  for step in take in_flight { planner.release(step) }
+
+  // Only a job's last step may be shorter.
+  expect early_sizes.min() is some(least) and least >= 65536
 }
