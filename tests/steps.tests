@@ -14,6 +14,7 @@ data Order {
   block_size: Int,
   max_step_size: Int,
   position: Int,
+  min_step_size: Int = 0,
 }
 
 fn Order.left(self) -> Int { @buffers.sum(buffer => buffer.size) - @position }
@@ -23,7 +24,9 @@ fn Order.next_bytes(self, size: Int) -> List<Span> {
 }
 
 fn Order.start(self, planner: Planner) -> Job {
-  planner.start_job(@buffers, @direction, @block_size, @max_step_size, @position) catch _ {
+  planner.start_job(
+    @buffers, @direction, @block_size, @max_step_size, @position, @min_step_size,
+  ) catch _ {
     panic("a good job was refused")
   }
 }
@@ -103,7 +106,7 @@ fn Order.is_aligned(self, limits: Limits) -> Bool {
 
 // If even an idle planner would refuse the next block, the step gives up the fewest blocks that
 // leave the job at an aligned address.
-fn expected_answer(edit planner: Planner, held: [Span], order: Order) -> Answer {
+fn shortened_answer(edit planner: Planner, held: [Span], order: Order) -> Answer {
   longest = longest_answer(edit planner, held, order)
   :planned(contents) = longest else return longest
   var idle = idle_twin(planner)
@@ -117,6 +120,17 @@ fn expected_answer(edit planner: Planner, held: [Span], order: Order) -> Answer 
   }
 
   longest
+}
+
+// A step that's below the smallest is busy if an idle planner would give a longer one.
+fn expected_answer(edit planner: Planner, held: [Span], order: Order) -> Answer {
+  answer = shortened_answer(edit planner, held, order)
+  var idle = idle_twin(planner)
+  should_wait = answer is :planned(step)
+    and step.size < order.min_step_size
+    and shortened_answer(edit idle, [], order) is :planned(other)
+    and other.size > step.size
+  if should_wait { :refused(:bounce_buffer_busy) } else { answer }
 }
 
 fn check_packed(limits: Limits, order: Order, step: Plan) {
@@ -185,6 +199,7 @@ fn random_order(edit rng: Rng, world: World) -> Order {
     block_size,
     max_step_size: if rng.below(3) == 0 { block_size + rng.below(40) } else { Int.max_value() },
     position: rng.below(2) * rng.below(count + 1) * block_size,
+    min_step_size: rng.below(2) * rng.below(64),
   }
 }
 
@@ -208,6 +223,40 @@ test "each step of several jobs at once has the right size, or is rightly refuse
   }
 
   for step in take steps { planner.release(step) }
+}
+
+// Here steps often give up blocks, so an idle planner's may be the shorter one.
+test "so has each step of blocks that outgrow the bounce buffer, while a plan holds part of it" (
+  seed: u64,
+) {
+  var rng = random.new(seed)
+  for _ in 0..10 {
+    limits = Limits { address_alignment: 2 << rng.below(3), max_pieces: 3 + rng.below(12) }
+    var planner = Planner(limits, Span { address: 0x8000, size: 2 + rng.below(16) })
+    buffers = List.filled_by(6, i => Span {
+      address: u64(64 * i + rng.below(2) * rng.below(8)),
+      size: 1 + rng.below(24),
+    })
+
+    block_size = max(planner.bounce_buffer.size + rng.below(4) - 2, 1)
+    total = buffers.sum(buffer => buffer.size)
+    var order = Order {
+      buffers: plain.cut_down(buffers, 0, total - total % block_size),
+      direction: :both_ways,
+      block_size,
+      max_step_size: block_size + rng.below(100),
+      position: 0,
+      min_step_size: rng.below(100),
+    }
+
+    var job = order.start(planner)
+    other = planner.plan([Span { address: 0x1001, size: 1 }], :both_ways)
+    while checked_step(edit planner, [other.staging], edit job, edit order) is some(step) {
+      planner.release(step)
+    }
+
+    planner.release(other)
+  }
 }
 
 test "a job that its longest steps would finish takes just those steps" (seed: u64) {
