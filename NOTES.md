@@ -20,7 +20,7 @@
 14. A device with no boundary has no line anywhere, and isn't slowed by the rules for lines.
 15. A block that would fit the bounce buffer and a list when copied whole is never refused for too small a bounce buffer.
 16. With an empty bounce buffer, a job finishes if there's any way to divide it into legal steps. By rule 7, a step that would be too long as a request doesn't count as legal.
-17. A job that its longest steps would finish takes just those steps.
+17. A job that its longest steps would finish takes just those steps, unless I give it a smallest step.
 
 ## Other rules
 - Empty buffers are ignored, wherever they point. A request with no bytes has no transfers.
@@ -39,7 +39,8 @@
 - The package may ask for `Random`, so long as `Planner.with_id` works with no grant.
 - A step is never shortened to save copying in the next step, so a job can copy parts of a list that was legal as a whole.
 - A step gives up blocks whichever refusal an idle planner would give the block that follows it, and whether or not that gets the job any further. Only the address alignment decides where it then ends, even if that address is out of reach.
-- A step's refusal is judged on the next block alone, and is the first that applies: too large, too small a bounce buffer, too long, and then busy. A block that's copied whole needs staging space for all of its bytes, from the bounce buffer's first aligned address, and is too long if its buffers would be as a request. One that fits a list as it lies, but wouldn't when copied whole, is never called too large.
+- A smallest step is compared with the step once it has given up blocks, and so is the step that an idle planner would give. It doesn't make a step give up fewer.
+- Any other refusal of a step is judged on the next block alone, and is the first that applies: too large, too small a bounce buffer, too long, and then busy. A block that's copied whole needs staging space for all of its bytes, from the bounce buffer's first aligned address, and is too long if its buffers would be as a request. One that fits a list as it lies, but wouldn't when copied whole, is never called too large.
 - Starting a job checks the request and then the sizes, but doesn't look ahead. So a block that can never be planned is only refused once the steps reach it.
 - If several of a job's sizes are wrong, the error names the first of these: the block, the total, the largest step, the start and the smallest step.
 - Asking another planner for a job's step panics, even if the job is finished. After a device reset, a new planner needs a new job.

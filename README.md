@@ -117,10 +117,12 @@ fn send_packet(edit planner: Planner, edit memory: Memory, fragments: [Span]) {
 | `block_size` | It's a positive multiple of `size_alignment`, and the request's total is whole blocks. | |
 | `max_step_size` | It's at least one block. | no limit |
 | `start` | It's whole blocks, from 0 up to the total. To resume after a device error, start a new job from the first block that wasn't transferred. | 0 |
+| `min_step_size` | It isn't negative. It needn't be whole blocks, and may exceed `max_step_size`. | 0 |
 
 - `start_job` refuses a malformed request as `plan` does. Otherwise, sizes that break those rules fail with a `JobSizeError`.
 - A step has the most whole blocks that `plan` would accept right now as one transfer, and has that plan's pieces, copies and staging space. So it shrinks to fit the free staging space, and it's never shortened to save copying in the next step.
 - But if even an idle planner would refuse the block that follows, the step gives up the fewest blocks, perhaps none, that leave the job's next byte at an aligned address. If no step of one block or more does that, it gives up none.
+- A step that would be shorter than `min_step_size` is refused as `:bounce_buffer_busy`, if an idle planner would give a longer one.
 - A block that alone has more pieces than a list holds is *scattered*. It becomes a step by itself, and is copied whole into the bounce buffer.
 - So is a *padded* block. That's one that alone needs more than the whole bounce buffer, because each series of its copied bytes starts at an aligned address, but would fit both that and a list when copied whole. A block is never copied whole just to avoid waiting.
 - Several steps may be in flight, among other plans. A step's `copies_after_first` counts from its own first byte.

@@ -54,7 +54,8 @@ pub unique type Job {
   claim @short_size == bytes_before_longer(@buffers.rest(), @limits.length_unit())
 
 // Starts a job for next_step to plan. All of its sizes are in bytes, and it begins after the
-// request's first `start` of them.
+// request's first `start` of them. A step that's below min_step_size is refused as busy, if an idle
+// planner would give a longer one.
 pub fn Planner.start_job(
   self,
   buffers: [Span],
@@ -132,7 +133,7 @@ pub fn Planner.next_step(edit self, edit job: Job) -> Plan? fails Refusal {
   claim terminates
   claim @has_started(old job) and @has_setup_of(old self) and job.has_setup_of(old job)
 
-  // A refused step keeps no staging space and skips no bytes, and its reason is true of one block.
+  // A refused step keeps no staging space and skips no bytes, and its reason is true.
   claim if fails refusal {
     identical(self, old self) and identical(job, old job) and @is_step_reason(refusal, job)
   }
@@ -174,6 +175,7 @@ pub fn Planner.next_step(edit self, edit job: Job) -> Plan? fails Refusal {
   if job.position == job.total { return none }
 
   size = @size_to_keep(job, @fitting_size(job))
+  if 0 < size < job.min_step_size and @gives_more_when_idle(job, size) { fail :bounce_buffer_busy }
   proof next_bytes_are_a_request(self, job, max(size, job.block_size))
   proof if size > 0 { accepted_blocks_are_not_refused(self, job, size) }
   var step = if size > 0 { @plan(job.buffers.peek(size), job.direction) } else { @plan_block(job) }
@@ -248,9 +250,7 @@ fn Planner.fitting_size(self, job: Job) -> Size {
   proved require @has_started(job)
   claim result == @longest_accepted(job, job.total)
 
-  unit = i128(@limits.length_unit())
-  not_too_long = max(unit * max_total_in_units, i128(job.short_size) + unit)
-  most = Int(min(i128(min(job.total - job.position, job.max_step_size)), not_too_long))
+  most = job.size_limit()
 
   // A step that stages nothing shouldn't take time for each hole in the staging space.
   var fit = measure(@limits, job.runs.rest(), most, 0)
@@ -280,6 +280,35 @@ fn Planner.fitting_size(self, job: Job) -> Size {
   }
 
   fit.size - fit.size % job.block_size
+}
+
+// Returns the most bytes that a step could have, if the list and the staging space were no limit.
+inline fn Job.size_limit(self) -> Size {
+  unit = i128(@limits.length_unit())
+  not_too_long = max(unit * max_total_in_units, i128(@short_size) + unit)
+  Int(min(i128(min(@total - @position, @max_step_size)), not_too_long))
+}
+
+// Whether an idle planner's step would be longer than this size.
+fn Planner.gives_more_when_idle(self, job: Job, size: Size) -> Bool {
+  proved require @has_started(job) and job.allows_step_of(size)
+  claim result == (@idle_step_size(job) > size)
+
+  // That step may have far more buffers, and a driver may ask after every release. So this looks no
+  // further than it has to, by doubling.
+  limit = job.size_limit()
+  var most = size
+  loop {
+    most = min(2 * most, limit)
+    fitting = measure(@limits, job.runs.rest(), most, @usable.size).size
+    if fitting < most or most == limit {
+      return @size_to_keep(job, fitting - fitting % job.block_size) > size
+    }
+
+    // The step gives up no blocks before an aligned one, and none at all unless there is one.
+    aligned = job.last_aligned_size(most)
+    if aligned == 0 or aligned > size { return true }
+  }
 }
 
 // Returns how much of a step to keep. If the block after it could never be planned, it ends where
@@ -435,6 +464,20 @@ pub spec fn Planner.longest_accepted(self, job: Job, most: Int) -> Int {
   @longest_accepted(job, most - 1)
 }
 
+// The same, if nothing were in flight.
+pub spec fn Planner.longest_when_idle(self, job: Job, most: Int) -> Int {
+  decreases most
+  claim 0 <= result <= max(most, 0)
+  claim result == 0 or (job.allows_step_of(result) and @accepts_when_idle(job.next_bytes(result)))
+  claim every more in result + 1..=most {
+    if job.allows_step_of(more) { not @accepts_when_idle(job.next_bytes(more)) }
+  }
+
+  if most <= 0 { return 0 }
+  if job.allows_step_of(most) and @accepts_when_idle(job.next_bytes(most)) { return most }
+  @longest_when_idle(job, most - 1)
+}
+
 // What's left of a step once it has given up the blocks that it should.
 pub spec fn Planner.kept_size(self, job: Job, size: Int) -> Int {
   aligned =
@@ -445,6 +488,15 @@ pub spec fn Planner.kept_size(self, job: Job, size: Int) -> Int {
 
 pub spec fn Planner.step_size(self, job: Job) -> Int {
   @kept_size(job, @longest_accepted(job, job.total))
+}
+
+pub spec fn Planner.idle_step_size(self, job: Job) -> Int {
+  @kept_size(job, @longest_when_idle(job, job.total))
+}
+
+// Whether the step would be below the smallest, and an idle planner would give a longer one.
+pub spec fn Planner.should_wait(self, job: Job) -> Bool {
+  0 < @step_size(job) < min(job.min_step_size, @idle_step_size(job))
 }
 
 // A scattered or padded block is copied whole. Any other step has the right size, and copies
@@ -459,6 +511,7 @@ pub spec fn Planner.is_best_step(self, step: Plan, job: Job) -> Bool {
       and @is_lowest_block(step.staging, step.size)
   } else {
     step.size == @step_size(job)
+      and not @should_wait(job)
       and not @is_too_long(buffers)
       and step.pieces.size == pieces_needed(@limits, buffers)
       and copies_only_what_it_must(@limits, addresses_of(buffers), seen)
@@ -477,6 +530,6 @@ pub spec fn Planner.is_step_reason(self, refusal: Refusal, job: Job) -> Bool {
   } else if @is_too_long(block) {
     refusal is :request_too_long
   } else {
-    refusal is :bounce_buffer_busy and not @has_room_for(size)
+    refusal is :bounce_buffer_busy and (not @has_room_for(size) or @should_wait(job))
   }
 }

@@ -109,12 +109,49 @@ fn check_lines() {
   confirm(sizes == [most, 512], "a step isn't too long")
 }
 
+// An idle planner would take all of the job at once, and each step has to wait for the last.
+fn check_waiting() {
+  var planner = Planner(Limits { highest_address: 0xffff_ffff }, Span { address: 0, size: 1 << 30 })
+  buffers = List.filled_by(million, i => Span { address: u64((1 << 32) + 1024 * i), size: 512 })
+  var job = planner.start_job(buffers, :both_ways, 512, min_step_size: 2048), waits = 0
+  other = planner.plan([Span { address: 1 << 40, size: (1 << 30) - 2560 }], :to_device)
+  start = Clock.monotonic()
+  while (planner.next_step(edit job) catch refusal { panic("{refusal}") }) is some(step) {
+    early = planner.next_step(edit job) catch refusal {
+      confirm(refusal is :bounce_buffer_busy, "a step is only busy")
+      waits += 1
+      none
+    }
+
+    if take early is some(plan) { planner.release(plan) }
+    planner.release(step)
+  }
+
+  planner.release(other)
+  time = Clock.monotonic() - start
+  Console.print("a smallest step: {waits} waits in {time}")
+  confirm(waits == million / 5 - 1, "each step but the first waits")
+  confirm(time < 10s, "a job takes under 10 seconds")
+}
+
+fn check_blocks_given_up() {
+  var planner = Planner(
+    Limits { address_alignment: 4096, max_piece_size: 6144, max_pieces: 1 },
+    Span { ..bounce, size: 0 },
+  )
+  long = Span { address: 0x10000, size: 4096 * million }
+  sizes = run_job("blocks given up", edit planner, [long], 512)
+  confirm(sizes == List.filled(million, 4096), "steps are pages")
+}
+
 fn main() {
   check_a_step_for_each_page()
   check_scattered_blocks()
   check_many_gaps()
   check_longest_steps()
   check_lines()
+  check_waiting()
+  check_blocks_given_up()
 
   all = [Span { address: 0x10000, size: Size.largest() }]
   confirm(steps_of("2^56 blocks", Limits {}, all, 1) == [Size.largest()], "they're one step")
