@@ -175,9 +175,10 @@ pub fn Planner.next_step(edit self, edit job: Job) -> Plan? fails Refusal {
   if job.position == job.total { return none }
 
   size = @size_to_keep(job, @fitting_size(job))
+  proof step_size_is_accepted(self, job)
+  proof if size > 0 { accepted_blocks_are_not_refused(self, job, size) }
   if 0 < size < job.min_step_size and @gives_more_when_idle(job, size) { fail :bounce_buffer_busy }
   proof next_bytes_are_a_request(self, job, max(size, job.block_size))
-  proof if size > 0 { accepted_blocks_are_not_refused(self, job, size) }
   var step = if size > 0 { @plan(job.buffers.peek(size), job.direction) } else { @plan_block(job) }
   prove (old self).is_best_step(step, job) and every piece in step.pieces { @limits.allows(piece) }
   step.start = job.position
@@ -279,7 +280,12 @@ fn Planner.fitting_size(self, job: Job) -> Size {
     }
   }
 
-  fit.size - fit.size % job.block_size
+  size = fit.size - fit.size % job.block_size
+  spec longest = @longest_accepted(job, job.total)
+  prove size == 0 or job.allows_step_of(size)
+  prove size <= longest <= fit.size
+  proof multiples_are_in_step(size, longest, job.block_size)
+  size
 }
 
 // Returns the most bytes that a step could have, if the list and the staging space were no limit.
@@ -299,14 +305,22 @@ fn Planner.gives_more_when_idle(self, job: Job, size: Size) -> Bool {
   limit = job.size_limit()
   var most = size
   loop {
+    invariant size <= most and most % job.block_size == 0
+    invariant most == size or most < limit
+    decreases Size.largest() - most
+
+    spec before = most
     most = min(2 * most, limit)
     fitting = measure(@limits, job.runs.rest(), most, @usable.size).size
+    proof measure_finds_longest_when_idle(self, job, limit, most, fitting)
     if fitting < most or most == limit {
       return @size_to_keep(job, fitting - fitting % job.block_size) > size
     }
 
     // The step gives up no blocks before an aligned one, and none at all unless there is one.
     aligned = job.last_aligned_size(most)
+    prove fitting % job.block_size == 0 by { multiples_add(before, before, job.block_size) }
+    proof step_keeps_an_aligned_block(self, job, most, @longest_when_idle(job, job.total))
     if aligned == 0 or aligned > size { return true }
   }
 }
@@ -318,6 +332,7 @@ fn Planner.size_to_keep(self, job: Job, size: Size) -> Size {
   proved require size == 0 or job.allows_step_of(size)
   claim result == @kept_size(job, size)
 
+  proof if 0 < size < job.total - job.position { block_after_is_a_request(self, job, size) }
   if size == job.total - job.position or @takes_any_block_of(job.block_size) { return size }
   aligned = job.last_aligned_size(size)
   if 0 < aligned < size and @never_takes_block_after(job, size) { aligned } else { size }
@@ -332,11 +347,19 @@ fn Planner.never_takes_block_after(self, job: Job, size: Size) -> Bool {
   proved require @has_started(job) and job.allows_step_of(size) and size < job.total - job.position
   claim result == @refuses_when_idle(job.block_after(size))
 
+  proof block_after_is_a_request(self, job, size)
   block = job.buffers.peek_after(size, job.block_size)
   if @exceeds_length_limit(block, job.block_size) { return true }
   if @fits_whole(job.block_size) { return false }
   runs = SpanQueue.of_runs(block)
-  measure(@limits, runs.rest(), job.block_size, @usable.size).size < job.block_size
+  proof moves.one_address_for_each_byte(block)
+  proof moves.one_address_for_each_byte(runs.rest())
+  fitting = measure(@limits, runs.rest(), job.block_size, @usable.size).size
+  proof if fitting < job.block_size {
+    fewer_bytes_fit(@limits, addresses_of(block), fitting + 1, job.block_size, @usable.size)
+  }
+
+  fitting < job.block_size
 }
 
 // Returns the size of the most blocks, up to this size, that leave the job's next byte at an

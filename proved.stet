@@ -7,7 +7,7 @@ import ./bytewise {
 import ./proofs/moves
 import ./scatter {
   ByteCopy, Direction, Job, Limits, Plan, Planner, Refusal, Span, held_space_is_in_no_hole,
-  idle_planner_has_room,
+  idle_planner_gives_idle_step, idle_planner_has_room,
 }
 import ./spans { total_size }
 
@@ -57,6 +57,7 @@ pub fn Driver.start_step(edit self, edit job: Job) fails Refusal {
   claim if fails :bounce_buffer_busy { not @plans.is_empty() }
 
   proof idle_planner_has_room(@planner)
+  proof if @planner.is_idle() { idle_planner_gives_idle_step(@planner, @planner, job) }
   step = @planner.next_step(edit job) else return
   prove every other in @plans { other.staging.misses(step.staging) } by {
     spec shared = max(other.staging.address, step.staging.address)
@@ -84,6 +85,7 @@ pub fn retry_when_idle(edit planner: Planner, edit idle: Planner, edit job: Job)
   claim never panics
 
   proof idle_planner_has_room(idle)
+  proof idle_planner_gives_idle_step(idle, idle, job)
   planner.next_step(edit job) catch :bounce_buffer_busy {
     step = idle.next_step(edit job) catch _ { panic("the step was refused again") }
     some(step else panic("the step was skipped"))

@@ -19,7 +19,7 @@ import ./bytewise {
   reversed_moves, room_for, room_needed, rounded_up,
 }
 import ./delivery { bytes_staged, first_bytes_of }
-import ./fit { count_pieces, fewer_bytes_fit, measure }
+import ./fit { count_pieces, fewer_bytes_fit, fits, measure }
 import ./layout {
   Layout, NoRoom, can_stage_in, lay_out, lay_out_whole, pieces_are_few, room_only_grows, split,
   staged_part_takes_pieces, total_piece_count,
@@ -27,7 +27,7 @@ import ./layout {
 import ./limits as device
 import ./proofs/counts { inner_bytes_cross_no_line, short_piece_count }
 import ./proofs/moves
-import ./proofs/multiples { multiples_of_multiples }
+import ./proofs/multiples { multiples_add, multiples_are_in_step, multiples_of_multiples }
 import ./proofs/parts { cutting_keeps_needs, pieces_only_grow }
 import ./span_queue { SpanQueue }
 import ./spans { are_runs, bytes_before_longer, cut_from, cut_to, total_size }

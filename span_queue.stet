@@ -65,6 +65,8 @@ pub fn SpanQueue.peek_after(self, skipped: Size, count: Size) -> List<Span> {
   proved require skipped + count <= total_size(@rest()) <= Size.largest()
   claim result == cut_to(cut_from(@rest(), skipped), count)
 
+  proof moves.cutting_keeps_the_first_bytes(@rest(), skipped + count)
+  proof moves.cuts_commute(@rest(), skipped, count)
   var ahead = SpanQueue { spans: @peek(skipped + count) }
   ahead.skip(skipped)
   copy ahead.rest()

@@ -56,7 +56,7 @@ proof fn next_bytes_are_a_request(planner: Planner, job: Job, size: Int) {
 proof fn accepted_blocks_are_not_refused(planner: Planner, job: Job, size: Int) {
   require planner.has_started(job) and job.allows_step_of(size)
   require planner.accepts_as_one_transfer(job.next_bytes(size))
-  claim not planner.copies_whole(job)
+  claim not planner.copies_whole(job) and planner.accepts_when_idle(job.next_bytes(job.block_size))
   claim room_needed(planner.limits, job.next_bytes(size)) <= planner.staging_capacity()
 
   next_bytes_are_a_request(planner, job, size)
@@ -64,4 +64,102 @@ proof fn accepted_blocks_are_not_refused(planner: Planner, job: Job, size: Int) 
   fewer_bytes_can_be_staged(planner, job, job.block_size, size)
   room_is_in_staging(planner, room_needed(planner.limits, job.next_bytes(size)))
   room_is_in_staging(planner, room_needed(planner.limits, job.next_bytes(job.block_size)))
+}
+
+// Giving up blocks leaves a step that's still accepted.
+proof fn step_size_is_accepted(planner: Planner, job: Job) {
+  require planner.has_started(job)
+
+  spec longest = planner.longest_accepted(job, job.total)
+  spec size = planner.step_size(job)
+
+  claim if size == 0 {
+    job.position == job.total or not planner.accepts_as_one_transfer(job.next_bytes(job.block_size))
+  } else {
+    job.allows_step_of(size) and planner.accepts_as_one_transfer(job.next_bytes(size))
+  }
+
+  if size > 0 {
+    next_bytes_are_a_request(planner, job, size)
+    next_bytes_are_a_request(planner, job, longest)
+    fewer_bytes_can_be_staged(planner, job, size, longest)
+  } else if job.position < job.total {
+    prove job.allows_step_of(job.block_size)
+  }
+}
+
+proof fn block_after_is_a_request(planner: Planner, job: Job, size: Int) {
+  require planner.has_started(job) and job.allows_step_of(size) and size < job.total - job.position
+
+  spec block = job.block_after(size)
+
+  claim size + job.block_size <= job.total - job.position and total_size(block) == job.block_size
+  claim every buffer in block { buffer.end() <= 1 << 64 }
+
+  prove size + job.block_size <= job.total - job.position
+  moves.cutting_off_keeps_the_other_bytes(job.buffers.rest(), size)
+  moves.cutting_keeps_the_first_bytes(cut_from(job.buffers.rest(), size), job.block_size)
+}
+
+// Measuring up to `most` bytes finds an idle planner's longest step, or shows that it has that
+// many.
+proof fn measure_finds_longest_when_idle(
+  planner: Planner,
+  job: Job,
+  limit: Int,
+  most: Int,
+  fitting: Int,
+) {
+  require planner.has_started(job) and limit == job.size_limit() and 0 <= fitting <= most <= limit
+
+  spec left = job.addresses_left()
+  spec room = some(planner.usable.size)
+  spec longest = planner.longest_when_idle(job, job.total)
+  spec blocks = fitting - fitting % job.block_size
+
+  require fits(planner.limits, left, fitting, room)
+  require fitting == most or not fits(planner.limits, left, fitting + 1, room)
+
+  claim blocks == 0 or job.allows_step_of(blocks)
+  claim if fitting < most or most == limit { longest == blocks } else { longest >= blocks }
+
+  prove blocks % job.block_size == 0
+  if blocks > 0 {
+    next_bytes_are_a_request(planner, job, blocks)
+    fewer_bytes_fit(planner.limits, left, blocks, fitting, room)
+    prove planner.accepts_when_idle(job.next_bytes(blocks))
+  }
+
+  if longest > 0 {
+    next_bytes_are_a_request(planner, job, longest)
+    if longest > fitting {
+      fewer_bytes_fit(planner.limits, left, fitting + 1, longest, room)
+    } else {
+      multiples_are_in_step(blocks, longest, job.block_size)
+    }
+  }
+}
+
+// What the claims call an idle planner's step is the step of a planner that's set up alike and
+// idle.
+internal proof fn idle_planner_gives_idle_step(planner: Planner, idle: Planner, job: Job) {
+  require idle.has_setup_of(planner) and idle.is_idle()
+  claim idle.step_size(job) == planner.idle_step_size(job)
+
+  spec longest = idle.longest_accepted(job, job.total)
+  spec when_idle = planner.longest_when_idle(job, job.total)
+  idle_planner_has_room(idle)
+  room_is_in_staging(idle, room_needed(idle.limits, job.next_bytes(longest)))
+  prove when_idle == 0 or idle.accepts_as_one_transfer(job.next_bytes(when_idle))
+  prove longest == 0 or planner.accepts_when_idle(job.next_bytes(longest))
+  prove longest == when_idle
+}
+
+proof fn step_keeps_an_aligned_block(planner: Planner, job: Job, most: Int, size: Int) {
+  require 0 <= most <= size
+
+  spec alignment = planner.limits.address_alignment
+  spec aligned = last_aligned_block(job.addresses_left(), job.block_size, alignment, most)
+
+  claim planner.kept_size(job, size) >= if aligned == 0 { most } else { aligned }
 }

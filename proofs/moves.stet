@@ -4,7 +4,7 @@ import ../bytewise {
   Move, addresses_of, are_staged_in, count_in, first_of, is_break, is_series, moves_between,
   moves_needed, moves_of, paired, reversed_moves,
 }
-import ../spans { ByteCopy, Span, are_runs, bytes_before_longer, cut_to, total_size }
+import ../spans { ByteCopy, Span, are_runs, bytes_before_longer, cut_from, cut_to, total_size }
 
 pub proof fn one_address_for_each_byte(spans: [Span]) {
   claim addresses_of(spans).size == total_size(spans)
@@ -133,6 +133,33 @@ pub proof fn cutting_keeps_the_first_bytes(spans: [Span], count: Int) {
     if count >= spans[0].size {
       cutting_keeps_the_first_bytes(spans[1..], count - spans[0].size)
     }
+  }
+}
+
+pub proof fn cutting_off_keeps_the_other_bytes(spans: [Span], count: Int) {
+  require 0 <= count <= total_size(spans)
+  require every span in spans { span.size > 0 and span.end() <= 1 << 64 }
+  decreases spans.size
+
+  spec rest = cut_from(spans, count)
+
+  claim total_size(rest) == total_size(spans) - count
+  claim every span in rest { span.size > 0 and span.end() <= 1 << 64 }
+
+  if spans.size > 0 and count >= spans[0].size {
+    cutting_off_keeps_the_other_bytes(spans[1..], count - spans[0].size)
+  }
+}
+
+pub proof fn cuts_commute(spans: [Span], skipped: Int, count: Int) {
+  require skipped >= 0 and count >= 0
+  require every span in spans { span.size > 0 and span.end() <= 1 << 64 }
+  decreases spans.size
+
+  claim cut_from(cut_to(spans, skipped + count), skipped) == cut_to(cut_from(spans, skipped), count)
+
+  if spans.size > 0 and skipped >= spans[0].size {
+    cuts_commute(spans[1..], skipped - spans[0].size, count)
   }
 }
 
