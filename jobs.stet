@@ -141,6 +141,13 @@ pub fn Planner.next_step(edit self, edit job: Job) -> Plan? fails Refusal {
   // A bounce buffer that would take the block whole is never called too small.
   claim if fails :bounce_buffer_too_small { not @could_copy_whole(job.block_size) }
 
+  // Unless it could be too long, such a block only ever has to wait.
+  claim if fails refusal
+      and @could_copy_whole(job.block_size)
+      and job.block_size <= (1 << 24) * @limits.max_piece_size {
+    refusal is :bounce_buffer_busy
+  }
+
   claim (succeeds and result is none) == (old job.position == job.total)
   claim if succeeds and result is none { identical(self, old self) and identical(job, old job) }
   claim if succeeds and result is some(step) { @has_made(step) and @has_reserved(step, old self) }
@@ -166,7 +173,7 @@ pub fn Planner.next_step(edit self, edit job: Job) -> Plan? fails Refusal {
       and step.size <= left.size
       and step.covers(left[..step.size], job.direction)
       and job.addresses_left() == left[step.size..]
-      and job.next_bytes(job.block_size) == (old job).block_after(step.size)
+      and job.buffers_left() == cut_from((old job).buffers_left(), step.size)
   }
 
   claim if succeeds and result is some(step) { (old self).is_best_step(step, old job) }
@@ -377,7 +384,7 @@ fn Job.advance(edit self, size: Size) {
   claim @has_setup_of(old self) and @position == old @position + size
   claim size <= (old self).addresses_left().size
     and @addresses_left() == (old self).addresses_left()[size..]
-  claim @next_bytes(@block_size) == (old self).block_after(size)
+  claim @buffers_left() == cut_from((old self).buffers_left(), size)
 
   proof moves.one_address_for_each_byte(@buffers.rest())
   @position += size
@@ -411,6 +418,9 @@ fn size_before_longer(buffers: [Span], limit: Size) -> Size {
 
 // The address of each byte that no step has covered yet, in order.
 pub spec fn Job.addresses_left(self) -> [Int] { @buffers.addresses() }
+
+// The buffers that hold those bytes.
+pub spec fn Job.buffers_left(self) -> [Span] { @buffers.rest() }
 
 // The buffers, cut down to the next size bytes.
 pub spec fn Job.next_bytes(self, size: Int) -> [Span] { cut_to(@buffers.rest(), size) }

@@ -6,8 +6,9 @@ import ./bytewise {
 }
 import ./proofs/moves
 import ./scatter {
-  ByteCopy, Direction, Job, Limits, Plan, Planner, Refusal, Span, held_space_is_in_no_hole,
-  idle_planner_gives_idle_step, idle_planner_has_room,
+  ByteCopy, Direction, Job, Limits, Plan, Planner, Refusal, Span, division_depends_only_on_setup,
+  held_space_is_in_no_hole, idle_planner_gives_idle_step, idle_planner_has_room, sizes_after,
+  step_leaves_a_division,
 }
 import ./spans { total_size }
 
@@ -89,6 +90,40 @@ pub fn retry_when_idle(edit planner: Planner, edit idle: Planner, edit job: Job)
   planner.next_step(edit job) catch :bounce_buffer_busy {
     step = idle.next_step(edit job) catch _ { panic("the step was refused again") }
     some(step else panic("the step was skipped"))
+  }
+}
+
+pub spec data Division { sizes: List<Int> }
+
+// With an empty bounce buffer, a job finishes if there's any way to divide it into legal steps.
+pub fn finish_job(edit planner: Planner, edit job: Job, division: ProofOnly<Division>)
+    fails Refusal {
+  proved require planner.has_started(job) and planner.staging_capacity() == 0
+  proved require planner.divides(job, job.buffers_left(), division.sizes)
+  claim never panics
+  claim terminates
+  claim succeeds and job.position == job.total
+
+  spec var sizes = division.sizes
+  while job.position < job.total {
+    invariant planner.has_started(job) and planner.staging_capacity() == 0
+    invariant planner.divides(job, job.buffers_left(), sizes)
+    decreases job.total - job.position
+
+    spec earlier_planner = planner
+    spec earlier_job = job
+    proof step_leaves_a_division(planner, job, sizes)
+    step = planner.next_step(edit job) else panic("the job isn't finished")
+    spec sizes = sizes_after(sizes, step.size)
+    planner.release(step)
+    proof division_depends_only_on_setup(
+      earlier_planner,
+      planner,
+      earlier_job,
+      job,
+      job.buffers_left(),
+      sizes,
+    )
   }
 }
 

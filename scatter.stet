@@ -10,13 +10,13 @@
 
 pub module
 
-part jobs, proofs/jobs
+part jobs, proofs/dividing, proofs/jobs
 
 import ./aligned { find_aligned_block }
 import ./bytewise {
   addresses_of, are_staged_in, copies_only_what_it_must, count_in, first_of, is_cut_short,
   last_aligned_block, moves_needed, moves_of, piece_count, pieces_for, pieces_needed,
-  reversed_moves, room_for, room_needed, rounded_up,
+  reversed_moves, room_for, room_needed, rounded_up, starts_aligned_block,
 }
 import ./delivery { bytes_staged, first_bytes_of }
 import ./fit { count_pieces, fewer_bytes_fit, fits, measure }
@@ -28,7 +28,10 @@ import ./limits as device
 import ./proofs/counts { inner_bytes_cross_no_line, short_piece_count }
 import ./proofs/moves
 import ./proofs/multiples { multiples_add, multiples_are_in_step, multiples_of_multiples }
-import ./proofs/parts { cutting_keeps_needs, pieces_only_grow }
+import ./proofs/parts {
+  cutting_keeps_needs, first_byte_in_place_is_aligned, no_room_means_no_copies, pieces_only_grow,
+  the_rest_needs_no_more, the_rest_stays_in_place,
+}
 import ./span_queue { SpanQueue }
 import ./spans { are_runs, bytes_before_longer, cut_from, cut_to, total_size }
 import ./staging { Block, Staging }

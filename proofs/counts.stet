@@ -73,6 +73,24 @@ pub proof fn longer_parts_have_more_pieces_at(limits: Limits, address: Int, size
   longer_parts_have_more_pieces(limits, size - head, more - longer_head)
 }
 
+pub proof fn later_bytes_have_fewer_pieces(limits: Limits, address: Int, size: Int, count: Int) {
+  require limits.error() is none and address >= 0 and 0 <= count < size
+  decreases size
+
+  claim piece_count_at(limits, address + count, size - count)
+    <= piece_count_at(limits, address, size)
+
+  head = limits.bytes_before_line(address, size)
+  if count < head {
+    if limits.boundary is some(boundary) { remainders_add(address, count, boundary) }
+    more_bytes_have_more_pieces(limits, head - count, head)
+  } else if limits.boundary is some(boundary) {
+    prove (address + head) % boundary == 0
+    prove piece_count_at(limits, address + head, size - head) == piece_count(limits, size - head)
+    later_bytes_have_fewer_pieces(limits, address + head, size - head, count - head)
+  }
+}
+
 pub proof fn pieces_hold(limits: Limits, count: Int, size: Int) {
   require count >= 1 and longest_step(limits) > 0
   decreases count

@@ -144,10 +144,41 @@ pub proof fn cutting_off_keeps_the_other_bytes(spans: [Span], count: Int) {
   spec rest = cut_from(spans, count)
 
   claim total_size(rest) == total_size(spans) - count
+  claim count <= addresses_of(spans).size and addresses_of(rest) == addresses_of(spans)[count..]
   claim every span in rest { span.size > 0 and span.end() <= 1 << 64 }
 
+  one_address_for_each_byte(spans)
+  if spans.size > 0 and count > 0 {
+    prove addresses_of(spans) == spans[0].addresses() + addresses_of(spans[1..])
+    if count >= spans[0].size {
+      cutting_off_keeps_the_other_bytes(spans[1..], count - spans[0].size)
+    } else {
+      prove addresses_of(rest) == rest[0].addresses() + addresses_of(spans[1..])
+    }
+  }
+}
+
+pub proof fn cutting_off_shortens_spans(spans: [Span], count: Int, limit: Int) {
+  decreases spans.size
+
+  claim if any span in cut_from(spans, count) { span.size > limit } {
+    any span in spans { span.size > limit }
+  }
+
   if spans.size > 0 and count >= spans[0].size {
-    cutting_off_keeps_the_other_bytes(spans[1..], count - spans[0].size)
+    cutting_off_shortens_spans(spans[1..], count - spans[0].size, limit)
+  }
+}
+
+pub proof fn cuts_add_up(spans: [Span], count: Int, more: Int) {
+  require count >= 0 and more >= 0
+  require every span in spans { span.size > 0 and span.end() <= 1 << 64 }
+  decreases spans.size
+
+  claim cut_from(cut_from(spans, count), more) == cut_from(spans, count + more)
+
+  if spans.size > 0 and count >= spans[0].size {
+    cuts_add_up(spans[1..], count - spans[0].size, more)
   }
 }
 

@@ -2,7 +2,9 @@
 
 import ../bytewise { fits_in_place, last_part_size, must_copy, pieces_for, room_for, starts_part }
 import ../limits { Limits }
-import ./counts { longer_parts_have_more_pieces, longer_parts_have_more_pieces_at }
+import ./counts {
+  later_bytes_have_fewer_pieces, longer_parts_have_more_pieces, longer_parts_have_more_pieces_at,
+}
 
 // The bytes from start up to end are all in one part, which may have begun before them.
 pub proof fn part_goes_on(limits: Limits, requested: [Int], start: Int, end: Int) {
@@ -60,4 +62,80 @@ pub proof fn cutting_keeps_needs(limits: Limits, requested: [Int], size: Int, co
     cutting_keeps_needs(limits, requested, size, count - 1)
     cutting_keeps_needs(limits, requested, size, count - last_part_size(limits, requested, count))
   }
+}
+
+pub proof fn no_room_means_no_copies(limits: Limits, requested: [Int], count: Int) {
+  decreases count
+
+  claim (room_for(limits, requested, count) == 0)
+    == every i in 0..count { not must_copy(limits, requested, i) }
+
+  if count > 0 { no_room_means_no_copies(limits, requested, count - 1) }
+}
+
+pub proof fn first_byte_in_place_is_aligned(limits: Limits, requested: [Int]) {
+  require limits.error() is none and requested.size > 0 and not must_copy(limits, requested, 0)
+  claim requested[0] % limits.address_alignment == 0
+}
+
+// A request that copies nothing still doesn't once it has lost the bytes before an aligned address.
+pub proof fn the_rest_stays_in_place(limits: Limits, requested: [Int], cut: Int) {
+  require limits.error() is none and 0 <= cut < requested.size
+  require cut % limits.size_alignment == 0 and requested[cut] % limits.address_alignment == 0
+  require every i in 0..requested.size { not must_copy(limits, requested, i) }
+  claim every i in 0..requested.size - cut { not must_copy(limits, requested[cut..], i) } by {
+    byte_stays_in_place(limits, requested, cut, cut + i)
+  }
+}
+
+proof fn byte_stays_in_place(limits: Limits, requested: [Int], cut: Int, position: Int) {
+  require limits.error() is none and 0 <= cut <= position < requested.size
+  require cut % limits.size_alignment == 0 and requested[cut] % limits.address_alignment == 0
+  require not must_copy(limits, requested, position)
+  claim not must_copy(limits, requested[cut..], position - cut)
+
+  prove every start in 0..=position {
+    every end in position + 1..=requested.size {
+      if fits_in_place(limits, requested, start, end) {
+        fits_in_place(limits, requested[cut..], max(start - cut, 0), end - cut)
+      }
+    }
+  }
+}
+
+pub proof fn the_rest_needs_no_more(limits: Limits, requested: [Int], cut: Int, count: Int) {
+  require limits.error() is none and 0 <= cut <= count <= requested.size
+  require every i in 0..requested.size { not must_copy(limits, requested, i) }
+  require every i in 0..requested.size - cut { not must_copy(limits, requested[cut..], i) }
+  decreases count
+
+  claim pieces_for(limits, requested[cut..], count - cut) <= pieces_for(limits, requested, count)
+
+  if count > cut {
+    size = last_part_size(limits, requested, count)
+    last_part_is_cut(limits, requested, cut, count)
+    if size <= count - cut {
+      the_rest_needs_no_more(limits, requested, cut, count - size)
+    } else {
+      prove not must_copy(limits, requested, count - size)
+      prove requested[count - size] >= 0
+      later_bytes_have_fewer_pieces(limits, requested[count - size], size, size - (count - cut))
+    }
+  }
+}
+
+proof fn last_part_is_cut(limits: Limits, requested: [Int], cut: Int, count: Int) {
+  require 0 <= cut <= count <= requested.size
+  require every i in 0..requested.size { not must_copy(limits, requested, i) }
+  require every i in 0..requested.size - cut { not must_copy(limits, requested[cut..], i) }
+  decreases count
+
+  spec size = last_part_size(limits, requested, count)
+
+  claim last_part_size(limits, requested[cut..], count - cut) == min(size, count - cut)
+  claim every i in count - size..count {
+    requested[i] == requested[count - size] + i - (count - size)
+  }
+
+  if count > cut { last_part_is_cut(limits, requested, cut, count - 1) }
 }
