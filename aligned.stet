@@ -4,9 +4,7 @@ part proofs/aligned
 
 import ./bytewise { addresses_of, is_series, last_aligned_block, starts_aligned_block }
 import ./proofs/moves
-import ./proofs/multiples {
-  larger_alignment_implies_smaller, multiples_add, multiples_are_in_step, multiples_of_multiples,
-}
+import ./proofs/multiples { multiples_add }
 import ./spans { Span, are_runs, total_size }
 
 // Returns the position of the last such block that starts no later than `most`, or 0 if none does.
@@ -39,6 +37,8 @@ pub fn find_aligned_block(runs: [Span], block_size: Size, alignment: Size, most:
     proof moves.span_is_in_request(runs, index)
     last_byte = min(most, start + run.size - 1)
     last_block = last_byte - last_byte % block_size
+
+    // The aligned blocks of this run are the ways back from its last block.
     prove every position in start..=last_byte {
       starts_aligned_block(requested, block_size, alignment, position) == is_way_back(
         run.address + last_block - start,
@@ -46,8 +46,6 @@ pub fn find_aligned_block(runs: [Span], block_size: Size, alignment: Size, most:
         alignment,
         last_block - position,
       )
-    } by {
-      blocks_are_counted_back(position, last_byte, block_size)
     }
 
     if last_block >= start {
@@ -81,10 +79,10 @@ fn distance_back(address: u64, block_size: Size, alignment: Size, most: Size) ->
 
   var distance: Size = 0, stride: Int = block_size, unit = 1
   while (address - u64(distance)) % u64(alignment) != 0 {
-    invariant distance <= most and distance % block_size == 0
-    invariant stride > 0 and stride % block_size == 0
     invariant 0 < unit <= alignment and unit.is_power_of_two()
     invariant stride % unit == 0 and (address - distance) % unit == 0
+
+    // Every answer is some number of strides further back.
     invariant every other in 0..=most {
       if is_way_back(address, block_size, alignment, other) { is_in_step(other - distance, stride) }
     }

@@ -313,10 +313,8 @@ fn Planner.gives_more_when_idle(self, job: Job, size: Size) -> Bool {
   var most = size
   loop {
     invariant size <= most and most % job.block_size == 0
-    invariant most == size or most < limit
     decreases Size.largest() - most
 
-    spec before = most
     most = min(2 * most, limit)
     fitting = measure(@limits, job.runs.rest(), most, @usable.size).size
     proof measure_finds_longest_when_idle(self, job, limit, most, fitting)
@@ -326,8 +324,7 @@ fn Planner.gives_more_when_idle(self, job: Job, size: Size) -> Bool {
 
     // The step gives up no blocks before an aligned one, and none at all unless there is one.
     aligned = job.last_aligned_size(most)
-    prove fitting % job.block_size == 0 by { multiples_add(before, before, job.block_size) }
-    proof step_keeps_an_aligned_block(self, job, most, @longest_when_idle(job, job.total))
+    prove fitting % job.block_size == 0
     if aligned == 0 or aligned > size { return true }
   }
 }
@@ -360,7 +357,6 @@ fn Planner.never_takes_block_after(self, job: Job, size: Size) -> Bool {
   if @fits_whole(job.block_size) { return false }
   runs = SpanQueue.of_runs(block)
   proof moves.one_address_for_each_byte(block)
-  proof moves.one_address_for_each_byte(runs.rest())
   fitting = measure(@limits, runs.rest(), job.block_size, @usable.size).size
   proof if fitting < job.block_size {
     fewer_bytes_fit(@limits, addresses_of(block), fitting + 1, job.block_size, @usable.size)

@@ -87,10 +87,8 @@ pub fn SpanQueue.skip(edit self, count: Size) {
     }
   }
 
-  proof moves.one_address_for_each_byte(before)
   var left = count
   while left > 0 {
-    invariant @spans == old @spans and old @first <= @first <= @spans.size
     invariant left <= count and left <= total_size(@spans[@first..])
     invariant cut_from(@spans[@first..], left) == cut_from(before, count)
     invariant addresses_of(@spans[@first..]) == addresses_of(before)[count - left..]

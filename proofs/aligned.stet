@@ -9,20 +9,6 @@ spec fn is_way_back(address: Int, block_size: Int, alignment: Int, distance: Int
   is_in_step(distance, block_size) and is_in_step(address - distance, alignment)
 }
 
-proof fn blocks_are_counted_back(position: Int, last_byte: Int, block_size: Int) {
-  require 0 <= position <= last_byte and block_size > 0
-
-  spec last_block = last_byte - last_byte % block_size
-
-  claim is_in_step(position, block_size) == is_in_step(last_block - position, block_size)
-
-  prove last_block % block_size == 0
-  if position % block_size == 0 { multiples_are_in_step(last_block, position, block_size) }
-  if is_in_step(last_block - position, block_size) {
-    multiples_add(last_block - position, position, block_size)
-  }
-}
-
 proof fn multiples_are_odd_or_even(n: Int, unit: Int) {
   require is_in_step(n, unit)
   claim is_in_step(n, 2 * unit) != is_in_step(n - unit, 2 * unit)
@@ -32,13 +18,7 @@ proof fn odd_multiples_cancel(a: Int, b: Int, unit: Int) {
   require is_in_step(a, unit) and is_in_step(b, unit) and b <= a and b % (2 * unit) != 0
   claim is_in_step(a - b, 2 * unit) == (a % (2 * unit) != 0)
 
-  multiples_are_odd_or_even(a, unit)
-  multiples_are_odd_or_even(b, unit)
-  if a % (2 * unit) != 0 {
-    multiples_are_in_step(a - unit, b - unit, 2 * unit)
-  } else if is_in_step(a - b, 2 * unit) {
-    multiples_add(a - b, b, 2 * unit)
-  }
+  if is_in_step(a - b, 2 * unit) { multiples_add(a - b, b, 2 * unit) }
 }
 
 // Going back this far from the address clears the bit that's worth `unit`, and those below it.
@@ -54,17 +34,7 @@ proof fn strides_flip_the_bit(address: Int, distance: Int, stride: Int, unit: In
     is_in_step(if is_bit_set { distance - stride } else { distance }, 2 * stride)
   }
 
-  multiples_add(address - distance, distance, 2 * unit)
   multiples_are_odd_or_even(distance, stride)
-  prove (2 * stride) % (2 * unit) == 0
-  if stride % (2 * unit) == 0 {
-    multiples_of_multiples(distance, stride, 2 * unit)
-  } else if is_in_step(distance, 2 * stride) {
-    multiples_of_multiples(distance, 2 * stride, 2 * unit)
-  } else {
-    multiples_of_multiples(distance - stride, 2 * stride, 2 * unit)
-    multiples_add(distance - stride, stride, 2 * unit)
-  }
 }
 
 // This is one pass of distance_back's loop.
@@ -97,11 +67,8 @@ proof fn next_bit_halves_the_ways(
       if flips { is_in_step(other - next, 2 * stride) } else { not is_bit_set }
     }
   } by {
-    larger_alignment_implies_smaller(address - other, 2 * unit, alignment)
     strides_flip_the_bit(address - distance, other - distance, stride, unit)
   }
 
-  multiples_add(stride, stride, block_size)
-  multiples_add(distance, stride, block_size)
   if flips { odd_multiples_cancel(address - distance, stride, unit) }
 }

@@ -82,11 +82,8 @@ pub proof fn later_bytes_have_fewer_pieces(limits: Limits, address: Int, size: I
 
   head = limits.bytes_before_line(address, size)
   if count < head {
-    if limits.boundary is some(boundary) { remainders_add(address, count, boundary) }
     more_bytes_have_more_pieces(limits, head - count, head)
   } else if limits.boundary is some(boundary) {
-    prove (address + head) % boundary == 0
-    prove piece_count_at(limits, address + head, size - head) == piece_count(limits, size - head)
     later_bytes_have_fewer_pieces(limits, address + head, size - head, count - head)
   }
 }

@@ -54,13 +54,11 @@ proof fn the_rest_is_accepted(planner: Planner, buffers: [Span], count: Int) {
   claim planner.accepts_when_idle(cut_from(buffers, count))
 
   spec requested = addresses_of(buffers)
-  moves.one_address_for_each_byte(buffers)
   moves.cutting_off_keeps_the_other_bytes(buffers, count)
   moves.cutting_off_shortens_spans(buffers, count, planner.limits.length_unit())
   no_room_means_no_copies(planner.limits, requested, requested.size)
   the_rest_stays_in_place(planner.limits, requested, count)
   the_rest_needs_no_more(planner.limits, requested, count, requested.size)
-  no_room_means_no_copies(planner.limits, requested[count..], requested.size - count)
 }
 
 proof fn the_rest_is_divided(
@@ -77,12 +75,9 @@ proof fn the_rest_is_divided(
 
   claim planner.divides(job, cut_from(buffers, count), sizes_after(sizes, count))
 
-  moves.one_address_for_each_byte(buffers)
   if sizes.first() is some(size) {
     if count >= size {
       moves.cutting_off_keeps_the_other_bytes(buffers, size)
-      moves.cuts_add_up(buffers, size, count - size)
-      multiples_are_in_step(count, size, job.block_size)
       the_rest_is_divided(planner, job, cut_from(buffers, size), sizes[1..], count - size)
     } else {
       moves.cutting_off_keeps_the_other_bytes(buffers, count)
@@ -90,7 +85,6 @@ proof fn the_rest_is_divided(
       moves.cuts_add_up(buffers, count, size - count)
       moves.cuts_commute(buffers, count, size - count)
       multiples_are_in_step(size, count, job.block_size)
-      multiples_of_multiples(count, job.block_size, planner.limits.size_alignment)
       the_rest_is_accepted(planner, cut_to(buffers, size), count)
     }
   }

@@ -83,8 +83,6 @@ proof fn step_size_is_accepted(planner: Planner, job: Job) {
     next_bytes_are_a_request(planner, job, size)
     next_bytes_are_a_request(planner, job, longest)
     fewer_bytes_can_be_staged(planner, job, size, longest)
-  } else if job.position < job.total {
-    prove job.allows_step_of(job.block_size)
   }
 }
 
@@ -123,7 +121,6 @@ proof fn measure_finds_longest_when_idle(
   claim blocks == 0 or job.allows_step_of(blocks)
   claim if fitting < most or most == limit { longest == blocks } else { longest >= blocks }
 
-  prove blocks % job.block_size == 0
   if blocks > 0 {
     next_bytes_are_a_request(planner, job, blocks)
     fewer_bytes_fit(planner.limits, left, blocks, fitting, room)
@@ -134,8 +131,6 @@ proof fn measure_finds_longest_when_idle(
     next_bytes_are_a_request(planner, job, longest)
     if longest > fitting {
       fewer_bytes_fit(planner.limits, left, fitting + 1, longest, room)
-    } else {
-      multiples_are_in_step(blocks, longest, job.block_size)
     }
   }
 }
@@ -152,14 +147,4 @@ internal proof fn idle_planner_gives_idle_step(planner: Planner, idle: Planner, 
   room_is_in_staging(idle, room_needed(idle.limits, job.next_bytes(longest)))
   prove when_idle == 0 or idle.accepts_as_one_transfer(job.next_bytes(when_idle))
   prove longest == 0 or planner.accepts_when_idle(job.next_bytes(longest))
-  prove longest == when_idle
-}
-
-proof fn step_keeps_an_aligned_block(planner: Planner, job: Job, most: Int, size: Int) {
-  require 0 <= most <= size
-
-  spec alignment = planner.limits.address_alignment
-  spec aligned = last_aligned_block(job.addresses_left(), job.block_size, alignment, most)
-
-  claim planner.kept_size(job, size) >= if aligned == 0 { most } else { aligned }
 }

@@ -147,13 +147,10 @@ pub proof fn cutting_off_keeps_the_other_bytes(spans: [Span], count: Int) {
   claim count <= addresses_of(spans).size and addresses_of(rest) == addresses_of(spans)[count..]
   claim every span in rest { span.size > 0 and span.end() <= 1 << 64 }
 
-  one_address_for_each_byte(spans)
   if spans.size > 0 and count > 0 {
     prove addresses_of(spans) == spans[0].addresses() + addresses_of(spans[1..])
     if count >= spans[0].size {
       cutting_off_keeps_the_other_bytes(spans[1..], count - spans[0].size)
-    } else {
-      prove addresses_of(rest) == rest[0].addresses() + addresses_of(spans[1..])
     }
   }
 }

@@ -118,7 +118,6 @@ pub proof fn the_rest_needs_no_more(limits: Limits, requested: [Int], cut: Int, 
       the_rest_needs_no_more(limits, requested, cut, count - size)
     } else {
       prove not must_copy(limits, requested, count - size)
-      prove requested[count - size] >= 0
       later_bytes_have_fewer_pieces(limits, requested[count - size], size, size - (count - cut))
     }
   }
