@@ -1,7 +1,7 @@
 # Notes
 
 ## Open questions
-- Is it right that a boundary can make a request too long? The ticket doesn't name that refusal, but cutting a wild length at every line would break rule 7. So the rule is kept, and only a request of more than 2^25 times the boundary is newly refused, as README.md says.
+- Should a job be sure to finish with a bounce buffer that's smaller than a block, if it would with an empty one? It isn't, since a step only gives up blocks if the very next one would be refused. Take an address alignment of 8, 2 pieces to a list, and the job 0x1000+35, 0x2000+33 and 0x3000+9, in blocks of 7 with a largest step of 42. It finishes with an empty bounce buffer, but stops after 63 bytes with one of 4. I kept the ticket's rule, and README.md warns of it.
 
 ## Rules that must always hold
 1. The device is never handed a transfer that breaks one of its limits.
@@ -40,7 +40,7 @@
 - A step is never shortened to save copying in the next step, so a job can copy parts of a list that was legal as a whole.
 - A step gives up blocks whichever refusal an idle planner would give the block that follows it, and whether or not that gets the job any further. Only the address alignment decides where it then ends, even if that address is out of reach.
 - A smallest step is compared with the step once it has given up blocks, and so is the step that an idle planner would give. It doesn't make a step give up fewer.
-- Any other refusal of a step is judged on the next block alone, and is the first that applies: too large, too small a bounce buffer, too long, and then busy. A block that's copied whole needs staging space for all of its bytes, from the bounce buffer's first aligned address, and is too long if its buffers would be as a request. One that fits a list as it lies, but wouldn't when copied whole, is never called too large.
+- Any other refusal of a step is judged on the next block alone, and is the first that applies: too large, too small a bounce buffer, too long, and then busy. A block that's copied whole needs staging space for all of its bytes, from the bounce buffer's first aligned address, and is too long if its buffers would be as a request.
 - Starting a job checks the request and then the sizes, but doesn't look ahead. So a block that can never be planned is only refused once the steps reach it.
 - If several of a job's sizes are wrong, the error names the first of these: the block, the total, the largest step, the start and the smallest step.
 - Asking another planner for a job's step panics, even if the job is finished. After a device reset, a new planner needs a new job.

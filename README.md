@@ -40,6 +40,7 @@ demo/main.stet is a longer program, which `stet run demo/main.stet` runs.
 - Make one `Planner` for each device, with a bounce buffer that the device reaches and nothing else uses.
 - Make all of a plan's `copies_before`, run its `transfers()` in order, make all of its `copies_after`, and `release` it. A program that drops a plan or releases it twice doesn't compile. Any number of plans may be in flight, and they may finish in any order.
 - Release each plan to the planner that made it, since any other panics. After a device reset, release the plans that were in flight, and then keep the planner or replace it.
+- **If a task panics while it holds a plan, that plan's staging space is lost until you replace the planner.** A request or a step that waits for that space is called busy for good.
 - The direction is `:to_device`, `:from_device` or `:both_ways`. **If a device may deliver less than you asked for, make `copies_after_first(n)` in place of `copies_after`,** as shown below. Otherwise the missing bytes can be filled with what an earlier request left in the bounce buffer, and old bytes can be put back over delivered ones.
 - A plan lists all of its pieces, so a request may add up to 2^24 times `max_piece_size`, which is 64 GiB in pieces of 4 KiB. It may be longer if none of its buffers is longer than `max_piece_size`. Split any other into several requests. With a `boundary`, read `max_piece_size` here and in the next table as the smaller of it and twice the boundary. So with a boundary of 4 KiB alone, a request may add up to 128 GiB.
 
@@ -137,6 +138,22 @@ If not even one block fits, `next_step` fails with the first of these that's tru
 | `:request_too_long` | It would be too long as a request. A job as a whole never is. |
 | `:bounce_buffer_busy` | Other plans or steps hold the space. Ask again after a release. |
 
+### When a job is sure to finish
+So long as you release your plans, and ask again when it's busy, a job finishes in either of these cases.
+- **One block, copied whole, fits both the bounce buffer and a list.** Then it doesn't matter where the buffers lie. Count the bounce buffer from its first aligned address. The block also has to be at most 2^24 times `max_piece_size`.
+- **The bounce buffer is empty, and there's some way to divide the job into legal steps.** Those are whole blocks, within the largest step, that `plan` would accept as one transfer.
+
+**Any other job may stop partway, even if its list is legal,** since starting a job doesn't look ahead, and a step only looks at the block that follows it. A bounce buffer that's smaller than a block can even stop a job that an empty one would finish. So if you have one, make it hold a block.
+
+### When you need a smallest step
+Give a job a `min_step_size` if much of its data is staged, and you keep several steps in flight by asking for another after each release. Otherwise each step takes the gap that was just released, so gaps are split and never join, and the steps dwindle. With a bounce buffer of 1 MiB and 256 steps in flight, they settle at about 4 KiB.
+
+```stet
+var job = planner.start_job(buffers, :to_device, block_size: 512, min_step_size: 65536)
+```
+
+A shorter step is still given if an idle planner's would be no longer, as at the end of a job. Requests don't queue for staging space, so a job can stay busy for as long as others keep taking the gaps. With nothing else in flight, or nothing to copy, a smallest step changes nothing.
+
 ## What's proved
 A byte is *staged* if it's copied through the bounce buffer, and otherwise it's used *in place*. A plan's *staging space* is the part of the bounce buffer that it holds.
 
@@ -165,13 +182,14 @@ These are about `copies_after_first(n)`, for any such plan and any n.
 These are about jobs, for any limits, request, direction and sizes, and whatever else is in flight.
 - A job starts exactly when its request is well formed and its sizes are as the table says. A malformed request is refused for a fault that it really has, whatever the sizes.
 - The steps cover each byte from the job's start once, in order, and have the right `start` and `size`. Each is one legal transfer of whole blocks, within the largest step, with no piece that crosses a line, and its copies move exactly its staged bytes. The job is finished exactly when no bytes are left.
-- Unless its block is scattered, a step has the most blocks that would be accepted as one transfer. It has as many pieces as a request of just its bytes would, stages the same bytes, and holds the lowest free space that has room.
-- A scattered block is a step by itself, and all of it lies in one unbroken part of the bounce buffer, the lowest that has room.
+- Unless its block is scattered or padded, a step has the most blocks that would be accepted as one transfer, less exactly those that it has to give up if an idle planner would refuse the block after them. It has as many pieces as a request of just its bytes would, stages the same bytes, and holds the lowest free space that has room.
+- A scattered or padded block is a step by itself, and all of it lies in one unbroken part of the bounce buffer, the lowest that has room.
 - A step has at most 2^25 pieces, plus four for each of its buffers, or six with a boundary.
-- A step is refused only for the reason that `next_step`'s table gives, and that leaves the planner and the job as they were. A step that's called busy would be given if the planner were idle.
+- A step that would be shorter than `min_step_size` is refused as busy exactly when an idle planner would give a longer one.
+- A step is refused only for that reason or the one that `next_step`'s table gives, and that leaves the planner and the job as they were. A step that's called busy would be given if the planner were idle.
+- A block that would fit the bounce buffer and a list when copied whole is never refused for too small a bounce buffer. If it's also at most 2^24 times `max_piece_size`, it's only ever refused as busy.
+- With an empty bounce buffer, a job finishes if it can be divided into steps that `plan` would accept as one transfer each.
 - Starting a job, and asking its own planner for a step, always end and never panic, unless the host runs out of memory.
-
-**A job that starts may not finish, even if its list is legal.** Each step is judged by itself, so one may end at an unaligned address, and leave the next with bytes to copy. If the bounce buffer is too small for those, the job is refused there, after its earlier steps have been given.
 
 These are about a planner, through any series of calls on it. A job's steps count as plans.
 - It can be made exactly when its limits are as the first table says and allow at least one piece and one address, and its bounce buffer is all within reach and crosses no line.
@@ -180,7 +198,7 @@ These are about a planner, through any series of calls on it. A job's steps coun
 
 The proofs stop at the plan's addresses. Making the copies, running the transfers in order and keeping everything else out of the bounce buffer, including other planners, are up to you. If the device writes to buffers that overlap, a shared byte ends up with one of the values that were delivered for it, and not always the last.
 
-bytewise.stet defines the terms that the claims use, and proved.stet has the claims about several calls.
+bytewise.stet and the end of jobs.stet define the terms that the claims use, and proved.stet has the claims about several calls.
 
 ## What's checked
 - That a plan came from the planner that releases it, or a job from the planner that's asked for its step, is checked on every call, by the planner's id, and a mistake panics. Two planners draw the same id about once in 2^63 times. With `Planner.with_id`, it's up to you that they differ.
@@ -190,6 +208,7 @@ bytewise.stet defines the terms that the claims use, and proved.stet has the cla
 Plans are compared byte by byte with those of a slow, plain planner, on random devices with several plans in flight, and on all small pairs of buffers in a set of positions. Each step of random jobs is compared with the plans for every count of blocks. Data is also moved through simulated memory. Those tests cover the rules above again, and these have only tests:
 - Each unbroken series of bytes, in place or in the bounce buffer, is cut into the fewest pieces, and adjacent buffers share a copy. The proofs count pieces as the planner splits them, and don't show that no other split has fewer.
 - With a boundary, an ordinary plan's list of copies and its staging space are identical to those without one. The proofs show only that the same bytes are staged, in the lowest block that has room.
+- With an empty bounce buffer, a job finishes if it can be divided into any legal lists at all, and not just those that `plan` would make. That follows if the pieces are the fewest.
 - Whether a step is too long is judged on your buffers as you gave them, even where they're adjacent.
 - A short delivery of a step gets the right copies. It's proved to get the first few of the step's `copies_after`, one byte for each delivered byte that's in its staging space.
 - What memory holds once the copies for a short delivery have been made, even if buffers overlap.
@@ -203,6 +222,6 @@ Planning takes time in proportion to the buffers and pieces, and not to their by
 
 A device with no boundary only pays for testing that it has none. That adds about 3% to the instructions for a one-page request, and 6% where every buffer has to be split.
 
-A job keeps two lists of its buffers, and takes time in proportion to its buffers, pieces and steps. test/large_jobs.stet plans a million steps of a page each in about 0.2 s.
+A job keeps two lists of its buffers, and takes time in proportion to its buffers, pieces and steps. test/large_jobs.stet plans a million steps of a page each in about 0.2 s. Deciding whether to give up blocks adds 5 to 10 ns to a step, or about 100 ns if it does give some up.
 
-A plan or a step that copies also takes time for each free gap in the bounce buffer, and so does its release. Plans that finish in order leave one or two gaps. With 2,000 gaps a plan takes up to about 4 µs, and with 30,000 about 30 µs.
+A plan or a step that copies also takes time for each free gap in the bounce buffer, and so does its release. Even plans that finish in order can leave several gaps if their sizes differ, and dozens if a thousand are in flight. With 2,000 gaps a plan takes up to about 4 µs, and with 30,000 about 30 µs.

@@ -1,7 +1,7 @@
 // Hands out blocks of the bounce buffer, by their offsets in it.
 //
 // It tracks the holes and not the blocks. Requests mostly finish in the order they were made, which
-// leaves just one or two holes however many are in flight.
+// leaves far fewer holes than there are blocks in flight.
 
 import ./proofs/multiples { multiples_add }
 

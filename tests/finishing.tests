@@ -44,6 +44,18 @@ fn aligned_buffers(edit rng: Rng, world: World, block_size: Int) -> List<Span> {
   plain.cut_down(buffers, 0, total - total % block_size)
 }
 
+test "a bounce buffer that's smaller than a block can stop a job that an empty one finishes" {
+  (size, expected) = each((0, true), (4, false), (7, true))
+  limits = Limits { address_alignment: 8, max_pieces: 2 }
+  world = World { start: 0, limits, bounce: Span { address: 0x8000, size } }
+  buffers = [
+    Span { address: 0x1000, size: 35 },
+    Span { address: 0x2000, size: 33 },
+    Span { address: 0x3000, size: 9 },
+  ]
+  expect finishes(world, buffers, 7, 42) == expected
+}
+
 test "with an empty bounce buffer, a job finishes exactly if it can be divided into legal steps" (
   seed: u64,
 ) {
