@@ -148,11 +148,7 @@ So long as you release your plans, and ask again when it's busy, a job finishes 
 ### When you need a smallest step
 Give a job a `min_step_size` if much of its data is staged, and you keep several steps in flight by asking for another after each release. Otherwise each step takes the gap that was just released, so gaps are split and never join, and the steps dwindle. With a bounce buffer of 1 MiB and 256 steps in flight, they settle at about 4 KiB.
 
-```stet
-var job = planner.start_job(buffers, :to_device, block_size: 512, min_step_size: 65536)
-```
-
-A shorter step is still given if an idle planner's would be no longer, as at the end of a job. Requests don't queue for staging space, so a job can stay busy for as long as others keep taking the gaps. With nothing else in flight, or nothing to copy, a smallest step changes nothing.
+With `min_step_size: 65536`, a job waits for a step of 64 KiB. A shorter step is still given if an idle planner's would be no longer, as at the end of a job. Requests don't queue for staging space, so a job can stay busy for as long as others keep taking the gaps. With nothing else in flight, or nothing to copy, a smallest step changes nothing.
 
 ## What's proved
 A byte is *staged* if it's copied through the bounce buffer, and otherwise it's used *in place*. A plan's *staging space* is the part of the bounce buffer that it holds.
