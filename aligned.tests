@@ -1,4 +1,4 @@
-fn span(address: u64, size: Size) -> Span { Span { address, size } }
+import ./tests/helpers { span }
 
 test "the distance back is the first that a search of the blocks finds" {
   for alignment in [1, 2, 8, 32] {

@@ -1,4 +1,4 @@
-fn span(address: u64, size: Size) -> Span { Span { address, size } }
+import ./tests/helpers { span }
 
 fn fitting(limits: Limits, runs: [Span], room: Size?) -> Size {
   measure(limits, runs, runs.sum(run => run.size), room).size

@@ -1,6 +1,6 @@
-const bounce = Span { address: 0x800, size: 64 }
+import ./tests/helpers { span }
 
-fn span(address: u64, size: Size) -> Span { Span { address, size } }
+const bounce = Span { address: 0x800, size: 64 }
 
 test "adjacent buffers are joined, even across an empty one" {
   layout = lay_out(Limits {}, bounce, [span(16, 3), span(99, 0), span(19, 5), span(8, 8)])

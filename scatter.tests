@@ -1,8 +1,7 @@
 import runtime
 import sim
 import tasks
-
-fn span(address: u64, size: Size) -> Span { Span { address, size } }
+import ./tests/helpers { span }
 
 const high = u64(1) << 32
 

@@ -1,4 +1,4 @@
-fn span(address: u64, size: Size) -> Span { Span { address, size } }
+import ./tests/helpers { span }
 
 const buffers = [span(16, 3), span(99, 0), span(19, 5), span(8, 8)]
 

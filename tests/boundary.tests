@@ -2,8 +2,7 @@
 
 import scatter { ByteCopy, Limits, Plan, Planner, Refusal, Span }
 import tasks
-
-fn span(address: u64, size: Size) -> Span { Span { address, size } }
+import ./helpers { span }
 
 const bounce = span(0x8000, 256)
 

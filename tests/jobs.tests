@@ -5,8 +5,7 @@ import runtime
 import scatter { ByteCopy, Job, JobSizeError, Limits, Plan, Planner, Refusal, Span }
 import sim
 import tasks
-
-fn span(address: u64, size: Size) -> Span { Span { address, size } }
+import ./helpers { span }
 
 const bounce = span(0x8000, 256)
 

@@ -3,10 +3,9 @@
 import random
 import scatter { ByteCopy, Direction, ImpossibleDelivery, Limits, Plan, Planner, Span }
 import scatter/memory { Memory }
+import ./helpers { span }
 import ./plain
 import ./worlds { World, random_buffers, random_world, world_size }
-
-fn span(address: u64, size: Size) -> Span { Span { address, size } }
 
 const bounce = span(0x8000, 256)
 
