@@ -1,7 +1,4 @@
-import runtime
-import sim
-import tasks
-import ./tests/helpers { span }
+import ./tests/helpers { expect_wrong_planner, in_little_memory, refusal_of, span }
 
 const high = u64(1) << 32
 
@@ -14,18 +11,6 @@ fn planner_for_32_bits() -> Planner {
   }
 
   Planner(limits, span(0x800, 32))
-}
-
-// Returns why a request is refused, and expects that to have cost no staging space.
-fn refusal_of(edit planner: Planner, buffers: [Span]) -> Refusal? {
-  free_size = planner.free_staging_size()
-  plan = planner.plan(buffers, :to_device) catch refusal {
-    expect planner.free_staging_size() == free_size
-    return refusal
-  }
-
-  planner.release(plan)
-  none
 }
 
 test "a planner needs sensible limits and a bounce buffer in reach" {
@@ -105,7 +90,7 @@ test "a request is refused at once, however many pieces it would have had" {
     (1 << 48, 4096, Refusal.request_too_long),
     (1 << 36, 4096, Refusal.bounce_buffer_busy),
   )
-  refusal = tasks.isolated(limits: tasks.Limits { memory: 1 << 20 }, () => {
+  refusal = in_little_memory(() => {
     limits = Limits { max_piece_size: 4096, highest_address: u64(reach - 1) }
     var planner = Planner(limits, span(0, 4096))
     other = planner.plan([span(u64(reach), 1)], :to_device) catch e { panic("{e}") }
@@ -120,7 +105,7 @@ test "a request is refused at once, however many pieces it would have had" {
 // The first would be 2^38 pieces, which take 4 terabytes to list.
 test "a wild length is refused at once, even if the device reaches all of it" {
   size = each(1 << 50, (1 << 36) + 1)
-  refusal = tasks.isolated(limits: tasks.Limits { memory: 1 << 20 }, () => {
+  refusal = in_little_memory(() => {
     var planner = Planner(Limits { max_piece_size: 4096 }, span(0x8000, 256))
     refusal_of(edit planner, [span(0x10000, size)])
   })
@@ -160,15 +145,9 @@ test "a planner with no bounce buffer still plans what needs no copying" {
   expect refusal_of(edit planner, [span(1, 9)]) == :bounce_buffer_too_small
 }
 
-fn expect_foreign_plan<E: Copy>(run: fn() fails E) {
-  sim.allow_panics(1)
-  expect tasks.isolated(() => run()) fails tasks.StopReport { reason: :panic, .. }
-  expect runtime.last_stop() is some(stop) and stop.message.contains("came from another planner")
-}
-
 test "releasing another planner's plan panics, even if it holds no staging space" {
   buffer = each(span(high, 1), span(0, 8))
-  expect_foreign_plan(() => {
+  expect_wrong_planner(() => {
     var mine = planner_for_32_bits(), other = Planner(Limits {}, span(0x900, 32))
     other.release(mine.plan([buffer], :to_device))
   })
@@ -177,7 +156,7 @@ test "releasing another planner's plan panics, even if it holds no staging space
 // The two plans look just alike if the driver tries the same request again.
 test "a plan from before a reset can't free the new planner's staging space" {
   retried = span(each(0x101, 0x1), 7)
-  expect_foreign_plan(() => {
+  expect_wrong_planner(() => {
     limits = Limits { address_alignment: 8 }
     var first = Planner(limits, span(0x8000, 64)), second = Planner(limits, span(0x8000, 64))
     stale = first.plan([span(0x1, 7)], :to_device)
@@ -188,7 +167,7 @@ test "a plan from before a reset can't free the new planner's staging space" {
 }
 
 test "planners can be told apart without random numbers" {
-  expect_foreign_plan(() => {
+  expect_wrong_planner(() => {
     var first = Planner.with_id(Limits {}, span(0, 0), 1)
     var second = Planner.with_id(Limits {}, span(0, 0), 2)
     second.release(first.plan([span(0, 8)], :to_device))

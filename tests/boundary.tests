@@ -1,8 +1,7 @@
 // Examples of a device whose pieces can't cross a line, through what a user can import.
 
 import scatter { ByteCopy, Limits, Plan, Planner, Refusal, Span }
-import tasks
-import ./helpers { span }
+import ./helpers { in_little_memory, refusal_of, span, step_refusal_of }
 
 const bounce = span(0x8000, 256)
 
@@ -168,17 +167,10 @@ test "a block is too large if it would cross too many lines wherever it was" {
 test "a block of a wild length is refused at once" {
   (max_pieces, expected) =
     each((128, Refusal.block_too_large), (Size.largest(), Refusal.request_too_long))
-  refusal = tasks.isolated(limits: tasks.Limits { memory: 1 << 20 }, () => {
-    var answer: Refusal? = none
-    _ = steps_of(
-      Limits { boundary: 256, max_pieces },
-      [span(0x10000, 1 << 55)],
-      1 << 55,
-    ) catch Refusal(error) {
-      answer = error
-    }
-
-    answer
+  refusal = in_little_memory(() => {
+    var planner = Planner(Limits { boundary: 256, max_pieces }, bounce)
+    var job = planner.start_job([span(0x10000, 1 << 55)], :both_ways, 1 << 55)
+    step_refusal_of(edit planner, edit job)
   })
 
   expect refusal == expected
@@ -188,10 +180,9 @@ test "a block of a wild length is refused at once" {
 test "a length that lines would cut into too many pieces is refused at once" {
   size = each(1 << 50, (1 << 37) + 1)
   limits = Limits { boundary: 4096, max_piece_size: each(8192, 1 << 30, Size.largest()) }
-  refusal = tasks.isolated(limits: tasks.Limits { memory: 1 << 20 }, () => {
-    var planner = Planner(limits, bounce), answer: Refusal? = none
-    planner.release(planner.plan([span(0x10000, size)], :both_ways)) catch error { answer = error }
-    answer
+  refusal = in_little_memory(() => {
+    var planner = Planner(limits, bounce)
+    refusal_of(edit planner, [span(0x10000, size)])
   })
 
   expect refusal == :request_too_long

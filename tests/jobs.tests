@@ -1,11 +1,10 @@
 // Examples of jobs, through what a user can import.
 
 import random
-import runtime
 import scatter { ByteCopy, Job, JobSizeError, Limits, Plan, Planner, Refusal, Span }
-import sim
-import tasks
-import ./helpers { span }
+import ./helpers {
+  expect_wrong_planner, failure_of, in_little_memory, refusal_of, span, step_refusal_of,
+}
 
 const bounce = span(0x8000, 256)
 
@@ -38,19 +37,12 @@ test "a smallest step can't be negative, and that's named after the other sizes"
     (512, 512, 100, JobSizeError.bad_start),
     (512, 512, 0, JobSizeError.negative_min_step),
   )
-  var answer: JobSizeError? = none
-  _ = planner.start_job(
-    [span(0x1000, 1024)],
-    :both_ways,
-    block_size,
-    max_step_size,
-    start,
-    min_step_size: -1,
-  ) catch JobSizeError(error) {
-    answer = error
-  }
+  buffers = [span(0x1000, 1024)]
+  error = failure_of(() => {
+    planner.start_job(buffers, :both_ways, block_size, max_step_size, start, min_step_size: -1)
+  })
 
-  expect answer == expected
+  expect error is some(JobSizeError(named)) and named == expected
 }
 
 test "a malformed request starts no job, wherever the fault lies and whatever the sizes" {
@@ -61,34 +53,17 @@ test "a malformed request starts no job, wherever the fault lies and whatever th
     (span(0x10000, Size.largest()), Refusal.total_too_large),
     (span(0x10000, 2), Refusal.total_not_aligned),
   )
-  var answer: Refusal? = none
-  _ = planner.start_job(
-    [span(0x1000, 1024), second],
-    :both_ways,
-    each(0, 512),
-    start: each(0, 1536),
-  ) catch Refusal(refusal) {
-    answer = refusal
-  }
+  buffers = [span(0x1000, 1024), second]
+  error = failure_of(() => {
+    planner.start_job(buffers, :both_ways, each(0, 512), start: each(0, 1536))
+  })
 
-  expect answer == expected
+  expect error is some(Refusal(named)) and named == expected
 }
 
 fn next(edit planner: Planner, edit job: Job) -> Plan {
   step = planner.next_step(edit job) catch refusal { panic("{refusal}") }
   step else panic("the job is finished")
-}
-
-// Returns why the next step is refused, and expects that to have changed nothing.
-fn refusal_of(edit planner: Planner, edit job: Job) -> Refusal {
-  before = (planner.free_staging_size(), job.position)
-  step = planner.next_step(edit job) catch refusal {
-    expect (planner.free_staging_size(), job.position) == before
-    return refusal
-  }
-
-  if take step is some(plan) { planner.release(plan) }
-  panic("the step wasn't refused")
 }
 
 data Step {
@@ -146,10 +121,7 @@ test "a job may outgrow the bounce buffer" {
   var job = planner.start_job(buffers, :both_ways, 512)
   expect remaining_steps(edit planner, edit job).map(step => step.pieces)
     == List.filled(16, List.filled(1, span(0x8000, 65536)))
-
-  var answer: Refusal? = none
-  planner.release(planner.plan(buffers, :both_ways)) catch refusal { answer = refusal }
-  expect answer == :bounce_buffer_too_small
+  expect refusal_of(edit planner, buffers) == :bounce_buffer_too_small
 }
 
 test "a step shrinks to fit the free staging space, and a busy one can be asked for again" {
@@ -158,7 +130,7 @@ test "a step shrinks to fit the free staging space, and a busy one can be asked 
   other = planner.plan([span(0x10000, 100)], :both_ways)
   first = next(edit planner, edit job)
   expect first.pieces == [span(0x8064, 120)]
-  expect refusal_of(edit planner, edit job) == :bounce_buffer_busy
+  expect step_refusal_of(edit planner, edit job) == :bounce_buffer_busy
   expect planner.free_staging_size() == 36
   planner.release(other)
   planner.release(first)
@@ -214,7 +186,7 @@ test "a job with no bytes left is finished at once" {
 
 test "a wild length gives a first or a last step at once" {
   (start, size) = each((0, 524288), ((1 << 50) - 512, 512))
-  answer = tasks.isolated(limits: tasks.Limits { memory: 1 << 20 }, () => {
+  answer = in_little_memory(() => {
     var planner = Planner(Limits { max_piece_size: 4096, max_pieces: 128 }, bounce)
     var job = planner.start_job([span(0x10000, 1 << 50)], :both_ways, 512, start: start)
     step = next(edit planner, edit job)
@@ -236,20 +208,17 @@ test "one block is refused as too small, then too long, and then busy" {
   var planner = Planner(limits, bounce)
   var job = planner.start_job([span(u64((1 << 32) + excess - size), 4 * size)], :both_ways, size)
   other = planner.plan([span(1 << 32, 1)], :both_ways)
-  expect refusal_of(edit planner, edit job) == expected
+  expect step_refusal_of(edit planner, edit job) == expected
   planner.release(other)
 }
 
 test "asking another planner for a step panics, even if the job is finished" {
   start = each(0, 8)
-  sim.allow_panics(1)
-  expect tasks.isolated(() => {
+  expect_wrong_planner(() => {
     var other = Planner(Limits {}, bounce)
     var job = Planner(Limits {}, bounce).start_job([span(0, 8)], :to_device, 8, start: start)
-    remaining_steps(edit other, edit job).size
-  }) fails tasks.StopReport { reason: :panic, .. }
-
-  expect runtime.last_stop() is some(stop) and stop.message.contains("came from another planner")
+    _ = remaining_steps(edit other, edit job)
+  })
 }
 
 fn packet() -> List<Span> {
@@ -289,7 +258,7 @@ test "a packet is refused as too large before it's called too small" {
   )
   var planner = Planner(Limits { max_pieces: 8, max_piece_size }, span(0x8000, bounce_size))
   var job = planner.start_job(packet(), :to_device, 1326)
-  expect refusal_of(edit planner, edit job) == expected
+  expect step_refusal_of(edit planner, edit job) == expected
 }
 
 test "only the scattered block of a job is copied" {
@@ -313,7 +282,7 @@ test "a scattered block waits for room for all of it, and its adjacent buffers s
   buffers = [span(0x1000, 3), span(0x7777, 0), span(0x1003, 3), span(0x2000, 2)]
   var job = planner.start_job(buffers, :to_device, 8)
   other = planner.plan([span(0x10000, 249)], :to_device)
-  expect refusal_of(edit planner, edit job) == :bounce_buffer_busy
+  expect step_refusal_of(edit planner, edit job) == :bounce_buffer_busy
   planner.release(other)
   expect remaining_steps(edit planner, edit job)[0].before == [
     ByteCopy { from: 0x1000, to: 0x8000, size: 6 },
@@ -323,11 +292,11 @@ test "a scattered block waits for room for all of it, and its adjacent buffers s
 
 // In place, each of the two buffers ends in a piece of one byte. Packed together, they don't.
 test "a scattered block can be too long, and then isn't listed" {
-  answer = tasks.isolated(limits: tasks.Limits { memory: 1 << 20 }, () => {
+  answer = in_little_memory(() => {
     size = (1 << 40) + 1
     var planner = Planner(Limits { max_piece_size: 2, max_pieces: size }, span(1 << 50, 1 << 50))
     var job = planner.start_job([span(0, size), span(1 << 48, size)], :to_device, 2 * size)
-    refusal_of(edit planner, edit job)
+    step_refusal_of(edit planner, edit job)
   })
 
   expect answer == :request_too_long
@@ -339,13 +308,12 @@ const page_aligned = Limits { address_alignment: 4096, max_pieces: 3 }
 
 test "a packet that only its padding makes too big is copied whole, but not as a request" {
   bounce_size = each(4096, 1514, 1513)
-  var planner = Planner(page_aligned, span(0x8000, bounce_size)), answer: Refusal? = none
-  planner.release(planner.plan(padded_packet, :both_ways)) catch refusal { answer = refusal }
-  expect answer == :bounce_buffer_too_small
+  var planner = Planner(page_aligned, span(0x8000, bounce_size))
+  expect refusal_of(edit planner, padded_packet) == :bounce_buffer_too_small
 
   var job = planner.start_job(padded_packet, :both_ways, 1514)
   if bounce_size == 1513 {
-    expect refusal_of(edit planner, edit job) == :bounce_buffer_too_small
+    expect step_refusal_of(edit planner, edit job) == :bounce_buffer_too_small
     return
   }
 
@@ -365,7 +333,7 @@ test "such a packet waits for room, and is never copied whole just to avoid wait
   var planner = Planner(page_aligned, span(0x8000, bounce_size))
   var job = planner.start_job(padded_packet, :both_ways, 1514)
   other = planner.plan([span(0x40001, 8)], :both_ways)
-  expect refusal_of(edit planner, edit job) == :bounce_buffer_busy
+  expect step_refusal_of(edit planner, edit job) == :bounce_buffer_busy
   expect planner.free_staging_size() == bounce_size - 4096
   planner.release(other)
   expect remaining_steps(edit planner, edit job).map(step => "{step.pieces}") == [expected]
@@ -407,7 +375,7 @@ test "a step keeps its blocks if none starts at an aligned address, however many
   step = next(edit planner, edit job)
   expect step.pieces == [span(0x1000, 1), span(0x10000, (1 << 49) - 1)]
   planner.release(step)
-  expect refusal_of(edit planner, edit job) == :bounce_buffer_too_small
+  expect step_refusal_of(edit planner, edit job) == :bounce_buffer_too_small
 }
 
 fn low_planner() -> Planner {
@@ -419,7 +387,7 @@ test "a step that's below the smallest waits for a longer one" {
   min_step_size = each(1025, 2048, Int.max_value())
   var job = planner.start_job([span(0x20000, 5120)], :both_ways, 512, min_step_size: min_step_size)
   other = planner.plan([span(0x10000, 3072)], :both_ways)
-  expect refusal_of(edit planner, edit job) == :bounce_buffer_busy
+  expect step_refusal_of(edit planner, edit job) == :bounce_buffer_busy
   expect job.position == 0 and planner.free_staging_size() == 1024
   planner.release(other)
   expect remaining_steps(edit planner, edit job).map(step => "{step.pieces}")

@@ -2,7 +2,7 @@
 
 import random
 import scatter { ByteCopy, Direction, Limits, Plan, Planner, Refusal, Span }
-import tasks
+import ./helpers { in_little_memory, refusal_of }
 import ./plain
 import ./worlds { random_buffers, random_world, stray_buffer }
 
@@ -266,8 +266,7 @@ fn refusal_while_busy(limits: Limits, bounce: Span, buffers: [Span]) -> Refusal?
   var planner = Planner(limits, bounce) catch error { panic("{error}") }
   out_of_reach = Span { address: limits.highest_address + 1, size: limits.size_alignment }
   other = planner.plan([out_of_reach], :both_ways) catch refusal { panic("{refusal}") }
-  var answer: Refusal? = none
-  planner.release(planner.plan(buffers, :both_ways)) catch refusal { answer = refusal }
+  answer = refusal_of(edit planner, buffers)
   planner.release(other)
   answer
 }
@@ -315,8 +314,6 @@ fn check_refusals(edit rng: random.Rng, limits: Limits, short: Limits, bounce: S
     }
 
     if expected is none { continue }
-    little = tasks.Limits { memory: 1 << 20 }
-    expect tasks.isolated(limits: little, () => refusal_while_busy(short, bounce, buffers))
-      == expected
+    expect in_little_memory(() => refusal_while_busy(short, bounce, buffers)) == expected
   }
 }

@@ -3,7 +3,7 @@
 import random
 import scatter { ByteCopy, Direction, ImpossibleDelivery, Limits, Plan, Planner, Span }
 import scatter/memory { Memory }
-import ./helpers { span }
+import ./helpers { failure_of, span }
 import ./plain
 import ./worlds { World, random_buffers, random_world, world_size }
 
@@ -88,8 +88,7 @@ test "a count that's nonsense is an error in any direction, and the plan is rele
   delivered = each(27, Size.largest() + 1, Int.max_value(), -1, Int.min_value())
   var planner = Planner(Limits { address_alignment: 8, max_pieces: 2 }, bounce)
   plan = plan_two_transfers(edit planner, each(Direction.all))
-  var error: ImpossibleDelivery? = none
-  _ = plan.copies_after_first(delivered) catch e { error = e }
+  error = failure_of(() => plan.copies_after_first(delivered))
   planner.release(plan)
   expect error == ImpossibleDelivery { delivered, total: 26 }
   expect planner.free_staging_size() == 256

@@ -4,6 +4,7 @@
 import random { Rng }
 import scatter { ByteCopy, Direction, Job, Limits, Plan, Planner, Refusal, Span }
 import scatter/memory { Memory }
+import ./helpers { step_refusal_of }
 import ./plain
 import ./worlds { World, random_buffers, random_world, world_size }
 
@@ -354,9 +355,7 @@ fn check_blocks_given_up(edit planner: Planner, order: Order, size: Int) {
   stuck = order.after(fitting * order.block_size)
   expect order.after(size).is_aligned(planner.limits) and not stuck.is_aligned(planner.limits)
   var job = stuck.start(planner)
-  step = planner.next_step(edit job) catch _ { return }
-  if take step is some(plan) { planner.release(plan) }
-  panic("the job could have gone on")
+  expect step_refusal_of(edit planner, edit job) is not none
 }
 
 fn check_huge_job(edit rng: Rng, limits: Limits, bounce: Span) {
