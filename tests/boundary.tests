@@ -1,9 +1,9 @@
 // Examples of a device whose pieces can't cross a line, through what a user can import.
 
-import scatter { ByteCopy, Limits, Plan, Planner, Refusal, Span }
-import ./helpers { in_little_memory, refusal_of, span, step_refusal_of }
-
-const bounce = span(0x8000, 256)
+import scatter { ByteCopy, Limits, Planner, Refusal, Span }
+import ./helpers {
+  Contents, bounce, in_little_memory, refusal_of, released, remaining_steps, span, step_refusal_of,
+}
 
 test "a boundary has to be a power of two that suits the alignments" {
   expect Planner(Limits { boundary: each(0, 3000) }, bounce) fails :bad_limits(
@@ -52,47 +52,52 @@ test "a setup's other errors come before the boundary's" {
   ) fails :bounce_buffer_out_of_reach
 }
 
-data Answer { transfers: List<List<Span>>, before: List<ByteCopy> = [], after: List<ByteCopy> = [] }
-
-fn answer_to(limits: Limits, buffers: [Span]) -> Answer {
+fn plan_of(limits: Limits, buffers: [Span]) -> Contents {
   var planner = Planner(limits, bounce)
   plan = planner.plan(buffers, :both_ways)
-  answer = contents_of(plan)
-  planner.release(plan)
-  answer
-}
-
-fn contents_of(plan: Plan) -> Answer {
-  Answer {
-    transfers: plan.transfers().map(pieces => copy pieces),
-    before: plan.copies_before,
-    after: plan.copies_after,
-  }
+  released(edit planner, plan)
 }
 
 // One transfer, with nothing copied.
-fn in_place(pieces: [Span]) -> Answer { Answer { transfers: [copy pieces] } }
+fn in_place(pieces: [Span], start: Int = 0) -> Contents {
+  Contents {
+    start,
+    size: pieces.sum(piece => piece.size),
+    pieces: copy pieces,
+    transfers: [copy pieces],
+    copies_before: [],
+    copies_after: [],
+    staging: span(0x8000, 0),
+  }
+}
 
 // These transfers, with one span copied to the start of the bounce buffer and back.
-fn copying(copied: Span, take transfers: List<List<Span>>) -> Answer {
-  Answer {
+fn copying(
+  copied: Span,
+  staging_size: Size,
+  take transfers: List<List<Span>>,
+  start: Int = 0,
+) -> Contents {
+  Contents {
+    ..in_place(transfers.flat_map(pieces => pieces), start),
     transfers,
-    before: [ByteCopy { from: copied.address, to: 0x8000, size: copied.size }],
-    after: [ByteCopy { from: 0x8000, to: copied.address, size: copied.size }],
+    copies_before: [ByteCopy { from: copied.address, to: 0x8000, size: copied.size }],
+    copies_after: [ByteCopy { from: 0x8000, to: copied.address, size: copied.size }],
+    staging: span(0x8000, staging_size),
   }
 }
 
 test "a disk's pieces stop at each 64 KiB line, if it has a boundary" {
   limits = Limits { address_alignment: 2, size_alignment: 2, max_piece_size: 65536 }
   buffers = [span(0x20f000, 262144)]
-  expect answer_to(Limits { ..limits, boundary: 65536 }, buffers) == in_place([
+  expect plan_of(Limits { ..limits, boundary: 65536 }, buffers) == in_place([
     span(0x20f000, 4096),
     span(0x210000, 65536),
     span(0x220000, 65536),
     span(0x230000, 65536),
     span(0x240000, 61440),
   ])
-  expect answer_to(limits, buffers) == in_place([
+  expect plan_of(limits, buffers) == in_place([
     span(0x20f000, 65536),
     span(0x21f000, 65536),
     span(0x22f000, 65536),
@@ -103,58 +108,52 @@ test "a disk's pieces stop at each 64 KiB line, if it has a boundary" {
 test "a piece may start at a line, or end just before one" {
   limits = Limits { boundary: 4096 }
   whole = each(span(0x1000, 4096), span(0x1fff, 1))
-  expect answer_to(limits, [whole]) == in_place([whole])
-  expect answer_to(limits, [span(0x1fff, 2)]) == in_place([span(0x1fff, 1), span(0x2000, 1)])
+  expect plan_of(limits, [whole]) == in_place([whole])
+  expect plan_of(limits, [span(0x1fff, 2)]) == in_place([span(0x1fff, 1), span(0x2000, 1)])
 }
 
 test "adjacent buffers are joined only up to a line" {
   buffers = [span(0x1f00, 128), span(0x1f80, 128), span(0x2000, 64)]
-  expect answer_to(Limits { boundary: 4096 }, buffers)
+  expect plan_of(Limits { boundary: 4096 }, buffers)
     == in_place([span(0x1f00, 256), span(0x2000, 64)])
 }
 
 test "the last bytes of memory are cut like any others" {
-  expect answer_to(Limits { boundary: 4096 }, [span(0xffff_ffff_ffff_efff, 4097)])
+  expect plan_of(Limits { boundary: 4096 }, [span(0xffff_ffff_ffff_efff, 4097)])
     == in_place([span(0xffff_ffff_ffff_efff, 1), span(0xffff_ffff_ffff_f000, 4096)])
 }
 
 test "what's between two lines is split by itself, and the extra pieces fill the lists" {
   limits = Limits { address_alignment: 8, max_piece_size: 100, boundary: 256, max_pieces: 4 }
-  expect answer_to(limits, [span(0x1005, 400)]) == copying(span(0x1005, 3), [
+  expect plan_of(limits, [span(0x1005, 400)]) == copying(span(0x1005, 3), staging_size: 8, [
     [span(0x8000, 3), span(0x1008, 96), span(0x1068, 96), span(0x10c8, 56)],
     [span(0x1100, 96), span(0x1160, 53)],
   ])
 }
 
 test "a copy isn't cut at a line" {
-  expect answer_to(Limits { highest_address: 0xffff, boundary: 4096 }, [span(0x10ff0, 32)])
-    == copying(span(0x10ff0, 32), [[span(0x8000, 32)]])
+  expect plan_of(Limits { highest_address: 0xffff, boundary: 4096 }, [span(0x10ff0, 32)])
+    == copying(span(0x10ff0, 32), staging_size: 32, [[span(0x8000, 32)]])
 }
 
-// Releases each step before it asks for the next.
-fn steps_of(limits: Limits, buffers: [Span], block_size: Int) -> List<Answer> {
-  var planner = Planner(limits, bounce), steps = List<Answer>()
+fn steps_of(limits: Limits, buffers: [Span], block_size: Int) -> List<Contents> {
+  var planner = Planner(limits, bounce)
   var job = planner.start_job(buffers, :both_ways, block_size)
-  while planner.next_step(edit job) is some(step) {
-    steps.push(contents_of(step))
-    planner.release(step)
-  }
-
-  steps
+  remaining_steps(edit planner, edit job)
 }
 
 test "a line makes a step shorter" {
   expect steps_of(Limits { boundary: 4096, max_pieces: 2 }, [span(0x10f00, 6144)], 512) == [
     in_place([span(0x10f00, 256), span(0x11000, 3840)]),
-    in_place([span(0x11f00, 256), span(0x12000, 1792)]),
+    in_place([span(0x11f00, 256), span(0x12000, 1792)], start: 4096),
   ]
 }
 
 test "a line makes a block scattered" {
   expect steps_of(Limits { boundary: 4096, max_pieces: 1 }, [span(0x10f60, 384)], 128) == [
     in_place([span(0x10f60, 128)]),
-    copying(span(0x10fe0, 128), [[span(0x8000, 128)]]),
-    in_place([span(0x11060, 128)]),
+    copying(span(0x10fe0, 128), staging_size: 128, [[span(0x8000, 128)]], start: 128),
+    in_place([span(0x11060, 128)], start: 256),
   ]
 }
 

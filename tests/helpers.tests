@@ -1,11 +1,56 @@
 // What the tests of several files share.
 
 import runtime
-import scatter { Direction, Job, Planner, Refusal, Span }
+import scatter { ByteCopy, Direction, Job, Plan, Planner, Refusal, Span }
 import sim
 import tasks
 
 pub fn span(address: u64, size: Size) -> Span { Span { address, size } }
+
+pub const bounce = span(0x8000, 256)
+
+// What a plan says. Unlike a plan, it can be copied, compared and kept after the release.
+pub data Contents {
+  start: Int,
+  size: Int,
+  pieces: List<Span>,
+  transfers: List<List<Span>>,
+  copies_before: List<ByteCopy>,
+  copies_after: List<ByteCopy>,
+  staging: Span,
+}
+
+pub fn contents_of(plan: Plan) -> Contents {
+  expect plan.size == plan.pieces.sum(piece => piece.size)
+  expect plan.transfer_count() == plan.transfers().count()
+  Contents {
+    start: plan.start,
+    size: plan.size,
+    pieces: plan.pieces,
+    transfers: plan.transfers().map(pieces => copy pieces),
+    copies_before: plan.copies_before,
+    copies_after: plan.copies_after,
+    staging: plan.staging,
+  }
+}
+
+// Releases a plan, and returns what it said.
+pub fn released(edit planner: Planner, take plan: Plan) -> Contents {
+  contents = contents_of(plan)
+  planner.release(plan)
+  contents
+}
+
+// Runs a job to its end, and releases each step before it asks for the next.
+pub fn remaining_steps(edit planner: Planner, edit job: Job) -> List<Contents> {
+  var steps = List<Contents>()
+  while planner.next_step(edit job) is some(step) {
+    expect step.transfer_count() == 1
+    steps.push(released(edit planner, step))
+  }
+
+  steps
+}
 
 // Returns what a call fails with, or none if it succeeds. Unlike `expect … fails`, this can be
 // compared with a variable.

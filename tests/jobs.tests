@@ -3,10 +3,9 @@
 import random
 import scatter { ByteCopy, Job, JobSizeError, Limits, Plan, Planner, Refusal, Span }
 import ./helpers {
-  expect_wrong_planner, failure_of, in_little_memory, refusal_of, span, step_refusal_of,
+  Contents, bounce, expect_wrong_planner, failure_of, in_little_memory, refusal_of, remaining_steps,
+  span, step_refusal_of,
 }
-
-const bounce = span(0x8000, 256)
 
 test "a job's sizes have to be whole blocks" {
   planner = Planner(Limits { size_alignment: 4 }, bounce)
@@ -66,33 +65,6 @@ fn next(edit planner: Planner, edit job: Job) -> Plan {
   step else panic("the job is finished")
 }
 
-data Step {
-  start: Int,
-  size: Int,
-  pieces: List<Span>,
-  before: List<ByteCopy>,
-  after: List<ByteCopy>,
-}
-
-// Releases each step before it asks for the next.
-fn remaining_steps(edit planner: Planner, edit job: Job) -> List<Step> {
-  var steps = List<Step>()
-  while planner.next_step(edit job) is some(plan) {
-    expect plan.transfer_count() == 1
-    steps.push(Step {
-      start: plan.start,
-      size: plan.size,
-      pieces: plan.pieces,
-      before: plan.copies_before,
-      after: plan.copies_after,
-    })
-
-    planner.release(plan)
-  }
-
-  steps
-}
-
 test "a disk's steps are whole sectors, wherever its list fills" {
   var planner = Planner(Limits { address_alignment: 4, max_pieces: 128 }, bounce)
   pages = List.filled_by(255, i => span(u64(0x102000 + 0x2000 * i), 4096))
@@ -103,7 +75,7 @@ test "a disk's steps are whole sectors, wherever its list fills" {
   expect steps.map(step => (step.start, step.size))
     == [(0, 523776), (523776, 520192), (1043968, 4608)]
   expect steps[2].pieces == [span(0x2fce64, 412), span(0x2fe000, 4096), span(0x400000, 100)]
-  expect steps.all(step => step.before.is_empty() and step.after.is_empty())
+  expect steps.all(step => step.copies_before.is_empty() and step.copies_after.is_empty())
 
   job = planner.start_job(buffers, :both_ways, 512, max_step_size: 300000)
   expect remaining_steps(edit planner, edit job).map(step => step.size)
@@ -225,7 +197,7 @@ fn packet() -> List<Span> {
   [span(0x10002, 66)] + List.filled_by(9, i => span(u64(0x11000 + 0x1000 * i), 140))
 }
 
-fn packet_step(limits: Limits) -> Step {
+fn packet_step(limits: Limits) -> Contents {
   var planner = Planner(limits, span(0x8000, 2048))
   var job = planner.start_job(packet(), :to_device, 1326)
   [step] = remaining_steps(edit planner, edit job) else panic("a packet is one step")
@@ -234,15 +206,15 @@ fn packet_step(limits: Limits) -> Step {
 
 test "a packet of too many fragments is copied whole, and cut into the fewest pieces" {
   step = packet_step(Limits { max_pieces: 8 })
-  expect step.pieces == [span(0x8000, 1326)] and step.after.is_empty()
-  expect step.before.map(each => span(each.from, each.size)) == packet()
+  expect step.pieces == [span(0x8000, 1326)] and step.copies_after.is_empty()
+  expect step.copies_before.map(each => span(each.from, each.size)) == packet()
   expect packet_step(Limits { max_pieces: 8, max_piece_size: 1024 }).pieces
     == [span(0x8000, 1024), span(0x8400, 302)]
 }
 
 test "a packet that fits in a list isn't copied, and nor is an ordinary request" {
   step = packet_step(Limits { max_pieces: 10 })
-  expect step.pieces == packet() and step.before.is_empty()
+  expect step.pieces == packet() and step.copies_before.is_empty()
 
   var planner = Planner(Limits { max_pieces: 8 }, span(0x8000, 2048))
   plan = planner.plan(packet(), :to_device)
@@ -267,14 +239,14 @@ test "only the scattered block of a job is copied" {
   var job = planner.start_job(buffers, :both_ways, 8)
   steps = remaining_steps(edit planner, edit job)
   expect steps.map(step => step.pieces) == [[span(0x1000, 8)], [span(0x8000, 8)], [span(0x4002, 8)]]
-  expect steps.map(step => step.before.size + step.after.size) == [0, 8, 0]
-  expect steps[1].before == [
+  expect steps.map(step => step.copies_before.size + step.copies_after.size) == [0, 8, 0]
+  expect steps[1].copies_before == [
     ByteCopy { from: 0x1008, to: 0x8000, size: 2 },
     ByteCopy { from: 0x2000, to: 0x8002, size: 2 },
     ByteCopy { from: 0x3000, to: 0x8004, size: 2 },
     ByteCopy { from: 0x4000, to: 0x8006, size: 2 },
   ]
-  expect steps[1].after == steps[1].before.map(each => each.reversed())
+  expect steps[1].copies_after == steps[1].copies_before.map(each => each.reversed())
 }
 
 test "a scattered block waits for room for all of it, and its adjacent buffers share a copy" {
@@ -284,7 +256,7 @@ test "a scattered block waits for room for all of it, and its adjacent buffers s
   other = planner.plan([span(0x10000, 249)], :to_device)
   expect step_refusal_of(edit planner, edit job) == :bounce_buffer_busy
   planner.release(other)
-  expect remaining_steps(edit planner, edit job)[0].before == [
+  expect remaining_steps(edit planner, edit job)[0].copies_before == [
     ByteCopy { from: 0x1000, to: 0x8000, size: 6 },
     ByteCopy { from: 0x2000, to: 0x8006, size: 2 },
   ]
@@ -319,12 +291,12 @@ test "a packet that only its padding makes too big is copied whole, but not as a
 
   [step] = remaining_steps(edit planner, edit job) else panic("a packet is one step")
   expect step.pieces == [span(0x8000, 1514)]
-  expect step.before == [
+  expect step.copies_before == [
     ByteCopy { from: 0x10001, to: 0x8000, size: 14 },
     ByteCopy { from: 0x20000, to: 0x800e, size: 1496 },
     ByteCopy { from: 0x30001, to: 0x85e6, size: 4 },
   ]
-  expect step.after == step.before.map(each => each.reversed())
+  expect step.copies_after == step.copies_before.map(each => each.reversed())
 }
 
 test "such a packet waits for room, and is never copied whole just to avoid waiting" {
@@ -347,7 +319,8 @@ test "a step gives up blocks if the next couldn't start where it would end" {
   steps = remaining_steps(edit planner, edit job)
   expect steps.flat_map(step => step.pieces)
     == List.filled_by(8, i => span(u64(0x100000 + 126976 * i), 126976)) + [span(0x1f8000, 32768)]
-  expect steps.size == 9 and steps.all(step => step.before.is_empty() and step.after.is_empty())
+  expect steps.size == 9
+    and steps.all(step => step.copies_before.is_empty() and step.copies_after.is_empty())
 }
 
 test "it gives up none just to save copying" {

@@ -2,7 +2,7 @@
 
 import random
 import scatter { ByteCopy, Direction, Limits, Plan, Planner, Refusal, Span }
-import ./helpers { in_little_memory, refusal_of }
+import ./helpers { Contents, contents_of, failure_of, in_little_memory, refusal_of }
 import ./plain
 import ./worlds { random_buffers, random_world, stray_buffer }
 
@@ -189,19 +189,19 @@ test "a legal list stays one transfer, with no copying" (seed: u64) {
   expect check_request(edit planner, buffers) == (min(buffers.size, 1), 0)
 }
 
-type Staged = staged(List<ByteCopy>, List<ByteCopy>, Span) | refused(Refusal)
-
-// Plans a request and keeps it in flight. Returns its copies and staging space, or its refusal.
+// Plans a request and keeps it in flight. Returns its refusal, if it's refused.
 fn start(
   edit planner: Planner,
   edit plans: List<Plan>,
   buffers: [Span],
   direction: Direction,
-) -> Staged {
-  plan = planner.plan(buffers, direction) catch refusal { return :refused(refusal) }
-  answer = Staged.staged(plan.copies_before, plan.copies_after, plan.staging)
-  plans.push(plan)
-  answer
+) -> Refusal? {
+  failure_of(() => plans.push(planner.plan(buffers, direction)))
+}
+
+// All that a plan says, but for where its pieces are cut.
+fn without_pieces(plan: Plan) -> Contents {
+  Contents { ..contents_of(plan), pieces: [], transfers: [] }
 }
 
 test "a boundary changes no copies and no staging space" (seed: u64) {
@@ -221,6 +221,7 @@ test "a boundary changes no copies and no staging space" (seed: u64) {
     direction = Direction.all[rng.below(3)]
     expect start(edit lined, edit lined_plans, buffers, direction)
       == start(edit unlined, edit plans, buffers, direction)
+    expect lined_plans.map(without_pieces) == plans.map(without_pieces)
   }
 
   for plan in take lined_plans { lined.release(plan) }

@@ -3,11 +3,9 @@
 import random
 import scatter { ByteCopy, Direction, ImpossibleDelivery, Limits, Plan, Planner, Span }
 import scatter/memory { Memory }
-import ./helpers { failure_of, span }
+import ./helpers { bounce, failure_of, span }
 import ./plain
 import ./worlds { World, random_buffers, random_world, world_size }
-
-const bounce = span(0x8000, 256)
 
 // The device fills the plan's pieces in order, until it runs out of bytes.
 fn deliver(edit memory: Memory, plan: Plan, bytes: [u8]) {

@@ -4,7 +4,7 @@
 import random { Rng }
 import scatter { ByteCopy, Direction, Job, Limits, Plan, Planner, Refusal, Span }
 import scatter/memory { Memory }
-import ./helpers { step_refusal_of }
+import ./helpers { Contents, contents_of, released, step_refusal_of }
 import ./plain
 import ./worlds { World, random_buffers, random_world, world_size }
 
@@ -32,30 +32,11 @@ fn Order.start(self, planner: Planner) -> Job {
   }
 }
 
-data Contents {
-  size: Int,
-  pieces: List<Span>,
-  before: List<ByteCopy>,
-  after: List<ByteCopy>,
-  staging: Span,
-}
-
-fn contents_of(plan: Plan) -> Contents {
-  Contents {
-    size: plan.pieces.sum(piece => piece.size),
-    pieces: plan.pieces,
-    before: plan.copies_before,
-    after: plan.copies_after,
-    staging: plan.staging,
-  }
-}
-
-// Plans the next bytes as a request, and returns that plan's contents if it's one transfer.
+// Plans the next bytes as a request, and returns it as a step if it's one transfer.
 fn as_one_transfer(edit planner: Planner, order: Order, size: Int) -> Contents? {
   plan = planner.plan(order.next_bytes(size), order.direction) catch _ { return none }
-  contents = if plan.transfer_count() == 1 { some(contents_of(plan)) } else { none }
-  planner.release(plan)
-  contents
+  contents = Contents { ..released(edit planner, plan), start: order.position }
+  if contents.transfers.size == 1 { contents } else { none }
 }
 
 type Answer = finished | refused(Refusal) | planned(Contents) | packed(Span)
@@ -173,7 +154,7 @@ fn checked_step(edit planner: Planner, held: [Span], edit job: Job, edit order: 
 
   expect step.transfer_count() == 1
   expect step.pieces.all(piece => plain.is_legal(planner.limits, piece))
-  expect step.start == order.position and step.size == contents_of(step).size
+  expect step.start == order.position and step.size == step.pieces.sum(piece => piece.size)
   seen = plain.addresses_of(step.pieces)
   for count in 0..=step.size {
     expect (step.copies_after_first(count) catch error { panic("{error}") })
@@ -391,8 +372,7 @@ fn check_huge_job(edit rng: Rng, limits: Limits, bounce: Span) {
     }
 
     expect step.transfer_count() == 1 and step.size % block_size == 0
-    contents = contents_of(step)
-    planner.release(step)
+    contents = released(edit planner, step)
     if as_one_transfer(edit planner, order, contents.size) != contents {
       expect contents.size == block_size and contents.staging.size >= block_size
     }
