@@ -27,7 +27,7 @@ test "runs that hold no aligned block are passed over" {
   expect find_aligned_block(runs, 4, 16, 36) == 0
 }
 
-test "huge sizes and alignments overflow nothing" {
+test "finding an aligned block with huge sizes and alignments overflows nothing" {
   top = [span(u64.max_value() - u64(Size.largest() - 1), Size.largest())]
   expect find_aligned_block(top, 3, 1 << 54, Size.largest() - 1) == 3 << 54
   expect find_aligned_block(top, (1 << 55) + 1, Size.largest(), Size.largest() - 1) == 0

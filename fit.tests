@@ -33,7 +33,7 @@ test "more room is wanted only if it would help" {
   expect measure(limits, runs, 16, 4) == Fit { size: 8, wants_room: false }
 }
 
-test "huge sizes and alignments overflow nothing" {
+test "measuring with huge sizes and alignments overflows nothing" {
   expect fitting(Limits {}, [span(0, Size.largest())], 0) == Size.largest()
 
   limits = Limits { address_alignment: Size.largest() }

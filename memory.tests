@@ -1,6 +1,6 @@
 type Place = Int where 0 <= it <= 40
 
-test "it behaves like a flat list, across a page's edge" (writes: List<(Place, List<u8>)>) {
+test "memory behaves like a flat list, across a page's edge" (writes: List<(Place, List<u8>)>) {
   start = u64(page_size - 20)
   size = 40 + writes.sum(((_, bytes)) => bytes.size)
   var memory = Memory.new(), flat = List.filled(size, u8(0))

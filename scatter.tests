@@ -134,7 +134,7 @@ test "a request that's too long is never called busy, and keeps no staging space
   expect planner.free_staging_size() == 8
 }
 
-test "the limit is on the total, even if each buffer is well within it" {
+test "a request is too long by its total, even if each buffer is well within the limit" {
   var planner = Planner(Limits { max_piece_size: 4096 }, span(0x8000, 256))
   expect refusal_of(edit planner, List.filled(1025, span(0x10000, 1 << 26))) == :request_too_long
 }

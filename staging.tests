@@ -19,7 +19,11 @@ fn reserve_plainly(edit is_taken: List<Bool>, size: Int, alignment: Int) -> Bloc
   none
 }
 
-test "it agrees with a flag for each byte" (capacity: Capacity, shift: Shift, steps: List<Step>) {
+test "reserving and releasing agree with a flag for each byte" (
+  capacity: Capacity,
+  shift: Shift,
+  steps: List<Step>,
+) {
   var staging = Staging.new(capacity, 1 << shift)
   var is_taken = List.filled(capacity, false), held = List<Block>()
   for step in steps {

@@ -5,7 +5,7 @@ import scatter { Direction, Plan, Planner, Span }
 import scatter/memory { Memory }
 import ./worlds { World, random_buffers, random_world, world_size }
 
-unique type Job { buffers: List<Span>, direction: Direction, plan: Plan }
+unique type Request { buffers: List<Span>, direction: Direction, plan: Plan }
 
 // `expected` is what memory would hold if the device had no limits and used the buffers directly.
 unique type Machine { world: World, planner: Planner, memory: Memory, expected: Memory }
@@ -21,18 +21,18 @@ fn Machine.new(edit rng: Rng, has_boundary: Bool) -> Machine {
   Machine { world, planner: Planner(world.limits, world.bounce), memory, expected: memory }
 }
 
-// Drops the buffers that a job in flight is using. A driver wouldn't hand those over twice.
-fn unused(buffers: [Span], jobs: [Job]) -> List<Span> {
+// Drops the buffers that a request in flight is using. A driver wouldn't hand those over twice.
+fn unused(buffers: [Span], requests: [Request]) -> List<Span> {
   var kept = List<Span>()
   for buffer in buffers {
-    is_in_flight = jobs.any(job => job.buffers.any(other => other.overlaps(buffer)))
+    is_in_flight = requests.any(request => request.buffers.any(other => other.overlaps(buffer)))
     if not is_in_flight and not kept.any(other => other.overlaps(buffer)) { kept.push(buffer) }
   }
 
   kept
 }
 
-fn Machine.start(edit self, buffers: [Span], direction: Direction) -> Job? {
+fn Machine.start(edit self, buffers: [Span], direction: Direction) -> Request? {
   free_size = @planner.free_staging_size()
   plan = @planner.plan(buffers, direction) catch _ {
     expect @planner.free_staging_size() == free_size
@@ -41,11 +41,11 @@ fn Machine.start(edit self, buffers: [Span], direction: Direction) -> Job? {
 
   expect @planner.free_staging_size() == free_size - plan.staging.size
   @memory.apply(plan.copies_before)
-  Job { buffers: copy buffers, direction, plan }
+  Request { buffers: copy buffers, direction, plan }
 }
 
-fn Machine.finish(edit self, edit rng: Rng, take job: Job) {
-  Job { buffers, direction, plan } = take job
+fn Machine.finish(edit self, edit rng: Rng, take request: Request) {
+  Request { buffers, direction, plan } = take request
   var sent = List<u8>(), delivered = List<u8>()
   for pieces in plan.transfers() {
     sent.extend(@memory.gather(pieces))
@@ -69,23 +69,25 @@ fn Machine.finish(edit self, edit rng: Rng, take job: Job) {
 
 test "requests that are in flight together don't disturb each other" (seed: u64) {
   var rng = random.new(seed)
-  var machine = Machine(edit rng, has_boundary: each(false, true)), jobs = List<Job>()
+  var machine = Machine(edit rng, has_boundary: each(false, true)), requests = List<Request>()
   free_size = machine.planner.free_staging_size()
   for _ in 0..40 {
-    if jobs.size > 0 and rng.below(3) == 0 {
-      job = jobs.remove(rng.below(jobs.size))
-      machine.finish(edit rng, job)
+    if requests.size > 0 and rng.below(3) == 0 {
+      request = requests.remove(rng.below(requests.size))
+      machine.finish(edit rng, request)
     } else {
-      buffers = unused(random_buffers(edit rng, machine.world), jobs)
-      if machine.start(buffers, Direction.all[rng.below(3)]) is some(job) { jobs.push(job) }
+      buffers = unused(random_buffers(edit rng, machine.world), requests)
+      if machine.start(buffers, Direction.all[rng.below(3)]) is some(request) {
+        requests.push(request)
+      }
     }
 
-    for i, job in jobs {
-      expect not jobs[..i].any(other => other.plan.staging.overlaps(job.plan.staging))
+    for i, request in requests {
+      expect not requests[..i].any(other => other.plan.staging.overlaps(request.plan.staging))
     }
   }
 
-  for job in take jobs { machine.finish(edit rng, job) }
+  for request in take requests { machine.finish(edit rng, request) }
   expect machine.planner.free_staging_size() == free_size
 }
 

@@ -299,7 +299,7 @@ test "a packet that only its padding makes too big is copied whole, but not as a
   expect step.copies_after == step.copies_before.map(each => each.reversed())
 }
 
-test "such a packet waits for room, and is never copied whole just to avoid waiting" {
+test "a padded packet waits for room, and is never copied whole just to avoid waiting" {
   (bounce_size, expected) =
     each((4096, "[0x8000+1514]"), (8192, "[0x8000+14, 0x20000+1496, 0x9000+4]"))
   var planner = Planner(page_aligned, span(0x8000, bounce_size))
@@ -323,14 +323,14 @@ test "a step gives up blocks if the next couldn't start where it would end" {
     and steps.all(step => step.copies_before.is_empty() and step.copies_after.is_empty())
 }
 
-test "it gives up none just to save copying" {
+test "a step gives up no blocks just to save copying" {
   var planner = Planner(Limits { address_alignment: 4096 }, span(0x8000, 4096))
   var job = planner.start_job([span(0x100000, 1048576)], :both_ways, 512, max_step_size: 130560)
   expect remaining_steps(edit planner, edit job).first_items(2).map(step => "{step.pieces}")
     == ["[0x100000+130560]", "[0x8000+512, 0x120000+130048]"]
 }
 
-test "a step that fills its list gives up blocks too" {
+test "a step that fills its list gives up blocks if the next couldn't start" {
   var planner = Planner(Limits { address_alignment: 32, max_pieces: 2 }, no_bounce)
   buffers = [span(0x10000, 4096), span(0x20000, 4096), span(0x30000, 4096), span(0x40000, 1824)]
   var job = planner.start_job(buffers, :both_ways, 2352)

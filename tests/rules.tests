@@ -118,7 +118,9 @@ test "a plan is legal, covers the request, and copies only what it must" (seed: 
   }
 }
 
-test "so is one that's cut at lines" (seed: u64) {
+test "a plan that's cut at lines is legal, covers the request, and copies only what it must" (
+  seed: u64,
+) {
   var rng = random.new(seed)
   for _ in 0..10 {
     world = random_world(edit rng, has_boundary: true)
@@ -127,7 +129,7 @@ test "so is one that's cut at lines" (seed: u64) {
   }
 }
 
-test "so is one that's made while others are in flight, and each refusal is right" (seed: u64) {
+test "with other plans in flight, each plan and each refusal is the plain planner's" (seed: u64) {
   var rng = random.new(seed)
   world = random_world(edit rng, has_boundary: each(false, true))
   var planner = Planner(world.limits, world.bounce), plans = List<Plan>()
@@ -147,7 +149,7 @@ test "so is one that's made while others are in flight, and each refusal is righ
   for plan in take plans { planner.release(plan) }
 }
 
-test "so is the plan for every small pair of buffers" {
+test "the plan for every small pair of buffers is the plain planner's" {
   limits = Limits {
     address_alignment: each(1, 2, 4),
     size_alignment: each(1, 2, 4),
@@ -239,7 +241,7 @@ fn extreme_address(edit rng: random.Rng) -> u64 {
   if rng.below(2) == 0 { distance } else { u64.max_value() - distance }
 }
 
-test "huge addresses, sizes and alignments overflow nothing" (seed: u64) {
+test "planning with huge addresses, sizes and alignments overflows nothing" (seed: u64) {
   var rng = random.new(seed)
   limits = Limits {
     address_alignment: 1 << rng.below(57),
@@ -287,7 +289,7 @@ test "a refusal takes little memory, however short the device's pieces are" (see
   })
 }
 
-test "so it does however close the lines are" (seed: u64) {
+test "a refusal takes little memory, however close the lines are" (seed: u64) {
   var rng = random.new(seed)
   limits = Limits {
     address_alignment: 1 << rng.below(4),

@@ -208,7 +208,7 @@ test "each step of several jobs at once has the right size, or is rightly refuse
 }
 
 // Here steps often give up blocks, so an idle planner's may be the shorter one.
-test "so has each step of blocks that outgrow the bounce buffer, while a plan holds part of it" (
+test "each step is right if blocks outgrow the bounce buffer, and a plan holds part of it" (
   seed: u64,
 ) {
   var rng = random.new(seed)
@@ -305,7 +305,7 @@ test "with huge addresses, sizes and alignments, a step is only cut short to let
   check_huge_job(edit rng, Limits { ..limits, max_piece_size: piece }, bounce)
 }
 
-test "so it is with a huge boundary" (seed: u64) {
+test "with a huge boundary, a step is only cut short to let the job go on" (seed: u64) {
   var rng = random.new(seed)
   boundary = 1 << (46 + rng.below(11))
   address_alignment = min(1 << rng.below(57), boundary)
