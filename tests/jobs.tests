@@ -1,10 +1,12 @@
 // Examples of jobs, through what a user can import.
 
 import random
-import scatter { ByteCopy, Job, JobSizeError, Limits, Plan, Planner, Refusal, Span }
+import scatter {
+  ByteCopy, ImpossibleDelivery, Job, JobSizeError, Limits, Plan, Planner, Refusal, Span,
+}
 import ./helpers {
-  Contents, bounce, expect_wrong_planner, failure_of, in_little_memory, refusal_of, remaining_steps,
-  span, step_refusal_of,
+  Contents, bounce, expect_wrong_planner, failure_of, in_little_memory, refusal_of, released,
+  remaining_steps, span, step_refusal_of,
 }
 
 test "a job's sizes have to be whole blocks" {
@@ -311,6 +313,32 @@ test "a padded packet waits for room, and is never copied whole just to avoid wa
   expect remaining_steps(edit planner, edit job).map(step => "{step.pieces}") == [expected]
 }
 
+test "a short delivery of a padded packet copies back just what was delivered" {
+  var planner = Planner(page_aligned, span(0x8000, 4096))
+  var job = planner.start_job(padded_packet, :from_device, 1514)
+  step = next(edit planner, edit job)
+  expect step.pieces == [span(0x8000, 1514)]
+  expect (step.copies_after_first(60) catch error { panic("{error}") }) == [
+    ByteCopy { from: 0x8000, to: 0x10001, size: 14 },
+    ByteCopy { from: 0x800e, to: 0x20000, size: 46 },
+  ]
+  expect failure_of(() => step.copies_after_first(1515))
+    == ImpossibleDelivery { delivered: 1515, total: 1514 }
+  planner.release(step)
+}
+
+test "a padded block has to fit the bounce buffer from its first aligned address" {
+  limits = Limits { address_alignment: 64 }
+  buffers = [span(0x10001, 14), span(0x20000, 40), span(0x30001, 4)]
+  var planner = Planner(limits, span(0x7ffa, 64))
+  var job = planner.start_job(buffers, :both_ways, 58)
+  expect remaining_steps(edit planner, edit job).map(step => "{step.pieces}") == ["[0x8000+58]"]
+
+  planner = Planner(limits, span(0x7ff9, 64))
+  job = planner.start_job(buffers, :both_ways, 58)
+  expect step_refusal_of(edit planner, edit job) == :bounce_buffer_too_small
+}
+
 const no_bounce = span(0x8000, 0)
 
 test "a step gives up blocks if the next couldn't start where it would end" {
@@ -339,6 +367,28 @@ test "a step that fills its list gives up blocks if the next couldn't start" {
     "[0x20260+3488, 0x30000+1216]",
     "[0x304c0+2880, 0x40000+1824]",
   ]
+}
+
+test "a step gives up blocks even if that gets the job no further" {
+  var planner = Planner(Limits { address_alignment: 8 }, no_bounce)
+  var job = planner.start_job([span(0x1000, 20), span(0x2001, 4)], :both_ways, 4)
+  for expected in [span(0x1000, 16), span(0x1010, 4)] {
+    step = next(edit planner, edit job)
+    expect released(edit planner, step).pieces == [expected]
+  }
+
+  expect step_refusal_of(edit planner, edit job) == :bounce_buffer_too_small
+}
+
+test "a step that lines cut short gives up blocks only if the next couldn't be staged" {
+  (bounce_size, first, second) = each(
+    (0, "[0x1010+48, 0x1040+48]", "[0x1070+16, 0x1080+20]"),
+    (64, "[0x1010+48, 0x1040+60]", "[0x8000+4, 0x1080+20]"),
+  )
+  limits = Limits { address_alignment: 8, boundary: 64, max_pieces: 2 }
+  var planner = Planner(limits, span(0x8000, bounce_size))
+  var job = planner.start_job([span(0x1010, 132)], :both_ways, 12)
+  expect remaining_steps(edit planner, edit job).map(step => "{step.pieces}") == [first, second]
 }
 
 test "a step keeps its blocks if none starts at an aligned address, however many it has" {
@@ -388,6 +438,46 @@ test "an idle planner gives a step that's below the smallest" {
   var planner = low_planner()
   var job = planner.start_job([span(0x20000, 5120)], :both_ways, 512, min_step_size: 8192)
   expect remaining_steps(edit planner, edit job)[0].pieces == [span(0x8000, 4096)]
+}
+
+test "a scattered block doesn't wait for a smallest step" {
+  var planner = Planner(Limits { highest_address: 0xffff, max_pieces: 1 }, bounce)
+  buffers = [span(0x1000, 4), span(0x2000, 4), span(0x3000, 64)]
+  var job = planner.start_job(buffers, :both_ways, 8, min_step_size: 64)
+  other = planner.plan([span(0x10000, 240)], :both_ways)
+  steps = remaining_steps(edit planner, edit job) catch refusal { panic("{refusal}") }
+  expect steps.map(step => "{step.pieces}") == ["[0x80f0+8]", "[0x3000+64]"]
+  planner.release(other)
+}
+
+test "a step doesn't wait if an idle planner's would be shorter" {
+  var planner = Planner(Limits { address_alignment: 4 }, span(0x8000, 8))
+  buffers = [span(0x1002, 21), span(0x2002, 22), span(0x3002, 4), span(0x4002, 23)]
+  var idle_job = planner.start_job(buffers, :both_ways, 10, min_step_size: 30)
+  idle_step = next(edit planner, edit idle_job)
+  expect released(edit planner, idle_step).pieces == [span(0x8000, 2), span(0x1004, 8)]
+
+  var job = planner.start_job(buffers, :both_ways, 10, min_step_size: 30)
+  other = planner.plan([span(0x9001, 1)], :both_ways)
+  step = next(edit planner, edit job)
+  expect released(edit planner, step).pieces == [span(0x8004, 2), span(0x1004, 18)]
+  planner.release(other)
+}
+
+test "a job that waits for a longer step holds no space back from another job" {
+  var planner = low_planner()
+  var waiting = planner.start_job([span(0x20000, 5120)], :both_ways, 512, min_step_size: 2048)
+  var eager = planner.start_job([span(0x30000, 5120)], :both_ways, 512)
+  other = planner.plan([span(0x10000, 3072)], :both_ways)
+  expect step_refusal_of(edit planner, edit waiting) == :bounce_buffer_busy
+  first = next(edit planner, edit eager)
+  expect first.pieces == [span(0x8c00, 1024)]
+  planner.release(other)
+
+  second = next(edit planner, edit waiting)
+  expect second.pieces == [span(0x8000, 3072)]
+  planner.release(first)
+  planner.release(second)
 }
 
 test "with a smallest step, a busy disk's steps don't dwindle" {
