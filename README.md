@@ -203,7 +203,7 @@ bytewise.stet and the end of jobs.stet define the terms that the claims use, and
 ## What's only tested
 Plans are compared byte by byte with those of a slow, plain planner, on random devices with several plans in flight, and on all small pairs of buffers in a set of positions. Each step of random jobs is compared with the plans for every count of blocks. Data is also moved through simulated memory. Those tests cover the rules above again, and these have only tests:
 - Each unbroken series of bytes, in place or in the bounce buffer, is cut into the fewest pieces, and adjacent buffers share a copy. The proofs count pieces as the planner splits them, and don't show that no other split has fewer.
-- With a boundary, an ordinary plan's list of copies and its staging space are identical to those without one. The proofs show only that the same bytes are staged, in the lowest block that has room.
+- With a boundary, an ordinary plan's list of copies and its staging space are identical to those without one. The proofs show only that the same bytes are staged, in the lowest free space that has room.
 - With an empty bounce buffer, a job finishes if it can be divided into any legal lists at all, and not just those that `plan` would make. That follows if the pieces are the fewest.
 - Whether a step is too long is judged on your buffers as you gave them, even where they're adjacent.
 - A short delivery of a step gets the right copies. It's proved to get the first few of the step's `copies_after`, one byte for each delivered byte that's in its staging space.

@@ -260,10 +260,10 @@ fn Planner.fitting_size(self, job: Job) -> Size {
 
   most = job.size_limit()
 
-  // A step that stages nothing shouldn't take time for each hole in the staging space.
+  // A step that stages nothing shouldn't take time for each gap in the staging space.
   var fit = measure(@limits, job.runs.rest(), most, 0)
   if fit.wants_room {
-    fit = measure(@limits, job.runs.rest(), most, @staging.largest_hole_size())
+    fit = measure(@limits, job.runs.rest(), most, @staging.largest_gap_size())
   }
 
   prove @can_list_and_stage(job, fit.size) by {
@@ -537,14 +537,14 @@ pub spec fn Planner.is_best_step(self, step: Plan, job: Job) -> Bool {
     step.size == job.block_size
       and seen == range_list(step.staging.address, step.staging.address + step.size)
       and step.pieces.size == piece_count(@limits, step.size)
-      and @is_lowest_block(step.staging, step.size)
+      and @is_lowest_space(step.staging, step.size)
   } else {
     step.size == @step_size(job)
       and not @should_wait(job)
       and not @is_too_long(buffers)
       and step.pieces.size == pieces_needed(@limits, buffers)
       and copies_only_what_it_must(@limits, addresses_of(buffers), seen)
-      and @is_lowest_block(step.staging, room_needed(@limits, buffers))
+      and @is_lowest_space(step.staging, room_needed(@limits, buffers))
   }
 }
 

@@ -7,7 +7,7 @@ import ./bytewise {
 import ./proofs/moves
 import ./scatter {
   ByteCopy, Direction, Job, Limits, Plan, Planner, Refusal, Span, division_depends_only_on_setup,
-  held_space_is_in_no_hole, idle_planner_gives_idle_step, idle_planner_has_room, sizes_after,
+  held_space_is_in_no_gap, idle_planner_gives_idle_step, idle_planner_has_room, sizes_after,
   step_leaves_a_division,
 }
 import ./spans { total_size }
@@ -74,7 +74,7 @@ pub fn Driver.finish(edit self, index: Size) {
   // A planner always takes its own plan back.
   claim never panics
 
-  proof held_space_is_in_no_hole(@planner, @plans[index])
+  proof held_space_is_in_no_gap(@planner, @plans[index])
   @planner.release(@plans.remove(index))
 }
 
@@ -174,7 +174,7 @@ pub fn plan_with_boundary(edit planner: Planner, buffers: [Span], direction: Dir
 
   claim if succeeds {
     copies_only_what_it_must(unlined, addresses_of(buffers), addresses_of(result.pieces))
-      and (old planner).is_lowest_block(result.staging, room_needed(unlined, buffers))
+      and (old planner).is_lowest_space(result.staging, room_needed(unlined, buffers))
   }
 
   proof lines_force_no_copies(planner.limits, addresses_of(buffers), addresses_of(buffers).size)

@@ -34,7 +34,7 @@ import ./proofs/parts {
 }
 import ./span_queue { SpanQueue }
 import ./spans { are_runs, bytes_before_longer, cut_from, cut_to, total_size }
-import ./staging { Block, Staging }
+import ./staging { Space, Staging }
 
 pub type Limits = device.Limits
 pub type LimitsError = device.LimitsError
@@ -275,9 +275,9 @@ pub fn Planner.plan(edit self, buffers: [Span], direction: Direction) -> Plan fa
   claim if succeeds { not @is_too_long(buffers) }
   claim if succeeds { (old self).has_room_for(room_needed(@limits, buffers)) }
 
-  // A plan holds the lowest block that has room, and no more than it needs.
+  // A plan holds the lowest space that has room, and no more than it needs.
   claim if succeeds {
-    (old self).is_lowest_block(result.staging, room_needed(@limits, buffers))
+    (old self).is_lowest_space(result.staging, room_needed(@limits, buffers))
   }
 
   total = @check(buffers)
@@ -314,7 +314,7 @@ inline fn Planner.place(
 
   claim if succeeds { @has_made(result) and @has_reserved(result, old self) }
   claim if succeeds {
-    (old self).is_lowest_block(result.staging, needed) and (old self).has_room_for(needed)
+    (old self).is_lowest_space(result.staging, needed) and (old self).has_room_for(needed)
   }
 
   claim if succeeds and needed > 0 {
@@ -358,20 +358,20 @@ inline fn Planner.place(
   var held = Span { address: @usable.address, size: 0 }
   if layout.staged_size > 0 {
     proof room_is_at_an_offset(self, layout.staged_size)
-    block = @staging.reserve(layout.staged_size) else fail :bounce_buffer_busy
-    held = Span { address: @usable.address + u64(block.start), size: block.end - block.start }
+    space = @staging.reserve(layout.staged_size) else fail :bounce_buffer_busy
+    held = Span { address: @usable.address + u64(space.start), size: space.end - space.start }
     prove (old self).has_room_at(held.address, layout.staged_size)
     proof moves.bytes_miss_what_their_spans_do(buffers, @usable)
     proof moves.shifting_bytes_shifts_needed_moves(
       addresses_of(buffers),
       addresses_of(layout.parts),
       @usable,
-      block.start,
+      space.start,
     )
-    layout.move_staging(proof_only(@limits), @usable, block.start)
+    layout.move_staging(proof_only(@limits), @usable, space.start)
   }
 
-  // The layout is now right for the block that's held, wherever that is.
+  // The layout is now right for the space that's held, wherever that is.
   prove layout.covers(addresses_of(buffers), held.address) and layout.staged_size <= held.size
 
   copies_after = if direction is :to_device {
@@ -419,7 +419,7 @@ pub fn Planner.release(edit self, take plan: Plan) {
   if planner_id != @id { panic("this plan came from another planner") }
   if held.size == 0 { return }
   start = Int(held.address - @usable.address)
-  @staging.release(Block { start, end: start + held.size })
+  @staging.release(Space { start, end: start + held.size })
 }
 
 // Refuses a malformed request, and returns the total size of any other.
@@ -502,12 +502,12 @@ pub spec fn Planner.has_room_for(self, size: Int) -> Bool {
   size <= 0 or any start in 0..@bounce_buffer.end() { @has_room_at(start, size) }
 }
 
-// Whether this is the lowest block that has room for size bytes, and is no longer than it needs to
+// Whether this is the lowest space that has room for size bytes, and is no longer than it needs to
 // be.
-pub spec fn Planner.is_lowest_block(self, block: Span, size: Int) -> Bool {
-  size <= block.size < size + @limits.address_alignment
-    and (size == 0) == (block.size == 0)
-    and (size == 0 or every start in 0..block.address { not @has_room_at(start, size) })
+pub spec fn Planner.is_lowest_space(self, space: Span, size: Int) -> Bool {
+  size <= space.size < size + @limits.address_alignment
+    and (size == 0) == (space.size == 0)
+    and (size == 0 or every start in 0..space.address { not @has_room_at(start, size) })
 }
 
 // Whether the plan's staging space was free before, and is all that has been taken since.
@@ -528,7 +528,7 @@ pub spec fn Planner.has_setup_of(self, other: Planner) -> Bool {
     and @usable == other.usable
 }
 
-// Whether the plan has this planner's id, and a block that it could have handed out.
+// Whether the plan has this planner's id, and a space that it could have handed out.
 pub spec fn Planner.has_made(self, plan: Plan) -> Bool {
   start = plan.staging.address - @usable.address
   plan.planner_id == @id
@@ -567,15 +567,15 @@ proof fn room_is_at_an_offset(planner: Planner, size: Int) {
   }
 }
 
-internal proof fn held_space_is_in_no_hole(planner: Planner, plan: Plan) {
+internal proof fn held_space_is_in_no_gap(planner: Planner, plan: Plan) {
   require planner.has_made(plan)
   require every address: u64 { not (plan.holds(address) and planner.is_free(address)) }
 
   spec start = plan.staging.address - planner.usable.address
 
-  claim planner.staging.has_no_hole_in(start, start + plan.staging.size)
+  claim planner.staging.has_no_gap_in(start, start + plan.staging.size)
 
-  staging.no_hole_where_nothing_is_free(planner.staging, start, start + plan.staging.size)
+  staging.no_gap_where_nothing_is_free(planner.staging, start, start + plan.staging.size)
 }
 
 internal proof fn idle_planner_has_room(planner: Planner) {

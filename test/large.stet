@@ -41,7 +41,7 @@ fn check_request(name: Str, buffers: [Span], most_copied: Int) {
   planner.release(plan)
 }
 
-// Releasing in a random order leaves the most holes, which is the allocator's worst case.
+// Releasing in a random order leaves the most gaps, which is the allocator's worst case.
 fn check_many_in_flight(count: Size) {
   var planner = Planner(limits, bounce), plans = List<Plan>(), rng = random.new(1)
   start = Clock.monotonic()
@@ -54,7 +54,7 @@ fn check_many_in_flight(count: Size) {
   for plan in take plans { planner.release(plan) }
   Console.print("{count} plans in flight: {Clock.monotonic() - start}")
 
-  // That only fits if all the holes were joined up again.
+  // That only fits if all the gaps were joined up again.
   planner.release(plan_or_panic(edit planner, [Span { address: 1 << 40, size: bounce.size }]))
 }
 

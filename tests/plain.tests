@@ -56,9 +56,9 @@ pub fn staging_needed(limits: Limits, flags: [Bool]) -> Int {
   size
 }
 
-// The lowest aligned block of the bounce buffer that has room for size bytes, and that misses the
-// blocks which are held. It's padded to the alignment, as far as the bounce buffer goes.
-pub fn lowest_block(limits: Limits, bounce: Span, held: [Span], size: Int) -> Span? {
+// The lowest aligned space in the bounce buffer that has room for size bytes, and that misses the
+// spaces which are held. It's padded to the alignment, as far as the bounce buffer goes.
+pub fn lowest_space(limits: Limits, bounce: Span, held: [Span], size: Int) -> Span? {
   taken = Set.of(addresses_of(held))
   bytes = addresses_of([bounce])
   for start in 0..=bytes.size - size {
@@ -96,9 +96,9 @@ pub fn refusal_of(limits: Limits, bounce: Span, held: [Span], buffers: [Span]) -
   if buffers.sum(buffer => buffer.size) % limits.size_alignment != 0 { return :total_not_aligned }
 
   size = staging_needed(limits, must_copy(limits, addresses_of(buffers)))
-  if size > 0 and lowest_block(limits, bounce, [], size) is none { return :bounce_buffer_too_small }
+  if size > 0 and lowest_space(limits, bounce, [], size) is none { return :bounce_buffer_too_small }
   if is_too_long(limits, buffers) { return :request_too_long }
-  if size > 0 and lowest_block(limits, bounce, held, size) is none { return :bounce_buffer_busy }
+  if size > 0 and lowest_space(limits, bounce, held, size) is none { return :bounce_buffer_busy }
   none
 }
 

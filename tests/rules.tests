@@ -6,7 +6,7 @@ import ./helpers { Contents, contents_of, failure_of, in_little_memory, refusal_
 import ./plain
 import ./worlds { random_buffers, random_world, stray_buffer }
 
-// Plans a request while other plans hold the given blocks, and checks all of the answer.
+// Plans a request while other plans hold the given spaces, and checks all of the answer.
 fn checked_plan(
   edit planner: Planner,
   held: [Span],
@@ -31,7 +31,7 @@ fn checked_plan(
   check_short_deliveries(plan)
   if must_copy.has(true) {
     expect plan.staging
-      == plain.lowest_block(limits, bounce, held, plain.staging_needed(limits, must_copy))
+      == plain.lowest_space(limits, bounce, held, plain.staging_needed(limits, must_copy))
   } else {
     expect plan.staging.size == 0
   }

@@ -52,19 +52,19 @@ fn longest_answer(edit planner: Planner, held: [Span], order: Order) -> Answer {
     plain.piece_count(limits, plain.addresses_of(order.next_bytes(size))) > limits.max_pieces
   is_padded = plain.refusal_of(limits, bounce, [], order.next_bytes(size))
       == :bounce_buffer_too_small
-    and plain.lowest_block(limits, bounce, [], size) is not none
+    and plain.lowest_space(limits, bounce, [], size) is not none
     and plain.staged_piece_count(limits, size) <= limits.max_pieces
   if is_scattered or is_padded {
     if plain.staged_piece_count(limits, size) > limits.max_pieces {
       return :refused(:block_too_large)
     }
 
-    if plain.lowest_block(limits, bounce, [], size) is none {
+    if plain.lowest_space(limits, bounce, [], size) is none {
       return :refused(:bounce_buffer_too_small)
     }
 
-    block = plain.lowest_block(limits, bounce, held, size) else return :refused(:bounce_buffer_busy)
-    return :packed(block)
+    space = plain.lowest_space(limits, bounce, held, size) else return :refused(:bounce_buffer_busy)
+    return :packed(space)
   }
 
   for count in reverse 1..=min(order.left(), order.max_step_size) / size {
@@ -126,7 +126,7 @@ fn check_packed(limits: Limits, order: Order, step: Plan) {
   expect step.copies_after == if order.direction is :to_device { [] } else { undone }
 }
 
-// Asks for a step while other plans hold the given blocks, and checks all of the answer.
+// Asks for a step while other plans hold the given spaces, and checks all of the answer.
 fn checked_step(edit planner: Planner, held: [Span], edit job: Job, edit order: Order) -> Plan? {
   expected = expected_answer(edit planner, held, order)
   free_size = planner.free_staging_size()
@@ -145,8 +145,8 @@ fn checked_step(edit planner: Planner, held: [Span], edit job: Job, edit order: 
     return none
   }
 
-  if expected is :packed(block) {
-    expect step.staging == block
+  if expected is :packed(space) {
+    expect step.staging == space
     check_packed(planner.limits, order, step)
   } else {
     expect expected == :planned(contents_of(step))
