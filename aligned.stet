@@ -84,7 +84,9 @@ fn distance_back(address: u64, block_size: Size, alignment: Size, most: Size) ->
 
     // Every answer is some number of strides further back.
     invariant every other in 0..=most {
-      if is_way_back(address, block_size, alignment, other) { is_in_step(other - distance, stride) }
+      if is_way_back(address, block_size, alignment, other) {
+        is_multiple(other - distance, stride)
+      }
     }
 
     decreases alignment - unit

@@ -67,8 +67,8 @@ pub spec fn is_break(addresses: [Int], position: Int) -> Bool {
   not 0 < position < addresses.size or addresses[position] != addresses[position - 1] + 1
 }
 
-// The longest piece that another can follow directly.
-pub spec fn longest_step(limits: Limits) -> Int {
+// The longest piece that can end inside a part, where the next piece has to start.
+pub spec fn longest_inner_piece(limits: Limits) -> Int {
   unit = max(max(limits.address_alignment, limits.size_alignment), 1)
   limits.max_piece_size - limits.max_piece_size % unit
 }
@@ -79,8 +79,8 @@ pub spec fn pieces_between_lines(limits: Limits, size: Int) -> Int {
   claim result >= 0
 
   if size <= 0 { return 0 }
-  if size <= limits.max_piece_size or longest_step(limits) <= 0 { return 1 }
-  1 + pieces_between_lines(limits, size - longest_step(limits))
+  if size <= limits.max_piece_size or longest_inner_piece(limits) <= 0 { return 1 }
+  1 + pieces_between_lines(limits, size - longest_inner_piece(limits))
 }
 
 // How many pieces a part of this many bytes is split into, if it begins at a line.

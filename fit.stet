@@ -11,7 +11,7 @@ import ./bytewise {
   pieces_between_lines, pieces_for, room_for, rounded_up, starts_part,
 }
 import ./layout {
-  Request, direct_bytes_need_no_copy, direct_part, other_bytes_must_be_copied, split_size,
+  Request, bytes_in_place_need_no_copy, part_in_place, other_bytes_must_be_copied, split_size,
   room_only_grows, staged_bytes_take_room,
 }
 import ./proofs/counts { lines_add_pieces, longer_parts_have_more_pieces, pieces_hold }
@@ -81,12 +81,12 @@ fn Gauge.add_run(edit self, run: Span) -> Bool {
     and is_break(@request.addresses, @size + run.size)
   claim if result { @is_exact() and @size == old @size + run.size } else { @is_full() }
 
-  (start, end) = direct_part(@limits, run, @stretch_size) else return @stage(run.size)
+  (start, end) = part_in_place(@limits, run, @stretch_size) else return @stage(run.size)
   proof other_bytes_must_be_copied(
     @limits, @request.addresses, @size, run, @stretch_size, start, end,
   )
   part = Span { address: run.address + u64(start), size: end - start }
-  proof direct_bytes_need_no_copy(@limits, @request.addresses, @size + start, part)
+  proof bytes_in_place_need_no_copy(@limits, @request.addresses, @size + start, part)
 
   (start == 0 or @stage(start))
     and @keep_in_place(part)
@@ -94,7 +94,7 @@ fn Gauge.add_run(edit self, run: Span) -> Bool {
 }
 
 inline fn Gauge.keep_in_place(edit self, part: Span) -> Bool {
-  proved require @is_exact() and is_direct_part(@limits, @request.addresses, @size, part.size)
+  proved require @is_exact() and begins_part_in_place(@limits, @request.addresses, @size, part.size)
   proved require @request.addresses[@size] == part.address
   proved require @size % @limits.size_alignment == 0 and part.size % @limits.size_alignment == 0
   claim if result { @is_exact() and @size == old @size + part.size } else { @is_full() }
@@ -103,9 +103,9 @@ inline fn Gauge.keep_in_place(edit self, part: Span) -> Bool {
   @stretch_size = 0
 
   fitting = take_pieces(@limits, edit @pieces_left, part)
-  proof direct_bytes_need(@limits, @request.addresses, @size, part.size, fitting)
+  proof bytes_in_place_need(@limits, @request.addresses, @size, part.size, fitting)
   proof if fitting < part.size {
-    direct_bytes_need(@limits, @request.addresses, @size, part.size, fitting + 1)
+    bytes_in_place_need(@limits, @request.addresses, @size, part.size, fitting + 1)
   }
 
   @size += fitting

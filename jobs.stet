@@ -291,7 +291,7 @@ fn Planner.fitting_size(self, job: Job) -> Size {
   spec longest = @longest_accepted(job, job.total)
   prove size == 0 or job.allows_step_of(size)
   prove size <= longest <= fit.size
-  proof multiples_are_in_step(size, longest, job.block_size)
+  proof multiples_subtract(size, longest, job.block_size)
   size
 }
 

@@ -11,8 +11,9 @@ part proofs/layout
 
 import ./bytewise {
   addresses_of, are_staged_in, copies_only_what_it_must, fits_in_place, is_break, is_series,
-  last_part_size, longest_step, moves_needed, moves_of, must_copy, piece_count, piece_count_at,
-  pieces_between_lines, pieces_for, pieces_needed, room_for, room_needed, starts_part,
+  last_part_size, longest_inner_piece, moves_needed, moves_of, must_copy, piece_count,
+  piece_count_at, pieces_between_lines, pieces_for, pieces_needed, room_for, room_needed,
+  starts_part,
 }
 import ./limits { Limits }
 import ./proofs/counts {
@@ -21,7 +22,7 @@ import ./proofs/counts {
 }
 import ./proofs/moves
 import ./proofs/multiples {
-  larger_alignment_implies_smaller, mask_is_remainder, multiples_add, multiples_are_in_step,
+  larger_alignment_implies_smaller, mask_is_remainder, multiples_add, multiples_subtract,
 }
 import ./proofs/parts { part_goes_on }
 import ./spans { ByteCopy, Span, total_size }
@@ -244,8 +245,8 @@ inline fn Cutter.add_run(edit self, run: Span) {
     // The next piece will start at an aligned position too.
     proof multiples_add(@position(), run.size, @limits.size_alignment)
     proof moves.needed_moves_grow(@request.addresses, @seen(), run.address, run.address, run.size)
-    proof direct_bytes_need_no_copy(@limits, @request.addresses, @position(), run)
-    proof direct_part_takes_pieces(@limits, @request.addresses, @position(), run)
+    proof bytes_in_place_need_no_copy(@limits, @request.addresses, @position(), run)
+    proof part_in_place_takes_pieces(@limits, @request.addresses, @position(), run)
     @layout.parts.push(run)
     prove @seen() == (old self).seen() + run.addresses()
   } else {
@@ -264,7 +265,7 @@ fn Cutter.add_awkward_run(edit self, run: Span) {
         == (old self).piece_count() + piece_count_at(@limits, run.address, run.size)
   }
 
-  (start, end) = direct_part(@limits, run, @stretch_size) else {
+  (start, end) = part_in_place(@limits, run, @stretch_size) else {
     @stage(run.address, run.size)
     return
   }
@@ -279,7 +280,7 @@ fn Cutter.add_awkward_run(edit self, run: Span) {
     end,
   )
   part = Span { address: run.address + u64(start), size: end - start }
-  proof direct_bytes_need_no_copy(@limits, @request.addresses, @position() + start, part)
+  proof bytes_in_place_need_no_copy(@limits, @request.addresses, @position() + start, part)
   if start > 0 { @stage(run.address, start) }
   @end_stretch()
   @keep_in_place(part)
@@ -287,13 +288,13 @@ fn Cutter.add_awkward_run(edit self, run: Span) {
 }
 
 // Returns the offsets at which the longest part of a run that needs no copying starts and ends.
-pub fn direct_part(limits: Limits, run: Span, stretch_size: Size) -> (Int, Int)? {
+pub fn part_in_place(limits: Limits, run: Span, stretch_size: Size) -> (Int, Int)? {
   proved require limits.error() is none and run.size > 0 and not run.wraps()
-  claim if result is some((start, end)) { is_direct(limits, run, stretch_size, start, end) }
+  claim if result is some((start, end)) { can_stay_in_place(limits, run, stretch_size, start, end) }
   claim if result is some((start, end)) {
-    has_every_direct_part(limits, run, stretch_size, start, end)
+    has_every_part_in_place(limits, run, stretch_size, start, end)
   } else {
-    has_every_direct_part(limits, run, stretch_size, 0, 0)
+    has_every_part_in_place(limits, run, stretch_size, 0, 0)
   }
 
   address_mask = u64(limits.address_alignment - 1)
@@ -307,7 +308,7 @@ pub fn direct_part(limits: Limits, run: Span, stretch_size: Size) -> (Int, Int)?
   var start = first - run.address + padding(first, address_mask)
   spec aligned = start
   start += padding(u64(stretch_size) + start, size_mask)
-  proof direct_part_is_longest(limits, run, stretch_size, aligned, start, last - run.address + 1)
+  proof part_in_place_is_longest(limits, run, stretch_size, aligned, start, last - run.address + 1)
   proof mask_is_remainder(run.address +% start, limits.address_alignment)
   if ((run.address +% start) & address_mask) != 0 { return none }
 
@@ -332,8 +333,8 @@ inline fn Cutter.keep_in_place(edit self, part: Span) {
   claim @layout.parts.size == old @layout.parts.size + 1
 
   proof moves.needed_moves_grow(@request.addresses, @seen(), part.address, part.address, part.size)
-  proof direct_bytes_need_no_copy(@limits, @request.addresses, @position(), part)
-  proof direct_part_takes_pieces(@limits, @request.addresses, @position(), part)
+  proof bytes_in_place_need_no_copy(@limits, @request.addresses, @position(), part)
+  proof part_in_place_takes_pieces(@limits, @request.addresses, @position(), part)
   @layout.parts.push(part)
   prove @seen() == (old self).seen() + part.addresses()
 }
@@ -446,7 +447,7 @@ fn add_pieces(edit pieces: List<Span>, limits: Limits, span: Span) {
 
   claim addresses_of(pieces) == addresses_of(old pieces) + span.addresses()
 
-  step = split_size(limits)
+  piece_size = split_size(limits)
   var rest = span
   while rest.size > limits.max_piece_size {
     invariant limits.suits(rest.address, rest.size)
@@ -459,9 +460,9 @@ fn add_pieces(edit pieces: List<Span>, limits: Limits, span: Span) {
     }
 
     // Each piece is within the span, so it crosses no line either.
-    proof inner_bytes_cross_no_line(limits, span.address, span.size, rest.address, step)
-    pieces.push(Span { address: rest.address, size: step })
-    rest = Span { address: rest.address + u64(step), size: rest.size - step }
+    proof inner_bytes_cross_no_line(limits, span.address, span.size, rest.address, piece_size)
+    pieces.push(Span { address: rest.address, size: piece_size })
+    rest = Span { address: rest.address + u64(piece_size), size: rest.size - piece_size }
   }
 
   // Nor does the last.
@@ -473,7 +474,7 @@ fn add_pieces(edit pieces: List<Span>, limits: Limits, span: Span) {
 // start.
 pub fn split_size(limits: Limits) -> Size {
   proved require limits.error() is none
-  claim result == longest_step(limits) and 0 < result <= limits.max_piece_size
+  claim result == longest_inner_piece(limits) and 0 < result <= limits.max_piece_size
   claim result % limits.address_alignment == 0 and result % limits.size_alignment == 0
 
   size = limits.max_piece_size & ~(max(limits.address_alignment, limits.size_alignment) - 1)

@@ -161,7 +161,7 @@ pub fn plan_short_delivery(
 }
 
 // Every piece of a plan or a step is one that the limits allow. This shows, in the device's terms,
-// that such a piece never steps over a line.
+// that such a piece never crosses a line.
 pub proof fn only_a_first_byte_is_at_a_line(limits: Limits, piece: Span, address: Int) {
   require limits.allows(piece) and piece.address < address < piece.end()
   claim if limits.boundary is some(boundary) { address % boundary != 0 }

@@ -27,7 +27,7 @@ import ./layout {
 import ./limits as device
 import ./proofs/counts { inner_bytes_cross_no_line, short_piece_count }
 import ./proofs/moves
-import ./proofs/multiples { multiples_are_in_step, multiples_of_multiples }
+import ./proofs/multiples { multiples_subtract, multiples_of_multiples }
 import ./proofs/parts {
   cutting_keeps_needs, first_byte_in_place_is_aligned, no_room_means_no_copies, pieces_only_grow,
   the_rest_needs_no_more, the_rest_stays_in_place,

@@ -1,7 +1,7 @@
 import sim
 import tasks
 
-type Step = reserve(Request) | release(u8)
+type Action = reserve(Request) | release(u8)
 type Request = Int where 1 <= it <= 24
 type Capacity = Int where 0 <= it <= 70
 type Shift = Int where 0 <= it <= 3
@@ -22,12 +22,12 @@ fn reserve_plainly(edit is_taken: List<Bool>, size: Int, alignment: Int) -> Spac
 test "reserving and releasing agree with a flag for each byte" (
   capacity: Capacity,
   shift: Shift,
-  steps: List<Step>,
+  actions: List<Action>,
 ) {
   var staging = Staging.new(capacity, 1 << shift)
   var is_taken = List.filled(capacity, false), held = List<Space>()
-  for step in steps {
-    match step {
+  for action in actions {
+    match action {
       :reserve(size) => {
         space = staging.reserve(size)
         expect space == reserve_plainly(edit is_taken, size, 1 << shift)

@@ -1,8 +1,8 @@
 // Facts about lines, and about how many pieces one part is split into.
 
-import ../bytewise { longest_step, piece_count, piece_count_at, pieces_between_lines }
+import ../bytewise { longest_inner_piece, piece_count, piece_count_at, pieces_between_lines }
 import ../limits { Limits }
-import ./multiples { multiples_are_in_step, remainders_add }
+import ./multiples { multiples_subtract, remainders_add }
 
 pub proof fn inner_bytes_cross_no_line(
   limits: Limits,
@@ -31,7 +31,7 @@ pub proof fn cutting_at_a_line(limits: Limits, address: Int, size: Int) {
 
   if limits.boundary is some(boundary) {
     prove (address + head) % boundary == 0
-    multiples_are_in_step(address + head, address, limits.address_alignment)
+    multiples_subtract(address + head, address, limits.address_alignment)
   }
 }
 
@@ -41,9 +41,9 @@ proof fn more_bytes_have_more_pieces(limits: Limits, size: Int, more: Int) {
 
   claim pieces_between_lines(limits, size) <= pieces_between_lines(limits, more)
 
-  step = longest_step(limits)
-  if size > limits.max_piece_size and step > 0 {
-    more_bytes_have_more_pieces(limits, size - step, more - step)
+  piece_size = longest_inner_piece(limits)
+  if size > limits.max_piece_size and piece_size > 0 {
+    more_bytes_have_more_pieces(limits, size - piece_size, more - piece_size)
   }
 }
 
@@ -89,15 +89,15 @@ pub proof fn later_bytes_have_fewer_pieces(limits: Limits, address: Int, size: I
 }
 
 pub proof fn pieces_hold(limits: Limits, count: Int, size: Int) {
-  require count >= 1 and longest_step(limits) > 0
+  require count >= 1 and longest_inner_piece(limits) > 0
   decreases count
 
-  spec step = longest_step(limits)
+  spec piece_size = longest_inner_piece(limits)
 
   claim (pieces_between_lines(limits, size) <= count)
-    == (size <= (count - 1) * step + limits.max_piece_size)
+    == (size <= (count - 1) * piece_size + limits.max_piece_size)
 
-  if count > 1 { pieces_hold(limits, count - 1, size - step) }
+  if count > 1 { pieces_hold(limits, count - 1, size - piece_size) }
 }
 
 // The bytes from one line to the next always make the same number of pieces.
@@ -125,7 +125,7 @@ proof fn one_more_piece_is_enough(limits: Limits, size: Int, more: Int) {
   claim pieces_between_lines(limits, size + more) <= pieces_between_lines(limits, size) + 1
 
   if size > limits.max_piece_size {
-    one_more_piece_is_enough(limits, size - longest_step(limits), more)
+    one_more_piece_is_enough(limits, size - longest_inner_piece(limits), more)
   }
 }
 
@@ -138,7 +138,7 @@ pub proof fn joining_adds_no_pieces(limits: Limits, address: Int, size: Int, mor
   claim limits.suits(address, size + more)
   claim piece_count_at(limits, address, size + more) <= piece_count_at(limits, address, size) + 1
 
-  multiples_are_in_step(address + size, address, limits.address_alignment)
+  multiples_subtract(address + size, address, limits.address_alignment)
   head = limits.bytes_before_line(address, size + more)
   if limits.is_between_lines(address, size + more) {
     one_more_piece_is_enough(limits, size, more)
@@ -160,9 +160,11 @@ proof fn pieces_are_half_full(limits: Limits, size: Int) {
     or pieces_between_lines(limits, size) * limits.max_piece_size <= 2 * size
 
   // An alignment is no longer than a piece, so rounding down to one loses less than half.
-  prove limits.max_piece_size < 2 * longest_step(limits)
+  prove limits.max_piece_size < 2 * longest_inner_piece(limits)
 
-  if size > limits.max_piece_size { pieces_are_half_full(limits, size - longest_step(limits)) }
+  if size > limits.max_piece_size {
+    pieces_are_half_full(limits, size - longest_inner_piece(limits))
+  }
 }
 
 proof fn a_unit_makes_two_pieces(limits: Limits, size: Int) {

@@ -84,7 +84,7 @@ proof fn the_rest_is_divided(
       moves.cutting_keeps_the_first_bytes(buffers, size)
       moves.cuts_add_up(buffers, count, size - count)
       moves.cuts_commute(buffers, count, size - count)
-      multiples_are_in_step(size, count, job.block_size)
+      multiples_subtract(size, count, job.block_size)
       the_rest_is_accepted(planner, cut_to(buffers, size), count)
     }
   }

@@ -28,15 +28,21 @@ spec fn Gauge.must_copy_next(self, count: Int) -> Bool {
 }
 
 // Whether the size bytes from this position on begin a part that stays in place.
-spec fn is_direct_part(limits: Limits, requested: [Int], position: Int, size: Int) -> Bool {
+spec fn begins_part_in_place(limits: Limits, requested: [Int], position: Int, size: Int) -> Bool {
   0 <= position < position + size <= requested.size
     and starts_part(limits, requested, position)
     and is_series(requested, position, requested[position], size)
     and every i in position..position + size { not must_copy(limits, requested, i) }
 }
 
-proof fn direct_bytes_need(limits: Limits, requested: [Int], position: Int, size: Int, count: Int) {
-  require is_direct_part(limits, requested, position, size) and 0 <= count <= size
+proof fn bytes_in_place_need(
+  limits: Limits,
+  requested: [Int],
+  position: Int,
+  size: Int,
+  count: Int,
+) {
+  require begins_part_in_place(limits, requested, position, size) and 0 <= count <= size
   decreases count
 
   claim pieces_for(limits, requested, position + count)
@@ -45,7 +51,7 @@ proof fn direct_bytes_need(limits: Limits, requested: [Int], position: Int, size
 
   if count > 0 {
     part_goes_on(limits, requested, position, position + count)
-    direct_bytes_need(limits, requested, position, size, count - 1)
+    bytes_in_place_need(limits, requested, position, size, count - 1)
   }
 }
 

@@ -49,14 +49,20 @@ spec fn Cutter.keeps_whole(self, run: Span) -> Bool {
 }
 
 // Whether the device can use this part of a run in place, once it's split.
-spec fn is_direct(limits: Limits, run: Span, stretch_size: Int, start: Int, end: Int) -> Bool {
+spec fn can_stay_in_place(
+  limits: Limits,
+  run: Span,
+  stretch_size: Int,
+  start: Int,
+  end: Int,
+) -> Bool {
   0 <= start < end <= run.size
     and limits.suits(run.address + start, end - start)
     and (stretch_size + start) % limits.size_alignment == 0
 }
 
 // Whether every such part lies from start up to end.
-spec fn has_every_direct_part(
+spec fn has_every_part_in_place(
   limits: Limits,
   run: Span,
   stretch_size: Int,
@@ -65,12 +71,12 @@ spec fn has_every_direct_part(
 ) -> Bool {
   every from in 0..run.size {
     every to in 0..=run.size {
-      if is_direct(limits, run, stretch_size, from, to) { start <= from and to <= end }
+      if can_stay_in_place(limits, run, stretch_size, from, to) { start <= from and to <= end }
     }
   }
 }
 
-pub proof fn direct_bytes_need_no_copy(
+pub proof fn bytes_in_place_need_no_copy(
   limits: Limits,
   requested: [Int],
   position: Int,
@@ -85,7 +91,7 @@ pub proof fn direct_bytes_need_no_copy(
   prove fits_in_place(limits, requested, position, position + part.size)
 }
 
-proof fn direct_part_takes_pieces(limits: Limits, requested: [Int], position: Int, part: Span) {
+proof fn part_in_place_takes_pieces(limits: Limits, requested: [Int], position: Int, part: Span) {
   require is_series(requested, position, part.address, part.size) and part.size > 0
   require every i in position..position + part.size { not must_copy(limits, requested, i) }
   require starts_part(limits, requested, position)
@@ -95,7 +101,7 @@ proof fn direct_part_takes_pieces(limits: Limits, requested: [Int], position: In
   part_goes_on(limits, requested, position, position + part.size)
 }
 
-// A piece can't reach past a break, so one that holds any of a run is a direct part of that run.
+// A piece can't reach past a break, so one that holds any of a run in place is a part of that run.
 pub proof fn other_bytes_must_be_copied(
   limits: Limits,
   requested: [Int],
@@ -109,7 +115,7 @@ pub proof fn other_bytes_must_be_copied(
   require is_series(requested, position, run.address, run.size)
   require is_break(requested, position) and is_break(requested, position + run.size)
   require 0 <= stretch_size <= position and (position - stretch_size) % limits.size_alignment == 0
-  require has_every_direct_part(limits, run, stretch_size, start, end)
+  require has_every_part_in_place(limits, run, stretch_size, start, end)
   claim every i in position..position + run.size {
     start <= i - position < end or must_copy(limits, requested, i)
   }
@@ -123,9 +129,9 @@ pub proof fn other_bytes_must_be_copied(
   }
 }
 
-// These are direct_part's steps. `aligned` is the first offset that's in reach and has an aligned
-// address, and `start` is the first from there on that leaves the stretch an aligned size.
-proof fn no_direct_part_starts_sooner(
+// As in part_in_place, `aligned` is the first offset that's in reach and has an aligned address,
+// and `start` is the first from there on that leaves the stretch an aligned size.
+proof fn no_part_in_place_starts_sooner(
   limits: Limits,
   run: Span,
   stretch_size: Int,
@@ -135,7 +141,7 @@ proof fn no_direct_part_starts_sooner(
   to: Int,
 ) {
   require limits.error() is none and stretch_size >= 0
-  require is_direct(limits, run, stretch_size, from, to)
+  require can_stay_in_place(limits, run, stretch_size, from, to)
   require 0 <= aligned
     and run.address + aligned < max(run.address, limits.lowest_address) + limits.address_alignment
   require (run.address + aligned) % limits.address_alignment == 0
@@ -146,7 +152,7 @@ proof fn no_direct_part_starts_sooner(
 
   spec address_unit = limits.address_alignment
   spec size_unit = limits.size_alignment
-  multiples_are_in_step(stretch_size + from, stretch_size + start, size_unit)
+  multiples_subtract(stretch_size + from, stretch_size + start, size_unit)
   if address_unit <= size_unit {
     larger_alignment_implies_smaller(from - start, address_unit, size_unit)
   } else {
@@ -155,7 +161,7 @@ proof fn no_direct_part_starts_sooner(
 }
 
 // The run is in reach up to `end`.
-proof fn direct_part_is_longest(
+proof fn part_in_place_is_longest(
   limits: Limits,
   run: Span,
   stretch_size: Int,
@@ -176,19 +182,19 @@ proof fn direct_part_is_longest(
   spec size = (end - start) - (end - start) % unit
 
   claim if has_part {
-    has_every_direct_part(limits, run, stretch_size, start, start + size)
+    has_every_part_in_place(limits, run, stretch_size, start, start + size)
   } else {
-    has_every_direct_part(limits, run, stretch_size, 0, 0)
+    has_every_part_in_place(limits, run, stretch_size, 0, 0)
   }
 
   prove every from in 0..run.size {
     every to in 0..=run.size {
-      if is_direct(limits, run, stretch_size, from, to) {
+      if can_stay_in_place(limits, run, stretch_size, from, to) {
         has_part and start <= from and to <= start + size
       }
     }
   } by {
-    no_direct_part_starts_sooner(limits, run, stretch_size, aligned, start, from, to)
+    no_part_in_place_starts_sooner(limits, run, stretch_size, aligned, start, from, to)
   }
 }
 

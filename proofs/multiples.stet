@@ -18,7 +18,7 @@ pub proof fn mask_is_remainder(n: u64, alignment: Size) {
   claim (n - n % alignment) % alignment == 0
 }
 
-pub proof fn multiples_are_in_step(a: Int, b: Int, unit: Int) {
+pub proof fn multiples_subtract(a: Int, b: Int, unit: Int) {
   require 0 <= a, 0 <= b, unit > 0, a % unit == 0, b % unit == 0, b < a + unit
   claim b <= a and (a - b) % unit == 0
 }

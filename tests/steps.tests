@@ -39,7 +39,7 @@ fn as_one_transfer(edit planner: Planner, order: Order, size: Int) -> Contents? 
   if contents.transfers.size == 1 { contents } else { none }
 }
 
-type Answer = finished | refused(Refusal) | planned(Contents) | packed(Span)
+type Answer = finished | refused(Refusal) | planned(Contents) | copied_whole(Span)
 
 // Returns the answer if the step gave up no blocks. It tries every count of them.
 fn longest_answer(edit planner: Planner, held: [Span], order: Order) -> Answer {
@@ -64,7 +64,7 @@ fn longest_answer(edit planner: Planner, held: [Span], order: Order) -> Answer {
     }
 
     space = plain.lowest_space(limits, bounce, held, size) else return :refused(:bounce_buffer_busy)
-    return :packed(space)
+    return :copied_whole(space)
   }
 
   for count in reverse 1..=min(order.left(), order.max_step_size) / size {
@@ -115,7 +115,7 @@ fn expected_answer(edit planner: Planner, held: [Span], order: Order) -> Answer 
   if should_wait { :refused(:bounce_buffer_busy) } else { answer }
 }
 
-fn check_packed(limits: Limits, order: Order, step: Plan) {
+fn check_copied_whole(limits: Limits, order: Order, step: Plan) {
   size = order.block_size
   expect step.pieces.size == plain.staged_piece_count(limits, size)
   expect plain.addresses_of(step.pieces) == plain.addresses_of([step.staging])[..size]
@@ -145,9 +145,9 @@ fn checked_step(edit planner: Planner, held: [Span], edit job: Job, edit order: 
     return none
   }
 
-  if expected is :packed(space) {
+  if expected is :copied_whole(space) {
     expect step.staging == space
-    check_packed(planner.limits, order, step)
+    check_copied_whole(planner.limits, order, step)
   } else {
     expect expected == :planned(contents_of(step))
   }
@@ -249,7 +249,7 @@ test "a job that its longest steps would finish takes just those steps" (seed: u
   while order.left() > 0 {
     size = match longest_answer(edit planner, [], order) {
       :planned(contents) => contents.size
-      :packed(_) => order.block_size
+      :copied_whole(_) => order.block_size
       :finished | :refused(_) => return
     }
 
