@@ -194,7 +194,7 @@ These are about a planner, through any series of calls on it. A job's steps coun
 
 The proofs stop at the plan's addresses. Making the copies, running the transfers in order and keeping everything else out of the bounce buffer, including other planners, are up to you. If the device writes to buffers that overlap, a shared byte ends up with one of the values that were delivered for it, and not always the last.
 
-bytewise.stet and the end of jobs.stet define the terms that the claims use, and proved.stet has the claims about several calls.
+bytewise.stet, plan_terms.stet and job_terms.stet define the terms that the claims use, and proved.stet has the claims about several calls.
 
 ## What's checked
 - That a plan came from the planner that releases it, or a job from the planner that's asked for its step, is checked on every call, by the planner's id, and a mistake panics. Two planners draw the same id about once in 2^63 times. With `Planner.with_id`, it's up to you that they differ.

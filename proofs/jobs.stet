@@ -15,21 +15,6 @@ proof fn fewer_bytes_can_be_staged(planner: Planner, job: Job, count: Int, more:
   room_only_grows(planner.limits, job.addresses_left(), count, more)
 }
 
-proof fn room_is_in_staging(planner: Planner, size: Int) {
-  claim planner.has_room_for(size) == planner.staging.can_hold(size)
-  claim if planner.has_room_for(size) { size <= planner.usable.size }
-
-  if size > 0 {
-    room_is_at_an_offset(planner, size)
-    prove every offset in 0..planner.usable.size {
-      if planner.staging.has_room_at(offset, size) {
-        planner.has_room_at(planner.usable.address + offset, size)
-          and planner.staging.is_free(offset + size - 1)
-      }
-    }
-  }
-}
-
 // A job's next blocks are well formed, and need just what they do as the start of all that's left.
 proof fn next_bytes_are_a_request(planner: Planner, job: Job, size: Int) {
   require planner.has_started(job) and job.allows_step_of(size)
