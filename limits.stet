@@ -50,6 +50,11 @@ pub fn Limits.error(self) -> LimitsError? {
         boundary.is_power_of_two() and @size_alignment <= @address_alignment <= boundary
       })
 
+  @basic_error() else @boundary_error()
+}
+
+// Returns what's wrong with the limits that every device has, if anything.
+internal fn Limits.basic_error(self) -> LimitsError? {
   if not @address_alignment.is_power_of_two() or not @size_alignment.is_power_of_two() {
     :alignment_not_power_of_two
   } else if @max_piece_size < max(@address_alignment, @size_alignment) {
@@ -60,11 +65,12 @@ pub fn Limits.error(self) -> LimitsError? {
   } else if @lowest_address > @highest_address {
     :nothing_reachable
   } else {
-    @boundary_error()
+    none
   }
 }
 
-fn Limits.boundary_error(self) -> LimitsError? {
+// Returns what's wrong with the boundary, if there is one.
+internal fn Limits.boundary_error(self) -> LimitsError? {
   boundary = try @boundary
   if not boundary.is_power_of_two() {
     :boundary_not_power_of_two
@@ -77,8 +83,6 @@ fn Limits.boundary_error(self) -> LimitsError? {
     none
   }
 }
-
-internal fn Limits.without_boundary(self) -> Limits { Limits { ..self, boundary: none } }
 
 // Returns how many of the span's bytes come before the first line that it crosses, or all of them.
 internal fn Limits.size_before_line(self, span: Span) -> Size {

@@ -167,10 +167,12 @@ pub proof fn only_a_first_byte_is_at_a_line(limits: Limits, piece: Span, address
   claim if limits.boundary is some(boundary) { address % boundary != 0 }
 }
 
+spec fn without_boundary(limits: Limits) -> Limits { Limits { ..limits, boundary: none } }
+
 // A plan stages the bytes, and holds the space, that it would with no boundary.
 pub fn plan_with_boundary(edit planner: Planner, buffers: [Span], direction: Direction) -> Plan
     fails Refusal {
-  spec unlined = (old planner).limits.without_boundary()
+  spec unlined = without_boundary((old planner).limits)
 
   claim if succeeds {
     copies_only_what_it_must(unlined, addresses_of(buffers), addresses_of(result.pieces))
@@ -184,7 +186,7 @@ pub fn plan_with_boundary(edit planner: Planner, buffers: [Span], direction: Dir
 proof fn lines_force_no_copies(limits: Limits, requested: [Int], count: Int) {
   decreases count
 
-  spec unlined = limits.without_boundary()
+  spec unlined = without_boundary(limits)
 
   claim every i in 0..count {
     must_copy(unlined, requested, i) == must_copy(limits, requested, i)

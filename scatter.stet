@@ -142,8 +142,7 @@ pub fn Plan.copies_after_first(self, delivered: Int) -> List<ByteCopy> fails Imp
       and moves_of(result) == first_of(moves_of(@copies_after), staged)
   }
 
-  total = @pieces.sum(piece => piece.size)
-  if not 0 <= delivered <= total { fail ImpossibleDelivery { delivered, total } }
+  if not 0 <= delivered <= @size { fail ImpossibleDelivery { delivered, total: @size } }
 
   // The copies move the staged bytes in the request's order, so it's enough to count those.
   first_bytes_of(@copies_after, bytes_staged(@pieces, @staging, delivered))
@@ -193,9 +192,9 @@ pub fn Planner.with_id(limits: Limits, bounce_buffer: Span, id: Int) -> Planner 
   claim never panics
 
   // The errors that a boundary adds come after all of the others.
-  if limits.without_boundary().error() is some(error) { fail :bad_limits(error) }
+  if limits.basic_error() is some(error) { fail :bad_limits(error) }
   if not limits.reaches(bounce_buffer) { fail :bounce_buffer_out_of_reach }
-  if limits.error() is some(error) { fail :bad_limits(error) }
+  if limits.boundary_error() is some(error) { fail :bad_limits(error) }
   if limits.has_line_in(bounce_buffer) { fail :bounce_buffer_crosses_line }
 
   usable = bounce_buffer.from_aligned(limits.address_alignment)
