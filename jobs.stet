@@ -40,7 +40,7 @@ pub unique type Job {
   // look through later buffers to see where its last run ends.
   buffers: SpanQueue,
   runs: SpanQueue,
-  short_size: Size,  // How many of those bytes come before a buffer longer than length_unit.
+  short_size: Size,  // How many of those bytes come before a buffer that too_long.stet calls long.
 }
   claim @limits.error() is none and 0 < @block_size <= @max_step_size
   claim @block_size % @limits.size_alignment == 0
@@ -51,7 +51,7 @@ pub unique type Job {
   claim every address in @addresses_left() {
     not @bounce_buffer.address <= address < @bounce_buffer.end()
   }
-  claim @short_size == bytes_before_longer(@buffers.rest(), @limits.length_unit())
+  claim @short_size == bytes_before_longer(@buffers.rest(), length_unit(@limits))
 
 // Starts a job for next_step to plan. All of its sizes are in bytes, and it begins after the
 // request's first `start` of them. A step that's below min_step_size is refused as busy, if an idle
@@ -121,7 +121,7 @@ pub fn Planner.start_job(
     limits: @limits,
     bounce_buffer: @bounce_buffer,
     runs,
-    short_size: size_before_longer(queue.rest(), @limits.length_unit()),
+    short_size: too_long.size_before_long_buffer(@limits, queue.rest()),
     buffers: queue,
   }
 }
@@ -297,8 +297,7 @@ fn Planner.fitting_size(self, job: Job) -> Size {
 
 // Returns the most bytes that a step could have, if the list and the staging space were no limit.
 inline fn Job.size_limit(self) -> Size {
-  unit = i128(@limits.length_unit())
-  not_too_long = max(unit * max_total_in_units, i128(@short_size) + unit)
+  not_too_long = too_long.allowed_size(@limits, @short_size)
   Int(min(i128(min(@total - @position, @max_step_size)), not_too_long))
 }
 
@@ -344,7 +343,7 @@ fn Planner.size_to_keep(self, job: Job, size: Size) -> Size {
 
 // Whether an idle planner takes a block of this size, wherever its bytes lie.
 fn Planner.takes_any_block_of(self, size: Size) -> Bool {
-  @fits_whole(size) and i128(size) <= i128(@limits.length_unit()) * max_total_in_units
+  @fits_whole(size) and too_long.is_always_allowed(@limits, size)
 }
 
 fn Planner.never_takes_block_after(self, job: Job, size: Size) -> Bool {
@@ -353,7 +352,7 @@ fn Planner.never_takes_block_after(self, job: Job, size: Size) -> Bool {
 
   proof block_after_is_a_request(self, job, size)
   block = job.buffers.peek_after(size, job.block_size)
-  if @exceeds_length_limit(block, job.block_size) { return true }
+  if too_long.is_too_long(@limits, block, job.block_size) { return true }
   if @fits_whole(job.block_size) { return false }
   runs = SpanQueue.of_runs(block)
   proof moves.one_address_for_each_byte(block)
@@ -391,23 +390,6 @@ fn Job.advance(edit self, size: Size) {
   @short_size = if size < @short_size {
     @short_size - size
   } else {
-    size_before_longer(@buffers.rest(), @limits.length_unit())
+    too_long.size_before_long_buffer(@limits, @buffers.rest())
   }
-}
-
-// Returns how many bytes come before the first buffer that's longer than the limit, or all of them.
-fn size_before_longer(buffers: [Span], limit: Size) -> Size {
-  proved require total_size(buffers) <= Size.largest()
-  claim result == bytes_before_longer(buffers, limit)
-
-  var size: Size = 0
-  for index, buffer in buffers {
-    invariant size + bytes_before_longer(buffers[index..], limit)
-      == bytes_before_longer(buffers, limit)
-
-    if buffer.size > limit { break }
-    size += buffer.size
-  }
-
-  size
 }

@@ -27,6 +27,7 @@ import ./proofs/multiples {
 import ./proofs/parts { part_goes_on }
 import ./spans { ByteCopy, Span, total_size }
 import ./staging { align_up }
+import ./too_long { length_unit }
 
 pub data Layout {
   parts: List<Span> = [],  // Each would be a legal piece, but may be too long or cross lines.

@@ -101,13 +101,6 @@ internal fn Limits.has_line_in(self, span: Span) -> Bool {
   @size_before_line(span) < span.size
 }
 
-// Returns the unit in which a request is judged to be too long. This many bytes make about two
-// pieces at most, whether it's alignment or lines that cut them short.
-internal fn Limits.length_unit(self) -> Size {
-  boundary = @boundary else return @max_piece_size
-  min(@max_piece_size, 2 * boundary)
-}
-
 // Whether the device can reach every byte of the span.
 pub fn Limits.reaches(self, span: Span) -> Bool {
   claim result

@@ -35,15 +35,12 @@ import ./proofs/parts {
 import ./span_queue { SpanQueue }
 import ./spans { are_runs, bytes_before_longer, cut_from, cut_to, total_size }
 import ./staging { Space, Staging }
+import ./too_long { length_unit }
 
 pub type Limits = device.Limits
 pub type LimitsError = device.LimitsError
 pub type Span = spans.Span
 pub type ByteCopy = spans.ByteCopy
-
-// A plan lists all of its pieces. This many times Limits.length_unit makes at most about 2^25 of
-// them.
-const max_total_in_units = 1 << 24
 
 pub type Direction = to_device | from_device | both_ways
 
@@ -351,7 +348,7 @@ inline fn Planner.place(
     }
   }
 
-  if @exceeds_length_limit(buffers, total) { fail :request_too_long }
+  if too_long.is_too_long(@limits, buffers, total) { fail :request_too_long }
 
   // Nothing can fail once the space has been reserved.
   var held = Span { address: @usable.address, size: 0 }
@@ -383,7 +380,7 @@ inline fn Planner.place(
     moves.reversing_copies_reverses_moves(layout.copies, copies_after)
   }
 
-  proof pieces_are_few(@limits, buffers, layout.parts, max_total_in_units)
+  proof pieces_are_few(@limits, buffers, layout.parts, too_long.max_units)
   pieces = split(@limits, take layout.parts)
   proof moves.one_address_for_each_byte(buffers)
   proof moves.one_address_for_each_byte(pieces)
@@ -397,12 +394,6 @@ inline fn Planner.place(
     max_pieces: @limits.max_pieces,
     planner_id: @id,
   }
-}
-
-inline fn Planner.exceeds_length_limit(self, buffers: [Span], total: Size) -> Bool {
-  // Buffers that are no longer than the unit make only a few pieces each, however many there are.
-  unit = @limits.length_unit()
-  i128(total) > i128(unit) * max_total_in_units and buffers.any(buffer => buffer.size > unit)
 }
 
 // Gives a plan's staging space back. Call it once the device has finished and the last copies have

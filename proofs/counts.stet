@@ -2,6 +2,7 @@
 
 import ../bytewise { longest_inner_piece, piece_count, piece_count_at, pieces_between_lines }
 import ../limits { Limits }
+import ../too_long { length_unit }
 import ./multiples { multiples_subtract, remainders_add }
 
 pub proof fn inner_bytes_cross_no_line(
@@ -171,7 +172,7 @@ proof fn a_unit_makes_two_pieces(limits: Limits, size: Int) {
   require limits.error() is none and size >= 0
   decreases size
 
-  spec unit = limits.length_unit()
+  spec unit = length_unit(limits)
 
   claim (pieces_between_lines(limits, size) - 1) * unit <= 2 * size
   claim (piece_count(limits, size) - 1) * unit <= 2 * size
@@ -189,7 +190,7 @@ pub spec fn short_piece_count(limits: Limits) -> Int {
 
 pub proof fn few_pieces_are_short(limits: Limits, address: Int, size: Int) {
   require limits.error() is none and address >= 0 and size >= 0
-  claim (piece_count_at(limits, address, size) - short_piece_count(limits)) * limits.length_unit()
+  claim (piece_count_at(limits, address, size) - short_piece_count(limits)) * length_unit(limits)
     <= 2 * size
 
   head = limits.bytes_before_line(address, size)

@@ -55,7 +55,7 @@ proof fn the_rest_is_accepted(planner: Planner, buffers: [Span], count: Int) {
 
   spec requested = addresses_of(buffers)
   moves.cutting_off_keeps_the_other_bytes(buffers, count)
-  moves.cutting_off_shortens_spans(buffers, count, planner.limits.length_unit())
+  moves.cutting_off_shortens_spans(buffers, count, length_unit(planner.limits))
   no_room_means_no_copies(planner.limits, requested, requested.size)
   the_rest_stays_in_place(planner.limits, requested, count)
   the_rest_needs_no_more(planner.limits, requested, count, requested.size)

@@ -28,12 +28,12 @@ proof fn next_bytes_are_a_request(planner: Planner, job: Job, size: Int) {
   claim pieces_needed(limits, buffers) == pieces_for(limits, left, size)
   claim room_needed(limits, buffers) == room_for(limits, left, size)
   claim planner.is_too_long(buffers)
-    == (size > max((1 << 24) * limits.length_unit(), job.short_size + limits.length_unit()))
+    == (size > max((1 << 24) * length_unit(limits), job.short_size + length_unit(limits)))
 
   multiples_of_multiples(size, job.block_size, limits.size_alignment)
   moves.one_address_for_each_byte(job.buffers.rest())
   moves.cutting_keeps_the_first_bytes(job.buffers.rest(), size)
-  moves.cutting_shortens_spans(job.buffers.rest(), size, limits.length_unit())
+  moves.cutting_shortens_spans(job.buffers.rest(), size, length_unit(limits))
   moves.spans_miss_what_their_bytes_do(buffers, planner.bounce_buffer)
   cutting_keeps_needs(limits, left, size, size)
 }

@@ -219,7 +219,7 @@ proof fn all_pieces_are_half_full(limits: Limits, parts: [Span]) {
   decreases parts.size
 
   claim (total_piece_count(limits, parts) - short_piece_count(limits) * parts.size)
-      * limits.length_unit()
+      * length_unit(limits)
     <= 2 * total_size(parts)
 
   if parts.last() is some(last) {
@@ -233,15 +233,15 @@ proof fn all_pieces_are_half_full(limits: Limits, parts: [Span]) {
 pub proof fn pieces_are_few(limits: Limits, buffers: [Span], parts: [Span], count: Int) {
   require limits.error() is none and count >= 0
   require addresses_of(parts).size == addresses_of(buffers).size
-  require total_size(buffers) <= count * limits.length_unit()
-    or every buffer in buffers { buffer.size <= limits.length_unit() }
+  require total_size(buffers) <= count * length_unit(limits)
+    or every buffer in buffers { buffer.size <= length_unit(limits) }
   claim total_piece_count(limits, parts)
     <= short_piece_count(limits) * parts.size + 2 * max(count, buffers.size)
 
   moves.one_address_for_each_byte(buffers)
   moves.one_address_for_each_byte(parts)
   all_pieces_are_half_full(limits, parts)
-  prove total_size(buffers) <= max(count, buffers.size) * limits.length_unit()
+  prove total_size(buffers) <= max(count, buffers.size) * length_unit(limits)
 }
 
 // Staged parts cross no line, wherever in the bounce buffer they are.
