@@ -59,6 +59,20 @@ pub fn measure(limits: Limits, runs: [Span], most: Size, room: Size?) -> Fit {
   Fit { size: min(gauge.size, most), wants_room: gauge.wants_room and gauge.size < most }
 }
 
+// Whether all of the runs' first size bytes fit.
+pub inline fn all_fit(limits: Limits, runs: [Span], size: Size, room: Size?) -> Bool {
+  proved require limits.error() is none and are_runs(runs)
+  proved require size <= total_size(runs) <= Size.largest()
+  claim result == fits(limits, addresses_of(runs), size, room)
+
+  fitting = measure(limits, runs, size, room).size
+  proof if fitting < size {
+    fewer_bytes_fit(limits, addresses_of(runs), fitting + 1, size, room)
+  }
+
+  fitting == size
+}
+
 // Each method adds as many of its bytes as fit, and returns whether that was all of them.
 type Gauge {
   limits: Limits,

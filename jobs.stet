@@ -181,12 +181,14 @@ pub fn Planner.next_step(edit self, edit job: Job) -> Plan? fails Refusal {
   if not @has_started(job) { panic("this job came from another planner") }
   if job.position == job.total { return none }
 
-  size = @size_to_keep(job, @fitting_size(job))
-  proof step_size_is_accepted(self, job)
-  proof if size > 0 { accepted_blocks_are_not_refused(self, job, size) }
-  if 0 < size < job.min_step_size and @gives_more_when_idle(job, size) { fail :bounce_buffer_busy }
-  proof next_bytes_are_a_request(self, job, max(size, job.block_size))
-  var step = if size > 0 { @plan(job.buffers.peek(size), job.direction) } else { @plan_block(job) }
+  var step = match @choose_step(job) {
+    :request(size) => {
+      proof next_bytes_are_a_request(self, job, size)
+      @plan(job.buffers.peek(size), job.direction)
+    }
+    :whole_block => @plan_whole_block(job)
+  }
+
   prove (old self).is_best_step(step, job) and every piece in step.pieces { @limits.allows(piece) }
   step.start = job.position
   job.advance(step.size)
@@ -198,17 +200,17 @@ pub fn Planner.has_started(self, job: Job) -> Bool {
   job.planner_id == @id and job.limits == @limits and job.bounce_buffer == @bounce_buffer
 }
 
-// Handles a block that plan wouldn't accept as one transfer. If it's scattered or padded, it's
-// copied whole. Otherwise plan gives the refusal.
-fn Planner.plan_block(edit self, job: Job) -> Plan fails Refusal {
+// Plans the job's next block with all of its bytes packed together in the bounce buffer.
+fn Planner.plan_whole_block(edit self, job: Job) -> Plan fails Refusal {
   proved require @has_started(job) and job.position < job.total
-  proved require not @accepts_as_one_transfer(job.next_bytes(job.block_size))
+  proved require @copies_whole(job) and @could_copy_whole(job.block_size)
+  proved require not @is_too_long(job.next_bytes(job.block_size))
 
   claim @has_setup_of(old self)
   claim if fails refusal { identical(self, old self) and @is_step_reason(refusal, job) }
   claim if succeeds { @has_made(result) and @has_reserved(result, old self) }
   claim if succeeds {
-    @copies_whole(job) and (old self).is_best_step(result, job) and result.size == job.block_size
+    (old self).is_best_step(result, job) and result.size == job.block_size
   }
 
   claim if succeeds {
@@ -225,153 +227,14 @@ fn Planner.plan_block(edit self, job: Job) -> Plan fails Refusal {
   }
 
   size = job.block_size
-  proof next_bytes_are_a_request(self, job, size)
-  buffers = job.buffers.peek(size)
-
-  // It's measured against the whole bounce buffer, so it's never copied just to avoid waiting.
-  room = if @fits_whole(size) { some(@usable.size) } else { none }
-  fitting = measure(@limits, job.runs.rest(), size, room).size
-  proof if fitting < size {
-    fewer_bytes_fit(@limits, job.addresses_left(), fitting + 1, size, room)
-    fewer_bytes_fit(@limits, job.addresses_left(), fitting + 1, size, none)
-  }
-
-  if fitting == size { return @plan(buffers, job.direction) }
-
-  if count_pieces(@limits, size) > @limits.max_pieces { fail :block_too_large }
-  if size > @usable.size { fail :bounce_buffer_too_small }
   runs = job.runs.peek(size)
+  proof next_bytes_are_a_request(self, job, size)
   proof moves.cutting_keeps_the_first_bytes(job.runs.rest(), size)
-  proof moves.spans_miss_what_their_bytes_do(runs, @usable)
+  proof moves.spans_miss_what_their_bytes_do(runs, @bounce_buffer)
   proof staged_part_takes_pieces(@limits, @usable, @usable.address, size)
-  @place(lay_out_whole(@usable, runs), buffers, size, job.direction)
-}
-
-fn Planner.fits_whole(self, size: Size) -> Bool {
-  claim result == @could_copy_whole(size)
-
-  size <= @usable.size and count_pieces(@limits, size) <= @limits.max_pieces
-}
-
-// Returns the size of the most whole blocks that plan would accept as one transfer, which may be 0.
-fn Planner.fitting_size(self, job: Job) -> Size {
-  proved require @has_started(job)
-  claim result == @longest_accepted(job, job.total)
-
-  most = job.size_limit()
-
-  // A step that stages nothing shouldn't take time for each gap in the staging space.
-  var fit = measure(@limits, job.runs.rest(), most, 0)
-  if fit.wants_room {
-    fit = measure(@limits, job.runs.rest(), most, @staging.largest_gap_size())
-  }
-
-  prove @can_list_and_stage(job, fit.size) by {
-    room_is_in_staging(self, room_for(@limits, job.addresses_left(), fit.size))
-  }
-
-  prove fit.size == most or not @can_list_and_stage(job, fit.size + 1) by {
-    room_is_in_staging(self, room_for(@limits, job.addresses_left(), fit.size + 1))
-  }
-
-  prove every size in 1..=job.total {
-    if job.allows_step_of(size) {
-      @accepts_as_one_transfer(job.next_bytes(size)) == (size <= fit.size)
-    }
-  } by {
-    next_bytes_are_a_request(self, job, size)
-    if size <= fit.size {
-      fewer_bytes_can_be_staged(self, job, size, fit.size)
-    } else {
-      fewer_bytes_can_be_staged(self, job, fit.size + 1, size)
-    }
-  }
-
-  size = fit.size - fit.size % job.block_size
-  spec longest = @longest_accepted(job, job.total)
-  prove size == 0 or job.allows_step_of(size)
-  prove size <= longest <= fit.size
-  proof multiples_subtract(size, longest, job.block_size)
-  size
-}
-
-// Returns the most bytes that a step could have, if the list and the staging space were no limit.
-inline fn Job.size_limit(self) -> Size {
-  not_too_long = too_long.allowed_size(@limits, @short_size)
-  Int(min(i128(min(@total - @position, @max_step_size)), not_too_long))
-}
-
-// Whether an idle planner's step would be longer than this size.
-fn Planner.gives_more_when_idle(self, job: Job, size: Size) -> Bool {
-  proved require @has_started(job) and job.allows_step_of(size)
-  claim result == (@idle_step_size(job) > size)
-
-  // That step may have far more buffers, and a driver may ask after every release. So this looks no
-  // further than it has to, by doubling.
-  limit = job.size_limit()
-  var most = size
-  loop {
-    invariant size <= most and most % job.block_size == 0
-    decreases Size.largest() - most
-
-    most = min(2 * most, limit)
-    fitting = measure(@limits, job.runs.rest(), most, @usable.size).size
-    proof measure_finds_longest_when_idle(self, job, limit, most, fitting)
-    if fitting < most or most == limit {
-      return @size_to_keep(job, fitting - fitting % job.block_size) > size
-    }
-
-    // The step gives up no blocks before an aligned one, and none at all unless there is one.
-    aligned = job.last_aligned_size(most)
-    prove fitting % job.block_size == 0
-    if aligned == 0 or aligned > size { return true }
-  }
-}
-
-// Returns how much of a step to keep. If the block after it could never be planned, it ends where
-// the job can go on from an aligned address.
-fn Planner.size_to_keep(self, job: Job, size: Size) -> Size {
-  proved require @has_started(job) and job.position < job.total
-  proved require size == 0 or job.allows_step_of(size)
-  claim result == @kept_size(job, size)
-
-  proof if 0 < size < job.total - job.position { block_after_is_a_request(self, job, size) }
-  if size == job.total - job.position or @takes_any_block_of(job.block_size) { return size }
-  aligned = job.last_aligned_size(size)
-  if 0 < aligned < size and @never_takes_block_after(job, size) { aligned } else { size }
-}
-
-// Whether an idle planner takes a block of this size, wherever its bytes lie.
-fn Planner.takes_any_block_of(self, size: Size) -> Bool {
-  @fits_whole(size) and too_long.is_always_allowed(@limits, size)
-}
-
-fn Planner.never_takes_block_after(self, job: Job, size: Size) -> Bool {
-  proved require @has_started(job) and job.allows_step_of(size) and size < job.total - job.position
-  claim result == @refuses_when_idle(job.block_after(size))
-
-  proof block_after_is_a_request(self, job, size)
-  block = job.buffers.peek_after(size, job.block_size)
-  if too_long.is_too_long(@limits, block, job.block_size) { return true }
-  if @fits_whole(job.block_size) { return false }
-  runs = SpanQueue.of_runs(block)
-  proof moves.one_address_for_each_byte(block)
-  fitting = measure(@limits, runs.rest(), job.block_size, @usable.size).size
-  proof if fitting < job.block_size {
-    fewer_bytes_fit(@limits, addresses_of(block), fitting + 1, job.block_size, @usable.size)
-  }
-
-  fitting < job.block_size
-}
-
-// Returns the size of the most blocks, up to this size, that leave the job's next byte at an
-// aligned address, or 0.
-fn Job.last_aligned_size(self, most: Size) -> Size {
-  proved require most < @total - @position
-  claim result
-    == last_aligned_block(@addresses_left(), @block_size, @limits.address_alignment, most)
-
-  find_aligned_block(@runs.rest(), @block_size, @limits.address_alignment, most)
+  layout = lay_out_whole(@usable, runs)
+  proof pieces_are_few(@limits, job.next_bytes(size), layout.parts, too_long.max_units)
+  @place(layout, runs, size, job.direction)
 }
 
 fn Job.advance(edit self, size: Size) {

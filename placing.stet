@@ -2,7 +2,8 @@
 
 part of scatter
 
-// Finds staging space for a layout of these buffers, and makes it a plan.
+// Finds staging space for a layout of these buffers, and makes it a plan. It lists every piece, so
+// the caller must already have refused what's too long.
 inline fn Planner.place(
   edit self,
   take layout: Layout,
@@ -19,14 +20,7 @@ inline fn Planner.place(
 
   claim @has_setup_of(old self)
   claim if fails refusal {
-    identical(self, old self)
-      and if @is_too_long(buffers) {
-        refusal is :request_too_long
-      } else {
-        refusal is :bounce_buffer_busy and not @has_room_for(needed)
-      }
-  } else {
-    not @is_too_long(buffers)
+    identical(self, old self) and refusal is :bounce_buffer_busy and not @has_room_for(needed)
   }
 
   claim if succeeds { @has_made(result) and @has_reserved(result, old self) }
@@ -53,11 +47,6 @@ inline fn Planner.place(
     result.pieces.size == total_piece_count(@limits, old layout.parts)
   }
 
-  claim if succeeds {
-    result.pieces.size
-      <= short_piece_count(@limits) * old layout.parts.size + 2 * max(1 << 24, buffers.size)
-  }
-
   claim if succeeds and old layout.copies.is_empty() {
     result.copies_before.is_empty() and result.copies_after.is_empty()
   }
@@ -68,8 +57,6 @@ inline fn Planner.place(
       (addresses_of(result.pieces)[i] == address) == (addresses_of(old layout.parts)[i] == address)
     }
   }
-
-  if too_long.is_too_long(@limits, buffers, total) { fail :request_too_long }
 
   // Nothing can fail once the space has been reserved.
   var held = Span { address: @usable.address, size: 0 }
@@ -101,7 +88,6 @@ inline fn Planner.place(
     moves.reversing_copies_reverses_moves(layout.copies, copies_after)
   }
 
-  proof pieces_are_few(@limits, buffers, layout.parts, too_long.max_units)
   pieces = split(@limits, take layout.parts)
   proof moves.one_address_for_each_byte(buffers)
   proof moves.one_address_for_each_byte(pieces)

@@ -10,7 +10,7 @@
 
 pub module
 
-part placing, jobs, plan_terms, job_terms, proofs/planner, proofs/jobs, proofs/dividing
+part placing, jobs, steps, plan_terms, job_terms, proofs/planner, proofs/jobs, proofs/dividing
 
 import ./aligned { find_aligned_block }
 import ./bytewise {
@@ -19,7 +19,7 @@ import ./bytewise {
   reversed_moves, room_for, room_needed, rounded_up, starts_aligned_block,
 }
 import ./delivery { bytes_staged, first_bytes_of }
-import ./fit { count_pieces, fewer_bytes_fit, fits, measure }
+import ./fit { all_fit, count_pieces, fewer_bytes_fit, fits, measure }
 import ./layout {
   Layout, NoRoom, can_stage_in, lay_out, lay_out_whole, pieces_are_few, room_only_grows, split,
   staged_part_takes_pieces, total_piece_count,
@@ -278,6 +278,8 @@ pub fn Planner.plan(edit self, buffers: [Span], direction: Direction) -> Plan fa
 
   total = @check(buffers)
   layout = lay_out(@limits, @usable, buffers) catch NoRoom {} { fail :bounce_buffer_too_small }
+  if too_long.is_too_long(@limits, buffers, total) { fail :request_too_long }
+  proof pieces_are_few(@limits, buffers, layout.parts, too_long.max_units)
   @place(layout, buffers, total, direction)
 }
 

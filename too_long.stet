@@ -17,26 +17,19 @@ pub fn length_unit(limits: Limits) -> Size {
   min(limits.max_piece_size, 2 * boundary)
 }
 
-// Returns how many of some buffers' first bytes a request may have, if short_size of their bytes
-// come before the first long buffer. This is the rule, and the functions below only apply it.
-pub inline fn allowed_size(limits: Limits, short_size: Size) -> i128 {
-  unit = i128(length_unit(limits))
-
-  // A request that ends within one unit of the long buffer's start has too little of it to be long.
-  max(unit * max_units, i128(short_size) + unit)
-}
-
-// Whether a request of this size is allowed, whatever its buffers are.
-pub inline fn is_always_allowed(limits: Limits, size: Size) -> Bool {
-  i128(size) <= allowed_size(limits, 0)
-}
+// Returns how many bytes a request may have, whatever its buffers are.
+pub inline fn always_allowed_size(limits: Limits) -> i128 { i128(length_unit(limits)) * max_units }
 
 pub inline fn is_too_long(limits: Limits, buffers: [Span], total: Size) -> Bool {
-  proved require total == total_size(buffers)
+  unit = length_unit(limits)
+  i128(total) > always_allowed_size(limits) and buffers.any(buffer => buffer.size > unit)
+}
 
-  // The first test only saves most requests a look at their buffers.
-  not is_always_allowed(limits, total)
-    and i128(total) > allowed_size(limits, size_before_long_buffer(limits, buffers))
+// Returns how many of some buffers' first bytes make a request that isn't too long, if short_size
+// of their bytes come before the first long buffer. Cut down to one unit, that buffer isn't long,
+// so a request may have that much of it.
+pub inline fn allowed_size(limits: Limits, short_size: Size) -> i128 {
+  max(always_allowed_size(limits), i128(short_size) + i128(length_unit(limits)))
 }
 
 // Returns how many bytes come before the first long buffer, or all of them if there's none.
