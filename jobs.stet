@@ -229,7 +229,7 @@ fn Planner.plan_whole_block(edit self, job: Job) -> Plan fails Refusal {
   size = job.block_size
   runs = job.runs.peek(size)
   proof next_bytes_are_a_request(self, job, size)
-  proof moves.cutting_keeps_the_first_bytes(job.runs.rest(), size)
+  proof cuts.cutting_keeps_the_first_bytes(job.runs.rest(), size)
   proof moves.spans_miss_what_their_bytes_do(runs, @bounce_buffer)
   proof staged_part_takes_pieces(@limits, @usable, @usable.address, size)
   layout = lay_out_whole(@usable, runs)

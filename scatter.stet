@@ -26,6 +26,7 @@ import ./layout {
 }
 import ./limits as device
 import ./proofs/counts { inner_bytes_cross_no_line, short_piece_count }
+import ./proofs/cuts
 import ./proofs/moves
 import ./proofs/multiples { multiples_subtract, multiples_of_multiples }
 import ./proofs/parts {
@@ -33,7 +34,7 @@ import ./proofs/parts {
   the_rest_needs_no_more, the_rest_stays_in_place,
 }
 import ./span_queue { SpanQueue }
-import ./spans { are_runs, bytes_before_longer, cut_from, cut_to, total_size }
+import ./spans { are_runs, are_spans, bytes_before_longer, cut_from, cut_to, total_size }
 import ./staging { Space, Staging }
 import ./too_long { length_unit }
 

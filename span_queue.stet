@@ -2,12 +2,12 @@
 // takes time only for the spans that hold those bytes.
 
 import ./bytewise { addresses_of }
-import ./proofs/moves
-import ./spans { Span, are_runs, bytes_before_longer, cut_from, cut_to, total_size }
+import ./proofs/cuts
+import ./spans { Span, are_runs, are_spans, bytes_before_longer, cut_from, cut_to, total_size }
 
 pub type SpanQueue { spans: List<Span>, first: Size = 0 }
   claim @first <= @spans.size
-  claim every span in @spans { span.size > 0 and span.end() <= 1 << 64 }
+  claim are_spans(@spans)
 
 // Queues the buffers as they are, but for the empty ones.
 pub fn SpanQueue.of_buffers(buffers: [Span]) -> SpanQueue {
@@ -65,8 +65,8 @@ pub fn SpanQueue.peek_after(self, skipped: Size, count: Size) -> List<Span> {
   proved require skipped + count <= total_size(@rest()) <= Size.largest()
   claim result == cut_to(cut_from(@rest(), skipped), count)
 
-  proof moves.cutting_keeps_the_first_bytes(@rest(), skipped + count)
-  proof moves.cuts_commute(@rest(), skipped, count)
+  proof cuts.cutting_keeps_the_first_bytes(@rest(), skipped + count)
+  proof cuts.cuts_commute(@rest(), skipped, count)
   var ahead = SpanQueue { spans: @peek(skipped + count) }
   ahead.skip(skipped)
   copy ahead.rest()

@@ -1,4 +1,4 @@
-// Runs of bytes in a 64-bit address space.
+// Series of bytes in a 64-bit address space.
 
 // A caller's buffer, or a piece of a transfer.
 pub data Span { address: u64, size: Size }
@@ -89,10 +89,14 @@ pub spec fn bytes_before_longer(spans: [Span], limit: Int) -> Int {
   spans[0].size + bytes_before_longer(spans[1..], limit)
 }
 
-// Whether each span has bytes, stays in the address space and can't be joined to the one before it.
+// Whether each span has bytes, and stays in the address space.
+pub spec fn are_spans(spans: [Span]) -> Bool {
+  every span in spans { span.size > 0 and span.end() <= 1 << 64 }
+}
+
+// Whether they're such spans, and none can be joined to the one before it.
 pub spec fn are_runs(spans: [Span]) -> Bool {
-  (every span in spans { span.size > 0 and span.end() <= 1 << 64 })
-    and every i in 1..spans.size { spans[i - 1].end() != spans[i].address }
+  are_spans(spans) and every i in 1..spans.size { spans[i - 1].end() != spans[i].address }
 }
 
 Span is Shown {

@@ -25,10 +25,6 @@ internal spec fn sizes_after(sizes: [Int], count: Int) -> [Int] {
   if count >= size { sizes_after(sizes[1..], count - size) } else { [size - count] + sizes[1..] }
 }
 
-spec fn are_spans(spans: [Span]) -> Bool {
-  every span in spans { span.size > 0 and span.end() <= 1 << 64 }
-}
-
 spec fn Planner.is_aligned_or_done(self, buffers: [Span], position: Int) -> Bool {
   if addresses_of(buffers).get(position) is some(address) {
     address % @limits.address_alignment == 0
@@ -42,7 +38,7 @@ proof fn accepted_bytes_start_aligned(planner: Planner, buffers: [Span], size: I
 
   spec requested = addresses_of(cut_to(buffers, size))
   moves.one_address_for_each_byte(buffers)
-  moves.cutting_keeps_the_first_bytes(buffers, size)
+  cuts.cutting_keeps_the_first_bytes(buffers, size)
   no_room_means_no_copies(planner.limits, requested, size)
   first_byte_in_place_is_aligned(planner.limits, requested)
 }
@@ -54,8 +50,8 @@ proof fn the_rest_is_accepted(planner: Planner, buffers: [Span], count: Int) {
   claim planner.accepts_when_idle(cut_from(buffers, count))
 
   spec requested = addresses_of(buffers)
-  moves.cutting_off_keeps_the_other_bytes(buffers, count)
-  moves.cutting_off_shortens_spans(buffers, count, length_unit(planner.limits))
+  cuts.cutting_off_keeps_the_other_bytes(buffers, count)
+  cuts.cutting_off_shortens_spans(buffers, count, length_unit(planner.limits))
   no_room_means_no_copies(planner.limits, requested, requested.size)
   the_rest_stays_in_place(planner.limits, requested, count)
   the_rest_needs_no_more(planner.limits, requested, count, requested.size)
@@ -77,13 +73,13 @@ proof fn the_rest_is_divided(
 
   if sizes.first() is some(size) {
     if count >= size {
-      moves.cutting_off_keeps_the_other_bytes(buffers, size)
+      cuts.cutting_off_keeps_the_other_bytes(buffers, size)
       the_rest_is_divided(planner, job, cut_from(buffers, size), sizes[1..], count - size)
     } else {
-      moves.cutting_off_keeps_the_other_bytes(buffers, count)
-      moves.cutting_keeps_the_first_bytes(buffers, size)
-      moves.cuts_add_up(buffers, count, size - count)
-      moves.cuts_commute(buffers, count, size - count)
+      cuts.cutting_off_keeps_the_other_bytes(buffers, count)
+      cuts.cutting_keeps_the_first_bytes(buffers, size)
+      cuts.cuts_add_up(buffers, count, size - count)
+      cuts.cuts_commute(buffers, count, size - count)
       multiples_subtract(size, count, job.block_size)
       the_rest_is_accepted(planner, cut_to(buffers, size), count)
     }
@@ -126,7 +122,7 @@ proof fn step_ends_aligned(planner: Planner, job: Job, sizes: [Int]) {
   if longest < job.total - job.position {
     block_after_is_a_request(planner, job, longest)
     if planner.refuses_when_idle(job.block_after(longest)) {
-      moves.cutting_off_keeps_the_other_bytes(buffers, first)
+      cuts.cutting_off_keeps_the_other_bytes(buffers, first)
       prove planner.divides(job, cut_from(buffers, first), sizes[1..]) and sizes.size > 1
       accepted_bytes_start_aligned(planner, cut_from(buffers, first), sizes[1])
       prove starts_aligned_block(
@@ -136,7 +132,7 @@ proof fn step_ends_aligned(planner: Planner, job: Job, sizes: [Int]) {
         first,
       )
     } else {
-      moves.cutting_off_keeps_the_other_bytes(buffers, longest)
+      cuts.cutting_off_keeps_the_other_bytes(buffers, longest)
       accepted_bytes_start_aligned(planner, cut_from(buffers, longest), job.block_size)
     }
   }

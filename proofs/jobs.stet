@@ -32,8 +32,8 @@ proof fn next_bytes_are_a_request(planner: Planner, job: Job, size: Int) {
 
   multiples_of_multiples(size, job.block_size, limits.size_alignment)
   moves.one_address_for_each_byte(job.buffers.rest())
-  moves.cutting_keeps_the_first_bytes(job.buffers.rest(), size)
-  moves.cutting_shortens_spans(job.buffers.rest(), size, length_unit(limits))
+  cuts.cutting_keeps_the_first_bytes(job.buffers.rest(), size)
+  cuts.cutting_shortens_spans(job.buffers.rest(), size, length_unit(limits))
   moves.spans_miss_what_their_bytes_do(buffers, planner.bounce_buffer)
   cutting_keeps_needs(limits, left, size, size)
 }
@@ -80,8 +80,8 @@ proof fn block_after_is_a_request(planner: Planner, job: Job, size: Int) {
   claim every buffer in block { buffer.end() <= 1 << 64 }
 
   prove size + job.block_size <= job.total - job.position
-  moves.cutting_off_keeps_the_other_bytes(job.buffers.rest(), size)
-  moves.cutting_keeps_the_first_bytes(cut_from(job.buffers.rest(), size), job.block_size)
+  cuts.cutting_off_keeps_the_other_bytes(job.buffers.rest(), size)
+  cuts.cutting_keeps_the_first_bytes(cut_from(job.buffers.rest(), size), job.block_size)
 }
 
 // Measuring up to `most` bytes finds an idle planner's longest step, or shows that it has that

@@ -1,10 +1,10 @@
-// Facts about the lists of bytes in bytewise.stet.
+// Facts about bytewise.stet's lists of addresses and of moves.
 
 import ../bytewise {
   Move, addresses_of, are_staged_in, count_in, first_of, is_break, is_series, moves_between,
   moves_needed, moves_of, paired, reversed_moves,
 }
-import ../spans { ByteCopy, Span, are_runs, bytes_before_longer, cut_from, cut_to, total_size }
+import ../spans { ByteCopy, Span, are_runs, total_size }
 
 pub proof fn one_address_for_each_byte(spans: [Span]) {
   claim addresses_of(spans).size == total_size(spans)
@@ -115,93 +115,6 @@ pub proof fn spans_miss_what_their_bytes_do(spans: [Span], other: Span) {
     spec shared = max(span.address, other.address)
     prove span.misses(other)
       or addresses_of(spans)[total_size(spans[..index]) + shared - span.address] == shared
-  }
-}
-
-pub proof fn cutting_keeps_the_first_bytes(spans: [Span], count: Int) {
-  require 0 <= count <= total_size(spans)
-  require every span in spans { span.size > 0 and span.end() <= 1 << 64 }
-  decreases spans.size
-
-  spec cut = cut_to(spans, count)
-
-  claim addresses_of(cut) == first_of(addresses_of(spans), count) and total_size(cut) == count
-  claim every span in cut { span.size > 0 and span.end() <= 1 << 64 }
-
-  if spans.size > 0 {
-    prove addresses_of(spans) == spans[0].addresses() + addresses_of(spans[1..])
-    if count >= spans[0].size {
-      cutting_keeps_the_first_bytes(spans[1..], count - spans[0].size)
-    }
-  }
-}
-
-pub proof fn cutting_off_keeps_the_other_bytes(spans: [Span], count: Int) {
-  require 0 <= count <= total_size(spans)
-  require every span in spans { span.size > 0 and span.end() <= 1 << 64 }
-  decreases spans.size
-
-  spec rest = cut_from(spans, count)
-
-  claim total_size(rest) == total_size(spans) - count
-  claim count <= addresses_of(spans).size and addresses_of(rest) == addresses_of(spans)[count..]
-  claim every span in rest { span.size > 0 and span.end() <= 1 << 64 }
-
-  if spans.size > 0 and count > 0 {
-    prove addresses_of(spans) == spans[0].addresses() + addresses_of(spans[1..])
-    if count >= spans[0].size {
-      cutting_off_keeps_the_other_bytes(spans[1..], count - spans[0].size)
-    }
-  }
-}
-
-pub proof fn cutting_off_shortens_spans(spans: [Span], count: Int, limit: Int) {
-  decreases spans.size
-
-  claim if any span in cut_from(spans, count) { span.size > limit } {
-    any span in spans { span.size > limit }
-  }
-
-  if spans.size > 0 and count >= spans[0].size {
-    cutting_off_shortens_spans(spans[1..], count - spans[0].size, limit)
-  }
-}
-
-pub proof fn cuts_add_up(spans: [Span], count: Int, more: Int) {
-  require count >= 0 and more >= 0
-  require every span in spans { span.size > 0 and span.end() <= 1 << 64 }
-  decreases spans.size
-
-  claim cut_from(cut_from(spans, count), more) == cut_from(spans, count + more)
-
-  if spans.size > 0 and count >= spans[0].size {
-    cuts_add_up(spans[1..], count - spans[0].size, more)
-  }
-}
-
-pub proof fn cuts_commute(spans: [Span], skipped: Int, count: Int) {
-  require skipped >= 0 and count >= 0
-  require every span in spans { span.size > 0 and span.end() <= 1 << 64 }
-  decreases spans.size
-
-  claim cut_from(cut_to(spans, skipped + count), skipped) == cut_to(cut_from(spans, skipped), count)
-
-  if spans.size > 0 and skipped >= spans[0].size {
-    cuts_commute(spans[1..], skipped - spans[0].size, count)
-  }
-}
-
-pub proof fn cutting_shortens_spans(spans: [Span], count: Int, limit: Int) {
-  require 0 <= count <= total_size(spans) and limit >= 0
-  decreases spans.size
-
-  claim (any span in cut_to(spans, count) { span.size > limit })
-    == (count > bytes_before_longer(spans, limit) + limit)
-
-  if spans.size > 0 and count > 0 {
-    if count >= spans[0].size {
-      cutting_shortens_spans(spans[1..], count - spans[0].size, limit)
-    }
   }
 }
 
