@@ -103,6 +103,11 @@ pub spec fn piece_count_at(limits: Limits, address: Int, size: Int) -> Int {
   pieces_between_lines(limits, head) + piece_count(limits, size - head)
 }
 
+// How many pieces all of these parts are split into.
+pub spec fn total_piece_count(limits: Limits, parts: [Span]) -> Int {
+  parts.sum(part => piece_count_at(limits, part.address, part.size))
+}
+
 // A part is an unbroken series of bytes that have to be copied, or of neighbors that don't.
 pub spec fn starts_part(limits: Limits, requested: [Int], position: Int) -> Bool {
   position <= 0

@@ -10,14 +10,13 @@ import ./bytewise {
   addresses_of, is_break, is_series, last_part_size, must_copy, piece_count, piece_count_at,
   pieces_between_lines, pieces_for, room_for, rounded_up, starts_part,
 }
-import ./layout {
-  Request, bytes_in_place_need_no_copy, part_in_place, other_bytes_must_be_copied, split_size,
-  room_only_grows, staged_bytes_take_room,
-}
+import ./layout { Request, part_in_place, split_size }
+import ./limits { Limits }
 import ./proofs/counts { lines_add_pieces, longer_parts_have_more_pieces, pieces_hold }
+import ./proofs/in_place { other_bytes_must_be_copied }
 import ./proofs/moves
 import ./proofs/parts { part_goes_on, pieces_only_grow }
-import ./limits { Limits }
+import ./proofs/room { bytes_in_place_need_no_copy, room_only_grows, staged_bytes_take_room }
 import ./spans { Span, are_runs, total_size }
 import ./staging { align_up }
 

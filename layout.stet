@@ -10,24 +10,24 @@
 part proofs/layout
 
 import ./bytewise {
-  addresses_of, are_staged_in, copies_only_what_it_must, fits_in_place, is_break, is_series,
-  last_part_size, longest_inner_piece, moves_needed, moves_of, must_copy, piece_count,
-  piece_count_at, pieces_between_lines, pieces_for, pieces_needed, room_for, room_needed,
-  starts_part,
+  addresses_of, are_staged_in, copies_only_what_it_must, is_break, is_series, last_part_size,
+  longest_inner_piece, moves_needed, moves_of, must_copy, piece_count, piece_count_at,
+  pieces_between_lines, pieces_for, pieces_needed, room_for, room_needed, starts_part,
+  total_piece_count,
 }
 import ./limits { Limits }
 import ./proofs/counts {
-  cutting_at_a_line, few_pieces_are_short, inner_bytes_cross_no_line, joining_adds_no_pieces,
-  short_piece_count,
+  cutting_at_a_line, inner_bytes_cross_no_line, joining_adds_no_pieces, staged_part_takes_pieces,
+}
+import ./proofs/in_place {
+  can_stay_in_place, has_every_part_in_place, other_bytes_must_be_copied, part_in_place_is_longest,
 }
 import ./proofs/moves
-import ./proofs/multiples {
-  larger_alignment_implies_smaller, mask_is_remainder, multiples_add, multiples_subtract,
-}
+import ./proofs/multiples { larger_alignment_implies_smaller, mask_is_remainder, multiples_add }
 import ./proofs/parts { part_goes_on }
+import ./proofs/room { bytes_in_place_need_no_copy, room_only_grows, staged_bytes_take_room }
 import ./spans { ByteCopy, Span, total_size }
 import ./staging { align_up }
-import ./too_long { length_unit }
 
 pub data Layout {
   parts: List<Span> = [],  // Each would be a legal piece, but may be too long or cross lines.

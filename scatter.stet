@@ -16,23 +16,20 @@ import ./aligned { find_aligned_block }
 import ./bytewise {
   addresses_of, are_staged_in, copies_only_what_it_must, count_in, first_of, is_cut_short,
   last_aligned_block, moves_needed, moves_of, piece_count, pieces_for, pieces_needed,
-  reversed_moves, room_for, room_needed, rounded_up, starts_aligned_block,
+  reversed_moves, room_for, room_needed, rounded_up, starts_aligned_block, total_piece_count,
 }
 import ./delivery { bytes_staged, first_bytes_of }
 import ./fit { all_fit, count_pieces, fewer_bytes_fit, fits, measure }
-import ./layout {
-  Layout, NoRoom, can_stage_in, lay_out, lay_out_whole, pieces_are_few, room_only_grows, split,
-  staged_part_takes_pieces, total_piece_count,
-}
+import ./layout { Layout, NoRoom, can_stage_in, lay_out, lay_out_whole, split }
 import ./limits as device
-import ./proofs/counts { inner_bytes_cross_no_line, short_piece_count }
+import ./proofs/counts { inner_bytes_cross_no_line, staged_part_takes_pieces }
 import ./proofs/cuts
+import ./proofs/in_place { first_byte_in_place_is_aligned, the_rest_stays_in_place }
 import ./proofs/moves
-import ./proofs/multiples { multiples_subtract, multiples_of_multiples }
-import ./proofs/parts {
-  cutting_keeps_needs, first_byte_in_place_is_aligned, no_room_means_no_copies, pieces_only_grow,
-  the_rest_needs_no_more, the_rest_stays_in_place,
-}
+import ./proofs/multiples { multiples_of_multiples, multiples_subtract }
+import ./proofs/parts { cutting_keeps_pieces, pieces_only_grow, the_rest_needs_no_more }
+import ./proofs/room { cutting_keeps_room, no_room_means_no_copies, room_only_grows }
+import ./proofs/few_pieces { pieces_are_few }
 import ./span_queue { SpanQueue }
 import ./spans { are_runs, are_spans, bytes_before_longer, cut_from, cut_to, total_size }
 import ./staging { Space, Staging }

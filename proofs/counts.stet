@@ -2,7 +2,7 @@
 
 import ../bytewise { longest_inner_piece, piece_count, piece_count_at, pieces_between_lines }
 import ../limits { Limits }
-import ../too_long { length_unit }
+import ../spans { Span }
 import ./multiples { multiples_subtract, remainders_add }
 
 pub proof fn inner_bytes_cross_no_line(
@@ -152,47 +152,9 @@ pub proof fn joining_adds_no_pieces(limits: Limits, address: Int, size: Int, mor
   }
 }
 
-// Unless there's only one, the pieces are on average at least half as long as a piece may be.
-proof fn pieces_are_half_full(limits: Limits, size: Int) {
-  require limits.error() is none and size >= 0
-  decreases size
-
-  claim size <= limits.max_piece_size
-    or pieces_between_lines(limits, size) * limits.max_piece_size <= 2 * size
-
-  // An alignment is no longer than a piece, so rounding down to one loses less than half.
-  prove limits.max_piece_size < 2 * longest_inner_piece(limits)
-
-  if size > limits.max_piece_size {
-    pieces_are_half_full(limits, size - longest_inner_piece(limits))
-  }
-}
-
-proof fn a_unit_makes_two_pieces(limits: Limits, size: Int) {
-  require limits.error() is none and size >= 0
-  decreases size
-
-  spec unit = length_unit(limits)
-
-  claim (pieces_between_lines(limits, size) - 1) * unit <= 2 * size
-  claim (piece_count(limits, size) - 1) * unit <= 2 * size
-
-  pieces_are_half_full(limits, size)
-  if limits.boundary is some(boundary) and size > boundary {
-    a_unit_makes_two_pieces(limits, size - boundary)
-  }
-}
-
-// How many of a part's pieces may be short. They're its last, and the last before its first line.
-pub spec fn short_piece_count(limits: Limits) -> Int {
-  if limits.boundary is none { 1 } else { 2 }
-}
-
-pub proof fn few_pieces_are_short(limits: Limits, address: Int, size: Int) {
-  require limits.error() is none and address >= 0 and size >= 0
-  claim (piece_count_at(limits, address, size) - short_piece_count(limits)) * length_unit(limits)
-    <= 2 * size
-
-  head = limits.bytes_before_line(address, size)
-  a_unit_makes_two_pieces(limits, size - head)
+// Staged parts cross no line, wherever in the bounce buffer they are.
+pub proof fn staged_part_takes_pieces(limits: Limits, bounce: Span, address: Int, size: Int) {
+  require limits.is_between_lines(bounce.address, bounce.size) and size > 0
+  require bounce.address <= address and address + size <= bounce.end()
+  claim piece_count_at(limits, address, size) == piece_count(limits, size)
 }

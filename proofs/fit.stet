@@ -1,4 +1,4 @@
-// The terms and lemmas that the proofs about fit.stet use.
+// Terms for a Gauge's state, and facts about how many of a request's bytes fit.
 
 part of fit
 

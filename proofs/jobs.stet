@@ -1,4 +1,4 @@
-// The terms and lemmas that only the proofs inside jobs.stet use.
+// Facts about a job's next bytes, and about the size of its next step.
 
 part of scatter
 
@@ -35,7 +35,8 @@ proof fn next_bytes_are_a_request(planner: Planner, job: Job, size: Int) {
   cuts.cutting_keeps_the_first_bytes(job.buffers.rest(), size)
   cuts.cutting_shortens_spans(job.buffers.rest(), size, length_unit(limits))
   moves.spans_miss_what_their_bytes_do(buffers, planner.bounce_buffer)
-  cutting_keeps_needs(limits, left, size, size)
+  cutting_keeps_pieces(limits, left, size, size)
+  cutting_keeps_room(limits, left, size, size)
 }
 
 proof fn accepted_blocks_are_not_refused(planner: Planner, job: Job, size: Int) {

@@ -1,10 +1,11 @@
-// Facts about the pieces and the room that a request's first bytes need.
+// Facts about the parts and the pieces that a request's first bytes make.
 
-import ../bytewise { fits_in_place, last_part_size, must_copy, pieces_for, room_for, starts_part }
+import ../bytewise { last_part_size, must_copy, pieces_for, starts_part }
 import ../limits { Limits }
 import ./counts {
   later_bytes_have_fewer_pieces, longer_parts_have_more_pieces, longer_parts_have_more_pieces_at,
 }
+import ./in_place { cutting_keeps_what_is_copied }
 
 // The bytes from start up to end are all in one part, which may have begun before them.
 pub proof fn part_goes_on(limits: Limits, requested: [Int], start: Int, end: Int) {
@@ -32,74 +33,22 @@ pub proof fn pieces_only_grow(limits: Limits, requested: [Int], count: Int, more
   }
 }
 
-// Cutting a request at an aligned size doesn't change whether an earlier byte has to be copied.
-proof fn cutting_keeps_what_is_copied(limits: Limits, requested: [Int], size: Int, position: Int) {
-  require limits.size_alignment > 0 and size % limits.size_alignment == 0
-  require 0 <= position < size <= requested.size
-  claim must_copy(limits, requested[..size], position) == must_copy(limits, requested, position)
-
-  // A piece that's in place starts at an aligned position, so what's before the cut is legal too.
-  prove every start in 0..=position {
-    every end in position + 1..=requested.size {
-      if fits_in_place(limits, requested, start, end) {
-        fits_in_place(limits, requested[..size], start, min(end, size))
-      }
-    }
-  }
-}
-
-pub proof fn cutting_keeps_needs(limits: Limits, requested: [Int], size: Int, count: Int) {
+pub proof fn cutting_keeps_pieces(limits: Limits, requested: [Int], size: Int, count: Int) {
   require limits.size_alignment > 0 and size % limits.size_alignment == 0
   require 0 <= count <= size <= requested.size
   decreases count
 
-  claim room_for(limits, requested[..size], count) == room_for(limits, requested, count)
   claim last_part_size(limits, requested[..size], count) == last_part_size(limits, requested, count)
   claim pieces_for(limits, requested[..size], count) == pieces_for(limits, requested, count)
 
   if count > 0 {
     cutting_keeps_what_is_copied(limits, requested, size, count - 1)
-    cutting_keeps_needs(limits, requested, size, count - 1)
-    cutting_keeps_needs(limits, requested, size, count - last_part_size(limits, requested, count))
-  }
-}
-
-pub proof fn no_room_means_no_copies(limits: Limits, requested: [Int], count: Int) {
-  decreases count
-
-  claim (room_for(limits, requested, count) == 0)
-    == every i in 0..count { not must_copy(limits, requested, i) }
-
-  if count > 0 { no_room_means_no_copies(limits, requested, count - 1) }
-}
-
-pub proof fn first_byte_in_place_is_aligned(limits: Limits, requested: [Int]) {
-  require limits.error() is none and requested.size > 0 and not must_copy(limits, requested, 0)
-  claim requested[0] % limits.address_alignment == 0
-}
-
-// A request that copies nothing still doesn't once it has lost the bytes before an aligned address.
-pub proof fn the_rest_stays_in_place(limits: Limits, requested: [Int], cut: Int) {
-  require limits.error() is none and 0 <= cut < requested.size
-  require cut % limits.size_alignment == 0 and requested[cut] % limits.address_alignment == 0
-  require every i in 0..requested.size { not must_copy(limits, requested, i) }
-  claim every i in 0..requested.size - cut { not must_copy(limits, requested[cut..], i) } by {
-    byte_stays_in_place(limits, requested, cut, cut + i)
-  }
-}
-
-proof fn byte_stays_in_place(limits: Limits, requested: [Int], cut: Int, position: Int) {
-  require limits.error() is none and 0 <= cut <= position < requested.size
-  require cut % limits.size_alignment == 0 and requested[cut] % limits.address_alignment == 0
-  require not must_copy(limits, requested, position)
-  claim not must_copy(limits, requested[cut..], position - cut)
-
-  prove every start in 0..=position {
-    every end in position + 1..=requested.size {
-      if fits_in_place(limits, requested, start, end) {
-        fits_in_place(limits, requested[cut..], max(start - cut, 0), end - cut)
-      }
+    if count > 1 {
+      cutting_keeps_what_is_copied(limits, requested, size, count - 2)
     }
+
+    cutting_keeps_pieces(limits, requested, size, count - 1)
+    cutting_keeps_pieces(limits, requested, size, count - last_part_size(limits, requested, count))
   }
 }
 
