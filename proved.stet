@@ -7,8 +7,8 @@ import ./bytewise {
 import ./proofs/moves
 import ./scatter {
   ByteCopy, Direction, Job, Limits, Plan, Planner, Refusal, Span, division_depends_only_on_setup,
-  held_space_is_in_no_gap, idle_planner_gives_idle_step, idle_planner_has_room, sizes_after,
-  step_leaves_a_division,
+  held_space_is_in_no_gap, idle_planner_gives_idle_step, idle_planner_has_room,
+  idle_planner_refuses_no_busy_step, sizes_after, step_leaves_a_division,
 }
 import ./spans { total_size }
 
@@ -85,12 +85,19 @@ pub fn retry_when_idle(edit planner: Planner, edit idle: Planner, edit job: Job)
   proved require planner.has_started(job) and idle.has_setup_of(planner) and idle.is_idle()
   claim never panics
 
-  proof idle_planner_has_room(idle)
-  proof idle_planner_gives_idle_step(idle, idle, job)
   planner.next_step(edit job) catch :bounce_buffer_busy {
-    step = idle.next_step(edit job) catch _ { panic("the step was refused again") }
-    some(step else panic("the step was skipped"))
+    proof idle_planner_refuses_no_busy_step(planner, idle, job)
+    some(unrefused_step(edit idle, edit job))
   }
+}
+
+fn unrefused_step(edit planner: Planner, edit job: Job) -> Plan {
+  proved require planner.has_started(job) and job.position < job.total
+  proved require every refusal: Refusal { not planner.is_step_reason(refusal, job) }
+  claim never panics
+
+  step = planner.next_step(edit job) catch _ { panic("the step was refused again") }
+  step else panic("the step was skipped")
 }
 
 pub spec data Division { sizes: List<Int> }
@@ -115,6 +122,7 @@ pub fn finish_job(edit planner: Planner, edit job: Job, division: ProofOnly<Divi
     proof step_leaves_a_division(planner, job, sizes)
     step = planner.next_step(edit job) else panic("the job isn't finished")
     spec sizes = sizes_after(sizes, step.size)
+    proof held_space_is_in_no_gap(planner, step)
     planner.release(step)
     proof division_depends_only_on_setup(
       earlier_planner,

@@ -134,3 +134,14 @@ internal proof fn idle_planner_gives_idle_step(planner: Planner, idle: Planner, 
   prove when_idle == 0 or idle.accepts_as_one_transfer(job.next_bytes(when_idle))
   prove longest == 0 or planner.accepts_when_idle(job.next_bytes(longest))
 }
+
+internal proof fn idle_planner_refuses_no_busy_step(planner: Planner, idle: Planner, job: Job) {
+  require idle.has_setup_of(planner) and idle.is_idle()
+  require planner.is_step_reason(:bounce_buffer_busy, job)
+  claim every refusal: Refusal { not idle.is_step_reason(refusal, job) }
+
+  idle_planner_has_room(idle)
+  idle_planner_gives_idle_step(idle, idle, job)
+  prove idle.copies_whole(job) == planner.copies_whole(job)
+  prove not idle.should_wait(job)
+}
