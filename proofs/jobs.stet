@@ -110,7 +110,6 @@ proof fn measure_finds_longest_when_idle(
   if blocks > 0 {
     next_bytes_are_a_request(planner, job, blocks)
     fewer_bytes_fit(planner.limits, left, blocks, fitting, room)
-    prove planner.accepts_when_idle(job.next_bytes(blocks))
   }
 
   if longest > 0 {
@@ -142,6 +141,4 @@ internal proof fn idle_planner_refuses_no_busy_step(planner: Planner, idle: Plan
 
   idle_planner_has_room(idle)
   idle_planner_gives_idle_step(idle, idle, job)
-  prove idle.copies_whole(job) == planner.copies_whole(job)
-  prove not idle.should_wait(job)
 }

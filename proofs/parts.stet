@@ -43,10 +43,6 @@ pub proof fn cutting_keeps_pieces(limits: Limits, requested: [Int], size: Int, c
 
   if count > 0 {
     cutting_keeps_what_is_copied(limits, requested, size, count - 1)
-    if count > 1 {
-      cutting_keeps_what_is_copied(limits, requested, size, count - 2)
-    }
-
     cutting_keeps_pieces(limits, requested, size, count - 1)
     cutting_keeps_pieces(limits, requested, size, count - last_part_size(limits, requested, count))
   }

@@ -48,10 +48,6 @@ pub proof fn cutting_keeps_room(limits: Limits, requested: [Int], size: Int, cou
 
   if count > 0 {
     cutting_keeps_what_is_copied(limits, requested, size, count - 1)
-    if count > 1 {
-      cutting_keeps_what_is_copied(limits, requested, size, count - 2)
-    }
-
     cutting_keeps_room(limits, requested, size, count - 1)
   }
 }
