@@ -24,12 +24,12 @@ import ./layout { Layout, NoRoom, can_stage_in, lay_out, lay_out_whole, split }
 import ./limits as device
 import ./proofs/counts { inner_bytes_cross_no_line, staged_part_takes_pieces }
 import ./proofs/cuts
+import ./proofs/few_pieces { pieces_are_few }
 import ./proofs/in_place { first_byte_in_place_is_aligned, the_rest_stays_in_place }
 import ./proofs/moves
 import ./proofs/multiples { multiples_of_multiples, multiples_subtract }
 import ./proofs/parts { cutting_keeps_pieces, pieces_only_grow, the_rest_needs_no_more }
 import ./proofs/room { cutting_keeps_room, no_room_means_no_copies, room_only_grows }
-import ./proofs/few_pieces { pieces_are_few }
 import ./span_queue { SpanQueue }
 import ./spans { are_runs, are_spans, bytes_before_longer, cut_from, cut_to, total_size }
 import ./staging { Space, Staging }

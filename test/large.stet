@@ -2,6 +2,7 @@
 
 import random
 import scatter { Limits, Plan, Planner, Span }
+import ./checks { confirm }
 
 const limits = Limits {
   address_alignment: 8,
@@ -12,10 +13,6 @@ const limits = Limits {
 }
 
 const bounce = Span { address: 1 << 20, size: 1 << 30 }
-
-fn confirm(holds: Bool, rule: Str) {
-  if not holds { panic("this doesn't hold: {rule}") }
-}
 
 fn plan_or_panic(edit planner: Planner, buffers: [Span]) -> Plan {
   planner.plan(buffers, :to_device) catch refusal { panic("refused: {refusal}") }

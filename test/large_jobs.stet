@@ -2,13 +2,10 @@
 // with its buffers times its steps, these would take hours.
 
 import scatter { Limits, Plan, Planner, Span }
+import ./checks { confirm }
 
 const bounce = Span { address: 0x8000, size: 4096 }
 const million = 1_000_000
-
-fn confirm(holds: Bool, rule: Str) {
-  if not holds { panic("this doesn't hold: {rule}") }
-}
 
 // Returns the size of each step.
 fn run_job(name: Str, edit planner: Planner, buffers: [Span], block_size: Int) -> List<Int> {
